@@ -44,3 +44,43 @@ pub proof fn equals_stand_in(a: Ratio, b: Ratio, same_a: Ratio, same_b: Ratio) {
   claim a.times(b).equals(same_a.times(same_b))
   claim a.at_most(b) == same_a.at_most(same_b)
 }
+
+pub spec fn Ratio.squared(self) -> Ratio { @times(self) }
+
+pub proof fn order_is_transitive(a: Ratio, b: Ratio, c: Ratio) {
+  about a.at_most(b), b.at_most(c)
+
+  require a.at_most(b), b.at_most(c)
+
+  claim a.at_most(c)
+}
+
+pub proof fn sums_keep_order(a: Ratio, b: Ratio, c: Ratio, d: Ratio) {
+  about a.plus(c), b.plus(d)
+
+  require a.at_most(b), c.at_most(d)
+
+  claim a.plus(c).at_most(b.plus(d))
+}
+
+pub proof fn no_square_is_negative(a: Ratio) { claim whole(0).squared().at_most(a.squared()) }
+
+pub proof fn differences_keep_order(a: Ratio, b: Ratio, c: Ratio, d: Ratio) {
+  require a.at_most(b), d.at_most(c)
+  claim a.minus(c).at_most(b.minus(d))
+}
+
+proof fn squares_keep_order(a: Ratio, b: Ratio) {
+  require a.top >= 0, a.at_most(b)
+  claim a.squared().at_most(b.squared())
+}
+
+pub proof fn inner_points_are_closer(a: Ratio, b: Ratio, c: Ratio, d: Ratio) {
+  require a.at_most(b), not c.at_most(b), c.at_most(d)
+  claim c.minus(b).squared().at_most(d.minus(a).squared())
+  claim c.minus(b).squared().at_most(a.minus(d).squared())
+
+  differences_keep_order(c, d, b, a)
+  squares_keep_order(c.minus(b), d.minus(a))
+  prove d.minus(a).squared() == a.minus(d).squared()
+}

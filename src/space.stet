@@ -1,0 +1,205 @@
+// Directions, and the rectangular blocks that parts, tenons and sockets take up.
+import ./fraction { Fraction }
+import ./ratio { Ratio }
+
+pub table Axis | word: Str    | low: Face | high: Face {
+  left_right   | "left-right" | :left     | :right
+  front_back   | "front-back" | :front    | :back
+  up_down      | "up-down"    | :bottom   | :top
+}
+
+pub table Face | axis: Axis  | is_high: Bool {
+  left         | :left_right | false
+  right        | :left_right | true
+  front        | :front_back | false
+  back         | :front_back | true
+  bottom       | :up_down    | false
+  top          | :up_down    | true
+}
+
+pub fn Face.opposite(self) -> Face {
+  if @is_high { @axis.low } else { @axis.high }
+}
+
+// Returns the position that's `distance` beyond this face, if the face is at `position`.
+pub fn Face.outward(self, position: Fraction, distance: Fraction) -> Fraction {
+  if @is_high { position.plus(distance) } else { position.minus(distance) }
+}
+
+pub data PerAxis<T> { left_right: T, front_back: T, up_down: T }
+
+pub fn per_axis<T, E>(make: fn(Axis) -> T fails E) -> PerAxis<T> {
+  PerAxis { left_right: make(:left_right), front_back: make(:front_back), up_down: make(:up_down) }
+}
+
+pub fn PerAxis.on(self, axis: Axis) -> edit T {
+  match axis {
+    :left_right => @left_right
+    :front_back => @front_back
+    :up_down => @up_down
+  }
+}
+
+// A stretch of one axis, with both of its ends.
+pub data Span { low: Fraction, high: Fraction } where low.at_most(high)
+
+pub fn between(a: Fraction, b: Fraction) -> Span {
+  Span { low: fraction.smaller(a, b), high: fraction.larger(a, b) }
+}
+
+pub fn centered(middle: Fraction, size: Fraction) -> Span {
+  between(middle.minus(size.half()), middle.plus(size.half()))
+}
+
+pub fn Span.size(self) -> Fraction { @high.minus(@low) }
+pub fn Span.middle(self) -> Fraction { @low.plus(@high).half() }
+
+pub fn Span.end(self, face: Face) -> Fraction {
+  if face.is_high { @high } else { @low }
+}
+
+pub fn Span.covers(self, other: Span) -> Bool {
+  @low.at_most(other.low) and other.high.at_most(@high)
+}
+
+pub fn Span.overlaps(self, other: Span) -> Bool {
+  @low.below(other.high) and other.low.below(@high)
+}
+
+pub spec fn Span.has(self, position: Ratio) -> Bool {
+  @low.exact().at_most(position) and position.at_most(@high.exact())
+}
+
+pub spec fn Span.exact_gap(self, other: Span) -> Ratio {
+  if not other.low.exact().at_most(@high.exact()) { return other.low.exact().minus(@high.exact()) }
+  if not @low.exact().at_most(other.high.exact()) { return @low.exact().minus(other.high.exact()) }
+  ratio.whole(0)
+}
+
+// This is zero if the two touch or overlap.
+pub fn Span.gap(self, other: Span) -> Fraction {
+  claim result.equals(@exact_gap(other))
+
+  if @high.below(other.low) { return other.low.minus(@high) }
+  if other.high.below(@low) { return @low.minus(other.high) }
+  fraction.zero()
+}
+
+pub data Block { spans: PerAxis<Span> }
+
+pub fn Block.on(self, axis: Axis) -> edit Span { @spans.on(axis) }
+pub fn Block.face(self, face: Face) -> Fraction { @on(face.axis).end(face) }
+
+// Blocks that only touch don't overlap.
+pub fn Block.overlaps(self, other: Block) -> Bool {
+  Axis.all.all(axis => @on(axis).overlaps(other.on(axis)))
+}
+
+pub spec data Point { x: Ratio, y: Ratio, z: Ratio }
+
+pub spec fn Block.has(self, point: Point) -> Bool {
+  @spans.left_right.has(point.x) and @spans.front_back.has(point.y) and @spans.up_down.has(point.z)
+}
+
+// By Pythagoras. The distance itself may not be a fraction.
+pub spec fn squared_distance(p: Point, q: Point) -> Ratio {
+  p.x.minus(q.x).squared().plus(p.y.minus(q.y).squared()).plus(p.z.minus(q.z).squared())
+}
+
+pub spec fn Block.exact_squared_gap(self, other: Block) -> Ratio {
+  @spans.left_right.exact_gap(other.spans.left_right)
+    .squared()
+    .plus(@spans.front_back.exact_gap(other.spans.front_back).squared())
+    .plus(@spans.up_down.exact_gap(other.spans.up_down).squared())
+}
+
+// Returns the square of the shortest distance between the two, which may run corner to corner.
+pub fn Block.squared_gap(self, other: Block) -> Fraction {
+  claim result.equals(@exact_squared_gap(other))
+
+  x = @spans.left_right.gap(other.spans.left_right)
+  y = @spans.front_back.gap(other.spans.front_back)
+  z = @spans.up_down.gap(other.spans.up_down)
+  x.times(x).plus(y.times(y)).plus(z.times(z))
+}
+
+// Whether some point of one block is less than `distance` from some point of the other.
+pub spec fn come_within(a: Block, b: Block, distance: Ratio) -> Bool {
+  opaque
+  any p: Point, q: Point {
+    a.has(p) and b.has(q) and not distance.squared().at_most(squared_distance(p, q))
+  }
+}
+
+pub fn Block.is_within(self, distance: Fraction, other: Block) -> Bool {
+  claim result == come_within(self, other, distance.exact()) by {
+    gap_decides(self, other, distance.exact())
+  }
+
+  @squared_gap(other).below(distance.times(distance))
+}
+
+proof fn span_gap_is_least(a: Span, b: Span, p: Ratio, q: Ratio) {
+  require a.has(p), b.has(q)
+  claim a.exact_gap(b).squared().at_most(p.minus(q).squared())
+
+  if not b.low.exact().at_most(a.high.exact()) {
+    ratio.inner_points_are_closer(p, a.high.exact(), b.low.exact(), q)
+  } else {
+    if not a.low.exact().at_most(b.high.exact()) {
+      ratio.inner_points_are_closer(q, b.high.exact(), a.low.exact(), p)
+    } else {
+      ratio.no_square_is_negative(p.minus(q))
+    }
+  }
+}
+
+// Returns a position in `a` that's as near to `b` as any.
+spec fn nearest(a: Span, b: Span) -> Ratio {
+  if not b.low.exact().at_most(a.high.exact()) { return a.high.exact() }
+  if a.low.exact().at_most(b.low.exact()) { b.low.exact() } else { a.low.exact() }
+}
+
+proof fn span_gap_is_reached(a: Span, b: Span) {
+  claim a.has(nearest(a, b)) and b.has(nearest(b, a))
+  claim nearest(a, b).minus(nearest(b, a)).squared().at_most(a.exact_gap(b).squared())
+}
+
+spec fn nearest_point(a: Block, b: Block) -> Point {
+  Point {
+    x: nearest(a.spans.left_right, b.spans.left_right),
+    y: nearest(a.spans.front_back, b.spans.front_back),
+    z: nearest(a.spans.up_down, b.spans.up_down),
+  }
+}
+
+proof fn gap_is_least(a: Block, b: Block, p: Point, q: Point) {
+  require a.has(p), b.has(q)
+  claim a.exact_squared_gap(b).at_most(squared_distance(p, q))
+
+  span_gap_is_least(a.spans.left_right, b.spans.left_right, p.x, q.x)
+  span_gap_is_least(a.spans.front_back, b.spans.front_back, p.y, q.y)
+  span_gap_is_least(a.spans.up_down, b.spans.up_down, p.z, q.z)
+}
+
+proof fn gap_is_reached(a: Block, b: Block) {
+  claim a.has(nearest_point(a, b)) and b.has(nearest_point(b, a))
+  claim squared_distance(nearest_point(a, b), nearest_point(b, a)).at_most(a.exact_squared_gap(b))
+
+  span_gap_is_reached(a.spans.left_right, b.spans.left_right)
+  span_gap_is_reached(a.spans.front_back, b.spans.front_back)
+  span_gap_is_reached(a.spans.up_down, b.spans.up_down)
+}
+
+proof fn gap_decides(a: Block, b: Block, distance: Ratio) {
+  claim come_within(a, b, distance) == not distance.squared().at_most(a.exact_squared_gap(b))
+
+  gap_is_reached(a, b)
+  prove every p: Point, q: Point {
+    if a.has(p) and b.has(q) { a.exact_squared_gap(b).at_most(squared_distance(p, q)) }
+  } by {
+    gap_is_least(a, b, p, q)
+  }
+
+  unfold come_within(a, b, distance)
+}
