@@ -1,0 +1,140 @@
+// Reads a shop sheet, and fails with a Mistake at anything that it doesn't understand.
+import ./fraction { Fraction }
+import ./lines { Clause, Line }
+import ./sheet { FaceOf, Mistake, Part, Pin, Position, Sheet }
+import ./space { Axis, PerAxis }
+
+// What any line may refer to, whether it's declared above or below.
+type Declared { movement_rates: Map<Text, Fraction>, part_names: Set<Text> }
+
+pub fn read(input: [u8]) -> Sheet {
+  all_lines = lines.split(input)
+  declared = declarations(all_lines)
+  var result = Sheet { title: none, parts: [] }
+  for line in all_lines {
+    match line.clauses[0] {
+      ["table", _, ..] => {
+        if result.title is not none { fail line.mistake("a sheet describes only one table") }
+        result.title = line.text.trim_prefix("table ")
+      }
+      ["wood", ..] => {}
+      ["part", ..] => result.parts.push(declared.part(line))
+      [_, "at", ..] | ["centered", ..] => {
+        edit part = result.parts.last() else fail line.mistake("this has to follow a `part` line")
+        for clause in line.clauses { part.pins.push(declared.pin(line, clause)) }
+      }
+      else => fail line.mistake("`{line.text}` isn't a kind of line that a sheet can have")
+    }
+  }
+
+  if result.parts.is_empty() {
+    fail Mistake { line: none, message: "the sheet lists no parts" }
+  }
+
+  result
+}
+
+fn declarations(all_lines: [Line]) -> Declared {
+  var declared = Declared { movement_rates: Map(), part_names: Set() }
+  for line in all_lines {
+    match line.clauses[0] {
+      ["wood", ..] => declared.add_wood(line)
+      ["part", name] => declared.add_part_name(line, name)
+      ["part", ..] => fail line.expected(part_form)
+      else => {}
+    }
+  }
+
+  declared
+}
+
+fn Declared.add_wood(edit self, line: Line) {
+  [["wood", name, "moves", amount, "per", width]] =
+    line.clauses else fail line.expected("wood NAME moves AMOUNT per WIDTH")
+
+  if @movement_rates.has(name) { fail line.mistake("there's already a wood named `{name}`") }
+  @movement_rates[name] =
+    line.measurement(amount).over(line.size(width)) else panic("a size is more than zero")
+}
+
+fn Declared.add_part_name(edit self, line: Line, name: Str) {
+  // Otherwise a position couldn't tell the name from a number, or from its face.
+  if name[0].is_digit() or name.has('.') {
+    fail line.mistake("a part's name can't begin with a digit or have a dot in it")
+  }
+
+  if @part_names.has(name) { fail line.mistake("there's already a part named `{name}`") }
+  @part_names.add(name)
+}
+
+fn Declared.part_name(self, line: Line, name: Str) -> Text {
+  if not @part_names.has(name) { fail line.mistake("there's no part named `{name}`") }
+  name
+}
+
+const part_form = "part NAME, WOOD, LENGTH x WIDTH x THICKNESS, grain DIRECTION, width DIRECTION"
+
+fn Declared.part(self, line: Line) -> Part {
+  [["part", name], [wood], sizes, ["grain", grain_word], ["width", width_word]] =
+    line.clauses else fail line.expected(part_form)
+
+  grain = line.axis(grain_word)
+  width_axis = line.axis(width_word)
+  if grain == width_axis { fail line.mistake("the width has to run across the grain") }
+  movement_rate =
+    @movement_rates.get(wood) else fail line.mistake("no `wood` line says how far `{wood}` moves")
+
+  cut = read_sizes(line, sizes, grain, width_axis)
+  Part { line: line.number, name, movement_rate, cut, grain, width_axis }
+}
+
+fn read_sizes(line: Line, clause: Clause, grain: Axis, width_axis: Axis) -> PerAxis<Fraction> {
+  [length, "x", width, "x", thickness] =
+    clause else fail line.expected("LENGTH x WIDTH x THICKNESS")
+  space.per_axis(axis => {
+    line.size(if axis == grain { length } else if axis == width_axis { width } else { thickness })
+  })
+}
+
+fn Declared.pin(self, line: Line, clause: Clause) -> Pin {
+  match clause {
+    ["centered", axis, "on", other] => Pin {
+      line: line.number,
+      axis: line.axis(axis),
+      rule: :centered_on(@part_name(line, other)),
+    }
+    [face_word, "at", ..] => {
+      face = line.face(face_word)
+      position = @position(line, clause[2..])
+      if position.base is some(base) and base.face.axis != face.axis {
+        fail line.mistake("a {face.name} face can't be measured from a {base.face.name} face")
+      }
+
+      Pin { line: line.number, axis: face.axis, rule: :face_at(face, position) }
+    }
+    else => fail line.mistake("expected `FACE at POSITION` or `centered DIRECTION on PART`")
+  }
+}
+
+fn Declared.position(self, line: Line, words: [Text]) -> Position {
+  match words {
+    [word] if word[0].is_digit() or word[0] == '.' => Position {
+      base: none,
+      offset: line.measurement(word),
+    }
+    [base] => Position { base: @face_of(line, base), offset: fraction.zero() }
+    [base, "+", offset] => Position { base: @face_of(line, base), offset: line.measurement(offset) }
+    [base, "-", offset] => Position {
+      base: @face_of(line, base),
+      offset: fraction.zero().minus(line.measurement(offset)),
+    }
+    else => fail line.mistake("expected a position such as `30`, `leg.top` or `leg.top - 1/4`")
+  }
+}
+
+fn Declared.face_of(self, line: Line, word: Str) -> FaceOf {
+  (name, some(face)) =
+    word.cut('.') else fail line.mistake("`{word}` isn't a part's face, such as `leg.top`")
+
+  FaceOf { part: @part_name(line, name), face: line.face(face) }
+}

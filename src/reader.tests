@@ -1,0 +1,61 @@
+import ./helpers { inches }
+
+const oak = "wood oak moves 1/4 per 12\n"
+const leg = "part leg, oak, 29 x 3 x 2 3/4, grain up-down, width front-back\n"
+
+fn refusal(input: [u8]) -> Text {
+  _ = read(input) catch mistake { return "{mistake.line else 0}: {mistake.message}" }
+  "accepted"
+}
+
+test "a part's sizes follow its grain and its width" {
+  part = read(oak + leg).parts[0]
+  expect part.cut
+    == PerAxis { left_right: inches("2-3/4"), front_back: inches("3"), up_down: inches("29") }
+  expect part.movement_rate == inches("1/48")
+}
+
+test "comments, a byte-order mark and Windows line ends are ignored" {
+  text = "\u{feff}#note\r\ntable Miller,\torder #12 # rush\r\n\r\n{leg}{oak}"
+  expect read(text).title == "Miller, order #12"
+  expect read(text).parts[0].line == 4
+}
+
+test "a position can be measured from a part that's listed later" {
+  text = "{oak}{leg}top at slab.bottom - 1 1/2\npart slab, oak, 9 x 9 x 1, grain left-right, width front-back"
+  expect read(text).parts[0].pins[0].rule is :face_at(:top, position)
+    and position.base == FaceOf { part: "slab", face: :bottom }
+    and "{position.offset}" == "-1-1/2"
+}
+
+table BadLine  | text: Str                | message: Str {
+  unknown      | "prat leg"               | "`prat leg` isn't a kind of line that a sheet can have"
+  same_part    | leg                      | "there's already a part named `leg`"
+  same_wood    | oak                      | "there's already a wood named `oak`"
+  no_rate      | "wood ash"               | "expected `wood NAME moves AMOUNT per WIDTH`"
+  zero_width   | "wood ash moves 1 per 0" | "`0` has to be more than zero"
+  dotted_name  | "part a.b"               | "a part's name can't begin with a digit or have a dot in it"
+  unknown_wood | "part a, ash, 1 x 1 x 1, grain up-down, width left-right" | "no `wood` line says how far `ash` moves"
+  no_size      | "part a, oak, 1 x 0 x 1, grain up-down, width left-right" | "`0` has to be more than zero"
+  two_sizes    | "part a, oak, 1 x 1, grain up-down, width left-right" | "expected `LENGTH x WIDTH x THICKNESS`"
+  same_axis    | "part a, oak, 1 x 1 x 1, grain up-down, width up-down" | "the width has to run across the grain"
+  bad_number   | "top at 3/0"             | "`3/0` isn't a measurement such as 3, 3/8, 1-3/8 or 1.375"
+  bad_face     | "side at 3"              | "`side` isn't left, right, front, back, bottom or top"
+  bad_axis     | "centered up on leg"     | "`up` isn't left-right, front-back or up-down"
+  unknown_part | "top at slab.top"        | "there's no part named `slab`"
+  other_axis   | "top at leg.left"        | "a top face can't be measured from a left face"
+  extra_comma  | "top at 3,"              | "expected `FACE at POSITION` or `centered DIRECTION on PART`"
+  escape       | "table \u{1b}[2J"        | "this line has a control character in it"
+}
+
+test "a line that's wrong is refused with its number" {
+  bad = each(BadLine.all)
+  expect refusal(oak + leg + bad.text) == "3: {bad.message}"
+}
+
+test "a sheet that's wrong as a whole is refused" {
+  expect refusal(oak) == "0: the sheet lists no parts"
+  expect refusal("top at 3\n{oak}{leg}") == "1: this has to follow a `part` line"
+  expect refusal("table a\ntable b\n{oak}{leg}") == "2: a sheet describes only one table"
+  expect refusal(concat([oak, [0xff]])) == "2: this line isn't UTF-8 text"
+}
