@@ -27,3 +27,13 @@ pub data Position { base: FaceOf?, offset: Fraction }
 // One statement of where a part goes on one axis.
 pub data Pin { line: Int, axis: Axis, rule: PinRule }
 pub type PinRule = face_at(Face, Position) | centered_on(Text)
+
+// The part that this pin is measured from, if any.
+pub fn Pin.base(self) -> Str? {
+  match @rule {
+    :face_at(_, position) => (try position.base).part
+    :centered_on(part) => part
+  }
+}
+
+pub fn Part.mistake(self, message: Str) -> Mistake { Mistake { line: @line, message } }

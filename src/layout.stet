@@ -1,0 +1,112 @@
+// Works out where each part goes.
+//
+// A part with both of its faces placed on an axis fills the room between them, whatever the cut
+// list says. So a wrong cut shows up on that part, and doesn't push the rest of the table around.
+import graph
+import ./fraction { Fraction }
+import ./sheet { Mistake, Part, Position, Sheet }
+import ./space { Axis, Block, Face, PerAxis, Span }
+
+pub data Placed { part: Part, body: Block }
+
+// The parts by name, in the sheet's order.
+pub data Layout { parts: Map<Text, Placed> }
+
+// Where the parts lie along one axis, by name.
+type Spans = Map<Text, Span>
+
+pub fn place(source: Sheet) -> Layout {
+  spans = space.per_axis(axis => place_on_axis(source.parts, axis))
+  Layout {
+    parts: Map.of(source.parts, part => {
+      body = Block { spans: space.per_axis(axis => spans.on(axis)[part.name]) }
+      (part.name, Placed { part, body })
+    }),
+  }
+}
+
+fn place_on_axis(parts: [Part], axis: Axis) -> Spans {
+  var spans = Spans()
+  for index in placing_order(parts, axis) {
+    spans[parts[index].name] = span_of(parts[index], axis, spans)
+  }
+
+  spans
+}
+
+// Returns the parts' indexes, each after those of the parts that it's measured from.
+fn placing_order(parts: [Part], axis: Axis) -> List<u32> {
+  var indexes = Map<Text, Int>()
+  for index, part in parts { indexes[part.name] = index }
+  needs = graph.Graph.of(parts, (edges, part) => {
+    for pin in part.pins {
+      if pin.axis == axis and pin.base() is some(name) { edges.add(indexes[name]) }
+    }
+  })
+
+  needs.reverse_toposort() catch cycle {
+    first = parts[cycle.nodes[0]]
+    names = cycle.nodes.map(index => parts[index].name).join(" from ")
+    fail Mistake {
+      line: first.line,
+      message: "the {axis.word} positions are measured in a circle: {names} from {first.name}",
+    }
+  }
+}
+
+// `placed` has every part that this one is measured from.
+fn span_of(part: Part, axis: Axis, placed: Spans) -> Span {
+  size = part.cut.on(axis)
+  pins = part.pins.filter(pin => pin.axis == axis)
+  for pin in pins {
+    :centered_on(other) = pin.rule else continue
+    if pins.size > 1 {
+      fail Mistake {
+        line: pin.line,
+        message: "{part.name} is centered {axis.word}, so nothing else can place it that way",
+      }
+    }
+
+    return space.centered(placed[other].middle(), size)
+  }
+
+  match (face_position(part, axis.low, placed), face_position(part, axis.high, placed)) {
+    (some(low), some(high)) => {
+      if high.at_most(low) {
+        fail part.mistake(
+          "{part.name} has no room between its {axis.low.name} at {low} and its {axis.high.name} at {high}"
+        )
+      }
+
+      Span { low, high }
+    }
+    (some(low), none) => Span { low, high: low.plus(size) }
+    (none, some(high)) => Span { low: high.minus(size), high }
+    (none, none) => fail part.mistake("nothing says where {part.name} goes {axis.word}")
+  }
+}
+
+// A face may be placed more than once, if it's to the same position.
+fn face_position(part: Part, face: Face, placed: Spans) -> Fraction? {
+  var found: Fraction? = none
+  for pin in part.pins {
+    :face_at(pinned, position) = pin.rule else continue
+    if pinned != face { continue }
+    at = resolve(position, placed)
+    if found is some(earlier) and earlier != at {
+      fail Mistake {
+        line: pin.line,
+        message: "this puts the {face.name} of {part.name} at {at}, but it's already at {earlier}",
+      }
+    }
+
+    found = at
+  }
+
+  found
+}
+
+fn resolve(position: Position, placed: Spans) -> Fraction {
+  base = position.base else return position.offset
+  placed[base.part].end(base.face).plus(position.offset)
+}

@@ -1,0 +1,52 @@
+import ./reader
+
+const slab = """
+  wood oak moves 1/4 per 12
+  part slab, oak, 60 x 30 x 1, grain left-right, width front-back
+    left at 0, front at 0, top at 30
+  part leg, oak, 28 x 3 x 3, grain up-down, width left-right
+
+  """
+
+fn leg_with(pins: Str) -> Text {
+  placed = place(reader.read(slab + pins)) catch mistake {
+    return "{mistake.line else 0}: {mistake.message}"
+  }
+
+  body = placed.parts["leg"].body
+  Axis.all.map(axis => "{body.on(axis).low}..{body.on(axis).high}").join(" ")
+}
+
+test "one face or the middle places a part, and its cut gives the rest" {
+  expect leg_with("right at slab.right - 1/3, centered front-back on slab, bottom at 0")
+    == "56-2/3..59-2/3 13-1/2..16-1/2 0..28"
+}
+
+test "two faces give a part's size, whatever its cut" {
+  expect leg_with("left at 0, front at 0, bottom at 0, top at slab.bottom") == "0..3 0..3 0..29"
+}
+
+test "a face can be placed twice only if both agree" {
+  expect leg_with("left at 0, front at 0, top at 29\ntop at slab.bottom") == "0..3 0..3 1..29"
+  expect leg_with("left at 0, front at 0, top at 28\ntop at slab.bottom")
+    == "6: this puts the top of leg at 29, but it's already at 28"
+}
+
+test "a part that can't be placed is refused" {
+  expect leg_with("left at 0, front at 0") == "4: nothing says where leg goes up-down"
+  expect leg_with("left at 5, right at 5")
+    == "4: leg has no room between its left at 5 and its right at 5"
+  expect leg_with("left at 5\ncentered left-right on slab")
+    == "6: leg is centered left-right, so nothing else can place it that way"
+  expect leg_with("left at leg.right")
+    == "4: the left-right positions are measured in a circle: leg from leg"
+}
+
+test "parts can be measured from each other on different axes, but not on one" {
+  other = "part foot, oak, 9 x 3 x 1, grain front-back, width left-right\n"
+  expect leg_with(
+    "left at 7, front at 0, bottom at foot.top\n{other}left at leg.left, front at 0, bottom at 0"
+  ) == "7..10 0..3 1..29"
+  expect leg_with("left at foot.left\n{other}left at leg.left")
+    == "4: the left-right positions are measured in a circle: leg from foot from leg"
+}
