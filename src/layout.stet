@@ -4,25 +4,58 @@
 // list says. So a wrong cut shows up on that part, and doesn't push the rest of the table around.
 import graph
 import ./fraction { Fraction }
-import ./sheet { Mistake, Part, Position, Sheet }
+import ./sheet { Mistake, Part, Position, Sheet, Tenon }
 import ./space { Axis, Block, Face, PerAxis, Span }
 
+// The body runs from shoulder to shoulder, and leaves out the tenons.
 pub data Placed { part: Part, body: Block }
 
+// A tenon of the part named `part`, with the room that it takes up.
+pub data Joint { part: Text, tenon: Tenon, tongue: Block }
+
 // The parts by name, in the sheet's order.
-pub data Layout { parts: Map<Text, Placed> }
+pub data Layout { parts: Map<Text, Placed>, joints: List<Joint> }
 
 // Where the parts lie along one axis, by name.
 type Spans = Map<Text, Span>
 
 pub fn place(source: Sheet) -> Layout {
   spans = space.per_axis(axis => place_on_axis(source.parts, axis))
-  Layout {
-    parts: Map.of(source.parts, part => {
-      body = Block { spans: space.per_axis(axis => spans.on(axis)[part.name]) }
-      (part.name, Placed { part, body })
-    }),
+  var result = Layout { parts: Map(), joints: [] }
+  for part in source.parts {
+    body = Block { spans: space.per_axis(axis => spans.on(axis)[part.name]) }
+    result.parts[part.name] = Placed { part, body }
+    for tenon in part.tenons {
+      tongue = Block { spans: space.per_axis(axis => tongue_span(tenon, axis, body.on(axis))) }
+      result.joints.push(Joint { part: part.name, tenon, tongue })
+    }
   }
+
+  result
+}
+
+fn tongue_span(tenon: Tenon, axis: Axis, body: Span) -> Span {
+  size = tenon.size.on(axis)
+  if axis == tenon.end.axis {
+    shoulder = body.end(tenon.end)
+    return space.between(shoulder, tenon.end.outward(shoulder, size))
+  }
+
+  span = if tenon.insets.first_where(inset => inset.from.axis == axis) is some(inset) {
+    edge = inset.from.inward(body.end(inset.from), inset.distance)
+    space.between(edge, inset.from.inward(edge, size))
+  } else {
+    space.centered(body.middle(), size)
+  }
+
+  if not body.covers(span) {
+    fail Mistake {
+      line: tenon.line,
+      message: "the tenon doesn't fit {axis.word} on its part, which is {body.size()} that way",
+    }
+  }
+
+  span
 }
 
 fn place_on_axis(parts: [Part], axis: Axis) -> Spans {
@@ -56,7 +89,6 @@ fn placing_order(parts: [Part], axis: Axis) -> List<u32> {
 
 // `placed` has every part that this one is measured from.
 fn span_of(part: Part, axis: Axis, placed: Spans) -> Span {
-  size = part.cut.on(axis)
   pins = part.pins.filter(pin => pin.axis == axis)
   for pin in pins {
     :centered_on(other) = pin.rule else continue
@@ -67,7 +99,7 @@ fn span_of(part: Part, axis: Axis, placed: Spans) -> Span {
       }
     }
 
-    return space.centered(placed[other].middle(), size)
+    return space.centered(placed[other].middle(), body_size(part, axis))
   }
 
   match (face_position(part, axis.low, placed), face_position(part, axis.high, placed)) {
@@ -80,10 +112,20 @@ fn span_of(part: Part, axis: Axis, placed: Spans) -> Span {
 
       Span { low, high }
     }
-    (some(low), none) => Span { low, high: low.plus(size) }
-    (none, some(high)) => Span { low: high.minus(size), high }
+    (some(low), none) => Span { low, high: low.plus(body_size(part, axis)) }
+    (none, some(high)) => Span { low: high.minus(body_size(part, axis)), high }
     (none, none) => fail part.mistake("nothing says where {part.name} goes {axis.word}")
   }
+}
+
+// What the cut list leaves between the shoulders.
+fn body_size(part: Part, axis: Axis) -> Fraction {
+  tenons = part.reach(axis.low).plus(part.reach(axis.high))
+  if part.cut.on(axis).at_most(tenons) {
+    fail part.mistake("{part.name} is cut no longer than its tenon, and its other end isn't placed")
+  }
+
+  part.cut.on(axis).minus(tenons)
 }
 
 // A face may be placed more than once, if it's to the same position.

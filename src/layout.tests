@@ -13,8 +13,11 @@ fn leg_with(pins: Str) -> Text {
     return "{mistake.line else 0}: {mistake.message}"
   }
 
-  body = placed.parts["leg"].body
-  Axis.all.map(axis => "{body.on(axis).low}..{body.on(axis).high}").join(" ")
+  extent(placed.parts["leg"].body)
+}
+
+fn extent(block: Block) -> Text {
+  Axis.all.map(axis => "{block.on(axis).low}..{block.on(axis).high}").join(" ")
 }
 
 test "one face or the middle places a part, and its cut gives the rest" {
@@ -49,4 +52,33 @@ test "parts can be measured from each other on different axes, but not on one" {
   ) == "7..10 0..3 1..29"
   expect leg_with("left at foot.left\n{other}left at leg.left")
     == "4: the left-right positions are measured in a circle: leg from foot from leg"
+}
+
+const upright = "left at 10, front at 20\ntenon top into slab, 1/2 x 2 x 1, socket 5/8"
+
+fn tongue_with(more: Str) -> Text {
+  placed = place(reader.read(slab + upright + more)) catch mistake { return mistake.message }
+  extent(placed.joints[0].tongue)
+}
+
+test "a tenon puts its shoulder against the host, and uses up some of the cut" {
+  expect leg_with(upright) == "10..13 20..23 1-1/2..29"
+  expect leg_with("{upright}\ntenon top into slab, 3/4 x 1 x 1, socket 1")
+    == "10..13 20..23 1-3/4..29"
+  expect leg_with("{upright}\nbottom at 0") == "10..13 20..23 0..29"
+}
+
+test "a tenon is centered unless it's measured from a side" {
+  expect tongue_with("") == "10-1/2..12-1/2 21..22 29..29-1/2"
+  expect tongue_with(", 1/4 from left, 0 from back") == "10-1/4..12-1/4 22..23 29..29-1/2"
+}
+
+test "a tenon that can't be cut is refused" {
+  expect tongue_with(", 1-1/16 from right")
+    == "the tenon doesn't fit left-right on its part, which is 3 that way"
+  expect tongue_with(", 0 from left, 1 from right")
+    == "the tenon's left-right position is given twice"
+  expect tongue_with(", 0 from top") == "a tenon is measured from a side, not from an end"
+  expect tongue_with("\ntenon top into slab, 28 x 1 x 1, socket through")
+    == "leg is cut no longer than its tenon, and its other end isn't placed"
 }

@@ -1,7 +1,7 @@
 // Reads a shop sheet, and fails with a Mistake at anything that it doesn't understand.
 import ./fraction { Fraction }
 import ./lines { Clause, Line }
-import ./sheet { FaceOf, Mistake, Part, Pin, Position, Sheet }
+import ./sheet { FaceOf, Inset, Mistake, Part, Pin, Position, Sheet, SocketDepth, Tenon }
 import ./space { Axis, PerAxis }
 
 // What any line may refer to, whether it's declared above or below.
@@ -19,6 +19,10 @@ pub fn read(input: [u8]) -> Sheet {
       }
       ["wood", ..] => {}
       ["part", ..] => result.parts.push(declared.part(line))
+      ["tenon", ..] => {
+        edit part = result.parts.last() else fail line.mistake("this has to follow a `part` line")
+        part.add_tenon(declared.tenon(line, part))
+      }
       [_, "at", ..] | ["centered", ..] => {
         edit part = result.parts.last() else fail line.mistake("this has to follow a `part` line")
         for clause in line.clauses { part.pins.push(declared.pin(line, clause)) }
@@ -137,4 +141,50 @@ fn Declared.face_of(self, line: Line, word: Str) -> FaceOf {
     word.cut('.') else fail line.mistake("`{word}` isn't a part's face, such as `leg.top`")
 
   FaceOf { part: @part_name(line, name), face: line.face(face) }
+}
+
+const tenon_form = "tenon END into PART, LENGTH x WIDTH x THICKNESS, socket DEPTH"
+
+fn Declared.tenon(self, line: Line, part: Part) -> Tenon {
+  [["tenon", end_word, "into", host], sizes, ["socket", depth], ..] =
+    line.clauses else fail line.expected(tenon_form)
+
+  end = line.face(end_word)
+  if end.axis != part.grain {
+    fail line.mistake(
+      "a tenon goes on an end of {part.name}, which is its {part.grain.low.name} or its {part.grain.high.name}"
+    )
+  }
+
+  if host == part.name { fail line.mistake("{host} can't be joined to itself") }
+  var tenon = Tenon {
+    line: line.number,
+    end,
+    host: @part_name(line, host),
+    size: read_sizes(line, sizes, part.grain, part.width_axis),
+    socket: if depth == "through" { :through } else { :blind(line.size(depth)) },
+  }
+
+  for clause in line.clauses[3..] {
+    [distance, "from", face] = clause else fail line.expected("DISTANCE from FACE")
+    add_inset(edit tenon, line, Inset {
+      distance: line.measurement(distance),
+      from: line.face(face),
+    })
+  }
+
+  tenon
+}
+
+fn add_inset(edit tenon: Tenon, line: Line, inset: Inset) {
+  axis = inset.from.axis
+  if axis == tenon.end.axis {
+    fail line.mistake("a tenon is measured from a side, not from an end")
+  }
+
+  if tenon.insets.any(other => other.from.axis == axis) {
+    fail line.mistake("the tenon's {axis.word} position is given twice")
+  }
+
+  tenon.insets.push(inset)
 }

@@ -28,24 +28,28 @@ test "a position can be measured from a part that's listed later" {
     and "{position.offset}" == "-1-1/2"
 }
 
-table BadLine  | text: Str                | message: Str {
-  unknown      | "prat leg"               | "`prat leg` isn't a kind of line that a sheet can have"
-  same_part    | leg                      | "there's already a part named `leg`"
-  same_wood    | oak                      | "there's already a wood named `oak`"
-  no_rate      | "wood ash"               | "expected `wood NAME moves AMOUNT per WIDTH`"
-  zero_width   | "wood ash moves 1 per 0" | "`0` has to be more than zero"
-  dotted_name  | "part a.b"               | "a part's name can't begin with a digit or have a dot in it"
-  unknown_wood | "part a, ash, 1 x 1 x 1, grain up-down, width left-right" | "no `wood` line says how far `ash` moves"
-  no_size      | "part a, oak, 1 x 0 x 1, grain up-down, width left-right" | "`0` has to be more than zero"
-  two_sizes    | "part a, oak, 1 x 1, grain up-down, width left-right" | "expected `LENGTH x WIDTH x THICKNESS`"
-  same_axis    | "part a, oak, 1 x 1 x 1, grain up-down, width up-down" | "the width has to run across the grain"
-  bad_number   | "top at 3/0"             | "`3/0` isn't a measurement such as 3, 3/8, 1-3/8 or 1.375"
-  bad_face     | "side at 3"              | "`side` isn't left, right, front, back, bottom or top"
-  bad_axis     | "centered up on leg"     | "`up` isn't left-right, front-back or up-down"
-  unknown_part | "top at slab.top"        | "there's no part named `slab`"
-  other_axis   | "top at leg.left"        | "a top face can't be measured from a left face"
-  extra_comma  | "top at 3,"              | "expected `FACE at POSITION` or `centered DIRECTION on PART`"
-  escape       | "table \u{1b}[2J"        | "this line has a control character in it"
+table BadLine   | text: Str                                  | message: Str {
+  unknown       | "prat leg"                                 | "`prat leg` isn't a kind of line that a sheet can have"
+  same_part     | leg                                        | "there's already a part named `leg`"
+  same_wood     | oak                                        | "there's already a wood named `oak`"
+  no_rate       | "wood ash"                                 | "expected `wood NAME moves AMOUNT per WIDTH`"
+  zero_width    | "wood ash moves 1 per 0"                   | "`0` has to be more than zero"
+  dotted_name   | "part a.b"                                 | "a part's name can't begin with a digit or have a dot in it"
+  unknown_wood  | "part a, ash, 1 x 1 x 1, grain up-down, width left-right" | "no `wood` line says how far `ash` moves"
+  no_size       | "part a, oak, 1 x 0 x 1, grain up-down, width left-right" | "`0` has to be more than zero"
+  two_sizes     | "part a, oak, 1 x 1, grain up-down, width left-right" | "expected `LENGTH x WIDTH x THICKNESS`"
+  same_axis     | "part a, oak, 1 x 1 x 1, grain up-down, width up-down" | "the width has to run across the grain"
+  bad_number    | "top at 3/0"                               | "`3/0` isn't a measurement such as 3, 3/8, 1-3/8 or 1.375"
+  bad_face      | "side at 3"                                | "`side` isn't left, right, front, back, bottom or top"
+  bad_axis      | "centered up on leg"                       | "`up` isn't left-right, front-back or up-down"
+  unknown_part  | "top at slab.top"                          | "there's no part named `slab`"
+  other_axis    | "top at leg.left"                          | "a top face can't be measured from a left face"
+  extra_comma   | "top at 3,"                                | "expected `FACE at POSITION` or `centered DIRECTION on PART`"
+  tenon_on_side | "tenon left into leg, 1 x 1 x 1, socket 1" | "a tenon goes on an end of leg, which is its bottom or its top"
+  own_host      | "tenon top into leg, 1 x 1 x 1, socket 1"  | "leg can't be joined to itself"
+  unknown_host  | "tenon top into slab, 1 x 1 x 1, socket 1" | "there's no part named `slab`"
+  no_socket     | "tenon top into slab, 1 x 1 x 1"           | "expected `{tenon_form}`"
+  escape        | "table \u{1b}[2J"                          | "this line has a control character in it"
 }
 
 test "a line that's wrong is refused with its number" {

@@ -17,6 +17,7 @@ pub data Part {
   grain: Axis,
   width_axis: Axis,
   pins: List<Pin> = [],
+  tenons: List<Tenon> = [],
 }
 
 pub data FaceOf { part: Text, face: Face }
@@ -37,3 +38,37 @@ pub fn Pin.base(self) -> Str? {
 }
 
 pub fn Part.mistake(self, message: Str) -> Mistake { Mistake { line: @line, message } }
+
+// A tongue on one end of a part, with the socket that's cut for it in `host`.
+pub data Tenon {
+  line: Int,
+  end: Face,
+  host: Text,
+  size: PerAxis<Fraction>,
+  socket: SocketDepth,
+  // On an axis with no inset, the tenon is centered.
+  insets: List<Inset> = [],
+}
+
+pub type SocketDepth = blind(Fraction) | through
+pub data Inset { distance: Fraction, from: Face }
+
+pub fn Tenon.length(self) -> Fraction { @size.on(@end.axis) }
+
+// How far the part reaches past this face: the length of its longest tenon there, or zero.
+pub fn Part.reach(self, face: Face) -> Fraction {
+  var longest = fraction.zero()
+  for tenon in @tenons {
+    if tenon.end == face { longest = fraction.larger(longest, tenon.length()) }
+  }
+
+  longest
+}
+
+// A tenon also places its end of the part, since its shoulder sits against the host.
+pub fn Part.add_tenon(edit self, take tenon: Tenon) {
+  host_face = FaceOf { part: tenon.host, face: tenon.end.opposite() }
+  shoulder = Position { base: host_face, offset: fraction.zero() }
+  @pins.push(Pin { line: tenon.line, axis: tenon.end.axis, rule: :face_at(tenon.end, shoulder) })
+  @tenons.push(tenon)
+}

@@ -26,6 +26,10 @@ pub fn Face.outward(self, position: Fraction, distance: Fraction) -> Fraction {
   if @is_high { position.plus(distance) } else { position.minus(distance) }
 }
 
+pub fn Face.inward(self, position: Fraction, distance: Fraction) -> Fraction {
+  @opposite().outward(position, distance)
+}
+
 pub data PerAxis<T> { left_right: T, front_back: T, up_down: T }
 
 pub fn per_axis<T, E>(make: fn(Axis) -> T fails E) -> PerAxis<T> {
