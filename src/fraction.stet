@@ -106,6 +106,9 @@ pub fn Fraction.below(self, other: Fraction) -> Bool { not other.at_most(self) }
 pub fn Fraction.is_zero(self) -> Bool { @numerator.is_zero() }
 
 pub fn larger(a: Fraction, b: Fraction) -> Fraction {
+  claim result == a or result == b
+  claim a.exact().at_most(result.exact()) and b.exact().at_most(result.exact())
+
   if a.at_most(b) { b } else { a }
 }
 

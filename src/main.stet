@@ -1,21 +1,24 @@
-// joinery [SHEET]
+// joinery [--positions] [SHEET]
 import cli
 import io
 import system
-import ./layout
 import ./page
-import ./reader
+import ./report
 import ./sheet { Mistake }
 
-// Places the parts on a table's shop sheet, and lists where they lie.
-data Options { file: cli.File? }
+// Checks the joinery on a table's shop sheet, and prints a page of corrections.
+data Options {
+  file: cli.File?,  // the shop sheet, or standard input if it's left out
+  positions: Bool,  // also list where each part was placed
+}
 
 Options is cli.Cli { file as "SHEET" }
 
-table Exit    | code: u8 {
-  passed      | 0
-  not_checked | 2
-  output_lost | 3
+table Exit          | code: u8 {
+  passed            | 0
+  needs_corrections | 1
+  not_checked       | 2
+  output_lost       | 3
 }
 
 fn report_error(exit: Exit, message: Str) -> u8 {
@@ -33,10 +36,12 @@ fn main() -> u8 {
     return report_error(:not_checked, "{e}")
   }
 
-  placed = layout.place(reader.read(input)) catch mistake { return report_mistake(mistake) }
-  io.write_stdout(page.positions(placed)) catch e {
+  findings = report.check(input) catch mistake { return report_mistake(mistake) }
+  var output = page.corrections(findings)
+  if options.positions { output += "\n" + page.positions(findings.layout) }
+  io.write_stdout(output) catch e {
     return report_error(:output_lost, "the page is incomplete: {e}")
   }
 
-  Exit.passed.code
+  if findings.correction_count() == 0 { Exit.passed.code } else { Exit.needs_corrections.code }
 }

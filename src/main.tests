@@ -1,5 +1,6 @@
 // These tests run the real main on a simulated machine.
 import server/scenarios { CommandResult, run_command }
+import ./helpers { miller_with }
 
 const slab = """
   wood oak moves 1/4 per 12
@@ -13,13 +14,18 @@ fn with_tool(scene: fn()) {
 
 test "the positions are listed, from a file or standard input" with scenarios {
   expected = """
+    Untitled table
+    No corrections. Checked 1 part and 0 tenons.
+
+    Lengths taken as listed, since the sheet doesn't place both ends: slab.
+
     part  left to right  front to back  bottom to top
     slab  0 to 60        0 to 30        29-1/8 to 30
 
     """
   with_tool(() => {
-    expect run_command("slab.txt") == CommandResult { stdout: expected }
-    expect run_command("", input: slab) == CommandResult { stdout: expected }
+    expect run_command("--positions slab.txt") == CommandResult { stdout: expected }
+    expect run_command("--positions", input: slab) == CommandResult { stdout: expected }
   })
 }
 
@@ -31,5 +37,25 @@ test "a sheet that can't be read or understood exits with 2 and prints no page" 
       == CommandResult { exit_code: 2, stderr: "joinery: the sheet lists no parts\n" }
     expect run_command("", input: "{slab}\nleft at leg.left")
       == CommandResult { exit_code: 2, stderr: "joinery: line 4: there's no part named `leg`\n" }
+  })
+}
+
+test "corrections are numbered on the page, and exit with 1" with scenarios {
+  expected = """
+    Miller dining table, order #1042
+    1 correction. Checked 9 parts and 8 tenons.
+    All measurements are in inches.
+
+    CUT LIST
+
+     1. Line 21: front-apron, at 54-1/2, is 2-1/2 too short. It has to fill
+        54-1/2, plus 1-1/4 for its left tenon, plus 1-1/4 for its right
+        tenon.
+        Fix: Cut it 57 long.
+
+    """
+  input = miller_with("front-apron, cherry, 57", "front-apron, cherry, 54-1/2")
+  with_tool(() => {
+    expect run_command("", input: input) == CommandResult { exit_code: 1, stdout: expected }
   })
 }

@@ -1,7 +1,47 @@
-// Words the results as a plain page.
+// Lays a report out as a plain page.
 import unicode
+import unicode/wrapping
 import ./layout { Layout }
+import ./report { Report }
 import ./space { Axis }
+
+const page_width = 72
+
+pub fn corrections(findings: Report) -> Text {
+  count = findings.correction_count()
+  verdict = if count == 0 { "No corrections" } else { count.with_noun("correction", "corrections") }
+  parts = findings.layout.parts.size.with_noun("part", "parts")
+  tenons = findings.layout.joints.size.with_noun("tenon", "tenons")
+  var page = paragraph("", findings.title else "Untitled table")
+  page += paragraph("", "{verdict}. Checked {parts} and {tenons}.")
+  if count > 0 { page += "All measurements are in inches.\n" }
+
+  var number = 0
+  for section in findings.sections {
+    if section.corrections.is_empty() { continue }
+    page += "\n{section.heading.upper_ascii()}\n"
+    for correction in section.corrections {
+      number += 1
+      label = "{number}. ".pad_start(4)
+      page += "\n" + paragraph(label, "Line {correction.line}: {correction.fault}")
+      page += paragraph(" ".repeat(label.size) + "Fix: ", correction.fix)
+    }
+  }
+
+  if not findings.unchecked_lengths.is_empty() {
+    names = findings.unchecked_lengths.join(", ")
+    page += "\n"
+      + paragraph("", "Lengths taken as listed, since the sheet doesn't place both ends: {names}.")
+  }
+
+  page
+}
+
+// Wraps the text to the page, with its later lines indented past the label.
+fn paragraph(label: Str, text: Str) -> Text {
+  rows = wrapping.at_spaces(text, F64(page_width - label.size), word => F64(word.char_count()))
+  label + rows.join("\n" + " ".repeat(label.size)) + "\n"
+}
 
 // Lists where each part lies.
 pub fn positions(table_layout: Layout) -> Text {

@@ -84,3 +84,22 @@ pub proof fn inner_points_are_closer(a: Ratio, b: Ratio, c: Ratio, d: Ratio) {
   squares_keep_order(c.minus(b), d.minus(a))
   prove d.minus(a).squared() == a.minus(d).squared()
 }
+
+pub proof fn smaller_addends_fit(base: Ratio, a: Ratio, b: Ratio, total: Ratio) {
+  require whole(0).at_most(a), whole(0).at_most(b), total.equals(base.plus(a).plus(b))
+  claim base.at_most(total)
+  claim every x: Ratio {
+    if x.at_most(a) or x.at_most(b) { base.plus(x).at_most(total) }
+  } by {
+    prove base.plus(a).at_most(base.plus(a).plus(b))
+    prove base.plus(b).at_most(base.plus(a).plus(b))
+    prove base.at_most(base)
+  }
+
+  claim every x: Ratio, y: Ratio {
+    if x.at_most(a) and y.at_most(b) { base.plus(x).plus(y).at_most(total) }
+  } by {
+    prove base.at_most(base)
+    prove base.plus(a).plus(b).at_most(total)
+  }
+}

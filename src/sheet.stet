@@ -1,5 +1,6 @@
 // What a shop sheet says, before anything is placed. Parts refer to each other by name.
 import ./fraction { Fraction }
+import ./ratio
 import ./space { Axis, Face, PerAxis }
 
 // Something that keeps the sheet from being checked. It has no line if something is missing.
@@ -37,6 +38,10 @@ pub fn Pin.base(self) -> Str? {
   }
 }
 
+pub fn Part.is_pinned(self, face: Face) -> Bool {
+  @pins.any(pin => pin.rule is :face_at(pinned, _) and pinned == face)
+}
+
 pub fn Part.mistake(self, message: Str) -> Mistake { Mistake { line: @line, message } }
 
 // A tongue on one end of a part, with the socket that's cut for it in `host`.
@@ -57,8 +62,18 @@ pub fn Tenon.length(self) -> Fraction { @size.on(@end.axis) }
 
 // How far the part reaches past this face: the length of its longest tenon there, or zero.
 pub fn Part.reach(self, face: Face) -> Fraction {
+  claim ratio.whole(0).at_most(result.exact())
+  claim every tenon in @tenons {
+    if tenon.end == face { tenon.length().exact().at_most(result.exact()) }
+  }
+
   var longest = fraction.zero()
-  for tenon in @tenons {
+  for index, tenon in @tenons {
+    invariant ratio.whole(0).at_most(longest.exact())
+    invariant every seen in @tenons[..index] {
+      if seen.end == face { seen.length().exact().at_most(longest.exact()) }
+    }
+
     if tenon.end == face { longest = fraction.larger(longest, tenon.length()) }
   }
 

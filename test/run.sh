@@ -24,7 +24,7 @@ wood oak moves 1/4 per 12
 part slab, oak, 60 x 30 x 7/8, grain left-right, width front-back
   left at 0, front at 0, top at 30
 SHEET
-expect_exit 0 "$PROGRAM" slab.txt
+expect_exit 0 "$PROGRAM" --positions slab.txt
 expect_text out '29-1/8 to 30'
 
 expect_exit 2 "$PROGRAM" missing

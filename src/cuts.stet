@@ -1,0 +1,82 @@
+// Compares the cut list with the room that each part has to fill.
+import ./fraction { Fraction }
+import ./layout { Layout, Placed }
+import ./ratio { Ratio }
+import ./space { Axis }
+
+pub data WrongCut { placed: Placed, axis: Axis, needed: Fraction }
+
+spec fn exact_span(placed: Placed, axis: Axis) -> Ratio {
+  placed.body.on(axis).high.exact().minus(placed.body.on(axis).low.exact())
+}
+
+// Whether the cut reaches from shoulder to shoulder, with any one tenon, and with any two that are
+// at opposite ends.
+spec fn is_long_enough(placed: Placed, axis: Axis) -> Bool {
+  cut = placed.part.cut.on(axis).exact()
+  span = exact_span(placed, axis)
+  span.at_most(cut)
+    and every tenon in placed.part.tenons {
+      if tenon.end.axis == axis { span.plus(tenon.length().exact()).at_most(cut) }
+    }
+    and every first in placed.part.tenons, second in placed.part.tenons {
+      if first.end == axis.low and second.end == axis.high {
+        span.plus(first.length().exact()).plus(second.length().exact()).at_most(cut)
+      }
+    }
+}
+
+fn needed_size(placed: Placed, axis: Axis) -> Fraction {
+  claim result.equals(
+    exact_span(placed, axis)
+      .plus(placed.part.reach(axis.low).exact())
+      .plus(placed.part.reach(axis.high).exact())
+  )
+
+  placed.body.on(axis).size().plus(placed.part.reach(axis.low)).plus(placed.part.reach(axis.high))
+}
+
+// A cut that's too long is wrong too, since the part wouldn't go between its neighbors.
+fn wrong_cut(placed: Placed, axis: Axis) -> WrongCut? {
+  claim if result is some(wrong) {
+    wrong.placed == placed and wrong.axis == axis
+  } else {
+    is_long_enough(placed, axis)
+  }
+
+  needed = needed_size(placed, axis)
+  proof ratio.smaller_addends_fit(
+    exact_span(placed, axis),
+    placed.part.reach(axis.low).exact(),
+    placed.part.reach(axis.high).exact(),
+    needed.exact(),
+  )
+  if placed.part.cut.on(axis) == needed { return none }
+  WrongCut { placed, axis, needed }
+}
+
+pub fn wrong_cuts(table_layout: Layout) -> List<WrongCut> {
+  claim every _, placed in table_layout.parts {
+    every axis: Axis {
+      is_long_enough(placed, axis)
+        or any wrong in result { wrong.placed == placed and wrong.axis == axis }
+    }
+  }
+
+  var found = List<WrongCut>()
+  for _, placed in table_layout.parts {
+    for axis in Axis.all {
+      if wrong_cut(placed, axis) is some(wrong) { found.push(wrong) }
+    }
+  }
+
+  found
+}
+
+// Nothing on the sheet says how long these should be, so their cut lengths can't be wrong.
+pub fn unchecked_lengths(table_layout: Layout) -> List<Text> {
+  table_layout.parts.filter_map((name, placed) => {
+    part = placed.part
+    if part.is_pinned(part.grain.low) and part.is_pinned(part.grain.high) { none } else { name }
+  })
+}
