@@ -1,4 +1,4 @@
-import ./helpers { changed, corrections, miller, miller_with }
+import ./helpers { changed, corrections, in_shop, miller, miller_with }
 
 test "a table that's cut right needs no corrections" { expect corrections(miller()).is_empty() }
 
@@ -52,5 +52,5 @@ test "a rail needs its longest tenon at each end" (
       tenon left into a, {other_left}/16 x 1 x 1/2, socket 1, 1 from bottom
       tenon right into b, {right}/16 x 1 x 1/2, socket 1
     """
-  expect corrections(text).size == if cut == needed { 0 } else { 1 }
+  expect corrections(in_shop(text)).size == if cut == needed { 0 } else { 1 }
 }

@@ -22,3 +22,8 @@ pub fn corrections(text: Str) -> List<Text> {
     section.corrections.map(correction => "{correction.fault} {correction.fix}")
   })
 }
+
+// Adds the shop's settings at the end, where they don't change any line's number.
+pub fn in_shop(text: Str) -> Text {
+  "{text}\nshop minimum wood 1/4\nshop socket clearance 1/16\n"
+}

@@ -1,3 +1,4 @@
+import ./helpers { in_shop }
 import ./reader
 
 const slab = """
@@ -9,7 +10,7 @@ const slab = """
   """
 
 fn leg_with(pins: Str) -> Text {
-  placed = place(reader.read(slab + pins)) catch mistake {
+  placed = place(reader.read(in_shop(slab + pins))) catch mistake {
     return "{mistake.line else 0}: {mistake.message}"
   }
 
@@ -57,7 +58,10 @@ test "parts can be measured from each other on different axes, but not on one" {
 const upright = "left at 10, front at 20\ntenon top into slab, 1/2 x 2 x 1, socket 5/8"
 
 fn tongue_with(more: Str) -> Text {
-  placed = place(reader.read(slab + upright + more)) catch mistake { return mistake.message }
+  placed = place(reader.read(in_shop(slab + upright + more))) catch mistake {
+    return mistake.message
+  }
+
   extent(placed.joints[0].tongue)
 }
 

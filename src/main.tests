@@ -1,6 +1,6 @@
 // These tests run the real main on a simulated machine.
 import server/scenarios { CommandResult, run_command }
-import ./helpers { miller_with }
+import ./helpers { in_shop, miller_with }
 
 const slab = """
   wood oak moves 1/4 per 12
@@ -9,7 +9,7 @@ const slab = """
   """
 
 fn with_tool(scene: fn()) {
-  scenarios.run(main, autostart: false, files: [("slab.txt", slab)], scene)
+  scenarios.run(main, autostart: false, files: [("slab.txt", in_shop(slab))], scene)
 }
 
 test "the positions are listed, from a file or standard input" with scenarios {
@@ -25,7 +25,7 @@ test "the positions are listed, from a file or standard input" with scenarios {
     """
   with_tool(() => {
     expect run_command("--positions slab.txt") == CommandResult { stdout: expected }
-    expect run_command("--positions", input: slab) == CommandResult { stdout: expected }
+    expect run_command("--positions", input: in_shop(slab)) == CommandResult { stdout: expected }
   })
 }
 
@@ -33,9 +33,9 @@ test "a sheet that can't be read or understood exits with 2 and prints no page" 
   with_tool(() => {
     expect run_command("x")
       == CommandResult { exit_code: 2, stderr: "joinery: \"x\": no such file or folder\n" }
-    expect run_command("", input: "")
+    expect run_command("", input: in_shop(""))
       == CommandResult { exit_code: 2, stderr: "joinery: the sheet lists no parts\n" }
-    expect run_command("", input: "{slab}\nleft at leg.left")
+    expect run_command("", input: in_shop("{slab}\nleft at leg.left"))
       == CommandResult { exit_code: 2, stderr: "joinery: line 4: there's no part named `leg`\n" }
   })
 }
@@ -48,10 +48,12 @@ test "corrections are numbered on the page, and exit with 1" with scenarios {
 
     CUT LIST
 
-     1. Line 21: front-apron, at 54-1/2, is 2-1/2 too short. It has to fill
+     1. Line 23: front-apron, at 54-1/2, is 2-1/2 too short. It has to fill
         54-1/2, plus 1-1/4 for its left tenon, plus 1-1/4 for its right
         tenon.
         Fix: Cut it 57 long.
+
+    One change can call for another, so check the corrected sheet again.
 
     """
   input = miller_with("front-apron, cherry, 57", "front-apron, cherry, 54-1/2")

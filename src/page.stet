@@ -28,6 +28,10 @@ pub fn corrections(findings: Report) -> Text {
     }
   }
 
+  if count > 0 {
+    page += "\nOne change can call for another, so check the corrected sheet again.\n"
+  }
+
   if not findings.unchecked_lengths.is_empty() {
     names = findings.unchecked_lengths.join(", ")
     page += "\n"

@@ -1,7 +1,7 @@
 // Reads a shop sheet, and fails with a Mistake at anything that it doesn't understand.
 import ./fraction { Fraction }
 import ./lines { Clause, Line }
-import ./sheet { FaceOf, Inset, Mistake, Part, Pin, Position, Sheet, SocketDepth, Tenon }
+import ./sheet { FaceOf, Inset, Mistake, Part, Pin, Position, Sheet, Shop, SocketDepth, Tenon }
 import ./space { Axis, PerAxis }
 
 // What any line may refer to, whether it's declared above or below.
@@ -10,14 +10,14 @@ type Declared { movement_rates: Map<Text, Fraction>, part_names: Set<Text> }
 pub fn read(input: [u8]) -> Sheet {
   all_lines = lines.split(input)
   declared = declarations(all_lines)
-  var result = Sheet { title: none, parts: [] }
+  var result = Sheet { title: none, shop: read_shop(all_lines), parts: [] }
   for line in all_lines {
     match line.clauses[0] {
       ["table", _, ..] => {
         if result.title is not none { fail line.mistake("a sheet describes only one table") }
         result.title = line.text.trim_prefix("table ")
       }
-      ["wood", ..] => {}
+      ["wood", ..] | ["shop", ..] => {}
       ["part", ..] => result.parts.push(declared.part(line))
       ["tenon", ..] => {
         edit part = result.parts.last() else fail line.mistake("this has to follow a `part` line")
@@ -36,6 +36,42 @@ pub fn read(input: [u8]) -> Sheet {
   }
 
   result
+}
+
+table Setting      | label: Str {
+  minimum_wood     | "minimum wood"
+  socket_clearance | "socket clearance"
+}
+
+// No setting has a default, since a guess could pass a joint that the shop wouldn't.
+fn read_shop(all_lines: [Line]) -> Shop {
+  var values = Map<Setting, Fraction>()
+  for line in all_lines {
+    if line.clauses[0] is not ["shop", ..] { continue }
+    [["shop", first, second, value]] = line.clauses else fail unknown_setting(line)
+    setting = Setting.all.first_where(known => known.label == "{first} {second}")
+      else fail unknown_setting(line)
+    if values.has(setting) {
+      fail line.mistake("the shop's {setting.label} is given twice")
+    }
+
+    values[setting] = if setting is :minimum_wood {
+      line.size(value)
+    } else {
+      line.measurement(value)
+    }
+  }
+
+  if Setting.all.first_where(setting => not values.has(setting)) is some(missing) {
+    fail Mistake { line: none, message: "the sheet needs a line `shop {missing.label} INCHES`" }
+  }
+
+  Shop { minimum_wood: values[:minimum_wood], socket_clearance: values[:socket_clearance] }
+}
+
+fn unknown_setting(line: Line) -> Mistake {
+  forms = Setting.all.map(setting => "`shop {setting.label} INCHES`")
+  line.mistake("expected {forms.join(" or ")}")
 }
 
 fn declarations(all_lines: [Line]) -> Declared {

@@ -1,15 +1,18 @@
-import ./helpers { inches }
+import ./helpers { in_shop, inches }
 
 const oak = "wood oak moves 1/4 per 12\n"
 const leg = "part leg, oak, 29 x 3 x 2 3/4, grain up-down, width front-back\n"
 
 fn refusal(input: [u8]) -> Text {
-  _ = read(input) catch mistake { return "{mistake.line else 0}: {mistake.message}" }
+  _ = read(concat([input, in_shop("")])) catch mistake {
+    return "{mistake.line else 0}: {mistake.message}"
+  }
+
   "accepted"
 }
 
 test "a part's sizes follow its grain and its width" {
-  part = read(oak + leg).parts[0]
+  part = read(in_shop(oak + leg)).parts[0]
   expect part.cut
     == PerAxis { left_right: inches("2-3/4"), front_back: inches("3"), up_down: inches("29") }
   expect part.movement_rate == inches("1/48")
@@ -17,13 +20,13 @@ test "a part's sizes follow its grain and its width" {
 
 test "comments, a byte-order mark and Windows line ends are ignored" {
   text = "\u{feff}#note\r\ntable Miller,\torder #12 # rush\r\n\r\n{leg}{oak}"
-  expect read(text).title == "Miller, order #12"
-  expect read(text).parts[0].line == 4
+  expect read(in_shop(text)).title == "Miller, order #12"
+  expect read(in_shop(text)).parts[0].line == 4
 }
 
 test "a position can be measured from a part that's listed later" {
   text = "{oak}{leg}top at slab.bottom - 1 1/2\npart slab, oak, 9 x 9 x 1, grain left-right, width front-back"
-  expect read(text).parts[0].pins[0].rule is :face_at(:top, position)
+  expect read(in_shop(text)).parts[0].pins[0].rule is :face_at(:top, position)
     and position.base == FaceOf { part: "slab", face: :bottom }
     and "{position.offset}" == "-1-1/2"
 }
@@ -62,4 +65,15 @@ test "a sheet that's wrong as a whole is refused" {
   expect refusal("top at 3\n{oak}{leg}") == "1: this has to follow a `part` line"
   expect refusal("table a\ntable b\n{oak}{leg}") == "2: a sheet describes only one table"
   expect refusal(concat([oak, [0xff]])) == "2: this line isn't UTF-8 text"
+}
+
+test "each of the shop's settings has to be given, once" {
+  expect read("{oak}{leg}shop minimum wood 1") fails Mistake {
+    line: none,
+    message: "the sheet needs a line `shop socket clearance INCHES`",
+  }
+
+  expect refusal("{oak}{leg}shop minimum wood 1") == "4: the shop's minimum wood is given twice"
+  expect refusal("shop minimum wood 0") == "1: `0` has to be more than zero"
+  expect refusal("shop least wood 1").starts_with("1: expected `shop minimum wood INCHES` or ")
 }

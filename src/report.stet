@@ -2,6 +2,7 @@
 import ./cuts
 import ./layout { Layout }
 import ./reader
+import ./sockets
 import ./wording { Correction }
 
 pub data Section { heading: Text, corrections: List<Correction> }
@@ -17,8 +18,20 @@ pub data Report {
 pub fn check(input: [u8]) -> Report {
   source = reader.read(input)
   placed = layout.place(source)
+  shop = source.shop
+  all_sockets = sockets.cut_all(placed, shop)
+  shallow = all_sockets.filter_map(socket => socket.shallowness(shop))
+  thin_walls = all_sockets.flat_map(socket => socket.thin_walls(shop))
   sections: List<Section> = [
     Section { heading: "Cut list", corrections: cuts.wrong_cuts(placed).map(wording.wrong_cut) },
+    Section {
+      heading: "Socket depths",
+      corrections: shallow.map(found => wording.shallow(found, shop)),
+    },
+    Section {
+      heading: "Wood around sockets",
+      corrections: thin_walls.map(wall => wording.thin_wall(wall, shop)),
+    },
   ]
 
   Report {

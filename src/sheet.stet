@@ -6,7 +6,15 @@ import ./space { Axis, Face, PerAxis }
 // Something that keeps the sheet from being checked. It has no line if something is missing.
 pub data Mistake { line: Int?, message: Text }
 
-pub data Sheet { title: Text?, parts: List<Part> }
+pub data Sheet { title: Text?, shop: Shop, parts: List<Part> }
+
+// The shop's own rules.
+pub data Shop {
+  // The least wood to leave around a socket.
+  minimum_wood: Fraction,
+  // How much deeper than its tenon a blind socket has to be.
+  socket_clearance: Fraction,
+} where fraction.zero().below(minimum_wood)
 
 pub data Part {
   line: Int,

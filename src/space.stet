@@ -30,6 +30,11 @@ pub fn Face.inward(self, position: Fraction, distance: Fraction) -> Fraction {
   @opposite().outward(position, distance)
 }
 
+// How far `to` is beyond `from`, going the way that this face looks. It may be negative.
+pub fn Face.distance_out(self, from: Fraction, to: Fraction) -> Fraction {
+  if @is_high { to.minus(from) } else { from.minus(to) }
+}
+
 pub data PerAxis<T> { left_right: T, front_back: T, up_down: T }
 
 pub fn per_axis<T, E>(make: fn(Axis) -> T fails E) -> PerAxis<T> {

@@ -1,7 +1,9 @@
 // Puts each finding into the shop's words.
 import ./cuts { WrongCut }
 import ./fraction
-import ./sheet { Part }
+import ./layout { Joint }
+import ./sheet { Part, Shop }
+import ./sockets { Shallow, Shortening, Socket, ThinWall }
 import ./space { Axis }
 
 // `line` is where on the sheet to make the change.
@@ -37,5 +39,58 @@ pub fn wrong_cut(wrong: WrongCut) -> Correction {
     line: part.line,
     fault: "{part.name}, at {cut}, is {error}. {sum}.",
     fix: "Cut it {wrong.needed} {words.measure}.",
+  }
+}
+
+fn tenon_name(joint: Joint) -> Text { "{joint.part}'s {joint.tenon.end.name} tenon" }
+
+// Says so if the socket was checked at more than its listed depth.
+fn socket_name(socket: Socket, shop: Shop) -> Text {
+  name = "the socket for {tenon_name(socket.joint)}"
+  if socket.shallowness(shop) is some(found) {
+    "{name} (once it's {found.needed} deep)"
+  } else {
+    name
+  }
+}
+
+fn shorten(change: Shortening) -> Text {
+  socket = "the socket for {tenon_name(change.joint)} {change.depth} deep"
+  if change.tenon_length == change.joint.tenon.length() { return socket }
+  "{socket} and that tenon {change.tenon_length} long"
+}
+
+pub fn shallow(found: Shallow, shop: Shop) -> Correction {
+  tenon = found.joint.tenon
+  Correction {
+    line: tenon.line,
+    fault: "In {tenon.host}, the socket for {tenon_name(found.joint)} is only {found.listed} deep. "
+      + "The tenon is {tenon.length()} long, and the shop leaves {shop.socket_clearance} under it.",
+    fix: "Make the socket {found.needed} deep.",
+  }
+}
+
+pub fn thin_wall(wall: ThinWall, shop: Shop) -> Correction {
+  socket = wall.socket
+  tenon = socket.joint.tenon
+  harm = if wall.wood.at_most(fraction.zero()) {
+    "breaks out of the {wall.face.name} face"
+  } else {
+    "leaves only {wall.wood} of wood to the {wall.face.name} face"
+  }
+
+  missing = shop.minimum_wood.minus(wall.wood)
+  fix = if wall.face != tenon.end {
+    "Keep the tenon {missing} farther from that face, by moving it or making it smaller."
+  } else if socket.shortened_to_clear(socket.host.face(wall.face), shop) is some(change) {
+    "Make {shorten(change)}."
+  } else {
+    "Make {tenon.host} {missing} bigger {wall.face.axis.word}."
+  }
+
+  Correction {
+    line: tenon.line,
+    fault: "In {tenon.host}, {socket_name(socket, shop)} {harm}. The shop's minimum is {shop.minimum_wood}.",
+    fix,
   }
 }

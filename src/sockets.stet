@@ -1,0 +1,103 @@
+// Checks each socket's depth, and the wood that's left around it.
+import ./fraction { Fraction }
+import ./layout { Joint, Layout }
+import ./ratio { Ratio }
+import ./sheet { Shop }
+import ./space { Block, Face }
+
+// `hollow` is the wood that the socket removes from `host`. If the socket is listed too shallow,
+// the hollow is as deep as it has to be, so that deepening it can't cause an unreported fault.
+pub data Socket { joint: Joint, host: Block, hollow: Block }
+
+pub fn cut_all(table_layout: Layout, shop: Shop) -> List<Socket> {
+  table_layout.joints.map(joint => cut(joint, table_layout.parts[joint.tenon.host].body, shop))
+}
+
+fn cut(joint: Joint, host: Block, shop: Shop) -> Socket {
+  end = joint.tenon.end
+  depth = match joint.tenon.socket {
+    :blind(listed) => fraction.larger(listed, needed_depth(joint, shop))
+    :through => host.on(end.axis).size()
+  }
+
+  mouth = host.face(end.opposite())
+  var hollow = joint.tongue
+  hollow.spans.on(end.axis) = space.between(mouth, end.outward(mouth, depth))
+  Socket { joint, host, hollow }
+}
+
+fn needed_depth(joint: Joint, shop: Shop) -> Fraction {
+  joint.tenon.length().plus(shop.socket_clearance)
+}
+
+// The socket's tenon would hit bottom before its shoulder closed, or leave no room for glue.
+pub data Shallow { joint: Joint, listed: Fraction, needed: Fraction }
+
+pub fn Socket.shallowness(self, shop: Shop) -> Shallow? {
+  claim (result is none) == match @joint.tenon.socket {
+    :blind(depth) =>
+      @joint.tenon.length().exact().plus(shop.socket_clearance.exact()).at_most(depth.exact())
+    :through => true
+  }
+
+  :blind(listed) = @joint.tenon.socket else return none
+  needed = needed_depth(@joint, shop)
+  if needed.at_most(listed) { return none }
+  Shallow { joint: @joint, listed, needed }
+}
+
+// The wood between a socket and one face of its host. It's negative if the socket breaks out.
+pub data ThinWall { socket: Socket, face: Face, wood: Fraction }
+
+// Whether the socket is meant to come out at this face of its host.
+fn Socket.opens_at(self, face: Face) -> Bool {
+  face == @joint.tenon.end.opposite()
+    or (face == @joint.tenon.end and @joint.tenon.socket is :through)
+}
+
+spec fn Socket.exact_wall(self, face: Face) -> Ratio {
+  outer = @host.on(face.axis)
+  inner = @hollow.on(face.axis)
+  if face.is_high {
+    outer.high.exact().minus(inner.high.exact())
+  } else {
+    inner.low.exact().minus(outer.low.exact())
+  }
+}
+
+fn Socket.thin_wall(self, face: Face, shop: Shop) -> ThinWall? {
+  claim (result is none)
+    == (@opens_at(face) or shop.minimum_wood.exact().at_most(@exact_wall(face)))
+  claim if result is some(wall) { wall.face == face }
+
+  wood = face.distance_out(@hollow.face(face), @host.face(face))
+  if @opens_at(face) or shop.minimum_wood.at_most(wood) { return none }
+  ThinWall { socket: self, face, wood }
+}
+
+pub fn Socket.thin_walls(self, shop: Shop) -> List<ThinWall> {
+  claim every face: Face {
+    @opens_at(face)
+      or shop.minimum_wood.exact().at_most(@exact_wall(face))
+      or any wall in result { wall.face == face }
+  }
+
+  Face.all.filter_map(face => @thin_wall(face, shop))
+}
+
+// New sizes for a blind socket and its tenon.
+pub data Shortening { joint: Joint, depth: Fraction, tenon_length: Fraction }
+
+// How to keep the shop's minimum of wood between the socket's bottom and a position beyond its
+// mouth. Returns none if that would leave no tenon.
+pub fn Socket.shortened_to_clear(self, position: Fraction, shop: Shop) -> Shortening? {
+  end = @joint.tenon.end
+  depth = end.distance_out(@host.face(end.opposite()), position).minus(shop.minimum_wood)
+  longest = depth.minus(shop.socket_clearance)
+  if longest.at_most(fraction.zero()) { return none }
+  Shortening {
+    joint: @joint,
+    depth,
+    tenon_length: fraction.smaller(@joint.tenon.length(), longest),
+  }
+}

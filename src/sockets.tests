@@ -1,0 +1,65 @@
+import ./helpers { changed, corrections, in_shop }
+
+// A leg 2 square, with a rail whose tenon goes into its right face.
+fn one_rail(tenon: Str) -> Text {
+  in_shop("""
+    wood oak moves 0 per 1
+    part leg, oak, 29 x 2 x 2, grain up-down, width left-right
+      left at 0, front at 0, bottom at 0
+    part rail, oak, 20 x 4 x 1, grain left-right, width up-down
+      front at 0, top at leg.top
+      tenon left into leg, {tenon}
+    """)
+}
+
+fn passes(tenon: Str) -> Bool { corrections(one_rail(tenon)).is_empty() }
+
+test "a socket has to be as deep as its tenon and the clearance" {
+  expect passes("1 x 3 x 1/2, socket 1-1/16")
+  expect corrections(one_rail("1 x 3 x 1/2, socket 1-3/64")) == [
+    "In leg, the socket for rail's left tenon is only 1-3/64 deep. The tenon is 1 long, and the shop leaves 1/16 under it. Make the socket 1-1/16 deep.",
+  ]
+}
+
+test "a socket has to leave the minimum behind it" {
+  expect corrections(one_rail("1-3/4 x 3 x 1/2, socket 1-13/16")) == [
+    "In leg, the socket for rail's left tenon leaves only 3/16 of wood to the left face. The shop's minimum is 1/4. Make the socket for rail's left tenon 1-3/4 deep and that tenon 1-11/16 long.",
+  ]
+  expect passes("1-11/16 x 3 x 1/2, socket 1-3/4")
+  expect corrections(one_rail("1 x 3 x 1/2, socket 3")) == [
+    "In leg, the socket for rail's left tenon breaks out of the left face. The shop's minimum is 1/4. Make the socket for rail's left tenon 1-3/4 deep.",
+  ]
+}
+
+test "a shallow socket's walls are checked at the depth that it needs" {
+  found = corrections(one_rail("2 x 3 x 1/2, socket 1"))
+  expect found.size == 2
+  expect found[1].contains("tenon (once it's 2-1/16 deep) breaks out of the left face")
+}
+
+test "a socket has to leave the minimum beside it, and above it" {
+  expect corrections(one_rail("1 x 3 x 1/2, socket 1-1/16, 1/8 from front, 0 from top")) == [
+    "In leg, the socket for rail's left tenon leaves only 1/8 of wood to the front face. The shop's minimum is 1/4. Keep the tenon 1/8 farther from that face, by moving it or making it smaller.",
+    "In leg, the socket for rail's left tenon breaks out of the top face. The shop's minimum is 1/4. Keep the tenon 1/4 farther from that face, by moving it or making it smaller.",
+  ]
+  expect passes("1 x 3 x 1/2, socket 1-1/16, 1/4 from front, 1/4 from top")
+}
+
+test "a tenon that misses its host altogether is flagged" {
+  found = corrections(
+    changed(one_rail("1 x 3 x 1/2, socket 1-1/16"), "front at 0, top", "front at 9, top")
+  )
+  expect found.size == 1 and found[0].contains("breaks out of the back face")
+}
+
+test "a host too thin for any tenon has to be bigger" {
+  thin = changed(one_rail("1 x 3 x 1/2, socket 1-1/16"), "29 x 2 x 2", "29 x 5/16 x 2")
+  expect corrections(thin).size == 1
+    and corrections(thin)[0].ends_with("Make leg 1 bigger left-right.")
+  expect corrections(changed(thin, "5/16", "1-5/16")).is_empty()
+}
+
+test "a through socket needs no bottom, but still needs sides" {
+  expect passes("2-1/2 x 3 x 1/2, socket through")
+  expect not passes("2-1/2 x 3 x 3/4, socket through")
+}
