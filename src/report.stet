@@ -1,4 +1,5 @@
 // Runs every check on a sheet.
+import ./crowding
 import ./cuts
 import ./layout { Layout }
 import ./reader
@@ -21,9 +22,14 @@ pub fn check(input: [u8]) -> Report {
   shop = source.shop
   all_sockets = sockets.cut_all(placed, shop)
   shallow = all_sockets.filter_map(socket => socket.shallowness(shop))
+  crowded = crowding.crowded_pairs(all_sockets, shop)
   thin_walls = all_sockets.flat_map(socket => socket.thin_walls(shop))
   sections: List<Section> = [
     Section { heading: "Cut list", corrections: cuts.wrong_cuts(placed).map(wording.wrong_cut) },
+    Section {
+      heading: "Sockets that meet",
+      corrections: crowded.map(pair => wording.crowded(pair, shop)),
+    },
     Section {
       heading: "Socket depths",
       corrections: shallow.map(found => wording.shallow(found, shop)),

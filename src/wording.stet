@@ -1,4 +1,5 @@
 // Puts each finding into the shop's words.
+import ./crowding { Crowded }
 import ./cuts { WrongCut }
 import ./fraction
 import ./layout { Joint }
@@ -92,5 +93,39 @@ pub fn thin_wall(wall: ThinWall, shop: Shop) -> Correction {
     line: tenon.line,
     fault: "In {tenon.host}, {socket_name(socket, shop)} {harm}. The shop's minimum is {shop.minimum_wood}.",
     fix,
+  }
+}
+
+pub fn crowded(pair: Crowded, shop: Shop) -> Correction {
+  tenon = pair.first.joint.tenon
+  other = "{socket_name(pair.second, shop)} (line {pair.second.joint.tenon.line})"
+  shortenings = pair.shortenings(shop)
+  fix = if shortenings.is_empty() {
+    spreading = pair.spreading(shop)
+    "Put {spreading.distance} more between the tenons {spreading.axis.word}, by moving them or making them smaller."
+  } else {
+    "Make {shortenings.map(shorten).join(", or else make ")}."
+  }
+
+  Correction {
+    line: tenon.line,
+    fault: "In {tenon.host}, {socket_name(pair.first, shop)} and {other} {closeness(pair)}. "
+      + "The shop's minimum between sockets is {shop.minimum_wood}.",
+    fix,
+  }
+}
+
+// A diagonal may not be a fraction, so this gives the gap on each axis.
+fn closeness(pair: Crowded) -> Text {
+  if pair.first.hollow.overlaps(pair.second.hollow) { return "run into each other" }
+  gaps = Axis.all.filter_map(axis => {
+    gap = pair.first.hollow.on(axis).gap(pair.second.hollow.on(axis))
+    if gap.is_zero() { none } else { "{gap} {axis.word}" }
+  })
+
+  match gaps.size {
+    0 => "touch, with no wood between them"
+    1 => "are apart by only {gaps[0]}"
+    else => "are apart by only {gaps.join(" and ")}, corner to corner"
   }
 }

@@ -1,0 +1,88 @@
+// Finds sockets in one part that intersect, or leave too little wood between them.
+import ./fraction { Fraction }
+import ./sheet { Shop }
+import ./sockets { Shortening, Socket }
+import ./space { Axis }
+
+pub data Crowded { first: Socket, second: Socket }
+
+// Whether some point of one hollow is closer than the shop's minimum to some point of the other.
+// The minimum is more than zero, so that covers sockets that touch or intersect.
+spec fn are_too_close(a: Socket, b: Socket, shop: Shop) -> Bool {
+  opaque
+  a.joint.tenon.host == b.joint.tenon.host
+    and space.come_within(a.hollow, b.hollow, shop.minimum_wood.exact())
+}
+
+fn is_crowded(a: Socket, b: Socket, shop: Shop) -> Bool {
+  claim result == are_too_close(a, b, shop)
+
+  a.joint.tenon.host == b.joint.tenon.host and a.hollow.is_within(shop.minimum_wood, b.hollow)
+}
+
+spec fn is_listed_if_close(pairs: [Crowded], a: Socket, b: Socket, shop: Shop) -> Bool {
+  if are_too_close(a, b, shop) {
+    any pair in pairs { pair.first == a and pair.second == b }
+  } else {
+    true
+  }
+}
+
+fn pairs_with(second: Socket, earlier: [Socket], shop: Shop) -> List<Crowded> {
+  claim every first in earlier { is_listed_if_close(result, first, second, shop) }
+  claim every pair in result { are_too_close(pair.first, pair.second, shop) }
+
+  earlier.filter(first => is_crowded(first, second, shop)).map(first => Crowded { first, second })
+}
+
+pub fn crowded_pairs(all: [Socket], shop: Shop) -> List<Crowded> {
+  // No pair is missed, and none is flagged without cause.
+  claim every later in 0..all.size, earlier in 0..later {
+    is_listed_if_close(result, all[earlier], all[later], shop)
+  }
+
+  claim every pair in result { are_too_close(pair.first, pair.second, shop) }
+
+  var found = List<Crowded>()
+  for index, second in all {
+    invariant every later in 0..index, earlier in 0..later {
+      is_listed_if_close(found, all[earlier], all[later], shop)
+    }
+
+    invariant every pair in found { are_too_close(pair.first, pair.second, shop) }
+
+    found.append(pairs_with(second, all[..index], shop))
+  }
+
+  found
+}
+
+// Each of these would part the two sockets by itself. A through socket can't be shortened.
+pub fn Crowded.shortenings(self, shop: Shop) -> List<Shortening> {
+  [stop_short_of(@first, @second, shop), stop_short_of(@second, @first, shop)].filter_map(
+    change => change
+  )
+}
+
+fn stop_short_of(socket: Socket, other: Socket, shop: Shop) -> Shortening? {
+  tenon = socket.joint.tenon
+  if tenon.socket is :through { return none }
+  socket.shortened_to_clear(other.hollow.face(tenon.end.opposite()), shop)
+}
+
+pub data Spreading { axis: Axis, distance: Fraction }
+
+// The shortest sideways move that parts the two sockets.
+pub fn Crowded.spreading(self, shop: Shop) -> Spreading {
+  var best: Spreading? = none
+  for axis in Axis.all {
+    if axis == @first.joint.tenon.end.axis or axis == @second.joint.tenon.end.axis { continue }
+    a = @first.hollow.on(axis)
+    b = @second.hollow.on(axis)
+    distance = shop.minimum_wood.minus(fraction.larger(b.low.minus(a.high), a.low.minus(b.high)))
+    if best is some(other) and other.distance.at_most(distance) { continue }
+    best = Spreading { axis, distance }
+  }
+
+  best else panic("two tenons leave one of three axes free")
+}
