@@ -36,3 +36,6 @@ part right-apron, cherry, 29 x 4 x 7/8, grain front-back, width up-down
   top at tabletop.bottom, right at front-right-leg.right - 1/4
   tenon front into front-right-leg, 1-1/4 x 3 x 3/8, socket 1-5/16
   tenon back into back-right-leg, 1-1/4 x 3 x 3/8, socket 1-5/16
+
+fasten tabletop to left-apron
+fasten tabletop to right-apron

@@ -4,7 +4,7 @@
 // list says. So a wrong cut shows up on that part, and doesn't push the rest of the table around.
 import graph
 import ./fraction { Fraction }
-import ./sheet { Mistake, Part, Position, Sheet, Tenon }
+import ./sheet { Fastening, Mistake, Part, Position, Sheet, Tenon }
 import ./space { Axis, Block, Face, PerAxis, Span }
 
 // The body runs from shoulder to shoulder, and leaves out the tenons.
@@ -13,15 +13,17 @@ pub data Placed { part: Part, body: Block }
 // A tenon of the part named `part`, with the room that it takes up.
 pub data Joint { part: Text, tenon: Tenon, tongue: Block }
 
+pub data Fastened { fastening: Fastening, at: PerAxis<Fraction> }
+
 // The parts by name, in the sheet's order.
-pub data Layout { parts: Map<Text, Placed>, joints: List<Joint> }
+pub data Layout { parts: Map<Text, Placed>, joints: List<Joint>, fastenings: List<Fastened> }
 
 // Where the parts lie along one axis, by name.
 type Spans = Map<Text, Span>
 
 pub fn place(source: Sheet) -> Layout {
   spans = space.per_axis(axis => place_on_axis(source.parts, axis))
-  var result = Layout { parts: Map(), joints: [] }
+  var result = Layout { parts: Map(), joints: [], fastenings: [] }
   for part in source.parts {
     body = Block { spans: space.per_axis(axis => spans.on(axis)[part.name]) }
     result.parts[part.name] = Placed { part, body }
@@ -31,7 +33,17 @@ pub fn place(source: Sheet) -> Layout {
     }
   }
 
+  for fastening in source.fastenings {
+    at = space.per_axis(axis => fastening_position(fastening, axis, spans.on(axis)))
+    result.fastenings.push(Fastened { fastening, at })
+  }
+
   result
+}
+
+fn fastening_position(fastening: Fastening, axis: Axis, placed: Spans) -> Fraction {
+  if fastening.at.on(axis) is some(position) { return resolve(position, placed) }
+  placed[fastening.first].inner_ends(placed[fastening.second]).middle()
 }
 
 fn tongue_span(tenon: Tenon, axis: Axis, body: Span) -> Span {

@@ -15,7 +15,7 @@ fn with_tool(scene: fn()) {
 test "the positions are listed, from a file or standard input" with scenarios {
   expected = """
     Untitled table
-    No corrections. Checked 1 part and 0 tenons.
+    No corrections. Checked 1 part, 0 tenons and 0 fastenings.
 
     Lengths taken as listed, since the sheet doesn't place both ends: slab.
 
@@ -43,7 +43,7 @@ test "a sheet that can't be read or understood exits with 2 and prints no page" 
 test "corrections are numbered on the page, and exit with 1" with scenarios {
   expected = """
     Miller dining table, order #1042
-    1 correction. Checked 9 parts and 8 tenons.
+    1 correction. Checked 9 parts, 8 tenons and 2 fastenings.
     All measurements are in inches.
 
     CUT LIST

@@ -12,8 +12,9 @@ pub fn corrections(findings: Report) -> Text {
   verdict = if count == 0 { "No corrections" } else { count.with_noun("correction", "corrections") }
   parts = findings.layout.parts.size.with_noun("part", "parts")
   tenons = findings.layout.joints.size.with_noun("tenon", "tenons")
+  fastenings = findings.layout.fastenings.size.with_noun("fastening", "fastenings")
   var page = paragraph("", findings.title else "Untitled table")
-  page += paragraph("", "{verdict}. Checked {parts} and {tenons}.")
+  page += paragraph("", "{verdict}. Checked {parts}, {tenons} and {fastenings}.")
   if count > 0 { page += "All measurements are in inches.\n" }
 
   var number = 0

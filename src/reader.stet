@@ -1,7 +1,9 @@
 // Reads a shop sheet, and fails with a Mistake at anything that it doesn't understand.
 import ./fraction { Fraction }
 import ./lines { Clause, Line }
-import ./sheet { FaceOf, Inset, Mistake, Part, Pin, Position, Sheet, Shop, SocketDepth, Tenon }
+import ./sheet {
+  FaceOf, Fastening, Inset, Mistake, Part, Pin, Position, Sheet, Shop, SocketDepth, Tenon,
+}
 import ./space { Axis, PerAxis }
 
 // What any line may refer to, whether it's declared above or below.
@@ -10,7 +12,7 @@ type Declared { movement_rates: Map<Text, Fraction>, part_names: Set<Text> }
 pub fn read(input: [u8]) -> Sheet {
   all_lines = lines.split(input)
   declared = declarations(all_lines)
-  var result = Sheet { title: none, shop: read_shop(all_lines), parts: [] }
+  var result = Sheet { title: none, shop: read_shop(all_lines), parts: [], fastenings: [] }
   for line in all_lines {
     match line.clauses[0] {
       ["table", _, ..] => {
@@ -19,6 +21,7 @@ pub fn read(input: [u8]) -> Sheet {
       }
       ["wood", ..] | ["shop", ..] => {}
       ["part", ..] => result.parts.push(declared.part(line))
+      ["fasten", ..] => result.fastenings.push(declared.fastening(line))
       ["tenon", ..] => {
         edit part = result.parts.last() else fail line.mistake("this has to follow a `part` line")
         part.add_tenon(declared.tenon(line, part))
@@ -223,4 +226,34 @@ fn add_inset(edit tenon: Tenon, line: Line, inset: Inset) {
   }
 
   tenon.insets.push(inset)
+}
+
+fn Declared.fastening(self, line: Line) -> Fastening {
+  ["fasten", first, "to", second] = line.clauses[0] else fail line.expected("fasten PART to PART")
+  if first == second { fail line.mistake("{first} can't be joined to itself") }
+  var fastening = Fastening {
+    line: line.number,
+    first: @part_name(line, first),
+    second: @part_name(line, second),
+    at: PerAxis { left_right: none, front_back: none, up_down: none },
+  }
+
+  for clause in line.clauses[1..] {
+    match clause {
+      ["at", ..] => {
+        position = @position(line, clause[1..])
+        base = position.base
+          else fail line.mistake("a fastening is measured from a face, as in `at apron.front + 2`")
+        edit at = fastening.at.on(base.face.axis)
+        if at is not none {
+          fail line.mistake("the fastening's {base.face.axis.word} position is given twice")
+        }
+
+        at = position
+      }
+      else => fail line.expected("at POSITION")
+    }
+  }
+
+  fastening
 }

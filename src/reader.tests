@@ -52,6 +52,8 @@ table BadLine   | text: Str                                  | message: Str {
   own_host      | "tenon top into leg, 1 x 1 x 1, socket 1"  | "leg can't be joined to itself"
   unknown_host  | "tenon top into slab, 1 x 1 x 1, socket 1" | "there's no part named `slab`"
   no_socket     | "tenon top into slab, 1 x 1 x 1"           | "expected `{tenon_form}`"
+  own_fastening | "fasten leg to leg"                        | "leg can't be joined to itself"
+  one_part      | "fasten leg"                               | "expected `fasten PART to PART`"
   escape        | "table \u{1b}[2J"                          | "this line has a control character in it"
 }
 

@@ -1,6 +1,7 @@
 // Runs every check on a sheet.
 import ./crowding
 import ./cuts
+import ./fit
 import ./layout { Layout }
 import ./reader
 import ./sockets
@@ -24,7 +25,12 @@ pub fn check(input: [u8]) -> Report {
   shallow = all_sockets.filter_map(socket => socket.shallowness(shop))
   crowded = crowding.crowded_pairs(all_sockets, shop)
   thin_walls = all_sockets.flat_map(socket => socket.thin_walls(shop))
+  misses = placed.fastenings.filter_map(fastened => fit.miss(fastened, placed))
   sections: List<Section> = [
+    Section {
+      heading: "Parts that don't fit together",
+      corrections: fit.overlaps(placed).map(wording.overlap) + misses.map(wording.miss),
+    },
     Section { heading: "Cut list", corrections: cuts.wrong_cuts(placed).map(wording.wrong_cut) },
     Section {
       heading: "Sockets that meet",

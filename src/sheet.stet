@@ -6,7 +6,7 @@ import ./space { Axis, Face, PerAxis }
 // Something that keeps the sheet from being checked. It has no line if something is missing.
 pub data Mistake { line: Int?, message: Text }
 
-pub data Sheet { title: Text?, shop: Shop, parts: List<Part> }
+pub data Sheet { title: Text?, shop: Shop, parts: List<Part>, fastenings: List<Fastening> }
 
 // The shop's own rules.
 pub data Shop {
@@ -94,4 +94,13 @@ pub fn Part.add_tenon(edit self, take tenon: Tenon) {
   shoulder = Position { base: host_face, offset: fraction.zero() }
   @pins.push(Pin { line: tenon.line, axis: tenon.end.axis, rule: :face_at(tenon.end, shoulder) })
   @tenons.push(tenon)
+}
+
+// A screw, bolt, button, pin or spot of glue that holds two parts together.
+pub data Fastening {
+  line: Int,
+  first: Text,
+  second: Text,
+  // On an axis with no position, it's in the middle of where the parts meet.
+  at: PerAxis<Position?>,
 }

@@ -56,6 +56,8 @@ pub fn between(a: Fraction, b: Fraction) -> Span {
   Span { low: fraction.smaller(a, b), high: fraction.larger(a, b) }
 }
 
+pub fn point(position: Fraction) -> Span { Span { low: position, high: position } }
+
 pub fn centered(middle: Fraction, size: Fraction) -> Span {
   between(middle.minus(size.half()), middle.plus(size.half()))
 }
@@ -73,6 +75,11 @@ pub fn Span.covers(self, other: Span) -> Bool {
 
 pub fn Span.overlaps(self, other: Span) -> Bool {
   @low.below(other.high) and other.low.below(@high)
+}
+
+// The stretch that the two share, or else the gap between them.
+pub fn Span.inner_ends(self, other: Span) -> Span {
+  between(fraction.larger(@low, other.low), fraction.smaller(@high, other.high))
 }
 
 pub spec fn Span.has(self, position: Ratio) -> Bool {

@@ -1,6 +1,7 @@
 // Puts each finding into the shop's words.
 import ./crowding { Crowded }
 import ./cuts { WrongCut }
+import ./fit { Miss, Overlap }
 import ./fraction
 import ./layout { Joint }
 import ./sheet { Part, Shop }
@@ -127,5 +128,32 @@ fn closeness(pair: Crowded) -> Text {
     0 => "touch, with no wood between them"
     1 => "are apart by only {gaps[0]}"
     else => "are apart by only {gaps.join(" and ")}, corner to corner"
+  }
+}
+
+pub fn overlap(found: Overlap) -> Correction {
+  subject = if found.is_tenon { "The tenon of {found.part}" } else { found.part }
+  amounts = Axis.all.map(axis => "{found.room.on(axis).size()} {axis.word}")
+  Correction {
+    line: found.line,
+    fault: "{subject} runs into {found.other}, by {amounts[0]}, {amounts[1]} and {amounts[2]}.",
+    fix: "Move one of them, or make it smaller, until they only touch.",
+  }
+}
+
+pub fn miss(found: Miss) -> Correction {
+  fastening = found.fastened.fastening
+  parts = "{fastening.first} and {fastening.second}"
+  match found.reason {
+    :parts_apart(gap) => Correction {
+      line: fastening.line,
+      fault: "{parts} are fastened together, but they're {gap.size()} apart {found.axis.word}.",
+      fix: "Close that gap, or fasten parts that touch.",
+    }
+    :outside(contact) => Correction {
+      line: fastening.line,
+      fault: "The fastening is at {found.fastened.at.on(found.axis)} {found.axis.word}, where {parts} don't meet.",
+      fix: "Put it between {contact.low} and {contact.high}.",
+    }
   }
 }
