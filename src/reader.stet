@@ -2,7 +2,7 @@
 import ./fraction { Fraction }
 import ./lines { Clause, Line }
 import ./sheet {
-  FaceOf, Fastening, Inset, Mistake, Part, Pin, Position, Sheet, Shop, SocketDepth, Tenon,
+  FaceOf, Fastening, Inset, Mistake, Part, Pin, Play, Position, Sheet, Shop, SocketDepth, Tenon,
 }
 import ./space { Axis, PerAxis }
 
@@ -202,10 +202,17 @@ fn Declared.tenon(self, line: Line, part: Part) -> Tenon {
     host: @part_name(line, host),
     size: read_sizes(line, sizes, part.grain, part.width_axis),
     socket: if depth == "through" { :through } else { :blind(line.size(depth)) },
+    play: read_play(line),
+  }
+
+  if not tenon.play.on(end.axis).is_zero() {
+    fail line.mistake("a tenon can't have play along its length")
   }
 
   for clause in line.clauses[3..] {
-    [distance, "from", face] = clause else fail line.expected("DISTANCE from FACE")
+    if clause is ["play", ..] { continue }
+    [distance, "from", face] =
+      clause else fail line.mistake("expected `DISTANCE from FACE` or `{play_form}`")
     add_inset(edit tenon, line, Inset {
       distance: line.measurement(distance),
       from: line.face(face),
@@ -236,6 +243,7 @@ fn Declared.fastening(self, line: Line) -> Fastening {
     first: @part_name(line, first),
     second: @part_name(line, second),
     at: PerAxis { left_right: none, front_back: none, up_down: none },
+    play: read_play(line),
   }
 
   for clause in line.clauses[1..] {
@@ -251,9 +259,27 @@ fn Declared.fastening(self, line: Line) -> Fastening {
 
         at = position
       }
-      else => fail line.expected("at POSITION")
+      ["play", ..] => {}
+      else => fail line.mistake("expected `at POSITION` or `{play_form}`")
     }
   }
 
   fastening
+}
+
+const play_form = "play DISTANCE DIRECTION"
+
+// A joint is fixed in every direction that it has no `play` clause for.
+fn read_play(line: Line) -> Play {
+  var play = space.per_axis(_ => fraction.zero()), given = Set<Axis>()
+  for clause in line.clauses {
+    if clause is not ["play", ..] { continue }
+    [_, distance, direction] = clause else fail line.expected(play_form)
+    axis = line.axis(direction)
+    if given.has(axis) { fail line.mistake("the {axis.word} play is given twice") }
+    given.add(axis)
+    play.on(axis) = line.measurement(distance)
+  }
+
+  play
 }

@@ -61,7 +61,11 @@ pub data Tenon {
   socket: SocketDepth,
   // On an axis with no inset, the tenon is centered.
   insets: List<Inset> = [],
+  play: Play,
 }
+
+// How far a joint can slide each way from where it's assembled.
+pub type Play = PerAxis<Fraction>
 
 pub type SocketDepth = blind(Fraction) | through
 pub data Inset { distance: Fraction, from: Face }
@@ -103,4 +107,5 @@ pub data Fastening {
   second: Text,
   // On an axis with no position, it's in the middle of where the parts meet.
   at: PerAxis<Position?>,
+  play: Play,
 }

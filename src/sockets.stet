@@ -21,9 +21,14 @@ fn cut(joint: Joint, host: Block, shop: Shop) -> Socket {
   }
 
   mouth = host.face(end.opposite())
-  var hollow = joint.tongue
-  hollow.spans.on(end.axis) = space.between(mouth, end.outward(mouth, depth))
-  Socket { joint, host, hollow }
+  spans = space.per_axis(axis => {
+    if axis == end.axis { return space.between(mouth, end.outward(mouth, depth)) }
+    tongue = joint.tongue.on(axis)
+    play = joint.tenon.play.on(axis)
+    space.between(tongue.low.minus(play), tongue.high.plus(play))
+  })
+
+  Socket { joint, host, hollow: Block { spans } }
 }
 
 fn needed_depth(joint: Joint, shop: Shop) -> Fraction {

@@ -1,4 +1,5 @@
 import ./helpers { changed, corrections, in_shop }
+import ./sheet { Mistake }
 
 // A leg 2 square, with a rail whose tenon goes into its right face.
 fn one_rail(tenon: Str) -> Text {
@@ -62,4 +63,29 @@ test "a host too thin for any tenon has to be bigger" {
 test "a through socket needs no bottom, but still needs sides" {
   expect passes("2-1/2 x 3 x 1/2, socket through")
   expect not passes("2-1/2 x 3 x 3/4, socket through")
+}
+
+test "a tenon's play widens its socket on both sides" {
+  expect passes("1 x 3 x 1/2, socket 1-1/16, play 1/4 up-down")
+  found = corrections(one_rail("1 x 3 x 1/2, socket 1-1/16, play 3/8 up-down"))
+  expect found.size == 1 and found[0].contains("leaves only 1/8 of wood to the top face")
+  expect corrections(one_rail("1 x 3 x 1/2, socket 1-1/16, play 1/8 front-back"))[0]
+    .contains("1/8 of wood to the front face")
+}
+
+test "play is given once for each direction, and only across a tenon" {
+  expect passes("1 x 3 x 1/2, socket 2, play 1/8 left-right") fails Mistake {
+    message: "a tenon can't have play along its length",
+    ..,
+  }
+
+  expect passes("1 x 3 x 1/2, socket 2, play 0 up-down, play 1 up-down") fails Mistake {
+    message: "the up-down play is given twice",
+    ..,
+  }
+
+  expect passes("1 x 3 x 1/2, socket 2, play 1/8") fails Mistake {
+    message: "expected `play DISTANCE DIRECTION`",
+    ..,
+  }
 }
