@@ -2,6 +2,7 @@ table Miller dining table, order #1042
 
 shop minimum wood 1/4
 shop socket clearance 1/16
+shop fixed width 4
 wood cherry moves 1/8 per 12
 
 part tabletop, cherry, 72 x 38 x 1, grain left-right, width front-back
@@ -37,5 +38,10 @@ part right-apron, cherry, 29 x 4 x 7/8, grain front-back, width up-down
   tenon front into front-right-leg, 1-1/4 x 3 x 3/8, socket 1-5/16
   tenon back into back-right-leg, 1-1/4 x 3 x 3/8, socket 1-5/16
 
+# The top is screwed down along its middle, and held by buttons at its edges.
 fasten tabletop to left-apron
 fasten tabletop to right-apron
+fasten tabletop to front-apron, at tabletop.left + 24, play 3/16 front-back
+fasten tabletop to front-apron, at tabletop.right - 24, play 3/16 front-back
+fasten tabletop to back-apron, at tabletop.left + 24, play 3/16 front-back
+fasten tabletop to back-apron, at tabletop.right - 24, play 3/16 front-back

@@ -126,6 +126,16 @@ pub fn Fraction.half(self) -> Fraction {
   in_lowest_terms(@numerator, @denominator.mul(Integer.from_int(2)))
 }
 
+// Rounds up to the next mark of a ruler that has this many to the inch.
+pub fn Fraction.next_mark(self, marks: Int) -> Fraction {
+  require marks > 0
+
+  // The ceiling of a quotient is minus the floor of its negation.
+  division =
+    @numerator.mul_int(-marks).div_rem_floor(@denominator) else panic("a denominator isn't zero")
+  in_lowest_terms(division.quotient.neg(), Integer.from_int(marks))
+}
+
 fn parse_digits(digits: Str) -> Integer? {
   (try big.Nat.parse_decimal(digits, digits.size)).to_integer()
 }

@@ -37,3 +37,8 @@ test "equal values are equal fractions" (a: i16, b: Bottom, c: i16, d: Bottom) {
   expect of(a, b).half().times(whole(2)) == of(a, b)
   expect (of(a, b) == of(c, d)) == (Int(a) * d == Int(c) * b)
 }
+
+test "a ruler's next mark is never short" {
+  expect of(1, 3).next_mark(32) == of(11, 32)
+  expect of(5, 16).next_mark(32) == of(5, 16)
+}

@@ -19,11 +19,13 @@ pub fn miller_with(before: Str, after: Str) -> Text { changed(miller(), before, 
 // Each correction for a sheet, as its fault and then its fix.
 pub fn corrections(text: Str) -> List<Text> {
   report.check(text).sections.flat_map(section => {
-    section.corrections.map(correction => "{correction.fault} {correction.fix}")
+    section.corrections.map(
+      correction => ([correction.fault, correction.fix] + correction.steps).join(" ")
+    )
   })
 }
 
 // Adds the shop's settings at the end, where they don't change any line's number.
 pub fn in_shop(text: Str) -> Text {
-  "{text}\nshop minimum wood 1/4\nshop socket clearance 1/16\n"
+  "{text}\nshop minimum wood 1/4\nshop socket clearance 1/16\nshop fixed width 4\n"
 }

@@ -43,12 +43,12 @@ test "a sheet that can't be read or understood exits with 2 and prints no page" 
 test "corrections are numbered on the page, and exit with 1" with scenarios {
   expected = """
     Miller dining table, order #1042
-    1 correction. Checked 9 parts, 8 tenons and 2 fastenings.
+    1 correction. Checked 9 parts, 8 tenons and 6 fastenings.
     All measurements are in inches.
 
     CUT LIST
 
-     1. Line 23: front-apron, at 54-1/2, is 2-1/2 too short. It has to fill
+     1. Line 24: front-apron, at 54-1/2, is 2-1/2 too short. It has to fill
         54-1/2, plus 1-1/4 for its left tenon, plus 1-1/4 for its right
         tenon.
         Fix: Cut it 57 long.

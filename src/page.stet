@@ -26,6 +26,7 @@ pub fn corrections(findings: Report) -> Text {
       label = "{number}. ".pad_start(4)
       page += "\n" + paragraph(label, "Line {correction.line}: {correction.fault}")
       page += paragraph(" ".repeat(label.size) + "Fix: ", correction.fix)
+      for step in correction.steps { page += paragraph(" ".repeat(label.size + 5) + "- ", step) }
     }
   }
 

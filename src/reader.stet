@@ -44,6 +44,7 @@ pub fn read(input: [u8]) -> Sheet {
 table Setting      | label: Str {
   minimum_wood     | "minimum wood"
   socket_clearance | "socket clearance"
+  fixed_width      | "fixed width"
 }
 
 // No setting has a default, since a guess could pass a joint that the shop wouldn't.
@@ -69,7 +70,11 @@ fn read_shop(all_lines: [Line]) -> Shop {
     fail Mistake { line: none, message: "the sheet needs a line `shop {missing.label} INCHES`" }
   }
 
-  Shop { minimum_wood: values[:minimum_wood], socket_clearance: values[:socket_clearance] }
+  Shop {
+    minimum_wood: values[:minimum_wood],
+    socket_clearance: values[:socket_clearance],
+    fixed_width: values[:fixed_width],
+  }
 }
 
 fn unknown_setting(line: Line) -> Mistake {

@@ -3,6 +3,7 @@ import ./crowding
 import ./cuts
 import ./fit
 import ./layout { Layout }
+import ./movement
 import ./reader
 import ./sockets
 import ./wording { Correction }
@@ -26,6 +27,7 @@ pub fn check(input: [u8]) -> Report {
   crowded = crowding.crowded_pairs(all_sockets, shop)
   thin_walls = all_sockets.flat_map(socket => socket.thin_walls(shop))
   misses = placed.fastenings.filter_map(fastened => fit.miss(fastened, placed))
+  bound = movement.boards(placed).filter_map(board => board.check(shop))
   sections: List<Section> = [
     Section {
       heading: "Parts that don't fit together",
@@ -33,7 +35,7 @@ pub fn check(input: [u8]) -> Report {
     },
     Section { heading: "Cut list", corrections: cuts.wrong_cuts(placed).map(wording.wrong_cut) },
     Section {
-      heading: "Sockets that meet",
+      heading: "Sockets too close together",
       corrections: crowded.map(pair => wording.crowded(pair, shop)),
     },
     Section {
@@ -44,6 +46,7 @@ pub fn check(input: [u8]) -> Report {
       heading: "Wood around sockets",
       corrections: thin_walls.map(wall => wording.thin_wall(wall, shop)),
     },
+    Section { heading: "Seasonal movement", corrections: bound.map(wording.bound) },
   ]
 
   Report {

@@ -14,6 +14,8 @@ pub data Shop {
   minimum_wood: Fraction,
   // How much deeper than its tenon a blind socket has to be.
   socket_clearance: Fraction,
+  // The most wood, measured across the grain, that may be held with no play.
+  fixed_width: Fraction,
 } where fraction.zero().below(minimum_wood)
 
 pub data Part {

@@ -77,6 +77,26 @@ pub fn Span.overlaps(self, other: Span) -> Bool {
   @low.below(other.high) and other.low.below(@high)
 }
 
+// The shortest span that covers both.
+pub fn Span.hull(self, other: Span) -> Span {
+  Span { low: fraction.smaller(@low, other.low), high: fraction.larger(@high, other.high) }
+}
+
+pub spec fn Span.exact_farthest(self, other: Span) -> Ratio {
+  upward = other.high.exact().minus(@low.exact())
+  downward = @high.exact().minus(other.low.exact())
+  if upward.at_most(downward) { downward } else { upward }
+}
+
+// The greatest distance from a position in one span to a position in the other.
+pub fn Span.farthest(self, other: Span) -> Fraction {
+  claim result.equals(@exact_farthest(other))
+
+  upward = other.high.minus(@low)
+  downward = @high.minus(other.low)
+  if upward.at_most(downward) { downward } else { upward }
+}
+
 // The stretch that the two share, or else the gap between them.
 pub fn Span.inner_ends(self, other: Span) -> Span {
   between(fraction.larger(@low, other.low), fraction.smaller(@high, other.high))

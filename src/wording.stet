@@ -4,12 +4,14 @@ import ./cuts { WrongCut }
 import ./fit { Miss, Overlap }
 import ./fraction
 import ./layout { Joint }
+import ./movement { Bound, Loosening }
 import ./sheet { Part, Shop }
 import ./sockets { Shallow, Shortening, Socket, ThinWall }
 import ./space { Axis }
 
-// `line` is where on the sheet to make the change.
-pub data Correction { line: Int, fault: Text, fix: Text }
+// `line` is where on the sheet to make the change. A fix that changes several lines has a step for
+// each.
+pub data Correction { line: Int, fault: Text, fix: Text, steps: List<Text> = [] }
 
 table Dimension | measure: Str | too_little: Str {
   length        | "long"       | "short"
@@ -156,4 +158,43 @@ pub fn miss(found: Miss) -> Correction {
       fix: "Put it between {contact.low} and {contact.high}.",
     }
   }
+}
+
+pub fn bound(found: Bound) -> Correction {
+  worst = found.worst
+  place = if worst.first.line == worst.second.line {
+    "The tenon on line {worst.first.line} spans"
+  } else {
+    "The joints on lines {worst.first.line} and {worst.second.line} span"
+  }
+
+  allowed = if worst.play().is_zero() {
+    "there's no play"
+  } else {
+    "the play takes up only {worst.play()}"
+  }
+
+  axis = found.board.axis
+  Correction {
+    line: worst.first.line,
+    fault: "{found.board.name} is held against its {axis.word} movement. {place} {worst.width} across "
+      + "its grain, which may swell or shrink by {worst.movement()}, and {allowed}.",
+    fix: "Give each of these at least this much {axis.word} play, each way:",
+    steps: found.loosenings.map(loosen),
+  }
+}
+
+const ruler_marks = 32
+
+fn loosen(change: Loosening) -> Text {
+  hold = change.hold
+  joint = if hold.is_tenon {
+    "tenon joint with {hold.other}, unglued"
+  } else {
+    "fastening to {hold.other}"
+  }
+
+  mark = change.play.next_mark(ruler_marks)
+  on_ruler = if mark == change.play { "" } else { " ({mark} will do)" }
+  "Line {hold.line}, {joint}: {change.play}{on_ruler}"
 }

@@ -22,6 +22,7 @@ expect_text() {
 cat > slab.txt <<'SHEET'
 shop minimum wood 1/4
 shop socket clearance 1/16
+shop fixed width 4
 wood oak moves 1/4 per 12
 part slab, oak, 60 x 30 x 7/8, grain left-right, width front-back
   left at 0, front at 0, top at 30

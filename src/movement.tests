@@ -1,0 +1,153 @@
+import ./helpers { changed, corrections, in_shop, miller_with }
+
+// A top 24 wide that moves 1/64 for each inch, on a cleat that runs across its grain.
+const top_on_cleat = """
+  wood oak moves 1/64 per 1
+  part slab, oak, 48 x 24 x 1, grain left-right, width front-back
+    left at 0, front at 0, bottom at 29
+  part cleat, oak, 24 x 6 x 1, grain front-back, width left-right
+    left at 4, front at 0, top at slab.bottom
+
+  """
+
+fn screw(from_front: Int, play: Str) -> Text {
+  "fasten slab to cleat, at slab.front + {from_front}, play {play} front-back\n"
+}
+
+fn with_screws(screws: Str) -> List<Text> { corrections(in_shop(top_on_cleat + screws)) }
+
+test "a top that's screwed down at its edges is told to keep its middle fixed" {
+  expect with_screws(screw(1, "0") + screw(12, "0") + screw(22, "0")) == [
+    "slab is held against its front-back movement. The joints on lines 6 and 8 span 21 across its grain, which may swell or shrink by 21/64, and there's no play. "
+      + "Give each of these at least this much front-back play, each way: Line 6, fastening to cleat: 11/64 (3/16 will do) Line 8, fastening to cleat: 5/32",
+  ]
+  expect with_screws(screw(1, "11/64") + screw(12, "0") + screw(22, "5/32")).is_empty()
+  expect with_screws(screw(1, "11/64") + screw(12, "0") + screw(22, "0.156")).size == 1
+}
+
+test "a board may be held fast across the shop's fixed width, and no more" {
+  expect with_screws(screw(10, "0") + screw(14, "0")).is_empty()
+  expect with_screws(screw(10, "0") + screw(15, "0")).size == 1
+
+  // Each of these is close enough to the next, but not the first to the last.
+  expect with_screws(screw(9, "0") + screw(12, "0") + screw(15, "0")).size == 1
+}
+
+test "play in the wrong direction doesn't help" {
+  wrong_way = changed(screw(22, "1"), "front-back", "left-right")
+  expect with_screws(screw(2, "0") + wrong_way).size == 1
+}
+
+test "it doesn't matter which part a fastening names first" {
+  screws = screw(2, "0") + screw(22, "0")
+  expect with_screws(changed(screws, "slab to cleat", "cleat to slab")) == with_screws(screws)
+}
+
+test "a top that's fixed once to each long apron is held by the frame between them" {
+  buttons_fixed = miller_with(", play 3/16 front-back", "")
+  only_edges =
+    changed(buttons_fixed, "fasten tabletop to left-apron\nfasten tabletop to right-apron", "")
+  found = corrections(only_edges)
+  expect found.size == 1 and found[0].contains("span 30-5/8 across its grain")
+  expect found[0].contains("back-apron: 245/768") and not found[0].contains("front-apron")
+}
+
+test "boards with the same grain only strain by the difference in their rates" {
+  doubled = changed(
+    top_on_cleat,
+    "oak, 24 x 6 x 1, grain front-back, width left-right",
+    "ash, 6 x 24 x 1, grain left-right, width front-back",
+  )
+    + screw(2, "0")
+    + screw(18, "0")
+  expect corrections(in_shop("{doubled}wood ash moves 1/64 per 1")).is_empty()
+  found = corrections(in_shop("{doubled}wood ash moves 3/64 per 1"))
+  expect found.size == 1 and found[0].starts_with("cleat is held") and found[0].contains("by 1/2,")
+}
+
+fn breadboard(tenons: [Str]) -> List<Text> {
+  var text = """
+    wood oak moves 1/64 per 1
+    part end, oak, 24 x 3 x 1, grain front-back, width left-right
+      left at 0, front at 0, bottom at 29
+    part slab, oak, 48 x 24 x 1, grain left-right, width front-back
+      front at 0, bottom at 29
+    """
+  for tenon in tenons { text.add("\ntenon left into end, 1 x {tenon}") }
+  corrections(in_shop(text))
+}
+
+test "a wide tenon can't be glued into a breadboard end" {
+  found = breadboard(["20 x 3/8, socket 1-1/16"])
+  expect found.size == 1 and found[0].contains("The tenon on line 6 spans 20")
+  expect found[0].ends_with("Line 6, tenon joint with end, unglued: 5/32")
+  expect breadboard(["20 x 3/8, socket 1-1/16, play 5/32 front-back"]).is_empty()
+}
+
+test "a breadboard end can be glued at its middle tenon only" {
+  middle = "4 x 3/8, socket 1-1/16"
+  outer = "4 x 3/8, socket 1-1/16, 1 from front"
+  found = breadboard([middle, outer])
+  expect found.size == 1
+    and found[0].ends_with("each way: Line 7, tenon joint with end, unglued: 13/64 (7/32 will do)")
+  expect breadboard([middle, "{outer}, play 13/64 front-back"]).is_empty()
+}
+
+test "a leg thicker than the fixed width isn't held by its aprons" {
+  found = corrections(miller_with("29 x 2-3/4 x 2-3/4", "29 x 6 x 6"))
+  expect found.size == 4 and found.all(correction => correction.contains("too long"))
+}
+
+// The play is in 64ths, so it's also how many inches of the top's movement it takes up.
+type Inch = Int where 0 <= it <= 24
+data Screw { at: Inch, play: Inch }
+
+test "a top passes just when it has somewhere to move to" (screws: List<Screw>) {
+  text = screws.map(each_screw => screw(each_screw.at, "{each_screw.play}/64")).join("")
+  strict = changed(in_shop(top_on_cleat + text), "fixed width 4", "fixed width 0")
+
+  // Try each point as the one that stays still. Every screw has to follow the wood from there.
+  var can_move = false
+  for still in 0..=24 {
+    if screws.all(each_screw => (each_screw.at - still).abs() <= each_screw.play) {
+      can_move = true
+    }
+  }
+
+  expect corrections(strict).is_empty() == can_move
+}
+
+type Small = Int where 0 <= it <= 3
+data AnyHold { from: Inch, width: Small, play: Small, other: Small }
+
+test "the play that's asked for frees the board" (holds: List<AnyHold>, fixed_width: Small) {
+  shop = Shop {
+    minimum_wood: fraction.whole(1),
+    socket_clearance: fraction.zero(),
+    fixed_width: fraction.whole(2 * fixed_width),
+  }
+
+  var board = Board {
+    name: "slab",
+    axis: :front_back,
+    span: space.between(fraction.zero(), fraction.whole(30)),
+    rate: fraction.whole(2),
+    holds: [],
+  }
+
+  for line, hold in holds {
+    board.holds.push(Hold {
+      line,
+      is_tenon: true,
+      other: "{hold.other}",
+      other_rate: fraction.whole(hold.other),
+      span: space.between(fraction.whole(hold.from), fraction.whole(hold.from + 2 * hold.width)),
+      play: fraction.whole(8 * hold.play),
+    })
+  }
+
+  found = board.check(shop) else return
+  expect not found.loosenings.is_empty()
+  for change in found.loosenings { board.holds[change.hold.line].play = change.play }
+  expect board.check(shop) is none
+}
