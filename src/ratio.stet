@@ -55,6 +55,8 @@ pub proof fn order_is_transitive(a: Ratio, b: Ratio, c: Ratio) {
   claim a.at_most(c)
 }
 
+pub proof fn order_is_total(a: Ratio, b: Ratio) { claim a.at_most(b) or b.at_most(a) }
+
 pub proof fn sums_keep_order(a: Ratio, b: Ratio, c: Ratio, d: Ratio) {
   about a.plus(c), b.plus(d)
 

@@ -1,5 +1,6 @@
 import ./helpers { changed, corrections, in_shop }
 import ./sheet { Mistake }
+import ./space { Axis }
 
 // A leg 2 square, with a rail whose tenon goes into its right face.
 fn one_rail(tenon: Str) -> Text {
@@ -88,4 +89,40 @@ test "play is given once for each direction, and only across a tenon" {
     message: "expected `play DISTANCE DIRECTION`",
     ..,
   }
+}
+
+type Eighths = Int where 1 <= it <= 24
+type Inset = Int where 0 <= it <= 20
+
+// The host is a cube of 2 inches, and the rail is 3 square and centered on it.
+test "the walls match a plain count of eighths, whichever way the tenon points" (
+  length: Eighths,
+  depth: Eighths,
+  inset: Inset,
+) {
+  end = each(Face.all)
+  side = each(Face.all)
+  if side.axis == end.axis { return }
+  third = Axis.all.first_where(axis => axis != end.axis and axis != side.axis)
+    else panic("there are three")
+  found = corrections(in_shop("""
+    wood oak moves 0 per 1
+    part cube, oak, 2 x 2 x 2, grain up-down, width left-right
+      left at 20, front at 30, bottom at 40
+    part rail, oak, 9 x 3 x 3, grain {end.axis.word}, width {side.axis.word}
+      centered {side.axis.word} on cube, centered {third.word} on cube
+      tenon {end.name} into cube, {length}/8 x 1/2 x 1/2, socket {depth}/8, {inset}/8 from {side.name}
+    """))
+
+  // In sixteenths.
+  is_shallow = 2 * depth < 2 * length + 1
+  behind = 32 - max(2 * depth, 2 * length + 1)
+  near = 2 * inset - 8
+  far = 32 - near - 8
+  expect found.any(text => text.contains("is only")) == is_shallow
+  for (face, wood) in [(end, behind), (side, near), (side.opposite(), far)] {
+    expect found.any(text => text.contains("the {face.name} face")) == (wood < 4)
+  }
+
+  expect found.size == [is_shallow, behind < 4, near < 4, far < 4].count(is_wrong => is_wrong)
 }

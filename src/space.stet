@@ -239,3 +239,15 @@ proof fn gap_decides(a: Block, b: Block, distance: Ratio) {
 
   unfold come_within(a, b, distance)
 }
+
+// No two positions in the spans are farther apart than `farthest` says.
+pub proof fn none_is_farther(a: Span, b: Span, p: Ratio, q: Ratio) {
+  require a.has(p), b.has(q)
+  claim p.minus(q).at_most(a.exact_farthest(b)) and q.minus(p).at_most(a.exact_farthest(b))
+
+  upward = b.high.exact().minus(a.low.exact())
+  downward = a.high.exact().minus(b.low.exact())
+  ratio.differences_keep_order(p, a.high.exact(), q, b.low.exact())
+  ratio.differences_keep_order(q, b.high.exact(), p, a.low.exact())
+  ratio.order_is_total(upward, downward)
+}

@@ -35,3 +35,12 @@ expect_text err 'no such file or folder'
 
 expect_exit 0 "$PROGRAM" --help
 expect_text out usage
+
+sed 's/front at 0,/front at 0, back at 31,/' slab.txt > narrow.txt
+expect_exit 1 "$PROGRAM" narrow.txt
+expect_text out 'Fix: Cut it 31 wide.'
+
+if [ -w /dev/full ]; then
+  expect_exit 3 sh -c '"$PROGRAM" slab.txt > /dev/full'
+  expect_text err 'the page is incomplete'
+fi
