@@ -5,14 +5,38 @@
   text one of its own, which README.md describes.
 - **Does the shop miter tenons that meet inside a leg?** The spec flags sockets "whenever they
   intersect", so there is no way to mark a pair as meant to meet.
-- **How wide is a "wide" board?** The spec doesn't say, so each sheet gives the shop's figure.
+- **How wide is a "wide" board?** The spec doesn't say, so each sheet gives the shop's figure
+  as `shop fixed width`.
+- **Is the minimum of wood outside a socket the same as between two?** The spec names one minimum,
+  so it's used for both, and for the wood above a socket. So an open or haunched socket is flagged.
+- **Should planks that are listed one by one push on each other?** Each part's movement is checked
+  by itself, so a glued-up top has to be listed as one part.
 
 ## Rules that must always hold
-1. No measurement is ever rounded: every dimension is an exact fraction of an inch.
+1. No check ever rounds a measurement: every dimension is an exact fraction of an inch.
 2. A part that passes is long enough to reach between its shoulders with the tenons at both ends.
 3. Two sockets in one leg are flagged whenever they intersect or leave less wood between them than
    the shop's minimum, and not otherwise.
 4. A socket that passes is deep enough for its tenon, and has the minimum of wood around it.
-5. A wide board that passes can swell and shrink without straining any of its fastenings.
+5. A board that passes can swell and shrink without straining any two joints that are farther apart
+   than the shop's fixed width.
 6. Making a correction as the page words it cures the fault that it names.
 7. A sheet that can't be understood is refused with its line number, and never passes.
+
+## Other rules
+- Exactly the minimum of wood, or exactly enough depth or play, passes.
+- Wood between two sockets is measured by the shortest line, even if that runs corner to corner.
+- A socket that's listed too shallow is checked for crowding and thin walls at the depth it needs.
+- A through socket needs no clearance, and its tenon may stop short or stand proud.
+- With several tenons on one end, the longest counts toward the cut length.
+- A wood moves at one rate through its width and its thickness, and not at all along its grain.
+- Two joints to the same part strain a board by the difference in the parts' rates. Joints to two
+  different parts are taken to be on one frame that stays still, even if the sheet doesn't join them.
+- A tenon holds a board across its own width and thickness, but not along its length. A fastening
+  holds in all three directions, unless it misses its parts.
+- A movement fix keeps the fixed joints nearest the board's middle. The play that it asks for is
+  enough, but may not be the least that would do. It's given exactly, and as the next 1/32.
+- Only the first mistake in a sheet is reported, and then no page is printed.
+- Parts may be listed in any order, but can't be measured from each other in a circle.
+- Names are one word, and their case matters. A part's can't begin with a digit or contain a dot.
+- `#` begins a comment at the start of a line, or as a word by itself.
