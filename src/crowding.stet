@@ -44,15 +44,7 @@ pub fn crowded_pairs(all: [Socket], shop: Shop) -> List<Crowded> {
   claim every pair in result { are_too_close(pair.first, pair.second, shop) }
 
   var found = List<Crowded>()
-  for index, second in all {
-    invariant every later in 0..index, earlier in 0..later {
-      is_listed_if_close(found, all[earlier], all[later], shop)
-    }
-
-    invariant every pair in found { are_too_close(pair.first, pair.second, shop) }
-
-    found.append(pairs_with(second, all[..index], shop))
-  }
+  for index, second in all { found.append(pairs_with(second, all[..index], shop)) }
 
   found
 }

@@ -82,9 +82,7 @@ pub proof fn inner_points_are_closer(a: Ratio, b: Ratio, c: Ratio, d: Ratio) {
   claim c.minus(b).squared().at_most(d.minus(a).squared())
   claim c.minus(b).squared().at_most(a.minus(d).squared())
 
-  differences_keep_order(c, d, b, a)
   squares_keep_order(c.minus(b), d.minus(a))
-  prove d.minus(a).squared() == a.minus(d).squared()
 }
 
 pub proof fn smaller_addends_fit(base: Ratio, a: Ratio, b: Ratio, total: Ratio) {
@@ -101,7 +99,6 @@ pub proof fn smaller_addends_fit(base: Ratio, a: Ratio, b: Ratio, total: Ratio) 
   claim every x: Ratio, y: Ratio {
     if x.at_most(a) and y.at_most(b) { base.plus(x).plus(y).at_most(total) }
   } by {
-    prove base.at_most(base)
     prove base.plus(a).plus(b).at_most(total)
   }
 }

@@ -82,12 +82,7 @@ pub fn Part.reach(self, face: Face) -> Fraction {
   }
 
   var longest = fraction.zero()
-  for index, tenon in @tenons {
-    invariant ratio.whole(0).at_most(longest.exact())
-    invariant every seen in @tenons[..index] {
-      if seen.end == face { seen.length().exact().at_most(longest.exact()) }
-    }
-
+  for tenon in @tenons {
     if tenon.end == face { longest = fraction.larger(longest, tenon.length()) }
   }
 

@@ -248,6 +248,5 @@ pub proof fn none_is_farther(a: Span, b: Span, p: Ratio, q: Ratio) {
   upward = b.high.exact().minus(a.low.exact())
   downward = a.high.exact().minus(b.low.exact())
   ratio.differences_keep_order(p, a.high.exact(), q, b.low.exact())
-  ratio.differences_keep_order(q, b.high.exact(), p, a.low.exact())
   ratio.order_is_total(upward, downward)
 }
