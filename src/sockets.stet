@@ -60,6 +60,12 @@ fn Socket.opens_at(self, face: Face) -> Bool {
     or (face == @joint.tenon.end and @joint.tenon.socket is :through)
 }
 
+// The claims' own wording of `opens_at`, so that a slip there can't excuse a wall.
+spec fn Socket.is_opening(self, face: Face) -> Bool {
+  end = @joint.tenon.end
+  face.axis == end.axis and (face != end or @joint.tenon.socket is :through)
+}
+
 spec fn Socket.exact_wall(self, face: Face) -> Ratio {
   outer = @host.on(face.axis)
   inner = @hollow.on(face.axis)
@@ -72,7 +78,7 @@ spec fn Socket.exact_wall(self, face: Face) -> Ratio {
 
 fn Socket.thin_wall(self, face: Face, shop: Shop) -> ThinWall? {
   claim (result is none)
-    == (@opens_at(face) or shop.minimum_wood.exact().at_most(@exact_wall(face)))
+    == (@is_opening(face) or shop.minimum_wood.exact().at_most(@exact_wall(face)))
   claim if result is some(wall) { wall.face == face }
 
   wood = face.distance_out(@hollow.face(face), @host.face(face))
@@ -82,7 +88,7 @@ fn Socket.thin_wall(self, face: Face, shop: Shop) -> ThinWall? {
 
 pub fn Socket.thin_walls(self, shop: Shop) -> List<ThinWall> {
   claim every face: Face {
-    @opens_at(face)
+    @is_opening(face)
       or shop.minimum_wood.exact().at_most(@exact_wall(face))
       or any wall in result { wall.face == face }
   }
