@@ -29,3 +29,20 @@ pub fn corrections(text: Str) -> List<Text> {
 pub fn in_shop(text: Str) -> Text {
   "{text}\nshop minimum wood 1/4\nshop socket clearance 1/16\nshop fixed width 4\n"
 }
+
+// A top 40 wide with a breadboard end. Its middle tenon is glued, and the outer two can slide.
+pub const breadboard_top = """
+  table Breadboard
+  shop minimum wood 1/4
+  shop socket clearance 1/16
+  shop fixed width 4
+  wood oak moves 1/8 per 12
+  part end, oak, 40 x 3 x 1, grain front-back, width left-right
+    left at 0, front at 0, back at 40, top at 30
+  part slab, oak, 61-1/4 x 40 x 1, grain left-right, width front-back
+    right at 63, front at 0, top at 30
+    tenon left into end, 1-1/4 x 3 x 3/8, socket 1-5/16
+    tenon left into end, 1-1/4 x 2 x 3/8, socket 1-5/16, 1 from front, play 1/4 front-back
+    tenon left into end, 1-1/4 x 2 x 3/8, socket 1-5/16, 1 from back, play 1/4 front-back
+
+  """

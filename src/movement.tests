@@ -1,4 +1,4 @@
-import ./helpers { changed, corrections, in_shop, miller_with }
+import ./helpers { breadboard_top, changed, corrections, in_shop, miller_with }
 
 // A top 24 wide that moves 1/64 for each inch, on a cleat that runs across its grain.
 const top_on_cleat = """
@@ -150,4 +150,36 @@ test "the play that's asked for frees the board" (holds: List<AnyHold>, fixed_wi
   expect not found.loosenings.is_empty()
   for change in found.loosenings { board.holds[change.hold.line].play = change.play }
   expect board.check(shop) is none
+}
+
+fn pinned_breadboard(outer_play: Str) -> List<Text> {
+  pin = "fasten slab to end, at end.right - 1/2"
+  pins = "{pin}\n{pin}, at slab.front + 2{outer_play}\n{pin}, at slab.back - 2{outer_play}"
+  corrections(breadboard_top + pins)
+}
+
+test "a breadboard end's outer pins need play of their own" {
+  expect pinned_breadboard("") == [
+    "slab is held against its front-back movement. The joints on lines 14 and 15 span 36 across its grain, which may swell or shrink by 3/8, and there's no play. "
+      + "Give each of these at least this much front-back play, each way: Line 14, fastening to end: 13/64 (7/32 will do) Line 15, fastening to end: 13/64 (7/32 will do)",
+  ]
+  expect pinned_breadboard(", play 13/64 front-back") == []
+  expect pinned_breadboard(", play 1/4 front-back") == []
+}
+
+test "a thick post isn't held between the pins of its rails" {
+  post = """
+    wood oak moves 1/8 per 12
+    part post, oak, 29 x 6 x 6, grain up-down, width left-right
+      left at 20, front at 0, bottom at 0, top at 29
+    part west, oak, 21-1/2 x 4 x 1, grain left-right, width up-down
+      left at 0, top at 20, centered front-back on post
+      tenon right into post, 1-1/2 x 3 x 1/2, socket 1-9/16
+    part east, oak, 21-1/2 x 4 x 1, grain left-right, width up-down
+      right at 46, top at 20, centered front-back on post
+      tenon left into post, 1-1/2 x 3 x 1/2, socket 1-9/16
+    fasten west to post, at post.left + 1/2
+    fasten east to post, at post.right - 1/2
+    """
+  expect corrections(in_shop(post)) == []
 }
