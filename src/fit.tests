@@ -1,5 +1,6 @@
 import ./helpers { breadboard_top, changed, corrections, in_shop, miller, miller_with }
 import ./sheet { Mistake }
+import ./space { Face, PerAxis }
 
 test "parts that take up the same room are flagged" {
   batten = """
@@ -83,4 +84,113 @@ test "a pin between tenons is sent to the nearest" {
     == [
       "The fastening is at 36 front-back, where slab and end don't meet. Put it between 37 and 39.",
     ]
+}
+
+// A model of pins in whole inches. A rail that's 6 square has tenons on one end, into a host that
+// runs from 0 to 3 along them. Both run from 0 to 6 in the other directions.
+const host_depth = 3
+const side = 6
+
+type Mark = Int where -1 <= it <= side + 1
+type Length = Int where 1 <= it <= host_depth + 2
+type Inset = Int where 0 <= it <= 2
+type HalfSize = Int where 1 <= it <= 2
+data Across { inset: Inset, is_from_high: Bool, half_size: HalfSize }
+data AnyTenon { length: Length, is_through: Bool, across: PerAxis<Across> }
+type AnyTenons = List<AnyTenon> where 1 <= it.size <= 4
+data Stretch { low: Int, high: Int }
+
+fn Stretch.distance(self, position: Int?) -> Int {
+  if position is some(at) { max(0, max(@low - at, at - @high)) } else { 0 }
+}
+
+fn AnyTenon.stretch(self, end: Face, axis: Axis) -> Stretch {
+  if axis == end.axis {
+    depth = min(@length, host_depth)
+    low = if end.is_high { 0 } else { host_depth - depth }
+    return Stretch { low, high: low + depth }
+  }
+
+  across = @across.on(axis)
+  size = 2 * across.half_size
+  low = if across.is_from_high { side - across.inset - size } else { across.inset }
+  Stretch { low, high: low + size }
+}
+
+// Where a fastening at these positions is allowed to be.
+fn model_room(end: Face, tenons: AnyTenons, at: PerAxis<Mark?>) -> PerAxis<Stretch> {
+  shoulder = if end.is_high { 0 } else { host_depth }
+  if (at.on(end.axis) else shoulder) == shoulder {
+    var contact = space.per_axis(_ => Stretch { low: 0, high: side })
+    contact.on(end.axis) = Stretch { low: shoulder, high: shoulder }
+    return contact
+  }
+
+  by_distance = tenons.sorted_by(tenon => {
+    Axis.all.sum(axis => tenon.stretch(end, axis).distance(at.on(axis)).pow(2))
+  })
+
+  space.per_axis(axis => by_distance[0].stretch(end, axis))
+}
+
+fn model_sheet(end: Face, tenons: AnyTenons) -> Text {
+  [wide, thick] = Axis.all.filter(axis => axis != end.axis) else panic("there are three axes")
+  directions = "grain {end.axis.word}, width {wide.word}"
+  var text = """
+    wood oak moves 0 per 12
+    part host, oak, {host_depth} x {side} x {side}, {directions}
+      left at 0, front at 0, bottom at 0
+    part rail, oak, 20 x {side} x {side}, {directions}
+      {wide.low.name} at 0, {thick.low.name} at 0
+    """
+  for tenon in tenons {
+    sizes = [wide, thick].map(axis => "{2 * tenon.across.on(axis).half_size}").join(" x ")
+    depth = if tenon.is_through { "through" } else { "{tenon.length + 1}" }
+    text.add("\ntenon {end.name} into host, {tenon.length} x {sizes}, socket {depth}")
+    for axis in [wide, thick] {
+      across = tenon.across.on(axis)
+      from = if across.is_from_high { axis.high } else { axis.low }
+      text.add(", {across.inset} from {from.name}")
+    }
+  }
+
+  in_shop(text)
+}
+
+fn at_clauses(at: PerAxis<Mark?>) -> Text {
+  clauses = Axis.all.filter_map(axis => {
+    mark = try at.on(axis)
+    ", at host.{axis.low.name} {if mark < 0 { "-" } else { "+" }} {mark.abs()}"
+  })
+
+  clauses.join("")
+}
+
+test "a pin misses just when it's outside every tenon" (
+  end: Face,
+  tenons: AnyTenons,
+  drawn: PerAxis<Mark?>,
+  is_host_first: Bool,
+) {
+  (first, second) = if is_host_first { ("host", "rail") } else { ("rail", "host") }
+  var text = model_sheet(end, tenons), expected = List<Text>()
+
+  // Try it at every depth, and with none given.
+  depths: List<Mark?> = [none, -1, 0, 1, 2, 3, 4]
+  for depth in depths {
+    at = space.per_axis(axis => if axis == end.axis { depth } else { drawn.on(axis) })
+    text.add("fasten {first} to {second}{at_clauses(at)}\n")
+    room = model_room(end, tenons, at)
+    for axis in Axis.all {
+      mark = at.on(axis) else continue
+      if room.on(axis).distance(mark) == 0 { continue }
+      expected.push(
+        "The fastening is at {mark} {axis.word}, where {first} and {second} don't meet. "
+          + "Put it between {room.on(axis).low} and {room.on(axis).high}."
+      )
+      break
+    }
+  }
+
+  expect corrections(text).filter(found => found.contains("fasten")) == expected
 }

@@ -183,3 +183,48 @@ test "a thick post isn't held between the pins of its rails" {
     """
   expect corrections(in_shop(post)) == []
 }
+
+type Pins = List<Screw> where it.size <= 4
+
+test "a pinned board passes just when its pins and its tenon all let it move" (
+  pins: Pins,
+  tenon_play: Inch,
+  is_thickness: Bool,
+) {
+  // The tenon runs from 2 to 22 front-back, which is either its width or its thickness.
+  (slab, tenon) = if is_thickness {
+    ("1 x 24, grain left-right, width up-down", "3/8 x 20")
+  } else {
+    ("24 x 1, grain left-right, width front-back", "20 x 3/8")
+  }
+
+  // The tenon always has the play that it needs by itself.
+  edges = [2, 22].map(at => (at, 10 + tenon_play))
+  var text = """
+    wood oak moves 1/64 per 1
+    part end, oak, 24 x 3 x 1, grain front-back, width left-right
+      left at 0, front at 0, bottom at 29
+    part slab, oak, 48 x {slab}
+      front at 0, bottom at 29
+      tenon left into end, 1 x {tenon}, socket 1-1/16, play {10 + tenon_play}/64 front-back
+
+    """
+
+  // Each is at another depth, so they'd strain the end if they held along the tenon.
+  for index, pin in pins {
+    text.add("fasten slab to end, at end.right - {index + 1}/4, at slab.front + {pin.at}, ")
+    text.add("play {pin.play}/64 front-back\n")
+  }
+
+  holding = pins.filter(pin => 2 <= pin.at <= 22).map(pin => (Int(pin.at), Int(pin.play)))
+  var can_move = false
+  for still in 0..=24 {
+    if (holding + edges).all(((at, play)) => (at - still).abs() <= play) { can_move = true }
+  }
+
+  found = corrections(changed(in_shop(text), "fixed width 4", "fixed width 0"))
+  misses = found.count(correction => correction.starts_with("The fastening is at"))
+  held = found.count(correction => correction.starts_with("slab is held against its front-back"))
+  expect held == if can_move { 0 } else { 1 }
+  expect misses == pins.size - holding.size and found.size == misses + held
+}
