@@ -1,6 +1,10 @@
 # Notes
 
 ## Open questions
+- **Which tenon takes a pin, if two parts are tenoned into each other in different directions?** Only
+  a tenon whose shoulder the pin's `at` is off can be the nearest. But if the pin misses that one
+  and lies within the other, it belongs to the other, since rule 8 says that it doesn't miss. Such
+  parts meet only at an edge, so their sockets are flagged anyway.
 - **What does the shop's sheet look like?** The spec gives no format, so this program has a plain
   text one of its own, which README.md describes.
 - **Does the shop miter tenons that meet inside a leg?** The spec flags sockets "whenever they
@@ -22,6 +26,9 @@
    than the shop's fixed width.
 6. Making a correction as the page words it cures the fault that it names.
 7. A sheet that can't be understood is refused with its line number, and never passes.
+8. A pin within a tenon that joins its two parts is never said to miss, and one outside every such
+   tenon always is.
+9. Pins that hold a wide board with too little play are flagged, however much play their tenons have.
 
 ## Other rules
 - Exactly the minimum of wood, or exactly enough depth or play, passes.
@@ -33,7 +40,11 @@
 - Two joints to the same part strain a board by the difference in the parts' rates. Joints to two
   different parts are taken to be on one frame that stays still, even if the sheet doesn't join them.
 - A tenon holds a board across its own width and thickness, but not along its length. A fastening
-  holds in all three directions, unless it misses its parts.
+  that isn't a pin holds in all three directions. One that misses, pin or not, holds nothing.
+- A pin's nearest tenon is found by the shortest line from the positions given, leaving out any
+  proud length. A tie goes to the first listed.
+- A pin that misses is corrected in the first direction in which it's outside its tenon: left-right,
+  then front-back, then up-down.
 - A movement fix keeps the fixed joints nearest the board's middle. The play that it asks for is
   enough, but may not be the least that would do. It's given exactly, and as the next 1/32.
 - Only the first mistake in a sheet is reported, and then no page is printed.

@@ -46,6 +46,7 @@ some, 2 if the sheet couldn't be read or understood, and 3 if the page couldn't 
     fasten slab to cleat
     fasten slab to cleat, at cleat.front + 1, play 1/8 front-back
     fasten slab to cleat, at cleat.back - 1, play 1/8 front-back
+    fasten post to cleat, at cleat.bottom + 3/4  # a pin through the tenon
 
 Measurements are in inches, written as `3`, `3/8`, `1 3/8`, `1-3/8` or `1.375`. The directions are
 `left-right`, `front-back` and `up-down`, and positions grow toward the right, the back and the top.
@@ -67,6 +68,13 @@ such as `, play 1/8 front-back`, which widens its socket by that much on both si
 **Fastenings** are screws, bolts, buttons or pins. One is in the middle of where its two parts meet,
 unless an `at` moves it. `play` is how far it can slide *each way* from where it's assembled, so a
 slot has to be twice that much longer than its screw is thick.
+
+**Pins** go through a tenon. A fastening is a pin when a tenon joins its two parts, named in either
+order, and an `at` along that tenon's length puts it anywhere but on the shoulder. Of several such
+tenons it belongs to the nearest, and in a direction with no `at` it's in that tenon's middle. It
+has to lie within the tenon, edges included, and not in any length that stands proud of the far
+face. A pin holds across the tenon's width and thickness with its own `play`, whatever the tenon's,
+so the outer pins of a breadboard end need play too. It doesn't hold along the tenon's length.
 
 ## What's proved, and what's tested
 
@@ -90,5 +98,5 @@ Only tested:
 - that a right cut or a sound wall isn't flagged
 - the fixes that are suggested, and getting each finding onto the page and into the exit code
 
-The tests compare the socket and movement checks with brute-force models, and run damaged sheets
-and one with 1,999 parts. Nothing here judges whether a joint is strong enough.
+The tests compare the socket, pin and movement checks with brute-force models, and run damaged
+sheets and one with 1,999 parts. Nothing here judges whether a joint is strong enough.

@@ -44,11 +44,16 @@ pub fn overlaps(table_layout: Layout) -> List<Overlap> {
   found
 }
 
-// A fastening that isn't in both of its parts.
+// A peg that isn't in its tenon, or another fastening that isn't in both of its parts.
 pub data Miss { fastened: Fastened, axis: Axis, reason: MissReason }
 pub type MissReason = parts_apart(gap: Span) | outside(contact: Span)
 
 pub fn miss(fastened: Fastened, table_layout: Layout) -> Miss? {
+  if fastened.seat is some(seat) {
+    axis = try seat.first_axis_outside(fastened.at)
+    return Miss { fastened, axis, reason: :outside(seat.wood.on(axis)) }
+  }
+
   first = table_layout.parts[fastened.fastening.first].body
   second = table_layout.parts[fastened.fastening.second].body
   for axis in Axis.all {

@@ -86,6 +86,69 @@ test "a pin between tenons is sent to the nearest" {
     ]
 }
 
+test "a pin that's as near to two tenons is sent to the first listed" {
+  face = each("front + 10-3/4", "back - 10-3/4")
+  found = corrections(breadboard_top + "fasten slab to end, at end.right - 1/2, at slab.{face}")
+  expect found.size == 1 and found[0].ends_with("Put it between 18-1/2 and 21-1/2.")
+}
+
+test "the nearest tenon is found by the shortest line" {
+  two_tenons = """
+    wood oak moves 0 per 12
+    part post, oak, 20 x 20 x 3, grain up-down, width front-back
+      left at 0, front at 0, bottom at 0
+    part beam, oak, 30 x 20 x 20, grain left-right, width up-down
+      front at 0, bottom at 0
+      tenon left into post, 2 x 1 x 1, socket 2-1/16, 4 from front, 4 from bottom
+      tenon left into post, 2 x 1 x 1, socket 2-1/16, 1 from front, 6 from bottom
+    fasten beam to post, at post.right - 1, at post.front + 1, at post.bottom + 1
+    """
+
+  // The first is 3 back and 3 up from the pin, which is nearer than 5 up but farther than 4 up.
+  expect corrections(in_shop(two_tenons))
+    == ["The fastening is at 1 front-back, where beam and post don't meet. Put it between 4 and 5."]
+  expect corrections(in_shop(changed(two_tenons, "6 from bottom", "5 from bottom")))
+    == ["The fastening is at 1 up-down, where beam and post don't meet. Put it between 5 and 6."]
+}
+
+test "a tenon into some other part doesn't take a pin" {
+  in_left_tenon = "at front-left-leg.right - 1/2"
+  expect corrections(miller() + "fasten front-apron to front-right-leg, {in_left_tenon}") == [
+    "The fastening is at 8-1/4 left-right, where front-apron and front-right-leg don't meet. Put it between 63-1/4 and 64-1/2.",
+  ]
+  expect corrections(miller() + "fasten front-apron to tabletop, {in_left_tenon}") == [
+    "The fastening is at 8-1/4 left-right, where front-apron and tabletop don't meet. Put it between 8-3/4 and 63-1/4.",
+  ]
+}
+
+// Each part has a tenon into the other, so they meet only at an edge, and both sockets break out.
+fn crossed_tenon_misses(positions: Str) -> List<Text> {
+  crossed = """
+    wood oak moves 0 per 12
+    part leg, oak, 21 x 3 x 3, grain up-down, width left-right
+      left at 0, front at 0
+      tenon top into rail, 1 x 1 x 1, socket 1-1/16
+    part rail, oak, 22 x 6 x 3, grain left-right, width up-down
+      front at 0, bottom at 20
+      tenon left into leg, 2 x 2 x 1, socket 2-1/16
+    fasten rail to leg, {positions}
+    """
+  corrections(in_shop(crossed)).filter(found => found.contains("fasten"))
+}
+
+test "of tenons that run different ways, a pin belongs to one whose shoulder it's off" {
+  expect crossed_tenon_misses("at leg.right - 1/2") == []
+  expect crossed_tenon_misses("at leg.top + 1/2") == []
+  expect crossed_tenon_misses("at leg.top + 1-3/4") == [
+    "The fastening is at 21-3/4 up-down, where rail and leg don't meet. Put it between 20 and 21.",
+  ]
+}
+
+test "a pin that's outside one tenon but within another doesn't miss" {
+  expect crossed_tenon_misses("at leg.top + 3") == []
+  expect crossed_tenon_misses("at leg.top + 3, at leg.right") == []
+}
+
 // A model of pins in whole inches. A rail that's 6 square has tenons on one end, into a host that
 // runs from 0 to 3 along them. Both run from 0 to 6 in the other directions.
 const host_depth = 3

@@ -4,6 +4,7 @@
 // list says. So a wrong cut shows up on that part, and doesn't push the rest of the table around.
 import graph
 import ./fraction { Fraction }
+import ./pegs { Seat }
 import ./sheet { Fastening, Mistake, Part, Position, Sheet, Tenon }
 import ./space { Axis, Block, Face, PerAxis, Span }
 
@@ -13,7 +14,12 @@ pub data Placed { part: Part, body: Block }
 // A tenon of the part named `part`, with the room that it takes up.
 pub data Joint { part: Text, tenon: Tenon, tongue: Block }
 
-pub data Fastened { fastening: Fastening, at: PerAxis<Fraction> }
+fn Joint.joins(self, a: Str, b: Str) -> Bool {
+  (@part == a and @tenon.host == b) or (@part == b and @tenon.host == a)
+}
+
+// Only a peg has a seat.
+pub data Fastened { fastening: Fastening, at: PerAxis<Fraction>, seat: Seat? }
 
 // The parts by name, in the sheet's order.
 pub data Layout { parts: Map<Text, Placed>, joints: List<Joint>, fastenings: List<Fastened> }
@@ -34,16 +40,32 @@ pub fn place(source: Sheet) -> Layout {
   }
 
   for fastening in source.fastenings {
-    at = space.per_axis(axis => fastening_position(fastening, axis, spans.on(axis)))
-    result.fastenings.push(Fastened { fastening, at })
+    seats = result.seats_between(fastening.first, fastening.second)
+    result.fastenings.push(place_fastening(fastening, seats, spans))
   }
 
   result
 }
 
-fn fastening_position(fastening: Fastening, axis: Axis, placed: Spans) -> Fraction {
-  if fastening.at.on(axis) is some(position) { return resolve(position, placed) }
-  placed[fastening.first].inner_ends(placed[fastening.second]).middle()
+fn Layout.seats_between(self, first: Str, second: Str) -> List<Seat> {
+  @joints.filter_map(joint => {
+    if not joint.joins(first, second) { return none }
+    Seat(joint.tenon.end, joint.tongue, @parts[joint.tenon.host].body)
+  })
+}
+
+fn place_fastening(fastening: Fastening, seats: [Seat], spans: PerAxis<Spans>) -> Fastened {
+  given = space.per_axis(axis => fastening.at.on(axis).map(at => resolve(at, spans.on(axis))))
+  if pegs.place(given, seats) is some(peg) {
+    return Fastened { fastening, at: peg.at, seat: peg.seat }
+  }
+
+  at = space.per_axis(axis => {
+    placed = spans.on(axis)
+    given.on(axis) else placed[fastening.first].inner_ends(placed[fastening.second]).middle()
+  })
+
+  Fastened { fastening, at, seat: none }
 }
 
 fn tongue_span(tenon: Tenon, axis: Axis, body: Span) -> Span {

@@ -69,6 +69,9 @@ fn holds_on(name: Str, axis: Axis, table_layout: Layout) -> List<Hold> {
   for fastened in table_layout.fastenings {
     other = partner(name, fastened.fastening.first, fastened.fastening.second) else continue
 
+    // Like its tenon, a peg doesn't hold along the tenon's length.
+    if fastened.seat is some(seat) and axis == seat.end.axis { continue }
+
     // One that misses has a correction of its own, and holds nothing where it is.
     if fit.miss(fastened, table_layout) is not none { continue }
     holds.push(Hold {
