@@ -78,7 +78,7 @@ so the outer pins of a breadboard end need play too. It doesn't hold along the t
 
 ## What's proved, and what's tested
 
-Proved for all inputs, of the parts and sockets as they've been placed:
+Proved for all inputs, of the parts, sockets and pins as they've been placed:
 
 - Adding, subtracting, multiplying and comparing measurements is exact, with no limit on their size.
   That reducing a fraction divides evenly is checked on every call.
@@ -87,14 +87,17 @@ Proved for all inputs, of the parts and sockets as they've been placed:
   minimum to some point of the other. That includes sockets that touch or intersect.
 - A blind socket passes if, and only if, it's as deep as its tenon plus the shop's clearance.
 - A socket's wall that isn't flagged is at least the shop's minimum thick.
+- A pin misses if, and only if, it's outside every tenon that was found to join its two parts.
 - A board passes if, and only if, each two of its joints are within the shop's fixed width, or have
   enough play between them for the wood's movement.
 
 Only tested:
 
 - reading the sheet, and placing the parts, sockets and fastenings
+- finding the tenons that join two parts, and leaving out their proud ends
+- telling pins from other fastenings, and choosing a pin's nearest tenon
 - finding which joints hold a board, and which way it moves
-- flagging cuts that are too long, parts that overlap and fastenings that miss
+- flagging cuts that are too long, parts that overlap and other fastenings that miss
 - that a right cut or a sound wall isn't flagged
 - the fixes that are suggested, and getting each finding onto the page and into the exit code
 

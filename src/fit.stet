@@ -49,6 +49,8 @@ pub data Miss { fastened: Fastened, axis: Axis, reason: MissReason }
 pub type MissReason = parts_apart(gap: Span) | outside(contact: Span)
 
 pub fn miss(fastened: Fastened, table_layout: Layout) -> Miss? {
+  claim if fastened.seat is some(seat) { (result is none) == seat.encloses(fastened.at) }
+
   if fastened.seat is some(seat) {
     axis = try seat.first_axis_outside(fastened.at)
     return Miss { fastened, axis, reason: :outside(seat.wood.on(axis)) }
