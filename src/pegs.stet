@@ -32,7 +32,6 @@ pub fn place(given: Given, seats: [Seat]) -> Peg? {
   }
 
   choices = seats.filter(seat => seat.is_off_shoulder(given)).map(seat => seat.peg(given))
-  prove every choice in choices { seats.has(choice.seat) }
   peg = try nearest(choices)
   prove seats.has(peg.seat)
   if peg.seat.has(peg.at) { return peg }

@@ -185,6 +185,7 @@ proof fn span_gap_is_least(a: Span, b: Span, p: Ratio, q: Ratio) {
     if not a.low.exact().at_most(b.high.exact()) {
       ratio.inner_points_are_closer(q, b.high.exact(), a.low.exact(), p)
     } else {
+      // The spans touch or overlap, so their gap is zero.
       ratio.no_square_is_negative(p.minus(q))
     }
   }
