@@ -102,4 +102,5 @@ Only tested:
 - the fixes that are suggested, and getting each finding onto the page and into the exit code
 
 The tests compare the socket, pin and movement checks with brute-force models, and run damaged
-sheets and one with 1,999 parts. Nothing here judges whether a joint is strong enough.
+sheets, one with 1,999 parts and one with 501 pins. Nothing here judges whether a joint is strong
+enough.
