@@ -5,16 +5,6 @@
   a tenon whose shoulder the pin's `at` is off can be the nearest. But if the pin misses that one
   and lies within the other, it belongs to the other, since rule 8 says that it doesn't miss. Such
   parts meet only at an edge, so their sockets are flagged anyway.
-- **What does the shop's sheet look like?** The spec gives no format, so this program has a plain
-  text one of its own, which README.md describes.
-- **Does the shop miter tenons that meet inside a leg?** The spec flags sockets "whenever they
-  intersect", so there is no way to mark a pair as meant to meet.
-- **How wide is a "wide" board?** The spec doesn't say, so each sheet gives the shop's figure
-  as `shop fixed width`.
-- **Is the minimum of wood outside a socket the same as between two?** The spec names one minimum,
-  so it's used for both, and for the wood above a socket. So an open or haunched socket is flagged.
-- **Should planks that are listed one by one push on each other?** Each part's movement is checked
-  by itself, so a glued-up top has to be listed as one part.
 
 ## Rules that must always hold
 1. No check ever rounds a measurement: every dimension is an exact fraction of an inch.
@@ -33,6 +23,8 @@
 ## Other rules
 - Exactly the minimum of wood, or exactly enough depth or play, passes.
 - Wood between two sockets is measured by the shortest line, even if that runs corner to corner.
+- Sockets that intersect are flagged even if their tenons are meant to be mitered.
+- The one minimum of wood also applies above a socket, so an open or haunched socket is flagged.
 - A socket that's listed too shallow is checked for crowding and thin walls at the depth it needs.
 - A through socket needs no clearance, and its tenon may stop short or stand proud.
 - With several tenons on one end, the longest counts toward the cut length.
