@@ -3,32 +3,63 @@ import ./fraction { Fraction }
 import ./layout { Joint, Layout }
 import ./ratio { Ratio }
 import ./sheet { Shop }
-import ./space { Block, Face }
+import ./space { Axis, Block, Face, Span }
 
 // `hollow` is the wood that the socket removes from `host`. If the socket is listed too shallow,
 // the hollow is as deep as it has to be, so that deepening it can't cause an unreported fault.
 pub data Socket { joint: Joint, host: Block, hollow: Block }
 
+// Across its tenon, a hollow has room for the tenon and its play. Along it, the hollow goes right
+// through the host, or else in from the host's face, as deep as is listed or needed.
+spec fn is_hollow_for(hollow: Span, joint: Joint, axis: Axis, host: Span, shop: Shop) -> Bool {
+  opaque
+  tenon = joint.tenon
+  if axis != tenon.end.axis {
+    return hollow.surrounds(joint.tongue.on(axis), tenon.play.on(axis).exact())
+  }
+
+  :blind(listed) = tenon.socket else return hollow == host
+  mouth = if tenon.end.is_high { host.low } else { host.high }
+  needed = tenon.length().exact().plus(shop.socket_clearance.exact())
+  depth = if listed.exact().at_most(needed) { needed } else { listed.exact() }
+  hollow.runs_from(mouth.exact(), tenon.end, depth)
+}
+
+spec fn Socket.is_cut_for(self, joint: Joint, host: Block, shop: Shop) -> Bool {
+  @joint == joint and @host == host and every axis: Axis {
+    is_hollow_for(@hollow.on(axis), joint, axis, host.on(axis), shop)
+  }
+}
+
 pub fn cut_all(table_layout: Layout, shop: Shop) -> List<Socket> {
+  // Each tenon has one socket, in the part that it names.
+  claim result.size == table_layout.joints.size
+  claim every index, joint in table_layout.joints {
+    table_layout.parts.get(joint.tenon.host) is some(host)
+      and result[index].is_cut_for(joint, host.body, shop)
+  }
+
   table_layout.joints.map(joint => cut(joint, table_layout.parts[joint.tenon.host].body, shop))
 }
 
 fn cut(joint: Joint, host: Block, shop: Shop) -> Socket {
+  claim result.is_cut_for(joint, host, shop)
+
+  spans = space.per_axis(axis => hollow_span(joint, axis, host.on(axis), shop))
+  Socket { joint, host, hollow: Block { spans } }
+}
+
+fn hollow_span(joint: Joint, axis: Axis, host: Span, shop: Shop) -> Span {
+  claim is_hollow_for(result, joint, axis, host, shop)
+
   end = joint.tenon.end
-  depth = match joint.tenon.socket {
-    :blind(listed) => fraction.larger(listed, needed_depth(joint, shop))
-    :through => host.on(end.axis).size()
+  if axis != end.axis {
+    return joint.tongue.on(axis).widened(joint.tenon.play.on(axis))
   }
 
-  mouth = host.face(end.opposite())
-  spans = space.per_axis(axis => {
-    if axis == end.axis { return space.between(mouth, end.outward(mouth, depth)) }
-    tongue = joint.tongue.on(axis)
-    play = joint.tenon.play.on(axis)
-    space.between(tongue.low.minus(play), tongue.high.plus(play))
-  })
-
-  Socket { joint, host, hollow: Block { spans } }
+  :blind(listed) = joint.tenon.socket else return host
+  depth = fraction.larger(listed, needed_depth(joint, shop))
+  space.running_from(host.end(end.opposite()), end, depth)
 }
 
 fn needed_depth(joint: Joint, shop: Shop) -> Fraction {

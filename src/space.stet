@@ -69,6 +69,36 @@ pub fn Span.end(self, face: Face) -> Fraction {
   if face.is_high { @high } else { @low }
 }
 
+// Whether the span is `length` long, going from `start` toward `face`.
+pub spec fn Span.runs_from(self, start: Ratio, face: Face, length: Ratio) -> Bool {
+  if face.is_high {
+    @low.equals(start) and @high.equals(start.plus(length))
+  } else {
+    @high.equals(start) and @low.equals(start.minus(length))
+  }
+}
+
+// `length` can't be negative.
+pub fn running_from(start: Fraction, face: Face, length: Fraction) -> Span {
+  claim every exact: Ratio {
+    if length.equals(exact) { result.runs_from(start.exact(), face, exact) }
+  }
+
+  far = face.outward(start, length)
+  if face.is_high { Span { low: start, high: far } } else { Span { low: far, high: start } }
+}
+
+// Whether the span is `inner` with `margin` added at each end.
+pub spec fn Span.surrounds(self, inner: Span, margin: Ratio) -> Bool {
+  @low.equals(inner.low.exact().minus(margin)) and @high.equals(inner.high.exact().plus(margin))
+}
+
+pub fn Span.widened(self, margin: Fraction) -> Span {
+  claim result.surrounds(self, margin.exact())
+
+  Span { low: @low.minus(margin), high: @high.plus(margin) }
+}
+
 pub fn Span.covers(self, other: Span) -> Bool {
   @low.at_most(other.low) and other.high.at_most(@high)
 }
