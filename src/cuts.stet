@@ -2,6 +2,7 @@
 import ./fraction { Fraction }
 import ./layout { Layout, Placed }
 import ./ratio { Ratio }
+import ./sheet
 import ./space { Axis }
 
 pub data WrongCut { placed: Placed, axis: Axis, needed: Fraction }
@@ -12,7 +13,8 @@ spec fn exact_span(placed: Placed, axis: Axis) -> Ratio {
 
 // Whether the cut reaches from shoulder to shoulder, with any one tenon, and with any two that are
 // at opposite ends.
-spec fn is_long_enough(placed: Placed, axis: Axis) -> Bool {
+pub spec fn is_long_enough(placed: Placed, axis: Axis) -> Bool {
+  opaque
   cut = placed.part.cut.on(axis).exact()
   span = exact_span(placed, axis)
   span.at_most(cut)
@@ -26,7 +28,20 @@ spec fn is_long_enough(placed: Placed, axis: Axis) -> Bool {
     }
 }
 
+// From shoulder to shoulder, with the longest tenon at each end.
+spec fn exact_size(placed: Placed, axis: Axis) -> Ratio {
+  exact_span(placed, axis)
+    .plus(sheet.longest_on(placed.part.tenons, axis.low))
+    .plus(sheet.longest_on(placed.part.tenons, axis.high))
+}
+
+pub spec fn is_cut_right(placed: Placed, axis: Axis) -> Bool {
+  opaque
+  placed.part.cut.on(axis).equals(exact_size(placed, axis))
+}
+
 fn needed_size(placed: Placed, axis: Axis) -> Fraction {
+  claim result.equals(exact_size(placed, axis))
   claim result.equals(
     exact_span(placed, axis)
       .plus(placed.part.reach(axis.low).exact())
@@ -38,8 +53,9 @@ fn needed_size(placed: Placed, axis: Axis) -> Fraction {
 
 // A cut that's too long is wrong too, since the part wouldn't go between its neighbors.
 fn wrong_cut(placed: Placed, axis: Axis) -> WrongCut? {
+  claim (result is none) == is_cut_right(placed, axis)
   claim if result is some(wrong) {
-    wrong.placed == placed and wrong.axis == axis
+    wrong.placed == placed and wrong.axis == axis and wrong.needed.equals(exact_size(placed, axis))
   } else {
     is_long_enough(placed, axis)
   }
@@ -51,8 +67,15 @@ fn wrong_cut(placed: Placed, axis: Axis) -> WrongCut? {
     placed.part.reach(axis.high).exact(),
     needed.exact(),
   )
-  if placed.part.cut.on(axis) == needed { return none }
+  if placed.part.cut.on(axis).same_as(needed) { return none }
   WrongCut { placed, axis, needed }
+}
+
+pub spec fn are_all_right(table_layout: Layout) -> Bool {
+  opaque
+  every _, placed in table_layout.parts {
+    every axis: Axis { is_cut_right(placed, axis) }
+  }
 }
 
 pub fn wrong_cuts(table_layout: Layout) -> List<WrongCut> {
@@ -62,6 +85,21 @@ pub fn wrong_cuts(table_layout: Layout) -> List<WrongCut> {
         or any wrong in result { wrong.placed == placed and wrong.axis == axis }
     }
   }
+
+  claim every _, placed in table_layout.parts {
+    every axis: Axis {
+      is_cut_right(placed, axis)
+        or any wrong in result { wrong.placed == placed and wrong.axis == axis }
+    }
+  }
+
+  // None is flagged without cause, and the size that's asked for is the right one.
+  claim every wrong in result {
+    not is_cut_right(wrong.placed, wrong.axis)
+      and wrong.needed.equals(exact_size(wrong.placed, wrong.axis))
+  }
+
+  claim result.is_empty() == are_all_right(table_layout)
 
   var found = List<WrongCut>()
   for _, placed in table_layout.parts {

@@ -105,6 +105,15 @@ pub fn Fraction.at_most(self, other: Fraction) -> Bool {
 pub fn Fraction.below(self, other: Fraction) -> Bool { not other.at_most(self) }
 pub fn Fraction.is_zero(self) -> Bool { @numerator.is_zero() }
 
+// This gives the same answer as `==`, but a proof doesn't know that fractions are in lowest terms.
+pub fn Fraction.same_as(self, other: Fraction) -> Bool {
+  claim every value: Ratio {
+    if other.equals(value) { result == @equals(value) }
+  }
+
+  @at_most(other) and other.at_most(self)
+}
+
 pub fn larger(a: Fraction, b: Fraction) -> Fraction {
   claim result == a or result == b
   claim a.exact().at_most(result.exact()) and b.exact().at_most(result.exact())

@@ -36,6 +36,7 @@ test "equal values are equal fractions" (a: i16, b: Bottom, c: i16, d: Bottom) {
   expect of(a, b).plus(of(c, d)).minus(of(c, d)) == of(a, b)
   expect of(a, b).half().times(whole(2)) == of(a, b)
   expect (of(a, b) == of(c, d)) == (Int(a) * d == Int(c) * b)
+  expect of(a, b).same_as(of(c, d)) == (of(a, b) == of(c, d))
 }
 
 test "a ruler's next mark is never short" {

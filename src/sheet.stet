@@ -1,6 +1,6 @@
 // What a shop sheet says, before anything is placed. Parts refer to each other by name.
 import ./fraction { Fraction }
-import ./ratio
+import ./ratio { Ratio }
 import ./space { Axis, Face, PerAxis }
 
 // Something that keeps the sheet from being checked. It has no line if something is missing.
@@ -74,15 +74,26 @@ pub data Inset { distance: Fraction, from: Face }
 
 pub fn Tenon.length(self) -> Fraction { @size.on(@end.axis) }
 
+// The length of the longest tenon on this face, or zero.
+pub spec fn longest_on(tenons: [Tenon], face: Face) -> Ratio {
+  last = tenons.last() else return ratio.whole(0)
+  longest = longest_on(tenons[..tenons.size - 1], face)
+  length = last.length().exact()
+  if last.end == face and longest.at_most(length) { length } else { longest }
+}
+
 // How far the part reaches past this face: the length of its longest tenon there, or zero.
 pub fn Part.reach(self, face: Face) -> Fraction {
+  claim result.equals(longest_on(@tenons, face))
   claim ratio.whole(0).at_most(result.exact())
   claim every tenon in @tenons {
     if tenon.end == face { tenon.length().exact().at_most(result.exact()) }
   }
 
   var longest = fraction.zero()
-  for tenon in @tenons {
+  for index, tenon in @tenons {
+    invariant longest.equals(longest_on(@tenons[..index], face))
+
     if tenon.end == face { longest = fraction.larger(longest, tenon.length()) }
   }
 

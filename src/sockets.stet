@@ -107,10 +107,16 @@ spec fn Socket.exact_wall(self, face: Face) -> Ratio {
   }
 }
 
+pub spec fn Socket.is_sound_at(self, face: Face, shop: Shop) -> Bool {
+  opaque
+  @is_opening(face) or shop.minimum_wood.exact().at_most(@exact_wall(face))
+}
+
 fn Socket.thin_wall(self, face: Face, shop: Shop) -> ThinWall? {
-  claim (result is none)
-    == (@is_opening(face) or shop.minimum_wood.exact().at_most(@exact_wall(face)))
-  claim if result is some(wall) { wall.face == face }
+  claim (result is none) == @is_sound_at(face, shop)
+  claim if result is some(wall) {
+    wall.socket == self and wall.face == face and wall.wood.equals(@exact_wall(face))
+  }
 
   wood = face.distance_out(@hollow.face(face), @host.face(face))
   if @opens_at(face) or shop.minimum_wood.at_most(wood) { return none }
@@ -119,10 +125,10 @@ fn Socket.thin_wall(self, face: Face, shop: Shop) -> ThinWall? {
 
 pub fn Socket.thin_walls(self, shop: Shop) -> List<ThinWall> {
   claim every face: Face {
-    @is_opening(face)
-      or shop.minimum_wood.exact().at_most(@exact_wall(face))
-      or any wall in result { wall.face == face }
+    @is_sound_at(face, shop) or any wall in result { wall.face == face }
   }
+
+  claim every wall in result { wall.socket == self and not @is_sound_at(wall.face, shop) }
 
   Face.all.filter_map(face => @thin_wall(face, shop))
 }
