@@ -10,10 +10,17 @@ import ./space { Axis, PerAxis }
 type Declared { movement_rates: Map<Text, Fraction>, part_names: Set<Text> }
 
 pub fn read(input: [u8]) -> Sheet {
+  claim if succeeds { sheet.have_distinct_names(result.parts) }
+
   all_lines = lines.split(input)
   declared = declarations(all_lines)
   var result = Sheet { title: none, shop: read_shop(all_lines), parts: [], fastenings: [] }
-  for line in all_lines {
+  for index, line in all_lines {
+    invariant sheet.have_distinct_names(result.parts)
+    invariant every part in result.parts {
+      any earlier in 0..index { declares_part(all_lines[earlier], part.name) }
+    }
+
     match line.clauses[0] {
       ["table", _, ..] => {
         if result.title is not none { fail line.mistake("a sheet describes only one table") }
@@ -28,7 +35,7 @@ pub fn read(input: [u8]) -> Sheet {
       }
       [_, "at", ..] | ["centered", ..] => {
         edit part = result.parts.last() else fail line.mistake("this has to follow a `part` line")
-        for clause in line.clauses { part.pins.push(declared.pin(line, clause)) }
+        for clause in line.clauses { part.add_pin(declared.pin(line, clause)) }
       }
       else => fail line.mistake("`{line.text}` isn't a kind of line that a sheet can have")
     }
@@ -82,9 +89,27 @@ fn unknown_setting(line: Line) -> Mistake {
   line.mistake("expected {forms.join(" or ")}")
 }
 
+spec fn declares_part(line: Line, name: [u8]) -> Bool {
+  line.clauses.first() is some(["part", declared]) and declared == name
+}
+
+spec fn declare_same_part(a: Line, b: Line) -> Bool {
+  a.clauses.first() is some(["part", name]) and declares_part(b, name)
+}
+
 fn declarations(all_lines: [Line]) -> Declared {
+  claim if succeeds {
+    every later in 0..all_lines.size, earlier in 0..later {
+      not declare_same_part(all_lines[earlier], all_lines[later])
+    }
+  }
+
   var declared = Declared { movement_rates: Map(), part_names: Set() }
-  for line in all_lines {
+  for index, line in all_lines {
+    invariant every earlier in all_lines[..index] {
+      if earlier.clauses.first() is some(["part", name]) { declared.part_names.has(name) }
+    }
+
     match line.clauses[0] {
       ["wood", ..] => declared.add_wood(line)
       ["part", name] => declared.add_part_name(line, name)
@@ -123,6 +148,8 @@ fn Declared.part_name(self, line: Line, name: Str) -> Text {
 const part_form = "part NAME, WOOD, LENGTH x WIDTH x THICKNESS, grain DIRECTION, width DIRECTION"
 
 fn Declared.part(self, line: Line) -> Part {
+  claim if succeeds { declares_part(line, result.name) }
+
   [["part", name], [wood], sizes, ["grain", grain_word], ["width", width_word]] =
     line.clauses else fail line.expected(part_form)
 
@@ -133,7 +160,7 @@ fn Declared.part(self, line: Line) -> Part {
     @movement_rates.get(wood) else fail line.mistake("no `wood` line says how far `{wood}` moves")
 
   cut = read_sizes(line, sizes, grain, width_axis)
-  Part { line: line.number, name, movement_rate, cut, grain, width_axis }
+  Part(line.number, name, movement_rate, cut, grain, width_axis)
 }
 
 fn read_sizes(line: Line, clause: Clause, grain: Axis, width_axis: Axis) -> PerAxis<Fraction> {

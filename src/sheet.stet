@@ -8,6 +8,11 @@ pub data Mistake { line: Int?, message: Text }
 
 pub data Sheet { title: Text?, shop: Shop, parts: List<Part>, fastenings: List<Fastening> }
 
+pub spec fn have_distinct_names(parts: [Part]) -> Bool {
+  opaque
+  every later in 0..parts.size, earlier in 0..later { parts[earlier].name != parts[later].name }
+}
+
 // The shop's own rules.
 pub data Shop {
   // The least wood to leave around a socket.
@@ -18,17 +23,47 @@ pub data Shop {
   fixed_width: Fraction,
 } where fraction.zero().below(minimum_wood)
 
-pub data Part {
-  line: Int,
-  name: Text,
+pub type Part {
+  pub line: Int,
+  pub readonly name: Text,
   // How far the wood may swell or shrink, for each inch across its grain.
-  movement_rate: Fraction,
+  pub movement_rate: Fraction,
   // The sizes on the cut list. The length runs with the grain.
+  pub cut: PerAxis<Fraction>,
+  pub grain: Axis,
+  pub width_axis: Axis,
+  pub readonly pins: List<Pin> = [],
+  pub readonly tenons: List<Tenon> = [],
+}
+  claim are_shoulders_pinned(@tenons, @pins)
+
+pub spec fn are_shoulders_pinned(tenons: [Tenon], pins: [Pin]) -> Bool {
+  opaque
+  every tenon in tenons {
+    any pin in pins { pin.is_shoulder_of(tenon) }
+  }
+}
+
+// Whether this puts the tenon's end of its part right against the near face of its host.
+pub spec fn Pin.is_shoulder_of(self, tenon: Tenon) -> Bool {
+  :face_at(face, position) = @rule else return false
+  base = position.base else return false
+  face == tenon.end
+    and base.part == tenon.host
+    and base.face.is_opposite(face)
+    and position.offset.equals(ratio.whole(0))
+}
+
+// A part with no positions or tenons yet.
+pub fn Part.new(
+  line: Int,
+  name: Str,
+  movement_rate: Fraction,
   cut: PerAxis<Fraction>,
   grain: Axis,
   width_axis: Axis,
-  pins: List<Pin> = [],
-  tenons: List<Tenon> = [],
+) -> Part {
+  Part { line, name, movement_rate, cut, grain, width_axis }
 }
 
 pub data FaceOf { part: Text, face: Face }
@@ -99,6 +134,8 @@ pub fn Part.reach(self, face: Face) -> Fraction {
 
   longest
 }
+
+pub fn Part.add_pin(edit self, take pin: Pin) { @pins.push(pin) }
 
 // A tenon also places its end of the part, since its shoulder sits against the host.
 pub fn Part.add_tenon(edit self, take tenon: Tenon) {

@@ -17,7 +17,11 @@ pub table Face | axis: Axis  | is_high: Bool {
   top          | :up_down    | true
 }
 
+pub spec fn Face.is_opposite(self, other: Face) -> Bool { @axis == other.axis and self != other }
+
 pub fn Face.opposite(self) -> Face {
+  claim result.is_opposite(self)
+
   if @is_high { @axis.low } else { @axis.high }
 }
 
