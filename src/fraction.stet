@@ -132,6 +132,8 @@ pub fn Fraction.over(self, divisor: Fraction) -> Fraction? {
 }
 
 pub fn Fraction.half(self) -> Fraction {
+  claim @equals(result.exact().plus(result.exact()))
+
   in_lowest_terms(@numerator, @denominator.mul(Integer.from_int(2)))
 }
 

@@ -102,3 +102,21 @@ pub proof fn smaller_addends_fit(base: Ratio, a: Ratio, b: Ratio, total: Ratio) 
     prove base.plus(a).plus(b).at_most(total)
   }
 }
+
+pub proof fn even_steps(middle: Ratio, step: Ratio, low: Ratio, high: Ratio) {
+  require low.equals(middle.minus(step)), high.equals(middle.plus(step))
+  claim middle.plus(middle).equals(low.plus(high))
+  claim step.plus(step).equals(high.minus(low))
+
+  down = middle.minus(step)
+  up = middle.plus(step)
+  equals_stand_in(down, up, low, high)
+  equals_stand_in(up, down, high, low)
+  equals_is_transitive(middle.plus(middle), down.plus(up), low.plus(high))
+  equals_is_transitive(step.plus(step), up.minus(down), high.minus(low))
+}
+
+pub proof fn zero_adds_nothing(total: Ratio, a: Ratio, zero: Ratio) {
+  require zero.equals(whole(0)), total.equals(a.plus(zero))
+  claim total.equals(a)
+}

@@ -73,6 +73,8 @@ pub data Position { base: FaceOf?, offset: Fraction }
 
 // One statement of where a part goes on one axis.
 pub data Pin { line: Int, axis: Axis, rule: PinRule }
+  where if rule is :face_at(face, _) { face.axis == axis } else { true }
+
 pub type PinRule = face_at(Face, Position) | centered_on(Text)
 
 // The part that this pin is measured from, if any.

@@ -62,12 +62,43 @@ pub fn between(a: Fraction, b: Fraction) -> Span {
 
 pub fn point(position: Fraction) -> Span { Span { low: position, high: position } }
 
+pub spec fn Span.has_middle(self, middle: Ratio) -> Bool {
+  opaque
+  middle.plus(middle).equals(@low.exact().plus(@high.exact()))
+}
+
+pub spec fn Span.has_size(self, size: Ratio) -> Bool {
+  opaque
+  size.equals(@high.exact().minus(@low.exact()))
+}
+
+pub spec fn Span.is_centered_on(self, other: Span) -> Bool {
+  opaque
+  any middle: Ratio { @has_middle(middle) and other.has_middle(middle) }
+}
+
+// `size` can't be negative.
 pub fn centered(middle: Fraction, size: Fraction) -> Span {
-  between(middle.minus(size.half()), middle.plus(size.half()))
+  claim result.has_middle(middle.exact()) and result.has_size(size.exact())
+
+  half = size.half()
+  span = Span { low: middle.minus(half), high: middle.plus(half) }
+  proof ratio.even_steps(middle.exact(), half.exact(), span.low.exact(), span.high.exact())
+  proof ratio.equals_is_transitive(
+    size.exact(),
+    half.exact().plus(half.exact()),
+    span.high.exact().minus(span.low.exact()),
+  )
+  span
 }
 
 pub fn Span.size(self) -> Fraction { @high.minus(@low) }
-pub fn Span.middle(self) -> Fraction { @low.plus(@high).half() }
+
+pub fn Span.middle(self) -> Fraction {
+  claim @has_middle(result.exact())
+
+  @low.plus(@high).half()
+}
 
 pub fn Span.end(self, face: Face) -> Fraction {
   if face.is_high { @high } else { @low }
@@ -84,8 +115,8 @@ pub spec fn Span.runs_from(self, start: Ratio, face: Face, length: Ratio) -> Boo
 
 // `length` can't be negative.
 pub fn running_from(start: Fraction, face: Face, length: Fraction) -> Span {
-  claim every exact: Ratio {
-    if length.equals(exact) { result.runs_from(start.exact(), face, exact) }
+  claim every a: Ratio, b: Ratio {
+    if start.equals(a) and length.equals(b) { result.runs_from(a, face, b) }
   }
 
   far = face.outward(start, length)
