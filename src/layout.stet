@@ -1,13 +1,11 @@
-// Works out where each part goes.
-//
-// A part with both of its faces placed on an axis fills the room between them, whatever the cut
-// list says. So a wrong cut shows up on that part, and doesn't push the rest of the table around.
-import graph
+// Works out where each part, tenon and fastening goes.
+part proofs/layout
+
 import ./fraction { Fraction }
 import ./pegs { Seat }
+import ./positions { Spans }
 import ./sheet { Fastening, Mistake, Part, Pin, Position, Sheet, Tenon }
-import ./space { Axis, Block, Face, PerAxis, Span }
-import ./ratio
+import ./space { Axis, Block, PerAxis, Span }
 
 // The body runs from shoulder to shoulder, and leaves out the tenons.
 pub data Placed { part: Part, body: Block }
@@ -27,9 +25,6 @@ pub type Parts = Map<Text, Placed>
 
 pub data Layout { parts: Parts, joints: List<Joint>, fastenings: List<Fastened> }
 
-// Where the parts lie along one axis, by name.
-type Spans = Map<Text, Span>
-
 spec fn base_in(parts: Parts, pin: Pin) -> Span? {
   (try parts.get(try pin.base())).body.on(pin.axis)
 }
@@ -38,8 +33,9 @@ spec fn base_in(parts: Parts, pin: Pin) -> Span? {
 spec fn has_part(parts: Parts, part: Part) -> Bool {
   opaque
   placed = parts.get(part.name) else return false
-  placed.part == part
-    and every pin in part.pins { obeys(placed.body.on(pin.axis), pin, base_in(parts, pin)) }
+  placed.part == part and every pin in part.pins {
+    positions.obeys(placed.body.on(pin.axis), pin, base_in(parts, pin))
+  }
 }
 
 // Whether the tenon's shoulder is right against the near face of its host.
@@ -79,7 +75,7 @@ pub fn place(source: Sheet) -> Layout {
   proved require sheet.have_distinct_names(source.parts)
   claim if succeeds { result.follows(source) }
 
-  spans = space.per_axis(axis => place_on_axis(source.parts, axis))
+  spans = space.per_axis(axis => positions.place_on_axis(source.parts, axis))
   parts = place_parts(source.parts, spans)
   prove every part in source.parts, tenon in part.tenons {
     is_shoulder_closed(parts, part, tenon)
@@ -96,40 +92,9 @@ pub fn place(source: Sheet) -> Layout {
   result
 }
 
-proof fn pin_closes_shoulder(parts: Parts, part: Part, tenon: Tenon) {
-  require has_part(parts, part), part.tenons.has(tenon)
-  claim is_shoulder_closed(parts, part, tenon)
-
-  prove sheet.are_shoulders_pinned(part.tenons, part.pins)
-
-  if part.pins.first_where(pin => pin.is_shoulder_of(tenon)) is some(pin)
-      and parts.get(part.name) is some(placed) {
-    prove pin.axis == tenon.end.axis
-    shoulder_meets_base(placed.body.on(pin.axis), pin, base_in(parts, pin), tenon)
-  }
-}
-
-proof fn shoulder_meets_base(span: Span, pin: Pin, base: Span?, tenon: Tenon) {
-  require pin.is_shoulder_of(tenon), obeys(span, pin, base)
-  claim base is some(host) and span.end(tenon.end).equals(host.end(tenon.end.opposite()).exact())
-
-  if base is some(host) and pin.rule is :face_at(_, position) and position.base is some(from) {
-    prove from.face == tenon.end.opposite()
-    ratio.zero_adds_nothing(
-      span.end(tenon.end).exact(),
-      host.end(from.face).exact(),
-      position.offset.exact(),
-    )
-  }
-}
-
-spec fn lies_in(body: Block, name: Str, spans: PerAxis<Spans>) -> Bool {
-  every axis: Axis { spans.on(axis).get(name) == body.on(axis) }
-}
-
 fn place_parts(parts: [Part], spans: PerAxis<Spans>) -> Parts {
   proved require sheet.have_distinct_names(parts)
-  proved require every axis: Axis { are_placed(parts, axis, spans.on(axis)) }
+  proved require every axis: Axis { positions.are_placed(parts, axis, spans.on(axis)) }
   claim result.size == parts.size
   claim every part in parts { has_part(result, part) }
 
@@ -137,11 +102,7 @@ fn place_parts(parts: [Part], spans: PerAxis<Spans>) -> Parts {
   for index, part in parts {
     invariant placed.size == index
     invariant every later in parts[index..] { not placed.has(later.name) }
-    invariant every earlier in parts[..index] {
-      placed.get(earlier.name) is some(found)
-        and found.part == earlier
-        and lies_in(found.body, earlier.name, spans)
-    }
+    invariant every earlier in parts[..index] { has_body(placed, earlier, spans) }
 
     body = Block { spans: space.per_axis(axis => spans.on(axis)[part.name]) }
     placed[part.name] = Placed { part, body }
@@ -152,29 +113,6 @@ fn place_parts(parts: [Part], spans: PerAxis<Spans>) -> Parts {
   }
 
   placed
-}
-
-spec fn has_body(placed: Parts, part: Part, spans: PerAxis<Spans>) -> Bool {
-  placed.get(part.name) is some(found)
-    and found.part == part
-    and lies_in(found.body, part.name, spans)
-}
-
-proof fn axes_combine(parts: [Part], spans: PerAxis<Spans>, placed: Parts, part: Part) {
-  require every axis: Axis { are_placed(parts, axis, spans.on(axis)) }
-  require every other in parts { has_body(placed, other, spans) }
-  require parts.has(part)
-  claim has_part(placed, part)
-
-  prove every pin in part.pins {
-    placed.get(part.name) is some(found)
-      and obeys(found.body.on(pin.axis), pin, base_in(placed, pin))
-  } by {
-    on_axis = spans.on(pin.axis)
-    prove are_placed(parts, pin.axis, on_axis)
-    prove is_placed(part, pin.axis, on_axis)
-    prove if pin_base(pin, on_axis) is some(base) { base_in(placed, pin) == base }
-  }
 }
 
 fn place_tenons(parts: Parts) -> List<Joint> {
@@ -209,7 +147,8 @@ fn Layout.seats_between(self, first: Str, second: Str) -> List<Seat> {
 }
 
 fn place_fastening(fastening: Fastening, seats: [Seat], spans: PerAxis<Spans>) -> Fastened {
-  given = space.per_axis(axis => fastening.at.on(axis).map(at => resolve(at, spans.on(axis))))
+  given =
+    space.per_axis(axis => fastening.at.on(axis).map(at => positions.resolve(at, spans.on(axis))))
   if pegs.place(given, seats) is some(peg) {
     return Fastened { fastening, at: peg.at, seat: peg.seat }
   }
@@ -262,177 +201,4 @@ fn tongue_span(tenon: Tenon, axis: Axis, body: Span) -> Span {
   }
 
   span
-}
-
-// `base` is where the part that the position is measured from lies.
-spec fn is_at(at: Fraction, position: Position, base: Span?) -> Bool {
-  from = position.base else return at == position.offset
-  base is some(span) and at.equals(span.end(from.face).exact().plus(position.offset.exact()))
-}
-
-spec fn obeys(span: Span, pin: Pin, base: Span?) -> Bool {
-  opaque
-  match pin.rule {
-    :face_at(face, position) => is_at(span.end(face), position, base)
-    :centered_on(_) => base is some(other) and span.is_centered_on(other)
-  }
-}
-
-spec fn base_of(position: Position, spans: Spans) -> Span? { spans.get((try position.base).part) }
-spec fn pin_base(pin: Pin, spans: Spans) -> Span? { spans.get(try pin.base()) }
-
-spec fn is_placed(part: Part, axis: Axis, spans: Spans) -> Bool {
-  opaque
-  span = spans.get(part.name) else return false
-  every pin in part.pins {
-    if pin.axis == axis { obeys(span, pin, pin_base(pin, spans)) }
-  }
-}
-
-spec fn are_placed(parts: [Part], axis: Axis, spans: Spans) -> Bool {
-  (every part in parts { is_placed(part, axis, spans) }) and every name, _ in spans {
-    any part in parts { part.name == name }
-  }
-}
-
-fn place_on_axis(parts: [Part], axis: Axis) -> Spans {
-  proved require sheet.have_distinct_names(parts)
-  claim if succeeds { are_placed(parts, axis, result) }
-
-  var spans = Spans()
-  order = placing_order(parts, axis)
-  for done, index in order {
-    invariant every earlier in order[..done] { is_placed(parts[earlier], axis, spans) }
-    invariant every later in order[done..] { not spans.has(parts[later].name) }
-
-    spans[parts[index].name] = span_of(parts[index], axis, spans)
-  }
-
-  spans
-}
-
-// Returns the parts' indexes, each after those of the parts that it's measured from.
-fn placing_order(parts: [Part], axis: Axis) -> List<u32> {
-  claim if succeeds {
-    (every index in result { index < parts.size })
-      and (every index in 0..parts.size {
-        any listed in result { listed == index }
-      })
-  }
-
-  claim if succeeds {
-    every later in 0..result.size, earlier in 0..later { result[earlier] != result[later] }
-  }
-
-  var indexes = Map<Text, Int>()
-  for index, part in parts { indexes[part.name] = index }
-  needs = graph.Graph.of(parts, (edges, part) => {
-    for pin in part.pins {
-      if pin.axis == axis and pin.base() is some(name) { edges.add(indexes[name]) }
-    }
-  })
-
-  order = needs.reverse_toposort() catch cycle {
-    first = parts[cycle.nodes[0]]
-    names = cycle.nodes.map(index => parts[index].name).join(" from ")
-    fail Mistake {
-      line: first.line,
-      message: "the {axis.word} positions are measured in a circle: {names} from {first.name}",
-    }
-  }
-
-  proof has_no_repeats(order)
-  order
-}
-
-proof fn has_no_repeats(order: [u32]) {
-  require every index in 0..order.size {
-    any listed in order { listed == index }
-  }
-
-  claim every later in 0..order.size, earlier in 0..later { order[earlier] != order[later] }
-
-  pigeonhole(range_list(0, order.size), index => index, order.map(listed => Int(listed)))
-}
-
-// `placed` has every part that this one is measured from.
-fn span_of(part: Part, axis: Axis, placed: Spans) -> Span {
-  claim if succeeds {
-    every pin in part.pins {
-      if pin.axis == axis { obeys(result, pin, pin_base(pin, placed)) }
-    }
-  }
-
-  pins = part.pins.filter(pin => pin.axis == axis)
-  for pin in pins {
-    :centered_on(other) = pin.rule else continue
-    if pins.size > 1 {
-      fail Mistake {
-        line: pin.line,
-        message: "{part.name} is centered {axis.word}, so nothing else can place it that way",
-      }
-    }
-
-    return space.centered(placed[other].middle(), body_size(part, axis))
-  }
-
-  match (face_position(part, axis.low, placed), face_position(part, axis.high, placed)) {
-    (some(low), some(high)) => {
-      if high.at_most(low) {
-        fail part.mistake(
-          "{part.name} has no room between its {axis.low.name} at {low} and its {axis.high.name} at {high}"
-        )
-      }
-
-      Span { low, high }
-    }
-    (some(low), none) => Span { low, high: low.plus(body_size(part, axis)) }
-    (none, some(high)) => Span { low: high.minus(body_size(part, axis)), high }
-    (none, none) => fail part.mistake("nothing says where {part.name} goes {axis.word}")
-  }
-}
-
-// What the cut list leaves between the shoulders.
-fn body_size(part: Part, axis: Axis) -> Fraction {
-  tenons = part.reach(axis.low).plus(part.reach(axis.high))
-  if part.cut.on(axis).at_most(tenons) {
-    fail part.mistake("{part.name} is cut no longer than its tenon, and its other end isn't placed")
-  }
-
-  part.cut.on(axis).minus(tenons)
-}
-
-// A face may be placed more than once, if it's to the same position.
-fn face_position(part: Part, face: Face, placed: Spans) -> Fraction? {
-  claim if succeeds {
-    every pin in part.pins {
-      if pin.rule is :face_at(pinned, position) and pinned == face {
-        result is some(at) and is_at(at, position, base_of(position, placed))
-      }
-    }
-  }
-
-  var found: Fraction? = none
-  for pin in part.pins {
-    :face_at(pinned, position) = pin.rule else continue
-    if pinned != face { continue }
-    at = resolve(position, placed)
-    if found is some(earlier) and earlier != at {
-      fail Mistake {
-        line: pin.line,
-        message: "this puts the {face.name} of {part.name} at {at}, but it's already at {earlier}",
-      }
-    }
-
-    found = at
-  }
-
-  found
-}
-
-fn resolve(position: Position, placed: Spans) -> Fraction {
-  claim is_at(result, position, base_of(position, placed))
-
-  base = position.base else return position.offset
-  placed[base.part].end(base.face).plus(position.offset)
 }

@@ -1,0 +1,42 @@
+// The lemmas that take the proofs about one axis to whole parts.
+part of layout
+
+spec fn lies_in(body: Block, name: Str, spans: PerAxis<Spans>) -> Bool {
+  every axis: Axis { spans.on(axis).get(name) == body.on(axis) }
+}
+
+spec fn has_body(placed: Parts, part: Part, spans: PerAxis<Spans>) -> Bool {
+  placed.get(part.name) is some(found)
+    and found.part == part
+    and lies_in(found.body, part.name, spans)
+}
+
+proof fn axes_combine(parts: [Part], spans: PerAxis<Spans>, placed: Parts, part: Part) {
+  require every axis: Axis { positions.are_placed(parts, axis, spans.on(axis)) }
+  require every other in parts { has_body(placed, other, spans) }
+  require parts.has(part)
+  claim has_part(placed, part)
+
+  prove every pin in part.pins {
+    placed.get(part.name) is some(found)
+      and positions.obeys(found.body.on(pin.axis), pin, base_in(placed, pin))
+  } by {
+    on_axis = spans.on(pin.axis)
+    prove positions.are_placed(parts, pin.axis, on_axis)
+    prove positions.is_placed(part, pin.axis, on_axis)
+    prove if positions.pin_base(pin, on_axis) is some(base) { base_in(placed, pin) == base }
+  }
+}
+
+proof fn pin_closes_shoulder(parts: Parts, part: Part, tenon: Tenon) {
+  require has_part(parts, part), part.tenons.has(tenon)
+  claim is_shoulder_closed(parts, part, tenon)
+
+  prove sheet.are_shoulders_pinned(part.tenons, part.pins)
+
+  if part.pins.first_where(pin => pin.is_shoulder_of(tenon)) is some(pin)
+      and parts.get(part.name) is some(placed) {
+    prove pin.axis == tenon.end.axis
+    positions.shoulder_meets_base(placed.body.on(pin.axis), pin, base_in(parts, pin), tenon)
+  }
+}
