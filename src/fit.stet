@@ -1,5 +1,6 @@
 // Checks that the placed parts can be put together. A slip in a position usually shows up here.
-import ./layout { Fastened, Layout }
+import ./fastenings { Fastened }
+import ./layout { Layout }
 import ./space { Axis, Block, Span }
 
 // A part, or one of its tenons, takes up some of the same room as another part.
@@ -50,6 +51,10 @@ pub type MissReason = parts_apart(gap: Span) | outside(contact: Span)
 
 pub fn miss(fastened: Fastened, table_layout: Layout) -> Miss? {
   claim if fastened.seat is some(seat) { (result is none) == seat.encloses(fastened.at) }
+  claim if fastened.is_in_place(table_layout.parts, table_layout.joints)
+      and fastened.is_peg(table_layout.joints) {
+    (result is none) == fastened.is_in_a_tenon(table_layout.parts, table_layout.joints)
+  }
 
   if fastened.seat is some(seat) {
     axis = try seat.first_axis_outside(fastened.at)

@@ -122,6 +122,9 @@ pub fn larger(a: Fraction, b: Fraction) -> Fraction {
 }
 
 pub fn smaller(a: Fraction, b: Fraction) -> Fraction {
+  claim result == a or result == b
+  claim result.exact().at_most(a.exact()) and result.exact().at_most(b.exact())
+
   if a.at_most(b) { a } else { b }
 }
 

@@ -1,10 +1,9 @@
 // Works out where each part, tenon and fastening goes.
 part proofs/layout
 
-import ./fraction { Fraction }
-import ./pegs { Seat }
+import ./fastenings { Fastened }
 import ./positions { Spans }
-import ./sheet { Fastening, Mistake, Part, Pin, Position, Sheet, Tenon }
+import ./sheet { Mistake, Part, Pin, Position, Sheet, Tenon }
 import ./space { Axis, Block, PerAxis, Span }
 
 // The body runs from shoulder to shoulder, and leaves out the tenons.
@@ -12,13 +11,6 @@ pub data Placed { part: Part, body: Block }
 
 // A tenon of the part named `part`, with the room that it takes up.
 pub data Joint { part: Text, tenon: Tenon, tongue: Block }
-
-fn Joint.joins(self, a: Str, b: Str) -> Bool {
-  (@part == a and @tenon.host == b) or (@part == b and @tenon.host == a)
-}
-
-// Only a peg has a seat.
-pub data Fastened { fastening: Fastening, at: PerAxis<Fraction>, seat: Seat? }
 
 // The parts by name, in the sheet's order.
 pub type Parts = Map<Text, Placed>
@@ -39,11 +31,16 @@ spec fn has_part(parts: Parts, part: Part) -> Bool {
 }
 
 // Whether the tenon's shoulder is right against the near face of its host.
-spec fn is_shoulder_closed(parts: Parts, part: Part, tenon: Tenon) -> Bool {
+spec fn is_shoulder_closed(parts: Parts, placed: Placed, tenon: Tenon) -> Bool {
   opaque
-  placed = parts.get(part.name) else return false
   host = parts.get(tenon.host) else return false
   placed.body.face(tenon.end).equals(host.body.face(tenon.end.opposite()).exact())
+}
+
+spec fn are_shoulders_closed(parts: Parts) -> Bool {
+  every _, placed in parts {
+    every tenon in placed.part.tenons { is_shoulder_closed(parts, placed, tenon) }
+  }
 }
 
 spec fn Joint.is_for(self, tenon: Tenon, placed: Placed) -> Bool {
@@ -53,22 +50,31 @@ spec fn Joint.is_for(self, tenon: Tenon, placed: Placed) -> Bool {
   }
 }
 
+// Whether the tongue begins at the near face of its host.
+pub spec fn Joint.enters_host(self, parts: Parts) -> Bool {
+  opaque
+  near = @tenon.end.opposite()
+  parts.get(@tenon.host) is some(host) and @tongue.face(near).equals(host.body.face(near).exact())
+}
+
 spec fn has_tenons(joints: [Joint], placed: Placed) -> Bool {
   every tenon in placed.part.tenons {
     any joint in joints { joint.is_for(tenon, placed) }
   }
 }
 
-// Whether the layout has each part and tenon on the sheet, in its place, and has no others.
+// Whether the layout has each part, tenon and fastening on the sheet, in its place, and no others.
 pub spec fn Layout.follows(self, source: Sheet) -> Bool {
   opaque
   @parts.size == source.parts.size
     and @joints.size == @parts.values().sum(placed => placed.part.tenons.size)
+    and @fastenings.size == source.fastenings.size
+    and are_shoulders_closed(@parts)
     and (every part in source.parts { has_part(@parts, part) })
-    and (every part in source.parts, tenon in part.tenons {
-      is_shoulder_closed(@parts, part, tenon)
-    })
     and (every _, placed in @parts { has_tenons(@joints, placed) })
+    and (every index, fastened in @fastenings {
+      fastened.fastening == source.fastenings[index] and fastened.is_in_place(@parts, @joints)
+    })
 }
 
 pub fn place(source: Sheet) -> Layout {
@@ -77,19 +83,10 @@ pub fn place(source: Sheet) -> Layout {
 
   spans = space.per_axis(axis => positions.place_on_axis(source.parts, axis))
   parts = place_parts(source.parts, spans)
-  prove every part in source.parts, tenon in part.tenons {
-    is_shoulder_closed(parts, part, tenon)
-  } by {
-    pin_closes_shoulder(parts, part, tenon)
-  }
-
-  var result = Layout { parts, joints: place_tenons(parts), fastenings: [] }
-  for fastening in source.fastenings {
-    seats = result.seats_between(fastening.first, fastening.second)
-    result.fastenings.push(place_fastening(fastening, seats, spans))
-  }
-
-  result
+  proof pins_close_shoulders(parts)
+  joints = place_tenons(parts)
+  fastened = source.fastenings.map(fastening => fastenings.place(fastening, parts, joints))
+  Layout { parts, joints, fastenings: fastened }
 }
 
 fn place_parts(parts: [Part], spans: PerAxis<Spans>) -> Parts {
@@ -97,6 +94,7 @@ fn place_parts(parts: [Part], spans: PerAxis<Spans>) -> Parts {
   proved require every axis: Axis { positions.are_placed(parts, axis, spans.on(axis)) }
   claim result.size == parts.size
   claim every part in parts { has_part(result, part) }
+  claim every name, placed in result { placed.part.name == name and parts.has(placed.part) }
 
   var placed = Parts()
   for index, part in parts {
@@ -116,6 +114,11 @@ fn place_parts(parts: [Part], spans: PerAxis<Spans>) -> Parts {
 }
 
 fn place_tenons(parts: Parts) -> List<Joint> {
+  proved require are_shoulders_closed(parts)
+  claim if succeeds {
+    every joint in result { joint.enters_host(parts) }
+  }
+
   claim if succeeds {
     result.size == parts.values().sum(placed => placed.part.tenons.size)
   }
@@ -134,31 +137,12 @@ fn place_tenons(parts: Parts) -> List<Joint> {
 
 fn place_tenon(tenon: Tenon, placed: Placed) -> Joint {
   claim if succeeds { result.is_for(tenon, placed) }
+  claim every parts: Parts {
+    if succeeds and is_shoulder_closed(parts, placed, tenon) { result.enters_host(parts) }
+  }
 
   spans = space.per_axis(axis => tongue_span(tenon, axis, placed.body.on(axis)))
   Joint { part: placed.part.name, tenon, tongue: Block { spans } }
-}
-
-fn Layout.seats_between(self, first: Str, second: Str) -> List<Seat> {
-  @joints.filter_map(joint => {
-    if not joint.joins(first, second) { return none }
-    Seat(joint.tenon.end, joint.tongue, @parts[joint.tenon.host].body)
-  })
-}
-
-fn place_fastening(fastening: Fastening, seats: [Seat], spans: PerAxis<Spans>) -> Fastened {
-  given =
-    space.per_axis(axis => fastening.at.on(axis).map(at => positions.resolve(at, spans.on(axis))))
-  if pegs.place(given, seats) is some(peg) {
-    return Fastened { fastening, at: peg.at, seat: peg.seat }
-  }
-
-  at = space.per_axis(axis => {
-    placed = spans.on(axis)
-    given.on(axis) else placed[fastening.first].inner_ends(placed[fastening.second]).middle()
-  })
-
-  Fastened { fastening, at, seat: none }
 }
 
 // Whether the tenon takes up just the stretch `tongue`, on a part whose body takes up `body`.

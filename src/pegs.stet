@@ -6,8 +6,35 @@ import ./space { Axis, Block, Face, PerAxis, Point }
 // As much of a tenon as can take a peg. `end` is the way that the tenon points.
 pub data Seat { end: Face, wood: Block }
 
+spec fn exact_point(at: PerAxis<Fraction>) -> Point {
+  Point { x: at.left_right.exact(), y: at.front_back.exact(), z: at.up_down.exact() }
+}
+
+// Whether a point is within a tenon, edges included, and not in a length that stands proud.
+pub spec fn is_in_tenon(at: PerAxis<Fraction>, end: Face, tongue: Block, host: Block) -> Bool {
+  opaque
+  tongue.has(exact_point(at)) and host.on(end.axis).has(at.on(end.axis).exact())
+}
+
+// Whether a position is given along a tenon's length, and is anywhere but on its shoulder.
+pub spec fn leaves_shoulder(given: Given, end: Face, tongue: Block) -> Bool {
+  opaque
+  given.on(end.axis) is some(position) and not position.equals(tongue.face(end.opposite()).exact())
+}
+
+pub spec fn Seat.stands_for(self, end: Face, tongue: Block, host: Block) -> Bool {
+  @end == end
+    and (every at: PerAxis<Fraction> { @encloses(at) == is_in_tenon(at, end, tongue, host) })
+    and (every given: Given {
+      leaves_shoulder(given, end, @wood) == leaves_shoulder(given, end, tongue)
+    })
+}
+
 // Leaves out any length that stands proud of the host's far face.
 pub fn Seat.new(end: Face, tongue: Block, host: Block) -> Seat {
+  proved require tongue.face(end.opposite()).equals(host.face(end.opposite()).exact())
+  claim result.stands_for(end, tongue, host)
+
   var wood = tongue
   wood.on(end.axis) = tongue.on(end.axis).inner_ends(host.on(end.axis))
   Seat { end, wood }
@@ -15,18 +42,27 @@ pub fn Seat.new(end: Face, tongue: Block, host: Block) -> Seat {
 
 pub spec fn Seat.encloses(self, at: PerAxis<Fraction>) -> Bool {
   opaque
-  @wood.has(Point { x: at.left_right.exact(), y: at.front_back.exact(), z: at.up_down.exact() })
+  @wood.has(exact_point(at))
 }
 
 // A peg that misses is outside its seat.
 pub data Peg { seat: Seat, at: PerAxis<Fraction> }
 
 // Where a fastening's `at` clauses put it.
-type Given = PerAxis<Fraction?>
+pub type Given = PerAxis<Fraction?>
+
+pub spec fn is_as_given(at: PerAxis<Fraction>, given: Given) -> Bool {
+  opaque
+  every axis: Axis {
+    if given.on(axis) is some(position) { at.on(axis) == position }
+  }
+}
 
 // `seats` has the tenons that join a fastening's two parts, in the sheet's order. Returns none if
 // the fastening isn't a peg.
 pub fn place(given: Given, seats: [Seat]) -> Peg? {
+  claim (result is not none) == any seat in seats { leaves_shoulder(given, seat.end, seat.wood) }
+  claim if result is some(peg) { seats.has(peg.seat) and is_as_given(peg.at, given) }
   claim if result is some(peg) {
     peg.seat.encloses(peg.at) == any seat in seats { seat.encloses(peg.at) }
   }
@@ -41,10 +77,14 @@ pub fn place(given: Given, seats: [Seat]) -> Peg? {
 }
 
 fn Seat.is_off_shoulder(self, given: Given) -> Bool {
-  given.on(@end.axis) is some(position) and position != @wood.face(@end.opposite())
+  claim result == leaves_shoulder(given, @end, @wood)
+
+  given.on(@end.axis) is some(position) and not position.same_as(@wood.face(@end.opposite()))
 }
 
 fn Seat.peg(self, given: Given) -> Peg {
+  claim result.seat == self and is_as_given(result.at, given)
+
   Peg { seat: self, at: space.per_axis(axis => given.on(axis) else @wood.on(axis).middle()) }
 }
 
@@ -62,7 +102,7 @@ fn Seat.has(self, at: PerAxis<Fraction>) -> Bool { @first_axis_outside(at) is no
 
 // Returns the peg that's nearest its seat. A tie goes to the first.
 fn nearest(choices: [Peg]) -> Peg? {
-  claim if result is some(peg) { choices.has(peg) }
+  claim if result is some(peg) { choices.has(peg) } else { choices.is_empty() }
 
   var best: (Peg, Fraction)? = none
   for peg in choices {

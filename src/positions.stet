@@ -12,7 +12,7 @@ import ./space { Axis, Face, Span }
 pub type Spans = Map<Text, Span>
 
 // `base` is where the part that the position is measured from lies.
-spec fn is_at(at: Fraction, position: Position, base: Span?) -> Bool {
+pub spec fn is_at(at: Fraction, position: Position, base: Span?) -> Bool {
   from = position.base else return at == position.offset
   base is some(span) and at.equals(span.end(from.face).exact().plus(position.offset.exact()))
 }
@@ -164,7 +164,7 @@ fn face_position(part: Part, face: Face, placed: Spans) -> Fraction? {
   for pin in part.pins {
     :face_at(pinned, position) = pin.rule else continue
     if pinned != face { continue }
-    at = resolve(position, placed)
+    at = resolve(position, position.base.map(from => placed[from.part]))
     if found is some(earlier) and earlier != at {
       fail Mistake {
         line: pin.line,
@@ -178,11 +178,13 @@ fn face_position(part: Part, face: Face, placed: Spans) -> Fraction? {
   found
 }
 
-pub fn resolve(position: Position, placed: Spans) -> Fraction {
-  claim is_at(result, position, base_of(position, placed))
+// `base` is where the part that the position is measured from lies.
+pub fn resolve(position: Position, base: Span?) -> Fraction {
+  claim is_at(result, position, base)
 
-  base = position.base else return position.offset
-  placed[base.part].end(base.face).plus(position.offset)
+  from = position.base else return position.offset
+  span = base else panic("a position that's measured from a part has its span")
+  span.end(from.face).plus(position.offset)
 }
 
 pub proof fn shoulder_meets_base(span: Span, pin: Pin, base: Span?, tenon: Tenon) {

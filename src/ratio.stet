@@ -55,6 +55,12 @@ pub proof fn order_is_transitive(a: Ratio, b: Ratio, c: Ratio) {
   claim a.at_most(c)
 }
 
+pub proof fn equal_is_neither_more(a: Ratio, b: Ratio) {
+  about a.equals(b)
+
+  claim a.equals(b) == (a.at_most(b) and b.at_most(a))
+}
+
 pub proof fn order_is_total(a: Ratio, b: Ratio) { claim a.at_most(b) or b.at_most(a) }
 
 pub proof fn sums_keep_order(a: Ratio, b: Ratio, c: Ratio, d: Ratio) {

@@ -162,8 +162,25 @@ pub fn Span.farthest(self, other: Span) -> Fraction {
   if upward.at_most(downward) { downward } else { upward }
 }
 
+// Whether the two touch or overlap.
+pub spec fn Span.meets(self, other: Span) -> Bool {
+  @low.exact().at_most(other.high.exact()) and other.low.exact().at_most(@high.exact())
+}
+
 // The stretch that the two share, or else the gap between them.
 pub fn Span.inner_ends(self, other: Span) -> Span {
+  claim if @meets(other) {
+    every position: Ratio {
+      result.has(position) == (@has(position) and other.has(position))
+    }
+  }
+
+  claim every face: Face {
+    if @end(face).equals(other.end(face).exact()) {
+      @meets(other) and result.end(face).equals(@end(face).exact())
+    }
+  }
+
   between(fraction.larger(@low, other.low), fraction.smaller(@high, other.high))
 }
 

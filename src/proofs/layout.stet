@@ -28,14 +28,25 @@ proof fn axes_combine(parts: [Part], spans: PerAxis<Spans>, placed: Parts, part:
   }
 }
 
-proof fn pin_closes_shoulder(parts: Parts, part: Part, tenon: Tenon) {
-  require has_part(parts, part), part.tenons.has(tenon)
-  claim is_shoulder_closed(parts, part, tenon)
+proof fn pins_close_shoulders(parts: Parts) {
+  require every name, placed in parts { placed.part.name == name and has_part(parts, placed.part) }
+  claim are_shoulders_closed(parts)
 
-  prove sheet.are_shoulders_pinned(part.tenons, part.pins)
+  prove every _, placed in parts {
+    every tenon in placed.part.tenons { is_shoulder_closed(parts, placed, tenon) }
+  } by {
+    pin_closes_shoulder(parts, placed, tenon)
+  }
+}
 
-  if part.pins.first_where(pin => pin.is_shoulder_of(tenon)) is some(pin)
-      and parts.get(part.name) is some(placed) {
+proof fn pin_closes_shoulder(parts: Parts, placed: Placed, tenon: Tenon) {
+  require has_part(parts, placed.part), parts.get(placed.part.name) == placed
+  require placed.part.tenons.has(tenon)
+  claim is_shoulder_closed(parts, placed, tenon)
+
+  prove sheet.are_shoulders_pinned(placed.part.tenons, placed.part.pins)
+
+  if placed.part.pins.first_where(pin => pin.is_shoulder_of(tenon)) is some(pin) {
     prove pin.axis == tenon.end.axis
     positions.shoulder_meets_base(placed.body.on(pin.axis), pin, base_in(parts, pin), tenon)
   }
