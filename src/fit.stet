@@ -1,56 +1,99 @@
 // Checks that the placed parts can be put together. A slip in a position usually shows up here.
 import ./fastenings { Fastened }
-import ./layout { Layout }
+import ./fraction { Fraction }
+import ./layout { Joint, Layout, Parts, Placed }
+import ./ratio { Ratio }
 import ./space { Axis, Block, Span }
 
 // A part, or one of its tenons, takes up some of the same room as another part.
 pub data Overlap { line: Int, part: Text, is_tenon: Bool, other: Text, room: Block }
 
 fn overlap_of(a: Block, b: Block) -> Block? {
+  claim (result is not none) == a.shares_room(b)
+
   if not a.overlaps(b) { return none }
   Block { spans: space.per_axis(axis => a.on(axis).inner_ends(b.on(axis))) }
 }
 
+spec fn is_body_clear(placed: Placed, others: [Placed]) -> Bool {
+  opaque
+  every other in others { not placed.body.shares_room(other.body) }
+}
+
+spec fn is_tenon_clear(joint: Joint, parts: [Placed]) -> Bool {
+  opaque
+  every other in parts {
+    other.part.name == joint.tenon.host or not joint.tongue.shares_room(other.body)
+  }
+}
+
+// Whether no two parts run into each other, and no tenon runs into any part but its host.
+pub spec fn is_clear(table_layout: Layout) -> Bool {
+  opaque
+  parts = table_layout.parts.values()
+  (every index, placed in parts { is_body_clear(placed, parts[..index]) })
+    and (every joint in table_layout.joints { is_tenon_clear(joint, parts) })
+}
+
 pub fn overlaps(table_layout: Layout) -> List<Overlap> {
+  claim result.is_empty() == is_clear(table_layout)
+
   var found = List<Overlap>()
   parts = table_layout.parts.values()
-  for index, placed in parts {
-    for other in parts[..index] {
-      room = overlap_of(placed.body, other.body) else continue
-      found.push(Overlap {
-        line: placed.part.line,
-        part: placed.part.name,
-        is_tenon: false,
-        other: other.part.name,
-        room,
-      })
-    }
-  }
-
-  // A tenon can come out of the far side of its host, and hit something there.
-  for joint in table_layout.joints {
-    for other in parts {
-      if other.part.name == joint.tenon.host { continue }
-      room = overlap_of(joint.tongue, other.body) else continue
-      found.push(Overlap {
-        line: joint.tenon.line,
-        part: joint.part,
-        is_tenon: true,
-        other: other.part.name,
-        room,
-      })
-    }
-  }
+  for index, placed in parts { found.append(body_overlaps(placed, parts[..index])) }
+  for joint in table_layout.joints { found.append(tenon_overlaps(joint, parts)) }
 
   found
+}
+
+fn body_overlaps(placed: Placed, others: [Placed]) -> List<Overlap> {
+  claim result.is_empty() == is_body_clear(placed, others)
+
+  others.filter_map(other => {
+    room = try overlap_of(placed.body, other.body)
+    Overlap {
+      line: placed.part.line,
+      part: placed.part.name,
+      is_tenon: false,
+      other: other.part.name,
+      room,
+    }
+  })
+}
+
+// A tenon can come out of the far side of its host, and hit something there.
+fn tenon_overlaps(joint: Joint, parts: [Placed]) -> List<Overlap> {
+  claim result.is_empty() == is_tenon_clear(joint, parts)
+
+  parts.filter_map(other => {
+    if other.part.name == joint.tenon.host { return none }
+    room = try overlap_of(joint.tongue, other.body)
+    Overlap {
+      line: joint.tenon.line,
+      part: joint.part,
+      is_tenon: true,
+      other: other.part.name,
+      room,
+    }
+  })
 }
 
 // A peg that isn't in its tenon, or another fastening that isn't in both of its parts.
 pub data Miss { fastened: Fastened, axis: Axis, reason: MissReason }
 pub type MissReason = parts_apart(gap: Span) | outside(contact: Span)
 
+pub spec fn takes_hold(fastened: Fastened, parts: Parts) -> Bool {
+  opaque
+  if fastened.seat is some(seat) { return seat.encloses(fastened.at) }
+  first = parts.get(fastened.fastening.first) else return false
+  second = parts.get(fastened.fastening.second) else return false
+  at = space.exact_point(fastened.at)
+  first.body.has(at) and second.body.has(at)
+}
+
 pub fn miss(fastened: Fastened, table_layout: Layout) -> Miss? {
-  claim if fastened.seat is some(seat) { (result is none) == seat.encloses(fastened.at) }
+  claim (result is none) == takes_hold(fastened, table_layout.parts)
+  claim if result is some(found) { found.fastened == fastened }
   claim if fastened.is_in_place(table_layout.parts, table_layout.joints)
       and fastened.is_peg(table_layout.joints) {
     (result is none) == fastened.is_in_a_tenon(table_layout.parts, table_layout.joints)
@@ -64,15 +107,24 @@ pub fn miss(fastened: Fastened, table_layout: Layout) -> Miss? {
   first = table_layout.parts[fastened.fastening.first].body
   second = table_layout.parts[fastened.fastening.second].body
   for axis in Axis.all {
-    inner = first.on(axis).inner_ends(second.on(axis))
-    if not first.on(axis).gap(second.on(axis)).is_zero() {
-      return Miss { fastened, axis, reason: :parts_apart(inner) }
-    }
-
-    if not inner.covers(space.point(fastened.at.on(axis))) {
-      return Miss { fastened, axis, reason: :outside(inner) }
-    }
+    reason = miss_reason(fastened.at.on(axis), first.on(axis), second.on(axis)) else continue
+    return Miss { fastened, axis, reason }
   }
 
   none
+}
+
+fn miss_reason(at: Fraction, first: Span, second: Span) -> MissReason? {
+  claim (result is none) == (first.has(at.exact()) and second.has(at.exact()))
+
+  // Anywhere in the stretch that the correction gives is in both parts.
+  claim if result is some(:outside(contact)) {
+    every position: Ratio {
+      contact.has(position) == (first.has(position) and second.has(position))
+    }
+  }
+
+  inner = first.inner_ends(second)
+  if first.high.below(second.low) or second.high.below(first.low) { return :parts_apart(inner) }
+  if inner.covers(space.point(at)) { none } else { :outside(inner) }
 }

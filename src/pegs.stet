@@ -1,19 +1,15 @@
 // Finds the tenon that a pin goes through. The code calls such a pin a peg, since a `sheet.Pin` is
 // a statement of where a part goes.
 import ./fraction { Fraction }
-import ./space { Axis, Block, Face, PerAxis, Point }
+import ./space { Axis, Block, Face, PerAxis }
 
 // As much of a tenon as can take a peg. `end` is the way that the tenon points.
 pub data Seat { end: Face, wood: Block }
 
-spec fn exact_point(at: PerAxis<Fraction>) -> Point {
-  Point { x: at.left_right.exact(), y: at.front_back.exact(), z: at.up_down.exact() }
-}
-
 // Whether a point is within a tenon, edges included, and not in a length that stands proud.
 pub spec fn is_in_tenon(at: PerAxis<Fraction>, end: Face, tongue: Block, host: Block) -> Bool {
   opaque
-  tongue.has(exact_point(at)) and host.on(end.axis).has(at.on(end.axis).exact())
+  tongue.has(space.exact_point(at)) and host.on(end.axis).has(at.on(end.axis).exact())
 }
 
 // Whether a position is given along a tenon's length, and is anywhere but on its shoulder.
@@ -42,7 +38,7 @@ pub fn Seat.new(end: Face, tongue: Block, host: Block) -> Seat {
 
 pub spec fn Seat.encloses(self, at: PerAxis<Fraction>) -> Bool {
   opaque
-  @wood.has(exact_point(at))
+  @wood.has(space.exact_point(at))
 }
 
 // A peg that misses is outside its seat.

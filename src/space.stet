@@ -208,12 +208,27 @@ pub data Block { spans: PerAxis<Span> }
 pub fn Block.on(self, axis: Axis) -> edit Span { @spans.on(axis) }
 pub fn Block.face(self, face: Face) -> Fraction { @on(face.axis).end(face) }
 
+// Whether each begins before the other ends, in every direction.
+pub spec fn Block.shares_room(self, other: Block) -> Bool {
+  opaque
+  every axis: Axis {
+    not @on(axis).high.exact().at_most(other.on(axis).low.exact())
+      and not other.on(axis).high.exact().at_most(@on(axis).low.exact())
+  }
+}
+
 // Blocks that only touch don't overlap.
 pub fn Block.overlaps(self, other: Block) -> Bool {
+  claim result == @shares_room(other)
+
   Axis.all.all(axis => @on(axis).overlaps(other.on(axis)))
 }
 
 pub spec data Point { x: Ratio, y: Ratio, z: Ratio }
+
+pub spec fn exact_point(at: PerAxis<Fraction>) -> Point {
+  Point { x: at.left_right.exact(), y: at.front_back.exact(), z: at.up_down.exact() }
+}
 
 pub spec fn Block.has(self, point: Point) -> Bool {
   @spans.left_right.has(point.x) and @spans.front_back.has(point.y) and @spans.up_down.has(point.z)
