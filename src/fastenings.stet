@@ -10,7 +10,7 @@ import ./space { Axis, Block, PerAxis, Span }
 pub data Fastened { fastening: Fastening, at: PerAxis<Fraction>, seat: Seat? }
 
 // The claims' own wording of `joins`, so that a slip there can't leave a tenon out.
-spec fn has_same_parts(joint: Joint, fastening: Fastening) -> Bool {
+pub spec fn has_same_parts(joint: Joint, fastening: Fastening) -> Bool {
   opaque
   if joint.part == fastening.first { return joint.tenon.host == fastening.second }
   joint.part == fastening.second and joint.tenon.host == fastening.first

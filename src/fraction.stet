@@ -37,13 +37,13 @@ fn in_lowest_terms(numerator: Integer, denominator: Integer) -> Fraction {
 }
 
 pub fn whole(n: Int) -> Fraction {
-  claim result.equals(ratio.whole(n))
+  claim result.exact() == ratio.whole(n)
 
   Fraction { numerator: Integer.from_int(n), denominator: Integer.from_int(1) }
 }
 
 pub fn zero() -> Fraction {
-  claim result.equals(ratio.whole(0))
+  claim result.exact() == ratio.whole(0)
 
   whole(0)
 }

@@ -2,89 +2,106 @@
 //
 // Wood swells and shrinks across its grain, and not along it. So two joints on one board move apart
 // or together, and their play has to take that up.
-import ./fit
+import ./fastenings { Fastened }
 import ./fraction { Fraction }
-import ./layout { Layout }
-import ./sheet { Part, Shop }
+import ./holds { Grip, Hold }
+import ./layout { Layout, Placed }
+import ./ratio { Ratio }
+import ./sheet { Shop }
 import ./space { Axis, Span }
-
-// A tenon or a fastening, as one board meets it along one axis.
-pub data Hold {
-  line: Int,
-  is_tenon: Bool,
-  // The part on the other side of the joint, and how it moves along this axis.
-  other: Text,
-  other_rate: Fraction,
-  span: Span,
-  play: Fraction,
-}
 
 // One part, along one of the axes that cross its grain.
 pub data Board { name: Text, axis: Axis, span: Span, rate: Fraction, holds: List<Hold> }
 
-fn rate_along(part: Part, axis: Axis) -> Fraction {
-  if axis == part.grain { fraction.zero() } else { part.movement_rate }
+// Whether the wood between the far edges of two joints is narrow enough to be held fast, or else
+// moves no more than they can slide.
+pub spec fn is_free(board_rate: Ratio, a: Grip, b: Grip, shop: Shop) -> Bool {
+  opaque
+  width = a.span.farthest(b.span)
+  rate = if a.other == b.other { board_rate.minus(a.other_rate) } else { board_rate }
+  width.at_most(shop.fixed_width.exact()) or width.times(rate).at_most(a.play.plus(b.play))
 }
 
-pub fn boards(table_layout: Layout) -> List<Board> {
-  var found = List<Board>()
-  for name, placed in table_layout.parts {
+// Whether the part is free between each two of its joints, and across any one of them.
+pub spec fn can_move(placed: Placed, axis: Axis, table_layout: Layout, shop: Shop) -> Bool {
+  opaque
+  name = placed.part.name
+  axis == placed.part.grain or every a: Grip, b: Grip {
+    if holds.is_held_by(a, name, axis, table_layout)
+        and holds.is_held_by(b, name, axis, table_layout) {
+      is_free(placed.part.movement_rate.exact(), a, b, shop)
+    }
+  }
+}
+
+pub spec fn can_all_move(table_layout: Layout, shop: Shop) -> Bool {
+  opaque
+  every _, placed in table_layout.parts {
+    every axis: Axis { can_move(placed, axis, table_layout, shop) }
+  }
+}
+
+pub fn bound_boards(table_layout: Layout, shop: Shop) -> List<Bound> {
+  claim result.is_empty() == can_all_move(table_layout, shop)
+  claim every _, placed in table_layout.parts {
+    every axis: Axis {
+      can_move(placed, axis, table_layout, shop) or any bound in result {
+        bound.board.name == placed.part.name and bound.board.axis == axis
+      }
+    }
+  }
+
+  var found = List<Bound>()
+  for _, placed in table_layout.parts {
     for axis in Axis.all {
-      if axis == placed.part.grain { continue }
-      holds = holds_on(name, axis, table_layout)
-      found.push(Board {
-        name,
-        axis,
-        span: placed.body.on(axis),
-        rate: placed.part.movement_rate,
-        holds,
-      })
+      if bound_along(axis, placed, table_layout, shop) is some(bound) { found.push(bound) }
     }
   }
 
   found
 }
 
-// If `name` is one of a joint's two parts, returns the other.
-fn partner(name: Str, first: Str, second: Str) -> Text? {
-  if name == first { second } else if name == second { first } else { none }
+fn bound_along(axis: Axis, placed: Placed, table_layout: Layout, shop: Shop) -> Bound? {
+  claim (result is none) == can_move(placed, axis, table_layout, shop)
+  claim if result is some(bound) {
+    bound.board.name == placed.part.name and bound.board.axis == axis
+  }
+
+  part = placed.part
+  if axis == part.grain { return none }
+  board = Board {
+    name: part.name,
+    axis,
+    span: placed.body.on(axis),
+    rate: part.movement_rate,
+    holds: holds.holds_on(part.name, axis, table_layout),
+  }
+
+  prove every a in board.holds, b in board.holds {
+    board.is_free_between(a, b, shop) == board.is_free_between(b, a, shop)
+  } by {
+    holds.one_part_has_one_rate(a.grip(), b.grip(), part.name, axis, table_layout)
+    order_is_ignored(board.rate.exact(), a.grip(), b.grip(), shop)
+  }
+
+  board.check(shop)
 }
 
-fn holds_on(name: Str, axis: Axis, table_layout: Layout) -> List<Hold> {
-  var holds = List<Hold>()
-  for joint in table_layout.joints {
-    // Otherwise a thick leg would seem to be held between its aprons.
-    if axis == joint.tenon.end.axis { continue }
-    other = partner(name, joint.part, joint.tenon.host) else continue
-    holds.push(Hold {
-      line: joint.tenon.line,
-      is_tenon: true,
-      other,
-      other_rate: rate_along(table_layout.parts[other].part, axis),
-      span: joint.tongue.on(axis),
-      play: joint.tenon.play.on(axis),
-    })
-  }
+proof fn order_is_ignored(board_rate: Ratio, a: Grip, b: Grip, shop: Shop) {
+  require if a.other == b.other { a.other_rate == b.other_rate }
+  claim is_free(board_rate, a, b, shop) == is_free(board_rate, b, a, shop)
 
-  for fastened in table_layout.fastenings {
-    other = partner(name, fastened.fastening.first, fastened.fastening.second) else continue
-
-    // Like its tenon, a peg doesn't hold along the tenon's length.
-    if fastened.seat is some(seat) and axis == seat.end.axis { continue }
-
-    // One that misses has a correction of its own, and holds nothing where it is.
-    if fit.miss(fastened, table_layout) is not none { continue }
-    holds.push(Hold {
-      line: fastened.fastening.line,
-      is_tenon: false,
-      other,
-      other_rate: rate_along(table_layout.parts[other].part, axis),
-      span: space.point(fastened.at.on(axis)),
-      play: fastened.fastening.play.on(axis),
-    })
-  }
-
-  holds.sorted_by(hold => hold.line)
+  there = a.span.farthest(b.span)
+  back = b.span.farthest(a.span)
+  rate = if a.other == b.other { board_rate.minus(a.other_rate) } else { board_rate }
+  ratio.order_is_total(b.span.high.minus(a.span.low), a.span.high.minus(b.span.low))
+  ratio.equals_stand_in(there, rate, back, rate)
+  ratio.equals_stand_in(
+    there.times(rate),
+    a.play.plus(b.play),
+    back.times(rate),
+    b.play.plus(a.play),
+  )
 }
 
 // How much faster the board moves than whatever carries these two holds. One part moves at its own
@@ -101,14 +118,8 @@ pub data Strain { first: Hold, second: Hold, width: Fraction, rate: Fraction }
 pub fn Strain.movement(self) -> Fraction { @width.times(@rate) }
 pub fn Strain.play(self) -> Fraction { @first.play.plus(@second.play) }
 
-// Whether the wood between the far edges of two holds is narrow enough to be held fast, or else
-// moves no more than they can slide.
 spec fn Board.is_free_between(self, a: Hold, b: Hold, shop: Shop) -> Bool {
-  opaque
-  width = a.span.exact_farthest(b.span)
-  rate = if a.other == b.other { @rate.exact().minus(a.other_rate.exact()) } else { @rate.exact() }
-  width.at_most(shop.fixed_width.exact())
-    or width.times(rate).at_most(a.play.exact().plus(b.play.exact()))
+  is_free(@rate.exact(), a.grip(), b.grip(), shop)
 }
 
 fn Board.strain(self, first: Hold, second: Hold, shop: Shop) -> Strain? {
@@ -175,6 +186,8 @@ pub fn Board.check(self, shop: Shop) -> Bound? {
     @is_free_between(@holds[earlier], @holds[later], shop)
   }
 
+  claim if result is some(bound) { bound.board == self }
+
   survey = @survey(shop)
   worst = try survey.worst
   anchor = @anchor(worst, shop)
@@ -187,4 +200,35 @@ pub fn Board.check(self, shop: Shop) -> Bound? {
   })
 
   Bound { board: self, worst, loosenings }
+}
+
+// Two pegs that hold a board too tightly are flagged. Nothing here depends on their tenons' play.
+pub proof fn tight_pegs_bind(
+  placed: Placed,
+  axis: Axis,
+  a: Fastened,
+  b: Fastened,
+  other: Placed,
+  table_layout: Layout,
+  shop: Shop,
+) {
+  require axis != placed.part.grain, table_layout.parts.get(other.part.name) == other
+  require holds.is_peg_across(axis, a, placed.part.name, other.part.name, table_layout)
+  require holds.is_peg_across(axis, b, placed.part.name, other.part.name, table_layout)
+
+  spec width = b.at.on(axis).exact().minus(a.at.on(axis).exact())
+  spec rate = placed.part.movement_rate.exact().minus(holds.exact_rate(other.part, axis))
+  spec play = a.fastening.play.on(axis).exact().plus(b.fastening.play.on(axis).exact())
+
+  require not b.at.on(axis).exact().at_most(a.at.on(axis).exact())
+  require not width.at_most(shop.fixed_width.exact()), not width.times(rate).at_most(play)
+
+  claim not can_move(placed, axis, table_layout, shop)
+
+  first = holds.peg_grip(a, axis, other.part)
+  second = holds.peg_grip(b, axis, other.part)
+  holds.peg_holds(axis, a, placed.part.name, other, table_layout)
+  holds.peg_holds(axis, b, placed.part.name, other, table_layout)
+  prove first.span.farthest(second.span) == width
+  prove not is_free(placed.part.movement_rate.exact(), first, second, shop)
 }

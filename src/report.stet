@@ -27,7 +27,7 @@ pub fn check(input: [u8]) -> Report {
   crowded = crowding.crowded_pairs(all_sockets, shop)
   thin_walls = all_sockets.flat_map(socket => socket.thin_walls(shop))
   misses = placed.fastenings.filter_map(fastened => fit.miss(fastened, placed))
-  bound = movement.boards(placed).filter_map(board => board.check(shop))
+  bound = movement.bound_boards(placed, shop)
   sections: List<Section> = [
     Section {
       heading: "Parts that don't fit together",

@@ -147,15 +147,19 @@ pub fn Span.hull(self, other: Span) -> Span {
   Span { low: fraction.smaller(@low, other.low), high: fraction.larger(@high, other.high) }
 }
 
-pub spec fn Span.exact_farthest(self, other: Span) -> Ratio {
-  upward = other.high.exact().minus(@low.exact())
-  downward = @high.exact().minus(other.low.exact())
+pub spec data ExactSpan { low: Ratio, high: Ratio }
+
+pub spec fn Span.exact(self) -> ExactSpan { ExactSpan { low: @low.exact(), high: @high.exact() } }
+
+pub spec fn ExactSpan.farthest(self, other: ExactSpan) -> Ratio {
+  upward = other.high.minus(@low)
+  downward = @high.minus(other.low)
   if upward.at_most(downward) { downward } else { upward }
 }
 
 // The greatest distance from a position in one span to a position in the other.
 pub fn Span.farthest(self, other: Span) -> Fraction {
-  claim result.equals(@exact_farthest(other))
+  claim result.equals(@exact().farthest(other.exact()))
 
   upward = other.high.minus(@low)
   downward = @high.minus(other.low)
@@ -341,7 +345,8 @@ proof fn gap_decides(a: Block, b: Block, distance: Ratio) {
 // No two positions in the spans are farther apart than `farthest` says.
 pub proof fn none_is_farther(a: Span, b: Span, p: Ratio, q: Ratio) {
   require a.has(p), b.has(q)
-  claim p.minus(q).at_most(a.exact_farthest(b)) and q.minus(p).at_most(a.exact_farthest(b))
+  claim p.minus(q).at_most(a.exact().farthest(b.exact()))
+  claim q.minus(p).at_most(a.exact().farthest(b.exact()))
 
   upward = b.high.exact().minus(a.low.exact())
   downward = a.high.exact().minus(b.low.exact())
