@@ -31,8 +31,16 @@ spec fn is_listed_if_close(pairs: [Crowded], a: Socket, b: Socket, shop: Shop) -
 fn pairs_with(second: Socket, earlier: [Socket], shop: Shop) -> List<Crowded> {
   claim every first in earlier { is_listed_if_close(result, first, second, shop) }
   claim every pair in result { are_too_close(pair.first, pair.second, shop) }
+  claim result.is_empty() == every first in earlier { not are_too_close(first, second, shop) }
 
   earlier.filter(first => is_crowded(first, second, shop)).map(first => Crowded { first, second })
+}
+
+pub spec fn are_all_apart(all: [Socket], shop: Shop) -> Bool {
+  opaque
+  every later in 0..all.size, earlier in 0..later {
+    not are_too_close(all[earlier], all[later], shop)
+  }
 }
 
 pub fn crowded_pairs(all: [Socket], shop: Shop) -> List<Crowded> {
@@ -42,6 +50,7 @@ pub fn crowded_pairs(all: [Socket], shop: Shop) -> List<Crowded> {
   }
 
   claim every pair in result { are_too_close(pair.first, pair.second, shop) }
+  claim result.is_empty() == are_all_apart(all, shop)
 
   var found = List<Crowded>()
   for index, second in all { found.append(pairs_with(second, all[..index], shop)) }

@@ -91,6 +91,19 @@ pub spec fn takes_hold(fastened: Fastened, parts: Parts) -> Bool {
   first.body.has(at) and second.body.has(at)
 }
 
+pub fn misses(table_layout: Layout) -> List<Miss> {
+  claim every fastened in table_layout.fastenings {
+    takes_hold(fastened, table_layout.parts) or any found in result { found.fastened == fastened }
+  }
+
+  claim every found in result {
+    table_layout.fastenings.has(found.fastened)
+      and not takes_hold(found.fastened, table_layout.parts)
+  }
+
+  table_layout.fastenings.filter_map(fastened => miss(fastened, table_layout))
+}
+
 pub fn miss(fastened: Fastened, table_layout: Layout) -> Miss? {
   claim (result is none) == takes_hold(fastened, table_layout.parts)
   claim if result is some(found) { found.fastened == fastened }

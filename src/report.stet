@@ -5,7 +5,8 @@ import ./fit
 import ./layout { Layout }
 import ./movement
 import ./reader
-import ./sockets
+import ./sheet { Shop }
+import ./sockets { Socket }
 import ./wording { Correction }
 
 pub data Section { heading: Text, corrections: List<Correction> }
@@ -17,18 +18,75 @@ pub data Report {
   unchecked_lengths: List<Text>,
 }
 
+// Whether the table keeps every rule. `all_sockets` has the socket for each of its tenons.
+pub spec fn is_sound(placed: Layout, all_sockets: [Socket], shop: Shop) -> Bool {
+  fit.is_clear(placed)
+    and (every fastened in placed.fastenings { fit.takes_hold(fastened, placed.parts) })
+    and cuts.are_all_right(placed)
+    and crowding.are_all_apart(all_sockets, shop)
+    and (every socket in all_sockets {
+      socket.is_deep_enough(shop) and socket.has_sound_walls(shop)
+    })
+    and movement.can_all_move(placed, shop)
+}
+
 // Fails with a Mistake if the sheet can't be understood.
 pub fn check(input: [u8]) -> Report {
+  claim succeeds == (reader.read(input) returns source and layout.place(source) succeeds)
+  claim if succeeds and reader.read(input) returns source {
+    result.layout.follows(source)
+      and result.sections == find_corrections(result.layout, source.shop)
+  }
+
+  // A sheet passes if, and only if, its table keeps every rule.
+  claim if succeeds and reader.read(input) returns source {
+    (result.correction_count() == 0)
+      == is_sound(result.layout, sockets.cut_all(result.layout, source.shop), source.shop)
+  }
+
   source = reader.read(input)
   placed = layout.place(source)
-  shop = source.shop
+  Report {
+    title: source.title,
+    sections: find_corrections(placed, source.shop),
+    unchecked_lengths: cuts.unchecked_lengths(placed),
+    layout: placed,
+  }
+}
+
+spec fn lists(sections: [Section], correction: Correction) -> Bool {
+  any section in sections { section.corrections.has(correction) }
+}
+
+fn find_corrections(placed: Layout, shop: Shop) -> List<Section> {
+  spec cut = sockets.cut_all(placed, shop)
+  claim (every section in result { section.corrections.is_empty() }) == is_sound(placed, cut, shop)
+
+  // No finding is dropped, even from a sheet that fails for other reasons.
+  claim every found in fit.overlaps(placed) { lists(result, wording.overlap(found)) }
+  claim every found in fit.misses(placed) { lists(result, wording.miss(found)) }
+  claim every found in cuts.wrong_cuts(placed) { lists(result, wording.wrong_cut(found)) }
+  claim every pair in crowding.crowded_pairs(cut, shop) {
+    lists(result, wording.crowded(pair, shop))
+  }
+
+  claim every found in sockets.all_shallow(cut, shop) {
+    lists(result, wording.shallow(found, shop))
+  }
+
+  claim every wall in sockets.all_thin_walls(cut, shop) {
+    lists(result, wording.thin_wall(wall, shop))
+  }
+
+  claim every found in movement.bound_boards(placed, shop) { lists(result, wording.bound(found)) }
+
   all_sockets = sockets.cut_all(placed, shop)
-  shallow = all_sockets.filter_map(socket => socket.shallowness(shop))
+  shallow = sockets.all_shallow(all_sockets, shop)
   crowded = crowding.crowded_pairs(all_sockets, shop)
-  thin_walls = all_sockets.flat_map(socket => socket.thin_walls(shop))
-  misses = placed.fastenings.filter_map(fastened => fit.miss(fastened, placed))
+  thin_walls = sockets.all_thin_walls(all_sockets, shop)
+  misses = fit.misses(placed)
   bound = movement.bound_boards(placed, shop)
-  sections: List<Section> = [
+  [
     Section {
       heading: "Parts that don't fit together",
       corrections: fit.overlaps(placed).map(wording.overlap) + misses.map(wording.miss),
@@ -48,13 +106,10 @@ pub fn check(input: [u8]) -> Report {
     },
     Section { heading: "Seasonal movement", corrections: bound.map(wording.bound) },
   ]
-
-  Report {
-    title: source.title,
-    layout: placed,
-    sections,
-    unchecked_lengths: cuts.unchecked_lengths(placed),
-  }
 }
 
-pub fn Report.correction_count(self) -> Int { @sections.sum(section => section.corrections.size) }
+pub fn Report.correction_count(self) -> Int {
+  claim (result == 0) == every section in @sections { section.corrections.is_empty() }
+
+  @sections.sum(section => section.corrections.size)
+}

@@ -69,17 +69,29 @@ fn needed_depth(joint: Joint, shop: Shop) -> Fraction {
 // The socket's tenon would hit bottom before its shoulder closed, or leave no room for glue.
 pub data Shallow { joint: Joint, listed: Fraction, needed: Fraction }
 
+pub spec fn Socket.is_deep_enough(self, shop: Shop) -> Bool {
+  opaque
+  :blind(depth) = @joint.tenon.socket else return true
+  @joint.tenon.length().exact().plus(shop.socket_clearance.exact()).at_most(depth.exact())
+}
+
 pub fn Socket.shallowness(self, shop: Shop) -> Shallow? {
-  claim (result is none) == match @joint.tenon.socket {
-    :blind(depth) =>
-      @joint.tenon.length().exact().plus(shop.socket_clearance.exact()).at_most(depth.exact())
-    :through => true
-  }
+  claim (result is none) == @is_deep_enough(shop)
+  claim if result is some(found) { found.joint == @joint }
 
   :blind(listed) = @joint.tenon.socket else return none
   needed = needed_depth(@joint, shop)
   if needed.at_most(listed) { return none }
   Shallow { joint: @joint, listed, needed }
+}
+
+pub fn all_shallow(all: [Socket], shop: Shop) -> List<Shallow> {
+  claim result.is_empty() == every socket in all { socket.is_deep_enough(shop) }
+  claim every socket in all {
+    socket.is_deep_enough(shop) or any found in result { found.joint == socket.joint }
+  }
+
+  all.filter_map(socket => socket.shallowness(shop))
 }
 
 // The wood between a socket and one face of its host. It's negative if the socket breaks out.
@@ -123,7 +135,13 @@ fn Socket.thin_wall(self, face: Face, shop: Shop) -> ThinWall? {
   ThinWall { socket: self, face, wood }
 }
 
-pub fn Socket.thin_walls(self, shop: Shop) -> List<ThinWall> {
+pub spec fn Socket.has_sound_walls(self, shop: Shop) -> Bool {
+  opaque
+  every face: Face { @is_sound_at(face, shop) }
+}
+
+fn Socket.thin_walls(self, shop: Shop) -> List<ThinWall> {
+  claim result.is_empty() == @has_sound_walls(shop)
   claim every face: Face {
     @is_sound_at(face, shop) or any wall in result { wall.face == face }
   }
@@ -131,6 +149,19 @@ pub fn Socket.thin_walls(self, shop: Shop) -> List<ThinWall> {
   claim every wall in result { wall.socket == self and not @is_sound_at(wall.face, shop) }
 
   Face.all.filter_map(face => @thin_wall(face, shop))
+}
+
+pub fn all_thin_walls(all: [Socket], shop: Shop) -> List<ThinWall> {
+  claim result.is_empty() == every socket in all { socket.has_sound_walls(shop) }
+  claim every wall in result { not wall.socket.is_sound_at(wall.face, shop) }
+  claim every socket in all {
+    every face: Face {
+      socket.is_sound_at(face, shop)
+        or any wall in result { wall.socket == socket and wall.face == face }
+    }
+  }
+
+  all.flat_map(socket => socket.thin_walls(shop))
 }
 
 // New sizes for a blind socket and its tenon.
