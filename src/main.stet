@@ -31,6 +31,28 @@ fn report_mistake(mistake: Mistake) -> u8 {
 }
 
 fn main() -> u8 {
+  // The sheet that's checked is the one that was read.
+  claim before report.check(checked) { last io.Reader.read_all returned bytes and bytes == checked }
+
+  // Apart from `--help`, it only exits with 0 or 1 once the page is written. 0 means no
+  // corrections.
+  claim if result <= 1 and cli.read never failed {
+    io.write_stdout returned _
+      and last report.check returned checked
+      and (result == 0) == (checked.correction_count() == 0)
+  }
+
+  claim if io.write_stdout returned _ { result <= 1 }
+  claim after report.check(_) returned _ { io.write_stdout called }
+
+  // Every correction is on the page.
+  claim before io.write_stdout(written) {
+    last report.check returned checked and page.lists_all(written, checked.sections)
+  }
+
+  // A sheet that can't be understood gets no page, and never passes.
+  claim if report.check failed _ { result == 2 and io.write_stdout never called }
+
   options = cli.read<Options>("joinery") catch e { return cli.report(e) }
   input = io.reader_or_stdin(options.file?.path()).read_all() catch e {
     return report_error(:not_checked, "{e}")

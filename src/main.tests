@@ -1,6 +1,6 @@
 // These tests run the real main on a simulated machine.
 import server/scenarios { CommandResult, run_command }
-import ./helpers { in_shop, miller_with }
+import ./helpers { changed, in_shop, miller_with }
 
 const slab = """
   wood oak moves 1/4 per 12
@@ -59,5 +59,34 @@ test "corrections are numbered on the page, and exit with 1" with scenarios {
   input = miller_with("front-apron, cherry, 57", "front-apron, cherry, 54-1/2")
   with_tool(() => {
     expect run_command("", input: input) == CommandResult { exit_code: 1, stdout: expected }
+  })
+}
+
+test "every word of every kind of correction reaches the page, in order" with scenarios {
+  var input = miller_with(", play 3/16 front-back", "") + "fasten left-apron to right-apron\n"
+  input = changed(input, "socket 1-5/16", "socket 2-5/8")
+  input = changed(input, "right into back-right-leg, 1-1/4", "right into back-right-leg, 2-5/8")
+  input += """
+    part batten, cherry, 20 x 2 x 1, grain front-back, width left-right
+      centered left-right on tabletop, front at 9, back at 29, top at 29-1/4
+    """
+
+  var expected = "", number = 0
+  for section in report.check(input).sections {
+    expect not section.corrections.is_empty()
+    expected.add(" {section.heading.upper_ascii()}")
+    for found in section.corrections {
+      number += 1
+      expected.add(" {number}. Line {found.line}: {found.fault} Fix: {found.fix}")
+      for step in found.steps { expected.add(" - {step}") }
+    }
+  }
+
+  with_tool(() => {
+    run = run_command("", input: input)
+    expect run.exit_code == 1
+    expect run.stdout.words().list().join(" ")
+      == "Miller dining table, order #1042 {number} corrections. Checked 10 parts, 8 tenons and 7 fastenings. "
+        + "All measurements are in inches.{expected} One change can call for another, so check the corrected sheet again."
   })
 }

@@ -2,12 +2,29 @@
 import unicode
 import unicode/wrapping
 import ./layout { Layout }
-import ./report { Report }
+import ./report { Report, Section }
 import ./space { Axis }
+import ./wording { Correction }
 
 const page_width = 72
 
+spec fn has_entry(page: [u8], correction: Correction) -> Bool {
+  any number: Int {
+    entry(number, correction) returns _ and page.contains(entry(number, correction))
+  }
+}
+
+pub spec fn lists_all(page: [u8], sections: [Section]) -> Bool {
+  every section in sections, correction in section.corrections { has_entry(page, correction) }
+}
+
 pub fn corrections(findings: Report) -> Text {
+  claim lists_all(result, findings.sections)
+
+  summary(findings) + numbered(findings.sections) + closing_notes(findings)
+}
+
+fn summary(findings: Report) -> Text {
   count = findings.correction_count()
   verdict = if count == 0 { "No corrections" } else { count.with_noun("correction", "corrections") }
   parts = findings.layout.parts.size.with_noun("part", "parts")
@@ -16,31 +33,52 @@ pub fn corrections(findings: Report) -> Text {
   var page = paragraph("", findings.title else "Untitled table")
   page += paragraph("", "{verdict}. Checked {parts}, {tenons} and {fastenings}.")
   if count > 0 { page += "All measurements are in inches.\n" }
+  page
+}
 
-  var number = 0
-  for section in findings.sections {
+fn numbered(sections: [Section]) -> Text {
+  claim lists_all(result, sections)
+
+  var page = "", number = 0
+  for done, section in sections {
+    invariant lists_all(page, sections[..done])
+
     if section.corrections.is_empty() { continue }
     page += "\n{section.heading.upper_ascii()}\n"
-    for correction in section.corrections {
+    for index, correction in section.corrections {
+      invariant lists_all(page, sections[..done])
+      invariant every earlier in section.corrections[..index] { has_entry(page, earlier) }
+
       number += 1
-      label = "{number}. ".pad_start(4)
-      page += "\n" + paragraph(label, "Line {correction.line}: {correction.fault}")
-      page += paragraph(" ".repeat(label.size) + "Fix: ", correction.fix)
-      for step in correction.steps { page += paragraph(" ".repeat(label.size + 5) + "- ", step) }
+      page += entry(number, correction)
     }
   }
 
-  if count > 0 {
-    page += "\nOne change can call for another, so check the corrected sheet again.\n"
+  page
+}
+
+fn entry(number: Int, correction: Correction) -> Text {
+  label = "{number}. ".pad_start(4)
+  var text = "\n" + paragraph(label, "Line {correction.line}: {correction.fault}")
+  text += paragraph(" ".repeat(label.size) + "Fix: ", correction.fix)
+  for step in correction.steps { text += paragraph(" ".repeat(label.size + 5) + "- ", step) }
+
+  text
+}
+
+fn closing_notes(findings: Report) -> Text {
+  var notes = ""
+  if findings.correction_count() > 0 {
+    notes += "\nOne change can call for another, so check the corrected sheet again.\n"
   }
 
   if not findings.unchecked_lengths.is_empty() {
     names = findings.unchecked_lengths.join(", ")
-    page += "\n"
+    notes += "\n"
       + paragraph("", "Lengths taken as listed, since the sheet doesn't place both ends: {names}.")
   }
 
-  page
+  notes
 }
 
 // Wraps the text to the page, with its later lines indented past the label.
