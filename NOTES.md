@@ -5,6 +5,10 @@
   a tenon whose shoulder the pin's `at` is off can be the nearest. But if the pin misses that one
   and lies within the other, it belongs to the other, since rule 8 says that it doesn't miss. Such
   parts meet only at an edge, so their sockets are flagged anyway.
+- **Should a pin's correction give every direction in which it misses?** It gives only the first, as
+  was asked. But a pin that's both beside its tenon and past its tip can be nearer to a longer tenon
+  once it's moved as told. It's then sent on to that one, in the same direction, which goes against
+  rule 6. It never passes while it misses. src/wording.tests has an example.
 
 ## Rules that must always hold
 1. No check ever rounds a measurement: every dimension is an exact fraction of an inch.

@@ -204,3 +204,192 @@ test "each way that's offered parts two crowded sockets" (
     expect fixed.crowding_fix() is none
   }
 }
+
+// The rail is placed by all six of its faces, with a tenon into the host.
+fn boxed_rail(host: AnyHost, end: Face, room: PerAxis<Length>, cut: PerAxis<Fraction>) -> Text {
+  (wide, thick) = across(end.axis)
+  far = end.opposite()
+  host.with_rails([]).text() + """
+    part rail, oak, {cut.on(end.axis)} x {cut.on(wide)} x {cut.on(thick)}, grain {end.axis.word}, width {wide.word}
+      {far.name} at host.{far.name} {if far.is_high { "+" } else { "-" }} {room.on(end.axis)}/7
+      {wide.low.name} at 0, {wide.high.name} at {room.on(wide)}/7
+      {thick.low.name} at 0, {thick.high.name} at {room.on(thick)}/7
+      tenon {end.name} into host, 1/3 x 1/7 x 1/7, socket through
+    """
+}
+
+test "cutting a part as told cures a wrong cut" (
+  host: AnyHost,
+  end: Face,
+  room: PerAxis<Length>,
+  listed: PerAxis<Length>,
+) {
+  var cut = space.per_axis(axis => sixths(listed.on(axis)))
+  (wide, thick) = across(end.axis)
+  for correction in corrections_under("Cut list", boxed_rail(host, end, room, cut)) {
+    for (axis, word) in [(end.axis, " long."), (wide, " wide."), (thick, " thick.")] {
+      if correction.fix.ends_with(word) { cut.on(axis) = amount(correction.fix, "Cut it ", word) }
+    }
+  }
+
+  expect corrections_under("Cut list", boxed_rail(host, end, room, cut)).is_empty()
+}
+
+type Given = PerAxis<Fraction?>
+
+fn given_at(offsets: PerAxis<Offset?>) -> Given {
+  space.per_axis(axis => offsets.on(axis).map(offset => sixths(6 * host_corner + offset)))
+}
+
+fn fastening_to(part: Str, given: Given) -> Text {
+  var text = "fasten host to {part}"
+  corner = fraction.whole(host_corner)
+  for axis in Axis.all {
+    at = given.on(axis) else continue
+    offset = if at.below(corner) { "- {corner.minus(at)}" } else { "+ {at.minus(corner)}" }
+    text.add(", at host.{axis.low.name} {offset}")
+  }
+
+  text + "\n"
+}
+
+fn misfit(saying: Str, text: Str) -> Correction? {
+  corrections_under("Parts that don't fit together", text)
+    .first_where(found => found.fault.contains(saying))
+}
+
+// Both ends of the stretch that a fix gives, and its middle.
+fn places_in(fix: Str) -> List<Fraction> {
+  low = amount(fix, "Put it between ", " and")
+  high = amount(fix, " and ", ".")
+  [low, low.plus(high).half(), high]
+}
+
+// A host, and a block of one inch that has its lowest corner here.
+fn with_block(host: AnyHost, corner: PerAxis<Fraction>) -> Text {
+  host.with_rails([]).text() + """
+    part block, oak, 1 x 1 x 1, grain left-right, width front-back
+      left at {corner.left_right}, front at {corner.front_back}, bottom at {corner.up_down}
+
+    """
+}
+
+type BlockOffset = Int where -8 <= it <= 8
+
+fn block_corner(offsets: PerAxis<BlockOffset>) -> PerAxis<Fraction> {
+  space.per_axis(axis => sixths(6 * host_corner + offsets.on(axis)))
+}
+
+test "moving a part until it only touches cures an overlap" (
+  host: AnyHost,
+  offsets: PerAxis<BlockOffset>,
+) {
+  overlaps = Axis.all.all(axis => -6 < offsets.on(axis) < host.size.on(axis))
+  expect (misfit("runs into", with_block(host, block_corner(offsets))) is not none) == overlaps
+  for face in Face.all {
+    var corner = block_corner(offsets)
+    corner.on(face.axis) =
+      sixths(6 * host_corner + if face.is_high { host.size.on(face.axis) } else { -6 })
+    expect misfit("runs into", with_block(host, corner)) is none
+  }
+}
+
+test "closing a gap or moving a fastening, as told, cures a miss in that direction" (
+  host: AnyHost,
+  offsets: PerAxis<BlockOffset>,
+  at: PerAxis<Offset?>,
+) {
+  var corner = block_corner(offsets), given = given_at(at), cured = Set<Axis>()
+  choice = each(0..3)
+  while misfit("fasten", with_block(host, corner) + fastening_to("block", given)) is some(found) {
+    axis = axis_in(found.fault)
+    expect not cured.has(axis)
+    if found.fix.starts_with("Close that gap") {
+      gap = amount(found.fault, "they're ", " apart")
+      side = if offsets.on(axis) < 0 { axis.low } else { axis.high }
+      corner.on(axis) = side.inward(corner.on(axis), gap)
+      given.on(axis) = none  // A position that's off the new contact would be another fault.
+    } else {
+      given.on(axis) = places_in(found.fix)[choice]
+    }
+
+    cured.add(axis)
+  }
+}
+
+test "moving a pin as told cures a miss of its one tenon in that direction" (
+  host: AnyHost,
+  rail: AnyRail,
+  at: PerAxis<Offset?>,
+) {
+  text = host.with_rails([rail]).text()
+  given = given_at(at)
+  found = misfit("The fastening is at", text + fastening_to("rail0", given)) else return
+  axis = axis_in(found.fault)
+  for place in places_in(found.fix) {
+    var moved = copy given
+    moved.on(axis) = place
+    expect misfit("is at {place} {axis.word}", text + fastening_to("rail0", moved)) is none
+  }
+}
+
+// NOTES.md has a question about this.
+test "a pin that's outside in two directions can be sent on to a longer tenon" {
+  text = helpers.in_shop("""
+    wood oak moves 0 per 12
+    part host, oak, 8 x 3 x 1, grain left-right, width front-back
+      left at 0, front at 0, bottom at 0
+    part rail, oak, 20 x 8 x 1, grain front-back, width left-right
+      left at 0, bottom at 0
+      tenon back into host, 1 x 2 x 1/2, socket 1-1/16, 1 from left
+      tenon back into host, 2-1/2 x 2 x 1/2, socket 2-9/16, 3-1/2 from left
+    """)
+  pin = text + "fasten rail to host, at host.front + 2, at host.left + "
+  expect helpers.corrections(pin + "1/2") == [
+    "The fastening is at 1/2 left-right, where rail and host don't meet. Put it between 1 and 3.",
+  ]
+  expect helpers.corrections(pin + "3") == [
+    "The fastening is at 3 left-right, where rail and host don't meet. Put it between 3-1/2 and 5-1/2.",
+  ]
+  expect helpers.corrections(pin + "3-1/2") == []
+}
+
+type Rails = List<AnyRail> where 1 <= it.size <= 3
+type Pins = List<PerAxis<Offset?>> where it.size <= 3
+
+// Gives a line of the sheet this much play, in place of any that it has in that direction.
+fn with_play(line: Str, play: Fraction, axis: Axis) -> Text {
+  clauses = line.split(',')
+    .filter(clause => not (clause.starts_with(" play") and clause.ends_with(axis.word)))
+  "{clauses.join(",")}, play {play} {axis.word}"
+}
+
+test "the play on the page frees a board, and so does the ruler's mark" (
+  host: AnyHost,
+  rails: Rails,
+  pins: Pins,
+  is_by_ruler: Bool,
+) {
+  var text = host.with_rails(rails).text()
+  for index, at in pins {
+    text += fastening_to("rail{index % rails.size}", given_at(at))
+  }
+
+  for found in corrections_under("Seasonal movement", text) {
+    var lines = text.lines().map(line => Text(line))
+    for step in found.steps {
+      play = if is_by_ruler and step.has('(') {
+        amount(step, "(", " will do")
+      } else {
+        amount("{step} ", ": ", " ")
+      }
+
+      number = between(step, "Line ", ",").to_int() else panic("a line's number")
+      lines[number - 1] = with_play(lines[number - 1], play, axis_in(found.fix))
+    }
+
+    (fault, _) = found.fault.cut('.')
+    expect not corrections_under("Seasonal movement", lines.join("\n"))
+      .any(left => left.fault.starts_with(fault))
+  }
+}
