@@ -130,6 +130,9 @@ pub fn smaller(a: Fraction, b: Fraction) -> Fraction {
 
 // Returns none unless the divisor is positive.
 pub fn Fraction.over(self, divisor: Fraction) -> Fraction? {
+  claim (result is none) == divisor.exact().at_most(ratio.whole(0))
+  claim if result is some(quotient) { @equals(quotient.exact().times(divisor.exact())) }
+
   if divisor.numerator.compare(Integer.from_int(0)) <= 0 { return none }
   in_lowest_terms(@numerator.mul(divisor.denominator), @denominator.mul(divisor.numerator))
 }
@@ -143,6 +146,7 @@ pub fn Fraction.half(self) -> Fraction {
 // Rounds up to the next mark of a ruler that has this many to the inch.
 pub fn Fraction.next_mark(self, marks: Int) -> Fraction {
   require marks > 0
+  claim @exact().at_most(result.exact())
 
   // The ceiling of a quotient is minus the floor of its negation.
   division =

@@ -126,3 +126,8 @@ pub proof fn zero_adds_nothing(total: Ratio, a: Ratio, zero: Ratio) {
   require zero.equals(whole(0)), total.equals(a.plus(zero))
   claim total.equals(a)
 }
+
+pub proof fn margin_widens(a: Ratio, margin: Ratio) {
+  require whole(0).at_most(margin)
+  claim a.minus(margin).at_most(a) and a.at_most(a.plus(margin))
+}

@@ -180,3 +180,37 @@ pub fn Socket.shortened_to_clear(self, position: Fraction, shop: Shop) -> Shorte
     tenon_length: fraction.smaller(@joint.tenon.length(), longest),
   }
 }
+
+// No wood that a tenon takes up is counted as left in its host.
+pub proof fn hollow_holds_tongue(
+  hollow: Span,
+  joint: Joint,
+  axis: Axis,
+  host: Span,
+  shop: Shop,
+  position: Ratio,
+) {
+  spec tenon = joint.tenon
+  spec tongue = joint.tongue.on(axis)
+  spec mouth = host.end(tenon.end.opposite()).exact()
+
+  require is_hollow_for(hollow, joint, axis, host, shop)
+  require ratio.whole(0).at_most(tenon.play.on(axis).exact())
+  require ratio.whole(0).at_most(shop.socket_clearance.exact())
+  require if axis == tenon.end.axis { tongue.runs_from(mouth, tenon.end, tenon.length().exact()) }
+
+  claim if tongue.has(position) and host.has(position) { hollow.has(position) }
+
+  if axis != tenon.end.axis {
+    ratio.margin_widens(tongue.low.exact(), tenon.play.on(axis).exact())
+    ratio.margin_widens(tongue.high.exact(), tenon.play.on(axis).exact())
+  } else if tenon.socket is :blind(listed) {
+    length = tenon.length().exact()
+    needed = length.plus(shop.socket_clearance.exact())
+    depth = if listed.exact().at_most(needed) { needed } else { listed.exact() }
+    ratio.margin_widens(length, shop.socket_clearance.exact())
+    ratio.order_is_total(listed.exact(), needed)
+    ratio.differences_keep_order(mouth, mouth, depth, length)
+    ratio.sums_keep_order(mouth, mouth, length, depth)
+  }
+}
