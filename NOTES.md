@@ -43,7 +43,8 @@
   then front-back, then up-down.
 - A movement fix keeps the fixed joints nearest the board's middle. The play that it asks for is
   enough, but may not be the least that would do. It's given exactly, and as the next 1/32.
-- Only the first mistake in a sheet is reported, and then no page is printed.
+- Only the first mistake that's found in a sheet is reported, and then no page is printed. A missing
+  `shop` line, or having no parts, has no line number, so it's reported once every line is read.
 - Parts may be listed in any order, but can't be measured from each other in a circle.
 - Names are one word, and their case matters. A part's can't begin with a digit or contain a dot.
 - `#` begins a comment at the start of a line, or as a word by itself.

@@ -9,43 +9,63 @@ import ./space { Axis, PerAxis }
 // What any line may refer to, whether it's declared above or below.
 type Declared { movement_rates: Map<Text, Fraction>, part_names: Set<Text> }
 
+spec fn count_of(all_lines: [Line], keyword: [u8]) -> Int {
+  all_lines.count(line => line.clauses.first() is some([first, ..]) and first == keyword)
+}
+
+spec fn has_one_for_each(parts: [Part], fastenings: [Fastening], all_lines: [Line]) -> Bool {
+  parts.size == count_of(all_lines, "part")
+    and parts.sum(part => part.tenons.size) == count_of(all_lines, "tenon")
+    and fastenings.size == count_of(all_lines, "fasten")
+}
+
 pub fn read(input: [u8]) -> Sheet {
   claim if succeeds { sheet.have_distinct_names(result.parts) }
 
+  // No part, tenon or fastening is skipped.
+  claim if succeeds {
+    has_one_for_each(result.parts, result.fastenings, lines.split(input))
+  }
+
   all_lines = lines.split(input)
   declared = declarations(all_lines)
-  var result = Sheet { title: none, shop: read_shop(all_lines), parts: [], fastenings: [] }
+  settings = read_settings(all_lines)
+  var title: Text? = none
+  var parts = List<Part>(), fastenings = List<Fastening>()
   for index, line in all_lines {
-    invariant sheet.have_distinct_names(result.parts)
-    invariant every part in result.parts {
+    invariant has_one_for_each(parts, fastenings, all_lines[..index])
+    invariant sheet.have_distinct_names(parts)
+    invariant every part in parts {
       any earlier in 0..index { declares_part(all_lines[earlier], part.name) }
     }
 
     match line.clauses[0] {
       ["table", _, ..] => {
-        if result.title is not none { fail line.mistake("a sheet describes only one table") }
-        result.title = line.text.trim_prefix("table ")
+        if title is not none { fail line.mistake("a sheet describes only one table") }
+        title = line.text.trim_prefix("table ")
       }
       ["wood", ..] | ["shop", ..] => {}
-      ["part", ..] => result.parts.push(declared.part(line))
-      ["fasten", ..] => result.fastenings.push(declared.fastening(line))
+      ["part", ..] => parts.push(declared.part(line))
+      ["fasten", ..] => fastenings.push(declared.fastening(line))
       ["tenon", ..] => {
-        edit part = result.parts.last() else fail line.mistake("this has to follow a `part` line")
+        edit part = parts.last() else fail line.mistake("this has to follow a `part` line")
         part.add_tenon(declared.tenon(line, part))
       }
       [_, "at", ..] | ["centered", ..] => {
-        edit part = result.parts.last() else fail line.mistake("this has to follow a `part` line")
+        edit part = parts.last() else fail line.mistake("this has to follow a `part` line")
         for clause in line.clauses { part.add_pin(declared.pin(line, clause)) }
       }
       else => fail line.mistake("`{line.text}` isn't a kind of line that a sheet can have")
     }
   }
 
-  if result.parts.is_empty() {
+  // What's missing comes last, since it may be on a line that's misspelled.
+  shop = shop_with(settings)
+  if parts.is_empty() {
     fail Mistake { line: none, message: "the sheet lists no parts" }
   }
 
-  result
+  Sheet { title, shop, parts, fastenings }
 }
 
 table Setting      | label: Str {
@@ -54,8 +74,7 @@ table Setting      | label: Str {
   fixed_width      | "fixed width"
 }
 
-// No setting has a default, since a guess could pass a joint that the shop wouldn't.
-fn read_shop(all_lines: [Line]) -> Shop {
+fn read_settings(all_lines: [Line]) -> Map<Setting, Fraction> {
   var values = Map<Setting, Fraction>()
   for line in all_lines {
     if line.clauses[0] is not ["shop", ..] { continue }
@@ -73,6 +92,11 @@ fn read_shop(all_lines: [Line]) -> Shop {
     }
   }
 
+  values
+}
+
+// No setting has a default, since a guess could pass a joint that the shop wouldn't.
+fn shop_with(values: Map<Setting, Fraction>) -> Shop {
   if Setting.all.first_where(setting => not values.has(setting)) is some(missing) {
     fail Mistake { line: none, message: "the sheet needs a line `shop {missing.label} INCHES`" }
   }

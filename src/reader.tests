@@ -1,4 +1,4 @@
-import ./helpers { in_shop, inches }
+import ./helpers { in_shop, inches, miller, miller_with }
 
 const oak = "wood oak moves 1/4 per 12\n"
 const leg = "part leg, oak, 29 x 3 x 2 3/4, grain up-down, width front-back\n"
@@ -65,6 +65,7 @@ test "a line that's wrong is refused with its number" {
 test "a sheet that's wrong as a whole is refused" {
   expect refusal(oak) == "0: the sheet lists no parts"
   expect refusal("top at 3\n{oak}{leg}") == "1: this has to follow a `part` line"
+  expect refusal("tenon top into leg\n{oak}{leg}") == "1: this has to follow a `part` line"
   expect refusal("table a\ntable b\n{oak}{leg}") == "2: a sheet describes only one table"
   expect refusal(concat([oak, [0xff]])) == "2: this line isn't UTF-8 text"
 }
@@ -78,4 +79,23 @@ test "each of the shop's settings has to be given, once" {
   expect refusal("{oak}{leg}shop minimum wood 1") == "4: the shop's minimum wood is given twice"
   expect refusal("shop minimum wood 0") == "1: `0` has to be more than zero"
   expect refusal("shop least wood 1").starts_with("1: expected `shop minimum wood INCHES` or ")
+}
+
+test "a misspelled `shop` is refused with its line's number" {
+  expect read(miller_with("shop fixed", "shpo fixed")) fails Mistake {
+    line: some(5),
+    message: "`shpo fixed width 4` isn't a kind of line that a sheet can have",
+  }
+}
+
+test "a stray word anywhere in a line is refused with that line's number" {
+  var rows = miller().lines().map(line => Text(line))
+  index = each(0..rows.size)
+  var words = rows[index].replace(",", " ,").words().map(word => Text(word))
+
+  // A title and a comment may say anything.
+  if words is ["table", ..] | ["#", ..] { return }
+  words.insert(each(0..words.size + 1), "stray")
+  rows[index] = words.join(" ")
+  expect read(rows.join("\n")) fails mistake and mistake.line == index + 1
 }
