@@ -25,6 +25,14 @@ test "a top that's screwed down at its edges is told to keep its middle fixed" {
   expect with_screws(screw(1, "11/64") + screw(12, "0") + screw(22, "0.156")).size == 1
 }
 
+test "a joint with some play is told the whole amount that it needs" {
+  expect with_screws(screw(12, "0") + screw(20, "1/16")) == [
+    "slab is held against its front-back movement. The joints on lines 6 and 7 span 8 across its grain, which may swell or shrink by 1/8, and the play takes up only 1/16. "
+      + "Give each of these at least this much front-back play, each way: Line 7, fastening to cleat: 1/8",
+  ]
+  expect with_screws(screw(12, "0") + screw(20, "1/8")).is_empty()
+}
+
 test "a board may be held fast across the shop's fixed width, and no more" {
   expect with_screws(screw(10, "0") + screw(14, "0")).is_empty()
   expect with_screws(screw(10, "0") + screw(15, "0")).size == 1
