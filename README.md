@@ -78,29 +78,56 @@ so the outer pins of a breadboard end need play too. It doesn't hold along the t
 
 ## What's proved, and what's tested
 
-Proved for all inputs, of the parts, sockets and pins as they've been placed:
+Proved for every sheet, from the parts, tenons and fastenings that were read to the exit code. The
+proofs are about runs that finish.
 
-- Adding, subtracting, multiplying and comparing measurements is exact, with no limit on their size.
-  That reducing a fraction divides evenly is checked on every call.
-- A part whose cut isn't flagged reaches from shoulder to shoulder with a tenon at each end.
+**Measuring and placing**
+
+- Adding, subtracting, multiplying, dividing and comparing measurements is exact, with no limit on
+  their size.
+- There's a part, a tenon or a fastening for each line that lists one, and each of them is placed.
+- Every face and middle that the sheet places is where it says, and so is each `at` of a fastening.
+- Every tenon has its listed size and position, and its shoulder is against its host.
+- Every tenon has one socket, in its host. That's as wide as the tenon and its play. It goes right
+  through, or else is as deep as is listed or needed, whichever is more.
+
+**Checking**
+
+- A cut is flagged if, and only if, it differs from the room between its shoulders plus the longest
+  tenon at each end. One that passes is long enough for all of its tenons.
 - Two sockets in one part are flagged if, and only if, some point of one is closer than the shop's
   minimum to some point of the other. That includes sockets that touch or intersect.
 - A blind socket passes if, and only if, it's as deep as its tenon plus the shop's clearance.
-- A socket's wall that isn't flagged is at least the shop's minimum thick.
-- A pin misses if, and only if, it's outside every tenon that was found to join its two parts.
+- A socket's wall is flagged if, and only if, it's thinner than the shop's minimum.
+- A fastening is a pin if, and only if, an `at` puts it off the shoulder of a tenon that joins its
+  two parts. A pin misses if, and only if, it's outside every such tenon, leaving out proud ends.
+  Any other fastening misses if, and only if, it's outside either of its parts.
+- Some overlap is flagged if, and only if, two parts run into each other, or a tenon runs into a
+  part other than its host.
 - A board passes if, and only if, each two of its joints are within the shop's fixed width, or have
-  enough play between them for the wood's movement.
+  enough play between them for the wood's movement. That counts all of its tenons, and all of its
+  fastenings that don't miss, except along a tenon's length. A pin counts with its own play.
+
+**Reporting**
+
+- A sheet has no corrections if, and only if, it passes all of those checks.
+- Each finding gets a correction, and each correction gets an entry on the page.
+- Apart from `--help`, the exit code is 0 or 1 just when the page was written, and then it's 0 if,
+  and only if, there are no corrections. A sheet that's refused gets no page, and exits with 2.
+
+Checked on every call: that reducing a fraction divides evenly, that no part, tenon or socket has a
+negative size, and that the shop's minimum of wood is more than zero.
 
 Only tested:
 
-- reading the sheet, and placing the parts, sockets and fastenings
-- finding the tenons that join two parts, and leaving out their proud ends
-- telling pins from other fastenings, and choosing a pin's nearest tenon
-- finding which joints hold a board, and which way it moves
-- flagging cuts that are too long, parts that overlap and other fastenings that miss
-- that a right cut or a sound wall isn't flagged
-- the fixes that are suggested, and getting each finding onto the page and into the exit code
+- reading each line's words and numbers, and refusing a wrong line by its number
+- choosing a pin's nearest tenon, and where a fastening goes in a direction with no `at`
+- that a part placed by one face or by its middle gets its listed size
+- the words and figures in each entry, wrapping them to the page, and the rest of the page
+- that a fix cures its fault. For each kind, the tests draw sheets, make the fix as it's worded and
+  check again. NOTES.md has the one known exception, a pin that misses in two directions.
+- that no sheet crashes the checker
 
-The tests compare the socket, pin and movement checks with brute-force models, and run damaged
+The tests also compare the socket, pin and movement checks with brute-force models, and run damaged
 sheets, one with 1,999 parts and one with 501 pins. Nothing here judges whether a joint is strong
 enough.
