@@ -85,7 +85,7 @@ proofs are about runs that finish.
 
 - Adding, subtracting, multiplying, dividing and comparing measurements is exact, with no limit on
   their size.
-- There's a part, a tenon or a fastening for each line that lists one, and each of them is placed.
+- There are as many parts, tenons and fastenings as lines that list one, and each of them is placed.
 - Every face and middle that the sheet places is where it says, and so is each `at` of a fastening.
 - Every tenon has its listed size and position, and its shoulder is against its host.
 - Every tenon has one socket, in its host. That's as wide as the tenon and its play. It goes right
@@ -120,7 +120,9 @@ negative size, and that the shop's minimum of wood is more than zero.
 
 Only tested:
 
-- reading each line's words and numbers, and refusing a wrong line by its number
+- splitting the sheet into lines, reading their words and numbers, and refusing a wrong line by its
+  number
+- the small lookups that the claims share with the code, such as which side of a block a face is on
 - choosing a pin's nearest tenon, and where a fastening goes in a direction with no `at`
 - that a part placed by one face or by its middle gets its listed size
 - the words and figures in each entry, wrapping them to the page, and the rest of the page

@@ -55,7 +55,6 @@ pub fn Fraction.plus(self, other: Fraction) -> Fraction {
     if @equals(a) and other.equals(b) { result.equals(a.plus(b)) }
   } by {
     ratio.equals_stand_in(@exact(), other.exact(), a, b)
-    ratio.equals_is_transitive(result.exact(), @exact().plus(other.exact()), a.plus(b))
   }
 
   in_lowest_terms(
@@ -70,7 +69,6 @@ pub fn Fraction.minus(self, other: Fraction) -> Fraction {
     if @equals(a) and other.equals(b) { result.equals(a.minus(b)) }
   } by {
     ratio.equals_stand_in(@exact(), other.exact(), a, b)
-    ratio.equals_is_transitive(result.exact(), @exact().minus(other.exact()), a.minus(b))
   }
 
   in_lowest_terms(
@@ -85,7 +83,6 @@ pub fn Fraction.times(self, other: Fraction) -> Fraction {
     if @equals(a) and other.equals(b) { result.equals(a.times(b)) }
   } by {
     ratio.equals_stand_in(@exact(), other.exact(), a, b)
-    ratio.equals_is_transitive(result.exact(), @exact().times(other.exact()), a.times(b))
   }
 
   in_lowest_terms(@numerator.mul(other.numerator), @denominator.mul(other.denominator))

@@ -176,7 +176,7 @@ pub proof fn peg_holds(axis: Axis, peg: Fastened, name: Text, other: Placed, tab
   require table_layout.parts.get(other.part.name) == other
   claim is_held_by(peg_grip(peg, axis, other.part), name, axis, table_layout)
 
-  prove peg.seat is some(seat) and seat.end.axis != axis
-  prove fit.takes_hold(peg, table_layout.parts)
+  // Its seat is one of those tenons, so it runs across the axis, and the peg is within it.
+  prove peg.seat is some(seat) and seat.end.axis != axis and seat.encloses(peg.at)
   prove fastening_grip(peg, name, axis, table_layout.parts) == peg_grip(peg, axis, other.part)
 }

@@ -98,7 +98,6 @@ fn place_parts(parts: [Part], spans: PerAxis<Spans>) -> Parts {
 
   var placed = Parts()
   for index, part in parts {
-    invariant placed.size == index
     invariant every later in parts[index..] { not placed.has(later.name) }
     invariant every earlier in parts[..index] { has_body(placed, earlier, spans) }
 

@@ -94,14 +94,7 @@ proof fn order_is_ignored(board_rate: Ratio, a: Grip, b: Grip, shop: Shop) {
   there = a.span.farthest(b.span)
   back = b.span.farthest(a.span)
   rate = if a.other == b.other { board_rate.minus(a.other_rate) } else { board_rate }
-  ratio.order_is_total(b.span.high.minus(a.span.low), a.span.high.minus(b.span.low))
   ratio.equals_stand_in(there, rate, back, rate)
-  ratio.equals_stand_in(
-    there.times(rate),
-    a.play.plus(b.play),
-    back.times(rate),
-    b.play.plus(a.play),
-  )
 }
 
 // How much faster the board moves than whatever carries these two holds. One part moves at its own
@@ -228,7 +221,7 @@ pub proof fn tight_pegs_bind(
   first = holds.peg_grip(a, axis, other.part)
   second = holds.peg_grip(b, axis, other.part)
   holds.peg_holds(axis, a, placed.part.name, other, table_layout)
-  holds.peg_holds(axis, b, placed.part.name, other, table_layout)
+  holds.peg_holds(axis, b, placed.part.name, other, table_layout)  // So both hold the board.
   prove first.span.farthest(second.span) == width
   prove not is_free(placed.part.movement_rate.exact(), first, second, shop)
 }

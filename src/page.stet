@@ -40,13 +40,10 @@ fn numbered(sections: [Section]) -> Text {
   claim lists_all(result, sections)
 
   var page = "", number = 0
-  for done, section in sections {
-    invariant lists_all(page, sections[..done])
-
+  for section in sections {
     if section.corrections.is_empty() { continue }
     page += "\n{section.heading.upper_ascii()}\n"
     for index, correction in section.corrections {
-      invariant lists_all(page, sections[..done])
       invariant every earlier in section.corrections[..index] { has_entry(page, earlier) }
 
       number += 1

@@ -192,7 +192,6 @@ pub proof fn shoulder_meets_base(span: Span, pin: Pin, base: Span?, tenon: Tenon
   claim base is some(host) and span.end(tenon.end).equals(host.end(tenon.end.opposite()).exact())
 
   if base is some(host) and pin.rule is :face_at(_, position) and position.base is some(from) {
-    prove from.face == tenon.end.opposite()
     ratio.zero_adds_nothing(
       span.end(tenon.end).exact(),
       host.end(from.face).exact(),

@@ -104,8 +104,6 @@ pub proof fn smaller_addends_fit(base: Ratio, a: Ratio, b: Ratio, total: Ratio) 
 
   claim every x: Ratio, y: Ratio {
     if x.at_most(a) and y.at_most(b) { base.plus(x).plus(y).at_most(total) }
-  } by {
-    prove base.plus(a).plus(b).at_most(total)
   }
 }
 

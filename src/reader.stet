@@ -34,7 +34,6 @@ pub fn read(input: [u8]) -> Sheet {
   var parts = List<Part>(), fastenings = List<Fastening>()
   for index, line in all_lines {
     invariant has_one_for_each(parts, fastenings, all_lines[..index])
-    invariant sheet.have_distinct_names(parts)
     invariant every part in parts {
       any earlier in 0..index { declares_part(all_lines[earlier], part.name) }
     }

@@ -210,7 +210,11 @@ pub proof fn hollow_holds_tongue(
     depth = if listed.exact().at_most(needed) { needed } else { listed.exact() }
     ratio.margin_widens(length, shop.socket_clearance.exact())
     ratio.order_is_total(listed.exact(), needed)
+
+    // The socket is at least as deep as the tenon is long, whether that points down its axis
     ratio.differences_keep_order(mouth, mouth, depth, length)
+
+    // or up it.
     ratio.sums_keep_order(mouth, mouth, length, depth)
   }
 }

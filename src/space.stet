@@ -84,11 +84,6 @@ pub fn centered(middle: Fraction, size: Fraction) -> Span {
   half = size.half()
   span = Span { low: middle.minus(half), high: middle.plus(half) }
   proof ratio.even_steps(middle.exact(), half.exact(), span.low.exact(), span.high.exact())
-  proof ratio.equals_is_transitive(
-    size.exact(),
-    half.exact().plus(half.exact()),
-    span.high.exact().minus(span.low.exact()),
-  )
   span
 }
 

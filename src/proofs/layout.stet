@@ -44,10 +44,10 @@ proof fn pin_closes_shoulder(parts: Parts, placed: Placed, tenon: Tenon) {
   require placed.part.tenons.has(tenon)
   claim is_shoulder_closed(parts, placed, tenon)
 
+  // Part's claim says that there is such a pin.
   prove sheet.are_shoulders_pinned(placed.part.tenons, placed.part.pins)
 
   if placed.part.pins.first_where(pin => pin.is_shoulder_of(tenon)) is some(pin) {
-    prove pin.axis == tenon.end.axis
     positions.shoulder_meets_base(placed.body.on(pin.axis), pin, base_in(parts, pin), tenon)
   }
 }
