@@ -25,6 +25,30 @@ test "a through tenon can hit a part behind its host" {
     and found[0].starts_with("The tenon of rail runs into block, by 1/4 left-right")
 }
 
+// Two posts stand 2 apart, and each has a tenon through it that points at the other.
+fn facing_tenons(length: Str) -> List<Text> {
+  corrections(in_shop("""
+    wood oak moves 1/8 per 12
+    part west-post, oak, 29 x 2 x 2, grain up-down, width left-right
+      left at 20, front at 0, bottom at 0
+    part east-post, oak, 29 x 2 x 2, grain up-down, width left-right
+      left at 24, front at 0, bottom at 0
+    part west, oak, 20 x 4 x 1, grain left-right, width up-down
+      top at 20, centered front-back on west-post
+      tenon right into west-post, 3-1/2 x 3 x 1/2, socket through
+    part east, oak, 20 x 4 x 1, grain left-right, width up-down
+      top at 20, centered front-back on east-post
+      tenon left into east-post, {length} x 3 x 1/2, socket through
+    """))
+}
+
+test "tenons that stand proud of two parts can hit each other" {
+  expect facing_tenons("3-1/2") == [
+    "The tenon of east runs into the tenon of west (line 8), by 1 left-right, 1/2 front-back and 3 up-down. Move one of them, or make it smaller, until they only touch.",
+  ]
+  expect facing_tenons("2-1/2") == []
+}
+
 test "a fastening has to be where its parts meet" {
   expect corrections(miller() + "fasten left-apron to right-apron") == [
     "left-apron and right-apron are fastened together, but they're 57-3/4 apart left-right. Close that gap, or fasten parts that touch.",
