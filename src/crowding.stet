@@ -1,14 +1,16 @@
 // Finds sockets in one part that intersect, or leave too little wood between them.
 import ./fraction { Fraction }
+import ./layout { Parts }
 import ./sheet { Shop }
 import ./sockets { Shortening, Socket }
 import ./space { Axis }
+import ./ratio
 
 pub data Crowded { first: Socket, second: Socket }
 
 // Whether some point of one hollow is closer than the shop's minimum to some point of the other.
 // The minimum is more than zero, so that covers sockets that touch or intersect.
-spec fn are_too_close(a: Socket, b: Socket, shop: Shop) -> Bool {
+pub spec fn are_too_close(a: Socket, b: Socket, shop: Shop) -> Bool {
   opaque
   a.joint.tenon.host == b.joint.tenon.host
     and space.come_within(a.hollow, b.hollow, shop.minimum_wood.exact())
@@ -86,4 +88,39 @@ pub fn Crowded.spreading(self, shop: Shop) -> Spreading {
   }
 
   best else panic("two tenons leave one of three axes free")
+}
+
+// Two tenons that have one host can't run into each other unnoticed, even where they stand proud.
+pub proof fn colliding_tenons_crowd(a: Socket, b: Socket, parts: Parts, shop: Shop) {
+  require every socket in [a, b] {
+    socket.is_in_named_host(parts, shop)
+      and socket.joint.enters_host(parts)
+      and socket.has_sound_walls(shop)
+  }
+
+  spec collide =
+    a.joint.tenon.host == b.joint.tenon.host and b.joint.tongue.shares_room(a.joint.tongue)
+  claim if collide { are_too_close(a, b, shop) }
+
+  if not collide { return }
+  prove every axis: Axis { a.hollow.on(axis).meets(b.hollow.on(axis)) } by {
+    sockets.sound_socket_holds_tongue(a, axis, parts, shop)
+    sockets.sound_socket_holds_tongue(b, axis, parts, shop)
+    hollows_meet(a, b, axis)
+  }
+
+  space.meeting_blocks_come_within(a.hollow, b.hollow, shop.minimum_wood.exact())
+}
+
+proof fn hollows_meet(a: Socket, b: Socket, axis: Axis) {
+  require a.host == b.host, a.holds_tongue(axis), b.holds_tongue(axis)
+  require b.joint.tongue.shares_room(a.joint.tongue)
+  claim a.hollow.on(axis).meets(b.hollow.on(axis))
+
+  first = a.joint.tongue.on(axis)
+  second = b.joint.tongue.on(axis)
+  ratio.order_is_total(first.low.exact(), second.high.exact())
+  ratio.order_is_total(second.low.exact(), first.high.exact())
+  position = space.common_position(first, second, a.host.on(axis))
+  prove a.hollow.on(axis).has(position) and b.hollow.on(axis).has(position)
 }

@@ -50,11 +50,12 @@ spec fn Joint.is_for(self, tenon: Tenon, placed: Placed) -> Bool {
   }
 }
 
-// Whether the tongue begins at the near face of its host.
+// Whether the tongue begins at the near face of its host, and runs its length from there.
 pub spec fn Joint.enters_host(self, parts: Parts) -> Bool {
   opaque
-  near = @tenon.end.opposite()
-  parts.get(@tenon.host) is some(host) and @tongue.face(near).equals(host.body.face(near).exact())
+  host = parts.get(@tenon.host) else return false
+  mouth = host.body.face(@tenon.end.opposite()).exact()
+  @tongue.on(@tenon.end.axis).runs_from(mouth, @tenon.end, @tenon.length().exact())
 }
 
 spec fn has_tenons(joints: [Joint], placed: Placed) -> Bool {
@@ -80,6 +81,9 @@ pub spec fn Layout.follows(self, source: Sheet) -> Bool {
 pub fn place(source: Sheet) -> Layout {
   proved require sheet.have_distinct_names(source.parts)
   claim if succeeds { result.follows(source) }
+  claim if succeeds {
+    every joint in result.joints { joint.enters_host(result.parts) }
+  }
 
   spans = space.per_axis(axis => positions.place_on_axis(source.parts, axis))
   parts = place_parts(source.parts, spans)

@@ -129,3 +129,8 @@ pub proof fn margin_widens(a: Ratio, margin: Ratio) {
   require whole(0).at_most(margin)
   claim a.minus(margin).at_most(a) and a.at_most(a.plus(margin))
 }
+
+pub proof fn gap_keeps_order(a: Ratio, b: Ratio, least: Ratio) {
+  require not least.at_most(whole(0)), least.at_most(b.minus(a))
+  claim a.at_most(b)
+}

@@ -326,7 +326,7 @@ const play_form = "play DISTANCE DIRECTION"
 
 // A joint is fixed in every direction that it has no `play` clause for.
 fn read_play(line: Line) -> Play {
-  var play = space.per_axis(_ => fraction.zero()), given = Set<Axis>()
+  var play: Play = space.per_axis(_ => fraction.zero()), given = Set<Axis>()
   for clause in line.clauses {
     if clause is not ["play", ..] { continue }
     [_, distance, direction] = clause else fail line.expected(play_form)

@@ -2,7 +2,7 @@
 import ./crowding
 import ./cuts
 import ./fit
-import ./layout { Layout }
+import ./layout { Joint, Layout }
 import ./movement
 import ./reader
 import ./sheet { Shop }
@@ -30,6 +30,13 @@ pub spec fn is_sound(placed: Layout, all_sockets: [Socket], shop: Shop) -> Bool 
     and movement.can_all_move(placed, shop)
 }
 
+spec fn are_tenons_apart(joints: [Joint]) -> Bool {
+  opaque
+  every later in 0..joints.size, earlier in 0..later {
+    not joints[later].tongue.shares_room(joints[earlier].tongue)
+  }
+}
+
 // Fails with a Mistake if the sheet can't be understood.
 pub fn check(input: [u8]) -> Report {
   claim succeeds == (reader.read(input) returns source and layout.place(source) succeeds)
@@ -43,6 +50,9 @@ pub fn check(input: [u8]) -> Report {
     (result.correction_count() == 0)
       == is_sound(result.layout, sockets.cut_all(result.layout, source.shop), source.shop)
   }
+
+  // Whatever those rules say, no two tenons of a table that passes take up the same room.
+  claim if succeeds and result.correction_count() == 0 { are_tenons_apart(result.layout.joints) }
 
   source = reader.read(input)
   placed = layout.place(source)
@@ -60,7 +70,10 @@ spec fn lists(sections: [Section], correction: Correction) -> Bool {
 
 fn find_corrections(placed: Layout, shop: Shop) -> List<Section> {
   spec cut = sockets.cut_all(placed, shop)
+  proved require every joint in placed.joints { joint.enters_host(placed.parts) }
   claim (every section in result { section.corrections.is_empty() }) == is_sound(placed, cut, shop)
+  claim are_tenons_apart(placed.joints)
+    or any section in result { not section.corrections.is_empty() }
 
   // No finding is dropped, even from a sheet that fails for other reasons.
   claim every found in fit.overlaps(placed) { lists(result, wording.overlap(found)) }
@@ -81,6 +94,7 @@ fn find_corrections(placed: Layout, shop: Shop) -> List<Section> {
   claim every found in movement.bound_boards(placed, shop) { lists(result, wording.bound(found)) }
 
   all_sockets = sockets.cut_all(placed, shop)
+  proof sound_tenons_are_apart(placed, all_sockets, shop)
   shallow = sockets.all_shallow(all_sockets, shop)
   crowded = crowding.crowded_pairs(all_sockets, shop)
   thin_walls = sockets.all_thin_walls(all_sockets, shop)
@@ -112,4 +126,23 @@ pub fn Report.correction_count(self) -> Int {
   claim (result == 0) == every section in @sections { section.corrections.is_empty() }
 
   @sections.sum(section => section.corrections.size)
+}
+
+proof fn sound_tenons_are_apart(placed: Layout, all_sockets: [Socket], shop: Shop) {
+  spec joints = placed.joints
+
+  require sockets.are_cut_for(all_sockets, placed, shop)
+  require every joint in joints { joint.enters_host(placed.parts) }
+
+  claim if is_sound(placed, all_sockets, shop) { are_tenons_apart(joints) }
+
+  if not is_sound(placed, all_sockets, shop) { return }
+  prove every later in 0..joints.size, earlier in 0..later {
+    not joints[later].tongue.shares_room(joints[earlier].tongue)
+  } by {
+    prove not crowding.are_too_close(all_sockets[earlier], all_sockets[later], shop)
+    prove all_sockets[earlier].joint == joints[earlier]
+      and all_sockets[later].joint == joints[later]
+    crowding.colliding_tenons_crowd(all_sockets[earlier], all_sockets[later], placed.parts, shop)
+  }
 }

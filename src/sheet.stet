@@ -13,12 +13,14 @@ pub spec fn have_distinct_names(parts: [Part]) -> Bool {
   every later in 0..parts.size, earlier in 0..later { parts[earlier].name != parts[later].name }
 }
 
+pub type Distance = Fraction where fraction.zero().at_most(it)
+
 // The shop's own rules.
 pub data Shop {
   // The least wood to leave around a socket.
   minimum_wood: Fraction,
   // How much deeper than its tenon a blind socket has to be.
-  socket_clearance: Fraction,
+  socket_clearance: Distance,
   // The most wood, measured across the grain, that may be held with no play.
   fixed_width: Fraction,
 } where fraction.zero().below(minimum_wood)
@@ -104,7 +106,7 @@ pub data Tenon {
 }
 
 // How far a joint can slide each way from where it's assembled.
-pub type Play = PerAxis<Fraction>
+pub type Play = PerAxis<Distance>
 
 pub type SocketDepth = blind(Fraction) | through
 pub data Inset { distance: Fraction, from: Face }

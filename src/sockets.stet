@@ -1,6 +1,6 @@
 // Checks each socket's depth, and the wood that's left around it.
 import ./fraction { Fraction }
-import ./layout { Joint, Layout }
+import ./layout { Joint, Layout, Parts }
 import ./ratio { Ratio }
 import ./sheet { Shop }
 import ./space { Axis, Block, Face, Span }
@@ -31,13 +31,19 @@ spec fn Socket.is_cut_for(self, joint: Joint, host: Block, shop: Shop) -> Bool {
   }
 }
 
-pub fn cut_all(table_layout: Layout, shop: Shop) -> List<Socket> {
-  // Each tenon has one socket, in the part that it names.
-  claim result.size == table_layout.joints.size
-  claim every index, joint in table_layout.joints {
-    table_layout.parts.get(joint.tenon.host) is some(host)
-      and result[index].is_cut_for(joint, host.body, shop)
+pub spec fn Socket.is_in_named_host(self, parts: Parts, shop: Shop) -> Bool {
+  parts.get(@joint.tenon.host) is some(host) and @is_cut_for(@joint, host.body, shop)
+}
+
+// Whether each tenon has one socket, in the part that it names.
+pub spec fn are_cut_for(all: [Socket], table_layout: Layout, shop: Shop) -> Bool {
+  all.size == table_layout.joints.size and every index, joint in table_layout.joints {
+    all[index].joint == joint and all[index].is_in_named_host(table_layout.parts, shop)
   }
+}
+
+pub fn cut_all(table_layout: Layout, shop: Shop) -> List<Socket> {
+  claim are_cut_for(result, table_layout, shop)
 
   table_layout.joints.map(joint => cut(joint, table_layout.parts[joint.tenon.host].body, shop))
 }
@@ -217,4 +223,53 @@ pub proof fn hollow_holds_tongue(
     // or up it.
     ratio.sums_keep_order(mouth, mouth, length, depth)
   }
+}
+
+// Whether the tenon meets its host along this axis, and all of it that's there is in the hollow.
+pub spec fn Socket.holds_tongue(self, axis: Axis) -> Bool {
+  opaque
+  tongue = @joint.tongue.on(axis)
+  tongue.meets(@host.on(axis)) and every position: Ratio {
+    if tongue.has(position) and @host.on(axis).has(position) { @hollow.on(axis).has(position) }
+  }
+}
+
+pub proof fn sound_socket_holds_tongue(socket: Socket, axis: Axis, parts: Parts, shop: Shop) {
+  require socket.is_in_named_host(parts, shop), socket.joint.enters_host(parts)
+  require socket.has_sound_walls(shop)
+  claim socket.holds_tongue(axis)
+
+  tongue = socket.joint.tongue.on(axis)
+  host = socket.host.on(axis)
+  hollow = socket.hollow.on(axis)
+  prove every position: Ratio {
+    if tongue.has(position) and host.has(position) { hollow.has(position) }
+  } by {
+    hollow_holds_tongue(hollow, socket.joint, axis, host, shop, position)
+  }
+
+  if axis == socket.joint.tenon.end.axis {
+    // The tenon begins at one of the host's faces.
+    end = socket.joint.tenon.end
+    prove tongue.end(end.opposite()).equals(host.end(end.opposite()).exact())
+    space.same_end_meets(tongue, host, end.opposite())
+  } else {
+    play = socket.joint.tenon.play.on(axis).exact()
+    prove hollow.surrounds(tongue, play)
+    walls_keep_hollow_inside(socket, axis, shop)
+    space.inner_span_meets(tongue, play, hollow, host)
+  }
+}
+
+proof fn walls_keep_hollow_inside(socket: Socket, axis: Axis, shop: Shop) {
+  spec host = socket.host.on(axis)
+  spec hollow = socket.hollow.on(axis)
+
+  require axis != socket.joint.tenon.end.axis, socket.has_sound_walls(shop)
+
+  claim hollow.is_inside(host)
+
+  prove socket.is_sound_at(axis.low, shop) and socket.is_sound_at(axis.high, shop)
+  ratio.gap_keeps_order(host.low.exact(), hollow.low.exact(), shop.minimum_wood.exact())
+  ratio.gap_keeps_order(hollow.high.exact(), host.high.exact(), shop.minimum_wood.exact())
 }

@@ -348,3 +348,40 @@ pub proof fn none_is_farther(a: Span, b: Span, p: Ratio, q: Ratio) {
   ratio.differences_keep_order(p, a.high.exact(), q, b.low.exact())
   ratio.order_is_total(upward, downward)
 }
+
+// If each two of three spans meet, returns a position that's in all three.
+pub spec fn common_position(a: Span, b: Span, c: Span) -> Ratio {
+  claim if a.meets(b) and a.meets(c) and b.meets(c) {
+    a.has(result) and b.has(result) and c.has(result)
+  }
+
+  low = if a.low.exact().at_most(b.low.exact()) { b.low.exact() } else { a.low.exact() }
+  if low.at_most(c.low.exact()) { c.low.exact() } else { low }
+}
+
+pub proof fn meeting_blocks_come_within(a: Block, b: Block, distance: Ratio) {
+  require every axis: Axis { a.on(axis).meets(b.on(axis)) }
+  require not distance.at_most(ratio.whole(0))
+  claim come_within(a, b, distance)
+
+  prove a.exact_squared_gap(b) == ratio.whole(0)
+
+  gap_decides(a, b, distance)
+}
+
+pub proof fn same_end_meets(a: Span, b: Span, face: Face) {
+  require a.end(face).equals(b.end(face).exact())
+  claim a.meets(b)
+}
+
+pub spec fn Span.is_inside(self, outer: Span) -> Bool {
+  outer.low.exact().at_most(@low.exact()) and @high.exact().at_most(outer.high.exact())
+}
+
+pub proof fn inner_span_meets(inner: Span, margin: Ratio, middle: Span, outer: Span) {
+  require ratio.whole(0).at_most(margin), middle.surrounds(inner, margin), middle.is_inside(outer)
+  claim inner.meets(outer)
+
+  ratio.margin_widens(inner.low.exact(), margin)
+  ratio.margin_widens(inner.high.exact(), margin)
+}
