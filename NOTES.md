@@ -23,6 +23,7 @@
 8. A pin within a tenon that joins its two parts is never said to miss, and one outside every such
    tenon always is.
 9. Pins that hold a wide board with too little play are flagged, however much play their tenons have.
+10. No two parts of a table that passes take up the same room, counting their tenons.
 
 ## Other rules
 - Exactly the minimum of wood, or exactly enough depth or play, passes.
@@ -31,6 +32,7 @@
 - The one minimum of wood also applies above a socket, so an open or haunched socket is flagged.
 - A socket that's listed too shallow is checked for crowding and thin walls at the depth it needs.
 - A through socket needs no clearance, and its tenon may stop short or stand proud.
+- Tenons that collide are flagged by their sockets if they have one host, and otherwise as an overlap.
 - With several tenons on one end, the longest counts toward the cut length.
 - A wood moves at one rate through its width and its thickness, and not at all along its grain.
 - Two joints to the same part strain a board by the difference in the parts' rates. Joints to two

@@ -6,7 +6,7 @@ Reads the shop sheet for a custom table, places its parts, and prints a plain pa
 - sockets in one leg that intersect, or leave less than the shop's minimum of wood between them
 - sockets that are too shallow, or too near the outside of their leg
 - boards fastened with too little play for their seasonal movement
-- parts that run into each other, and fastenings that miss
+- parts or tenons that run into each other, and fastenings that miss
 
 ## Running it
 
@@ -103,7 +103,8 @@ proofs are about runs that finish.
   two parts. A pin misses if, and only if, it's outside every such tenon, leaving out proud ends.
   Any other fastening misses if, and only if, it's outside either of its parts.
 - Some overlap is flagged if, and only if, two parts run into each other, or a tenon runs into a
-  part other than its host.
+  part other than its host, or into a tenon that has another host.
+- No two tenons of a table that passes take up the same room, even where they stand proud.
 - A board passes if, and only if, each two of its joints are within the shop's fixed width, or have
   enough play between them for the wood's movement. That counts all of its tenons, and all of its
   fastenings that don't miss, except along a tenon's length. A pin counts with its own play.
@@ -116,7 +117,8 @@ proofs are about runs that finish.
   and only if, there are no corrections. A sheet that's refused gets no page, and exits with 2.
 
 Checked on every call: that reducing a fraction divides evenly, that no part, tenon or socket has a
-negative size, and that the shop's minimum of wood is more than zero.
+negative size, that no play or clearance is negative, and that the shop's minimum of wood is more
+than zero.
 
 Only tested:
 

@@ -5,8 +5,19 @@ import ./layout { Joint, Layout, Parts, Placed }
 import ./ratio { Ratio }
 import ./space { Axis, Block, Span }
 
-// A part, or one of its tenons, takes up some of the same room as another part.
-pub data Overlap { line: Int, part: Text, is_tenon: Bool, other: Text, room: Block }
+// A part's body, or one of its tenons, with the line that lists it.
+pub data Piece { line: Int, part: Text, is_tenon: Bool }
+
+// Two pieces take up some of the same room.
+pub data Overlap { piece: Piece, other: Piece, room: Block }
+
+fn body_piece(placed: Placed) -> Piece {
+  Piece { line: placed.part.line, part: placed.part.name, is_tenon: false }
+}
+
+fn tenon_piece(joint: Joint) -> Piece {
+  Piece { line: joint.tenon.line, part: joint.part, is_tenon: true }
+}
 
 fn overlap_of(a: Block, b: Block) -> Block? {
   claim (result is not none) == a.shares_room(b)
@@ -27,12 +38,24 @@ spec fn is_tenon_clear(joint: Joint, parts: [Placed]) -> Bool {
   }
 }
 
-// Whether no two parts run into each other, and no tenon runs into any part but its host.
+pub spec fn collide(a: Joint, b: Joint) -> Bool {
+  opaque
+  a.tenon.host != b.tenon.host and a.tongue.shares_room(b.tongue)
+}
+
+pub spec fn none_collide(joints: [Joint]) -> Bool {
+  opaque
+  every later in 0..joints.size, earlier in 0..later { not collide(joints[later], joints[earlier]) }
+}
+
+// Whether no two parts run into each other, and no tenon runs into any part but its host, or into a
+// tenon that has another host.
 pub spec fn is_clear(table_layout: Layout) -> Bool {
   opaque
   parts = table_layout.parts.values()
   (every index, placed in parts { is_body_clear(placed, parts[..index]) })
     and (every joint in table_layout.joints { is_tenon_clear(joint, parts) })
+    and none_collide(table_layout.joints)
 }
 
 pub fn overlaps(table_layout: Layout) -> List<Overlap> {
@@ -41,9 +64,10 @@ pub fn overlaps(table_layout: Layout) -> List<Overlap> {
   var found = List<Overlap>()
   parts = table_layout.parts.values()
   for index, placed in parts { found.append(body_overlaps(placed, parts[..index])) }
-  for joint in table_layout.joints { found.append(tenon_overlaps(joint, parts)) }
 
   found
+    + table_layout.joints.flat_map(joint => tenon_overlaps(joint, parts))
+    + collisions(table_layout.joints)
 }
 
 fn body_overlaps(placed: Placed, others: [Placed]) -> List<Overlap> {
@@ -51,13 +75,7 @@ fn body_overlaps(placed: Placed, others: [Placed]) -> List<Overlap> {
 
   others.filter_map(other => {
     room = try overlap_of(placed.body, other.body)
-    Overlap {
-      line: placed.part.line,
-      part: placed.part.name,
-      is_tenon: false,
-      other: other.part.name,
-      room,
-    }
+    Overlap { piece: body_piece(placed), other: body_piece(other), room }
   })
 }
 
@@ -68,13 +86,28 @@ fn tenon_overlaps(joint: Joint, parts: [Placed]) -> List<Overlap> {
   parts.filter_map(other => {
     if other.part.name == joint.tenon.host { return none }
     room = try overlap_of(joint.tongue, other.body)
-    Overlap {
-      line: joint.tenon.line,
-      part: joint.part,
-      is_tenon: true,
-      other: other.part.name,
-      room,
-    }
+    Overlap { piece: tenon_piece(joint), other: body_piece(other), room }
+  })
+}
+
+// Or it can hit a tenon that comes out of another part. Two that have one host are left to the
+// check of their sockets.
+fn collisions(joints: [Joint]) -> List<Overlap> {
+  claim result.is_empty() == none_collide(joints)
+
+  var found = List<Overlap>()
+  for index, joint in joints { found.append(collisions_with(joint, joints[..index])) }
+
+  found
+}
+
+fn collisions_with(joint: Joint, others: [Joint]) -> List<Overlap> {
+  claim result.is_empty() == every other in others { not collide(joint, other) }
+
+  others.filter_map(other => {
+    if other.tenon.host == joint.tenon.host { return none }
+    room = try overlap_of(joint.tongue, other.tongue)
+    Overlap { piece: tenon_piece(joint), other: tenon_piece(other), room }
   })
 }
 

@@ -140,6 +140,7 @@ proof fn sound_tenons_are_apart(placed: Layout, all_sockets: [Socket], shop: Sho
   prove every later in 0..joints.size, earlier in 0..later {
     not joints[later].tongue.shares_room(joints[earlier].tongue)
   } by {
+    prove not fit.collide(joints[later], joints[earlier])
     prove not crowding.are_too_close(all_sockets[earlier], all_sockets[later], shop)
     prove all_sockets[earlier].joint == joints[earlier]
       and all_sockets[later].joint == joints[later]

@@ -134,11 +134,14 @@ fn closeness(pair: Crowded) -> Text {
 }
 
 pub fn overlap(found: Overlap) -> Correction {
-  subject = if found.is_tenon { "The tenon of {found.part}" } else { found.part }
+  piece = found.piece
+  other = found.other
+  subject = if piece.is_tenon { "The tenon of {piece.part}" } else { piece.part }
+  object = if other.is_tenon { "the tenon of {other.part} (line {other.line})" } else { other.part }
   amounts = Axis.all.map(axis => "{found.room.on(axis).size()} {axis.word}")
   Correction {
-    line: found.line,
-    fault: "{subject} runs into {found.other}, by {amounts[0]}, {amounts[1]} and {amounts[2]}.",
+    line: piece.line,
+    fault: "{subject} runs into {object}, by {amounts[0]}, {amounts[1]} and {amounts[2]}.",
     fix: "Move one of them, or make it smaller, until they only touch.",
   }
 }
