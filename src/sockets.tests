@@ -61,6 +61,16 @@ test "a host too thin for any tenon has to be bigger" {
   expect corrections(changed(thin, "5/16", "1-5/16")).is_empty()
 }
 
+test "a host that's placed by both faces is told to move one as it's made bigger" {
+  thin = changed(one_rail("1 x 3 x 1/2, socket 1-1/16"), "29 x 2 x 2", "29 x 5/16 x 2")
+  boxed = changed(thin, "left at 0,", "left at 1, right at 1-5/16,")
+  expect corrections(boxed).size == 1
+    and corrections(boxed)[0]
+      .ends_with("Make leg 1 bigger left-right, and move its left face out by as much.")
+  expect corrections(changed(changed(boxed, "x 5/16", "x 1-5/16"), "left at 1,", "left at 0,"))
+    == []
+}
+
 test "a through socket needs no bottom, but still needs sides" {
   expect passes("2-1/2 x 3 x 1/2, socket through")
   expect not passes("2-1/2 x 3 x 3/4, socket through")
