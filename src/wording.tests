@@ -24,7 +24,14 @@ fn corrections_under(heading: Str, text: Str) -> List<Correction> {
 }
 
 // A host, and rails that are tenoned into it. A rail is just as wide and thick as its tenon.
-data Frame { minimum: Fraction, clearance: Fraction, host: PerAxis<Fraction>, rails: List<Rail> }
+// `host` has the sizes on the cut list, and `host_faces` has each face that the sheet places.
+data Frame {
+  minimum: Fraction,
+  clearance: Fraction,
+  host: PerAxis<Fraction>,
+  host_faces: Map<Face, Fraction>,
+  rails: List<Rail>,
+}
 
 // `corner` is the tenon's lowest corner. A socket with no depth goes through.
 data Rail {
@@ -50,7 +57,7 @@ fn Frame.text(self) -> Text {
     shop fixed width 1/2
     wood oak moves 1/8 per 7
     part host, oak, {@host.left_right} x {@host.front_back} x {@host.up_down}, grain left-right, width front-back
-      left at {host_corner}, front at {host_corner}, bottom at {host_corner}
+      {@host_faces.map((face, at) => "{face.name} at {at}").join(", ")}
 
     """
   for index, rail in @rails {
@@ -105,15 +112,28 @@ data AnyRail {
   play: Small,
 }
 
-data AnyHost { minimum: Small, clearance: Small, size: PerAxis<Length> }
+type Placing = by_low_face | by_high_face | by_both_faces
+data AnyHost { minimum: Small, clearance: Small, size: PerAxis<Length>, placing: PerAxis<Placing> }
 
 fn sixths(count: Int) -> Fraction { fraction.whole(count).times(inches("1/6")) }
+
+fn AnyHost.faces(self) -> Map<Face, Fraction> {
+  var faces = Map<Face, Fraction>()
+  for axis in Axis.all {
+    placing = @placing.on(axis)
+    if placing is not :by_high_face { faces[axis.low] = fraction.whole(host_corner) }
+    if placing is not :by_low_face { faces[axis.high] = sixths(6 * host_corner + @size.on(axis)) }
+  }
+
+  faces
+}
 
 fn AnyHost.with_rails(self, rails: [AnyRail]) -> Frame {
   Frame {
     minimum: sixths(@minimum + 1),
     clearance: sixths(@clearance),
     host: space.per_axis(axis => sixths(@size.on(axis))),
+    host_faces: @faces(),
     rails: rails.map(rail => Rail {
       end: rail.end,
       size: space.per_axis(axis => sixths(rail.size.on(axis))),
@@ -165,9 +185,15 @@ test "a shorter socket or a bigger host, as told, cures a thin wall behind it" (
   var frame = host.with_rails([rail])
   fix = frame.wall_fix(rail.end) else return
   if fix.starts_with("Make host") {
+    more = amount(fix, "Make host ", " bigger")
     edit size = frame.host.on(axis_in(fix))
-    size = size.plus(amount(fix, "Make host ", " bigger"))
+    size = size.plus(more)
+    for face in Face.all.filter(face => fix.contains("move its {face.name} face out by as much")) {
+      frame.host_faces[face] = face.outward(frame.host_faces[face], more)
+    }
+
     expect frame.wall_fix(rail.end) is none
+    expect corrections_under("Cut list", frame.text()).is_empty()
   } else {
     fixed = frame.shortened(fix)
     expect fixed.wall_fix(rail.end) is none
