@@ -58,7 +58,8 @@ and includes the tenons. List a glued-up top as one part.
 **Positions** go under their part. In each direction, place one face, both faces, or the middle
 (`centered`). A face is `left`, `right`, `front`, `back`, `bottom` or `top`, and goes at a number or
 at another part's face, plus or minus a distance. If both faces are placed, the size is checked
-against the room between them. Otherwise it's taken as listed, and the page names each such length.
+against the room between them, so to resize that part, move a face too. Otherwise the size is taken
+as listed, and the page names each such length.
 
 **Tenons** also go under their part, and place that end of it against the part that they go into.
 Their sizes run the same ways as the part's. Give the socket's depth, or write `socket through`. A

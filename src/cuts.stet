@@ -114,7 +114,6 @@ pub fn wrong_cuts(table_layout: Layout) -> List<WrongCut> {
 // Nothing on the sheet says how long these should be, so their cut lengths can't be wrong.
 pub fn unchecked_lengths(table_layout: Layout) -> List<Text> {
   table_layout.parts.filter_map((name, placed) => {
-    part = placed.part
-    if part.is_pinned(part.grain.low) and part.is_pinned(part.grain.high) { none } else { name }
+    if placed.part.is_placed_by_both_faces(placed.part.grain) { none } else { name }
   })
 }

@@ -88,7 +88,7 @@ fn find_corrections(placed: Layout, shop: Shop) -> List<Section> {
   }
 
   claim every wall in sockets.all_thin_walls(cut, shop) {
-    lists(result, wording.thin_wall(wall, shop))
+    lists(result, wording.thin_wall(wall, placed.parts, shop))
   }
 
   claim every found in movement.bound_boards(placed, shop) { lists(result, wording.bound(found)) }
@@ -116,7 +116,7 @@ fn find_corrections(placed: Layout, shop: Shop) -> List<Section> {
     },
     Section {
       heading: "Wood around sockets",
-      corrections: thin_walls.map(wall => wording.thin_wall(wall, shop)),
+      corrections: thin_walls.map(wall => wording.thin_wall(wall, placed.parts, shop)),
     },
     Section { heading: "Seasonal movement", corrections: bound.map(wording.bound) },
   ]

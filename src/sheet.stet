@@ -87,8 +87,13 @@ pub fn Pin.base(self) -> Str? {
   }
 }
 
-pub fn Part.is_pinned(self, face: Face) -> Bool {
+fn Part.is_pinned(self, face: Face) -> Bool {
   @pins.any(pin => pin.rule is :face_at(pinned, _) and pinned == face)
+}
+
+// If so, it fills the room between them, whatever the cut list says.
+pub fn Part.is_placed_by_both_faces(self, axis: Axis) -> Bool {
+  @is_pinned(axis.low) and @is_pinned(axis.high)
 }
 
 pub fn Part.mistake(self, message: Str) -> Mistake { Mistake { line: @line, message } }

@@ -2,12 +2,12 @@
 import ./crowding { Crowded }
 import ./cuts { WrongCut }
 import ./fit { Miss, Overlap }
-import ./fraction
-import ./layout { Joint }
+import ./fraction { Fraction }
+import ./layout { Joint, Parts }
 import ./movement { Bound, Loosening }
 import ./sheet { Part, Shop }
 import ./sockets { Shallow, Shortening, Socket, ThinWall }
-import ./space { Axis }
+import ./space { Axis, Face }
 
 // `line` is where on the sheet to make the change. A fix that changes several lines has a step for
 // each.
@@ -64,6 +64,12 @@ fn shorten(change: Shortening) -> Text {
   "{socket} and that tenon {change.tenon_length} long"
 }
 
+fn enlarge(part: Part, face: Face, more: Fraction) -> Text {
+  size = "{part.name} {more} bigger {face.axis.word}"
+  if not part.is_placed_by_both_faces(face.axis) { return size }
+  "{size}, and move its {face.name} face out by as much"
+}
+
 pub fn shallow(found: Shallow, shop: Shop) -> Correction {
   tenon = found.joint.tenon
   Correction {
@@ -74,7 +80,7 @@ pub fn shallow(found: Shallow, shop: Shop) -> Correction {
   }
 }
 
-pub fn thin_wall(wall: ThinWall, shop: Shop) -> Correction {
+pub fn thin_wall(wall: ThinWall, parts: Parts, shop: Shop) -> Correction {
   socket = wall.socket
   tenon = socket.joint.tenon
   harm = if wall.wood.at_most(fraction.zero()) {
@@ -89,7 +95,7 @@ pub fn thin_wall(wall: ThinWall, shop: Shop) -> Correction {
   } else if socket.shortened_to_clear(socket.host.face(wall.face), shop) is some(change) {
     "Make {shorten(change)}."
   } else {
-    "Make {tenon.host} {missing} bigger {wall.face.axis.word}."
+    "Make {enlarge(parts[tenon.host].part, wall.face, missing)}."
   }
 
   Correction {
