@@ -88,7 +88,8 @@ proofs are about runs that finish.
   their size.
 - There are as many parts, tenons and fastenings as lines that list one, and each of them is placed.
 - Every face and middle that the sheet places is where it says, and so is each `at` of a fastening.
-- Every tenon has its listed size and position, and its shoulder is against its host.
+- Every tenon has its listed size and position, within its part's width and thickness, and its
+  shoulder is against its host.
 - Every tenon has one socket, in its host. That's as wide as the tenon and its play. It goes right
   through, or else is as deep as is listed or needed, whichever is more.
 

@@ -47,6 +47,7 @@ spec fn Joint.is_for(self, tenon: Tenon, placed: Placed) -> Bool {
   opaque
   @part == placed.part.name and @tenon == tenon and every axis: Axis {
     is_tongue_of(@tongue.on(axis), tenon, axis, placed.body.on(axis))
+      and (axis == tenon.end.axis or @tongue.on(axis).is_inside(placed.body.on(axis)))
   }
 }
 
@@ -167,6 +168,7 @@ spec fn is_tongue_of(tongue: Span, tenon: Tenon, axis: Axis, body: Span) -> Bool
 
 fn tongue_span(tenon: Tenon, axis: Axis, body: Span) -> Span {
   claim if succeeds { is_tongue_of(result, tenon, axis, body) }
+  claim if succeeds and axis != tenon.end.axis { result.is_inside(body) }
 
   size = tenon.size.on(axis)
   if axis == tenon.end.axis {

@@ -80,6 +80,10 @@ test "a tenon is centered unless it's measured from a side" {
 test "a tenon that can't be cut is refused" {
   expect tongue_with(", 1-1/16 from right")
     == "the tenon doesn't fit left-right on its part, which is 3 that way"
+  expect tongue_with(", 1-1/16 from left")
+    == "the tenon doesn't fit left-right on its part, which is 3 that way"
+  expect tongue_with("\ntenon top into slab, 1/2 x 1 x 3-1/16, socket 5/8")
+    == "the tenon doesn't fit front-back on its part, which is 3 that way"
   expect tongue_with(", 0 from left, 1 from right")
     == "the tenon's left-right position is given twice"
   expect tongue_with(", 0 from top") == "a tenon is measured from a side, not from an end"
