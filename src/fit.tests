@@ -1,4 +1,5 @@
 import ./helpers { breadboard_top, changed, corrections, in_shop, miller, miller_with }
+import ./report
 import ./sheet { Mistake }
 import ./space { Face, PerAxis }
 
@@ -280,4 +281,19 @@ test "a pin misses just when it's outside every tenon" (
   }
 
   expect corrections(text).filter(found => found.contains("fasten")) == expected
+}
+
+test "in a direction with no `at`, a fastening is in the middle of its tenon or its contact" (
+  end: Face,
+  tenons: AnyTenons,
+  drawn: PerAxis<Mark?>,
+) {
+  var at = copy drawn
+  at.on(end.axis) = each(0..=host_depth)
+  text = model_sheet(end, tenons) + "fasten rail to host{at_clauses(at)}"
+  placed = report.check(text).layout.fastenings[0].at
+  room = model_room(end, tenons, at)
+  for axis in Axis.all.filter(axis => at.on(axis) is none) {
+    expect placed.on(axis) == fraction.whole(room.on(axis).low + room.on(axis).high).half()
+  }
 }

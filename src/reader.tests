@@ -38,6 +38,7 @@ table BadLine   | text: Str                                  | message: Str {
   no_rate       | "wood ash"                                 | "expected `wood NAME moves AMOUNT per WIDTH`"
   zero_width    | "wood ash moves 1 per 0"                   | "`0` has to be more than zero"
   dotted_name   | "part a.b"                                 | "a part's name can't begin with a digit or have a dot in it"
+  digit_name    | "part 2a"                                  | "a part's name can't begin with a digit or have a dot in it"
   unknown_wood  | "part a, ash, 1 x 1 x 1, grain up-down, width left-right" | "no `wood` line says how far `ash` moves"
   no_size       | "part a, oak, 1 x 0 x 1, grain up-down, width left-right" | "`0` has to be more than zero"
   two_sizes     | "part a, oak, 1 x 1, grain up-down, width left-right" | "expected `LENGTH x WIDTH x THICKNESS`"
