@@ -8,7 +8,9 @@
 - **Should a pin's correction give every direction in which it misses?** It gives only the first, as
   was asked. But a pin that's both beside its tenon and past its tip can be nearer to a longer tenon
   once it's moved as told. It's then sent on to that one, in the same direction, which goes against
-  rule 6. It never passes while it misses. src/wording.tests has an example.
+  rule 6. It never passes while it misses, and each move brings it nearer to a tenon, so the
+  corrections don't go in a circle. src/wording.tests has an example. The alternative is to give all
+  of the directions at once, so that one move always cures it.
 
 ## Rules that must always hold
 1. No check ever rounds a measurement: every dimension is an exact fraction of an inch.

@@ -297,3 +297,23 @@ test "in a direction with no `at`, a fastening is in the middle of its tenon or 
     expect placed.on(axis) == fraction.whole(room.on(axis).low + room.on(axis).high).half()
   }
 }
+
+// It may be sent on to another tenon on the way. NOTES.md has a question about that.
+test "a pin that's moved as told, again and again, never comes back to where it missed" (
+  end: Face,
+  tenons: AnyTenons,
+  drawn: PerAxis<Mark>,
+) {
+  text = model_sheet(end, tenons) + "fasten rail to host"
+  which_end = each(0, 2)  // A word of "LOW and HIGH".
+  var at: PerAxis<Mark?> = space.per_axis(axis => some(drawn.on(axis))), missed = List<Text>()
+  while corrections(text + at_clauses(at)).first_where(found => found.contains("fasten"))
+      is some(miss) {
+    expect not missed.has(at_clauses(at))
+    missed.push(at_clauses(at))
+    axis = Axis.all.first_where(axis => miss.contains(axis.word)) else panic("it has a direction")
+    (_, some(stretch)) = miss.cut_text("Put it between ") else panic("it gives a stretch")
+    at.on(axis) =
+      stretch.trim_suffix(".").words().list()[which_end].to_int() else panic("it's whole")
+  }
+}
