@@ -11,6 +11,12 @@
   rule 6. It never passes while it misses, and each move brings it nearer to a tenon, so the
   corrections don't go in a circle. src/wording.tests has an example. The alternative is to give all
   of the directions at once, so that one move always cures it.
+- **Should a fastening miss if its two parts touch only along an edge, or at a corner?** It passes,
+  since that point is in both parts, though no screw could hold there. The alternative is to ask for
+  a face in common.
+- **Should a wide board be flagged if it has no room to swell?** Only joints are checked for movement,
+  so a shelf that fits exactly between two legs passes if it's fastened at one point. The alternative
+  is to ask for a gap at its edges.
 
 ## Rules that must always hold
 1. No check ever rounds a measurement: every dimension is an exact fraction of an inch.
@@ -19,8 +25,8 @@
    the shop's minimum, and not otherwise.
 4. A socket that passes is deep enough for its tenon, and has the minimum of wood around it.
 5. A board that passes can swell and shrink without straining any two joints that are farther apart
-   than the shop's fixed width.
-6. Making a correction as the page words it cures the fault that it names.
+   than the shop's fixed width, in a direction in which both hold it.
+6. Making a correction as the page words it cures the fault that it names, except for the pin above.
 7. A sheet that can't be understood is refused with its line number, and never passes.
 8. A pin within a tenon that joins its two parts is never said to miss, and one outside every such
    tenon always is.
@@ -35,6 +41,7 @@
 - A socket that's listed too shallow is checked for crowding and thin walls at the depth it needs.
 - A through socket needs no clearance, and its tenon may stop short or stand proud.
 - Tenons that collide are flagged by their sockets if they have one host, and otherwise as an overlap.
+- On an end with a tenon, a part's face is its shoulder, both on the sheet and in `--positions`.
 - With several tenons on one end, the longest counts toward the cut length.
 - A wood moves at one rate through its width and its thickness, and not at all along its grain.
 - Two joints to the same part strain a board by the difference in the parts' rates. Joints to two

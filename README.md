@@ -108,8 +108,9 @@ proofs are about runs that finish.
   part other than its host, or into a tenon that has another host.
 - No two tenons of a table that passes take up the same room, even where they stand proud.
 - A board passes if, and only if, each two of its joints are within the shop's fixed width, or have
-  enough play between them for the wood's movement. That counts all of its tenons, and all of its
-  fastenings that don't miss, except along a tenon's length. A pin counts with its own play.
+  enough play between them for the wood's movement, and so do the two edges of each tenon. That
+  counts all of its tenons, and all of its fastenings that don't miss, except along a tenon's
+  length. A pin counts with its own play.
 
 **Reporting**
 
@@ -126,6 +127,7 @@ Only tested:
 
 - splitting the sheet into lines, reading their words and numbers, and refusing a wrong line by its
   number
+- that a good sheet isn't refused, either as it's read or as its parts are placed
 - the small lookups that the claims share with the code, such as which side of a block a face is on
 - choosing a pin's nearest tenon, and where a fastening goes in a direction with no `at`
 - that a part placed by one face or by its middle gets its listed size
