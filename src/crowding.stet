@@ -105,13 +105,14 @@ pub proof fn colliding_tenons_crowd(a: Socket, b: Socket, parts: Parts, shop: Sh
   if not collide { return }
   prove every axis: Axis { a.hollow.on(axis).meets(b.hollow.on(axis)) } by {
     sockets.sound_socket_holds_tongue(a, axis, parts, shop)
-    sockets.sound_socket_holds_tongue(b, axis, parts, shop)
+    sockets.sound_socket_holds_tongue(b, axis, parts, shop)  // The same goes for both.
     hollows_meet(a, b, axis)
   }
 
   space.meeting_blocks_come_within(a.hollow, b.hollow, shop.minimum_wood.exact())
 }
 
+// Some position is in both tenons and in their host, so it's in both hollows.
 proof fn hollows_meet(a: Socket, b: Socket, axis: Axis) {
   require a.host == b.host, a.holds_tongue(axis), b.holds_tongue(axis)
   require b.joint.tongue.shares_room(a.joint.tongue)

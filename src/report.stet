@@ -142,8 +142,6 @@ proof fn sound_tenons_are_apart(placed: Layout, all_sockets: [Socket], shop: Sho
   } by {
     prove not fit.collide(joints[later], joints[earlier])
     prove not crowding.are_too_close(all_sockets[earlier], all_sockets[later], shop)
-    prove all_sockets[earlier].joint == joints[earlier]
-      and all_sockets[later].joint == joints[later]
     crowding.colliding_tenons_crowd(all_sockets[earlier], all_sockets[later], placed.parts, shop)
   }
 }

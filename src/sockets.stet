@@ -188,7 +188,7 @@ pub fn Socket.shortened_to_clear(self, position: Fraction, shop: Shop) -> Shorte
 }
 
 // No wood that a tenon takes up is counted as left in its host.
-pub proof fn hollow_holds_tongue(
+proof fn hollow_holds_tongue(
   hollow: Span,
   joint: Joint,
   axis: Axis,
@@ -251,7 +251,6 @@ pub proof fn sound_socket_holds_tongue(socket: Socket, axis: Axis, parts: Parts,
   if axis == socket.joint.tenon.end.axis {
     // The tenon begins at one of the host's faces.
     end = socket.joint.tenon.end
-    prove tongue.end(end.opposite()).equals(host.end(end.opposite()).exact())
     space.same_end_meets(tongue, host, end.opposite())
   } else {
     play = socket.joint.tenon.play.on(axis).exact()

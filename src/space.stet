@@ -364,8 +364,6 @@ pub proof fn meeting_blocks_come_within(a: Block, b: Block, distance: Ratio) {
   require not distance.at_most(ratio.whole(0))
   claim come_within(a, b, distance)
 
-  prove a.exact_squared_gap(b) == ratio.whole(0)
-
   gap_decides(a, b, distance)
 }
 
