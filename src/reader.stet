@@ -333,6 +333,8 @@ fn read_play(line: Line) -> Play {
     axis = line.axis(direction)
     if given.has(axis) { fail line.mistake("the {axis.word} play is given twice") }
     given.add(axis)
+
+    // allow(slow-guard): it only compares one fraction with zero.
     play.on(axis) = line.measurement(distance)
   }
 
