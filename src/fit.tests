@@ -58,6 +58,46 @@ test "a fastening has to be where its parts meet" {
     == "The fastening is at 1 left-right, where tabletop and front-apron don't meet. Put it between 8-3/4 and 63-1/4."
 }
 
+// A top that runs from 0 to 60 left-right and from 0 to 30 front-back, with a cleat placed like
+// this.
+fn with_cleat(placing: Str, fastenings: [Str]) -> List<Text> {
+  corrections(in_shop("""
+    wood oak moves 1/8 per 12
+    part slab, oak, 60 x 30 x 1, grain left-right, width front-back
+      left at 0, right at 60, front at 0, top at 30
+    part cleat, oak, 26 x 3 x 2, grain front-back, width left-right
+      {placing}
+    {fastenings.join("\n")}
+    """))
+}
+
+const beside_top = "right at slab.left, front at 2, back at 28, top at slab.bottom"
+const on_an_edge = "slab and cleat are fastened together, but they touch only along an edge. Move one until they share a face, or fasten parts that do."
+
+test "a fastening misses if its parts touch only along an edge" {
+  expect with_cleat(beside_top, ["fasten slab to cleat"]) == [on_an_edge]
+}
+
+test "a fastening misses if its parts touch only at a corner" {
+  placing = "right at slab.left, front at slab.back, back at 56, top at slab.bottom"
+  expect with_cleat(placing, ["fasten cleat to slab"]) == [
+    "cleat and slab are fastened together, but they touch only at a corner. Move one until they share a face, or fasten parts that do.",
+  ]
+}
+
+test "any shared face takes a fastening, however narrow, and even on its boundary" {
+  placing = "right at slab.left + 1/16, front at 2, back at 28, top at slab.bottom"
+  expect with_cleat(placing, ["fasten slab to cleat, at slab.left, at cleat.back"]) == []
+}
+
+test "fastenings on an edge hold nothing against movement, and aren't also out of place" {
+  expect with_cleat(beside_top, [
+    "fasten slab to cleat, at cleat.front + 1",
+    "fasten slab to cleat, at cleat.back - 1",
+    "fasten slab to cleat, at slab.left + 5",
+  ]) == [on_an_edge, on_an_edge, on_an_edge]
+}
+
 test "a fastening's position needs a face, and is given once for each direction" {
   expect corrections(miller_with("to left-apron", "to left-apron, at 19")) fails Mistake {
     message: "a fastening is measured from a face, as in `at apron.front + 2`",
