@@ -37,6 +37,16 @@ spec fn are_tenons_apart(joints: [Joint]) -> Bool {
   }
 }
 
+spec fn are_fastened_face_to_face(placed: Layout) -> Bool {
+  opaque
+  every fastened in placed.fastenings {
+    fastened.is_peg(placed.joints)
+      or (placed.parts.get(fastened.fastening.first) is some(first)
+        and placed.parts.get(fastened.fastening.second) is some(second)
+        and first.body.shares_face(second.body))
+  }
+}
+
 // Fails with a Mistake if the sheet can't be understood.
 pub fn check(input: [u8]) -> Report {
   claim succeeds == (reader.read(input) returns source and layout.place(source) succeeds)
@@ -53,6 +63,9 @@ pub fn check(input: [u8]) -> Report {
 
   // Whatever those rules say, no two tenons of a table that passes take up the same room.
   claim if succeeds and result.correction_count() == 0 { are_tenons_apart(result.layout.joints) }
+
+  // And each of its fastenings has wood to hold in: it's a peg, or its two parts share a face.
+  claim if succeeds and result.correction_count() == 0 { are_fastened_face_to_face(result.layout) }
 
   source = reader.read(input)
   placed = layout.place(source)

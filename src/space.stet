@@ -207,12 +207,22 @@ pub data Block { spans: PerAxis<Span> }
 pub fn Block.on(self, axis: Axis) -> edit Span { @spans.on(axis) }
 pub fn Block.face(self, face: Face) -> Fraction { @on(face.axis).end(face) }
 
-// Whether each begins before the other ends, in every direction.
+// Whether each begins before the other ends.
+pub spec fn Span.shares_length(self, other: Span) -> Bool {
+  not @high.exact().at_most(other.low.exact()) and not other.high.exact().at_most(@low.exact())
+}
+
 pub spec fn Block.shares_room(self, other: Block) -> Bool {
   opaque
-  every axis: Axis {
-    not @on(axis).high.exact().at_most(other.on(axis).low.exact())
-      and not other.on(axis).high.exact().at_most(@on(axis).low.exact())
+  every axis: Axis { @on(axis).shares_length(other.on(axis)) }
+}
+
+// Whether a face of one lies against the other over some area, however narrow.
+pub spec fn Block.shares_face(self, other: Block) -> Bool {
+  opaque
+  any face: Face {
+    @face(face).equals(other.face(face.opposite()).exact())
+      and every axis: Axis { axis == face.axis or @on(axis).shares_length(other.on(axis)) }
   }
 }
 
