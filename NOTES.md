@@ -11,9 +11,6 @@
   rule 6. It never passes while it misses, and each move brings it nearer to a tenon, so the
   corrections don't go in a circle. src/wording.tests has an example. The alternative is to give all
   of the directions at once, so that one move always cures it.
-- **Should a fastening miss if its two parts touch only along an edge, or at a corner?** It passes,
-  since that point is in both parts, though no screw could hold there. The alternative is to ask for
-  a face in common.
 - **Should a wide board be flagged if it has no room to swell?** Only joints are checked for movement,
   so a shelf that fits exactly between two legs passes if it's fastened at one point. The alternative
   is to ask for a gap at its edges.
@@ -32,6 +29,7 @@
    tenon always is.
 9. Pins that hold a wide board with too little play are flagged, however much play their tenons have.
 10. No two parts of a table that passes take up the same room, counting their tenons.
+11. No table passes with a fastening, other than a pin, between parts that share no face.
 
 ## Other rules
 - Exactly the minimum of wood, or exactly enough depth or play, passes.
@@ -48,6 +46,9 @@
   different parts are taken to be on one frame that stays still, even if the sheet doesn't join them.
 - A tenon holds a board across its own width and thickness, but not along its length. A fastening
   that isn't a pin holds in all three directions. One that misses, pin or not, holds nothing.
+- A fastening that isn't a pin gets only the first of these corrections that applies: its parts are
+  apart, in the first such direction; they touch only along an edge or at a corner; it's out of place.
+- Parts that overlap are flagged for that, and their fastenings aren't also said to lack a face.
 - A pin's nearest tenon is found by the shortest line from the positions given, leaving out any
   proud length. A tie goes to the first listed.
 - A pin that misses is corrected in the first direction in which it's outside its tenon: left-right,

@@ -68,7 +68,9 @@ such as `, play 1/8 front-back`, which widens its socket by that much on both si
 
 **Fastenings** are screws, bolts, buttons or pins. One is in the middle of where its two parts meet,
 unless an `at` moves it. `play` is how far it can slide *each way* from where it's assembled, so a
-slot has to be twice that much longer than its screw is thick.
+slot has to be twice that much longer than its screw is thick. Unless it's a pin, its parts have to
+share a face, so it misses if they touch only along an edge or at a corner. Any shared face will do,
+however narrow, and an `at` may be on its boundary.
 
 **Pins** go through a tenon. A fastening is a pin when a tenon joins its two parts, named in either
 order, and an `at` along that tenon's length puts it anywhere but on the shoulder. Of several such
@@ -103,7 +105,9 @@ proofs are about runs that finish.
 - A socket's wall is flagged if, and only if, it's thinner than the shop's minimum.
 - A fastening is a pin if, and only if, an `at` puts it off the shoulder of a tenon that joins its
   two parts. A pin misses if, and only if, it's outside every such tenon, leaving out proud ends.
-  Any other fastening misses if, and only if, it's outside either of its parts.
+  Any other fastening misses if, and only if, it's outside either of its parts, or they neither
+  share a face nor overlap.
+- In a table that passes, the two parts of every fastening that isn't a pin share a face.
 - Some overlap is flagged if, and only if, two parts run into each other, or a tenon runs into a
   part other than its host, or into a tenon that has another host.
 - No two tenons of a table that passes take up the same room, even where they stand proud.

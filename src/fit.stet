@@ -111,9 +111,20 @@ fn collisions_with(joint: Joint, others: [Joint]) -> List<Overlap> {
   })
 }
 
-// A peg that isn't in its tenon, or another fastening that isn't in both of its parts.
-pub data Miss { fastened: Fastened, axis: Axis, reason: MissReason }
-pub type MissReason = parts_apart(gap: Span) | outside(contact: Span)
+// A peg that isn't in its tenon, or another fastening that has no wood of both its parts to hold
+// in.
+pub data Miss { fastened: Fastened, reason: MissReason }
+
+pub type MissReason =
+  | parts_apart(axis: Axis, gap: Span)
+  | only_edge
+  | only_corner
+  | outside(axis: Axis, contact: Span)
+
+// Parts that overlap are flagged for that, so their fastenings aren't flagged for it too.
+spec fn can_be_fastened(first: Block, second: Block) -> Bool {
+  first.shares_face(second) or first.shares_room(second)
+}
 
 pub spec fn takes_hold(fastened: Fastened, parts: Parts) -> Bool {
   opaque
@@ -121,7 +132,7 @@ pub spec fn takes_hold(fastened: Fastened, parts: Parts) -> Bool {
   first = parts.get(fastened.fastening.first) else return false
   second = parts.get(fastened.fastening.second) else return false
   at = space.exact_point(fastened.at)
-  first.body.has(at) and second.body.has(at)
+  can_be_fastened(first.body, second.body) and first.body.has(at) and second.body.has(at)
 }
 
 pub fn misses(table_layout: Layout) -> List<Miss> {
@@ -147,30 +158,68 @@ pub fn miss(fastened: Fastened, table_layout: Layout) -> Miss? {
 
   if fastened.seat is some(seat) {
     axis = try seat.first_axis_outside(fastened.at)
-    return Miss { fastened, axis, reason: :outside(seat.wood.on(axis)) }
+    return Miss { fastened, reason: :outside(axis, seat.wood.on(axis)) }
   }
 
   first = table_layout.parts[fastened.fastening.first].body
   second = table_layout.parts[fastened.fastening.second].body
+  if contact_fault(first, second) is some(reason) { return Miss { fastened, reason } }
   for axis in Axis.all {
-    reason = miss_reason(fastened.at.on(axis), first.on(axis), second.on(axis)) else continue
-    return Miss { fastened, axis, reason }
+    reason = outside(axis, fastened.at.on(axis), first.on(axis), second.on(axis)) else continue
+    return Miss { fastened, reason }
   }
 
   none
 }
 
-fn miss_reason(at: Fraction, first: Span, second: Span) -> MissReason? {
+// Why no fastening could hold between two parts, wherever it was put.
+fn contact_fault(first: Block, second: Block) -> MissReason? {
+  claim (result is none) == can_be_fastened(first, second)
+  claim if result is none {
+    every axis: Axis { first.on(axis).meets(second.on(axis)) }
+  }
+
+  for axis in Axis.all {
+    a = first.on(axis)
+    b = second.on(axis)
+    if a.high.below(b.low) or b.high.below(a.low) { return :parts_apart(axis, a.inner_ends(b)) }
+  }
+
+  match Axis.all.count(axis => first.on(axis).overlaps(second.on(axis))) {
+    0 => :only_corner
+    1 => :only_edge
+    else => none
+  }
+}
+
+fn outside(axis: Axis, at: Fraction, first: Span, second: Span) -> MissReason? {
+  proved require first.meets(second)
   claim (result is none) == (first.has(at.exact()) and second.has(at.exact()))
 
   // Anywhere in the stretch that the correction gives is in both parts.
-  claim if result is some(:outside(contact)) {
+  claim if result is some(:outside(_, contact)) {
     every position: Ratio {
       contact.has(position) == (first.has(position) and second.has(position))
     }
   }
 
   inner = first.inner_ends(second)
-  if first.high.below(second.low) or second.high.below(first.low) { return :parts_apart(inner) }
-  if inner.covers(space.point(at)) { none } else { :outside(inner) }
+  if inner.covers(space.point(at)) { none } else { :outside(axis, inner) }
+}
+
+pub proof fn clear_parts_share_no_room(table_layout: Layout, a: Text, b: Text) {
+  spec parts = table_layout.parts
+
+  require is_clear(table_layout), a != b
+
+  claim if parts.get(a) is some(first) and parts.get(b) is some(second) {
+    not first.body.shares_room(second.body)
+  }
+
+  i = parts.keys().find(a) else return
+  j = parts.keys().find(b) else return
+  all = parts.values()
+  prove parts.get(a) == all[i] and parts.get(b) == all[j]
+  prove is_body_clear(all[max(i, j)], all[..max(i, j)])
+  prove not all[max(i, j)].body.shares_room(all[min(i, j)].body)
 }

@@ -98,6 +98,42 @@ test "fastenings on an edge hold nothing against movement, and aren't also out o
   ]) == [on_an_edge, on_an_edge, on_an_edge]
 }
 
+test "parts that are apart are reported before a fastening that's out of place" {
+  placing = "left at slab.left + 8, front at 2, back at 28, top at slab.bottom - 1/2"
+  expect with_cleat(placing, ["fasten slab to cleat, at slab.left + 12"]) == [
+    "slab and cleat are fastened together, but they're 1/2 apart up-down. Close that gap, or fasten parts that touch.",
+  ]
+}
+
+test "two cubes take a fastening just when they share more than a line" {
+  offsets = [each(-3..=3), each(-3..=3), each(-3..=3)]
+  found = corrections(in_shop("""
+    wood oak moves 0 per 12
+    part slab, oak, 2 x 2 x 2, grain left-right, width front-back
+      left at 3, front at 3, bottom at 3
+    part cleat, oak, 2 x 2 x 2, grain left-right, width front-back
+      left at {3 + offsets[0]}, front at {3 + offsets[1]}, bottom at {3 + offsets[2]}
+    fasten slab to cleat
+    """))
+    .filter(found => found.contains("fasten"))
+
+  // Count the points, in whole inches, that are in both. A line has at most three.
+  var points = 1
+  for offset in offsets {
+    points *= [0, 1, 2].count(mark => offset <= mark <= offset + 2)
+  }
+
+  match points {
+    0 => {
+      axis = Axis.all[offsets.find_where(offset => offset.abs() == 3) else panic("they're apart")]
+      expect found.size == 1 and found[0].contains("they're 1 apart {axis.word}.")
+    }
+    1 => expect found == [changed(on_an_edge, "along an edge", "at a corner")]
+    2 | 3 => expect found == [on_an_edge]
+    else => expect found == []
+  }
+}
+
 test "a fastening's position needs a face, and is given once for each direction" {
   expect corrections(miller_with("to left-apron", "to left-apron, at 19")) fails Mistake {
     message: "a fastening is measured from a face, as in `at apron.front + 2`",
@@ -212,6 +248,11 @@ test "of tenons that run different ways, a pin belongs to one whose shoulder it'
 test "a pin that's outside one tenon but within another doesn't miss" {
   expect crossed_tenon_misses("at leg.top + 3") == []
   expect crossed_tenon_misses("at leg.top + 3, at leg.right") == []
+}
+
+test "a tenon doesn't excuse a fastening that isn't a pin from needing a face" {
+  expect crossed_tenon_misses("at leg.right")
+    == [changed(on_an_edge, "slab and cleat", "rail and leg")]
 }
 
 // A model of pins in whole inches. A rail that's 6 square has tenons on one end, into a host that

@@ -5,7 +5,7 @@ import ./fit
 import ./layout { Joint, Layout }
 import ./movement
 import ./reader
-import ./sheet { Shop }
+import ./sheet { Sheet, Shop }
 import ./sockets { Socket }
 import ./wording { Correction }
 
@@ -69,6 +69,7 @@ pub fn check(input: [u8]) -> Report {
 
   source = reader.read(input)
   placed = layout.place(source)
+  proof held_fastenings_have_faces(placed, source)
   Report {
     title: source.title,
     sections: find_corrections(placed, source.shop),
@@ -156,5 +157,24 @@ proof fn sound_tenons_are_apart(placed: Layout, all_sockets: [Socket], shop: Sho
     prove not fit.collide(joints[later], joints[earlier])
     prove not crowding.are_too_close(all_sockets[earlier], all_sockets[later], shop)
     crowding.colliding_tenons_crowd(all_sockets[earlier], all_sockets[later], placed.parts, shop)
+  }
+}
+
+proof fn held_fastenings_have_faces(placed: Layout, source: Sheet) {
+  spec all_hold = every fastened in placed.fastenings { fit.takes_hold(fastened, placed.parts) }
+
+  require placed.follows(source)
+
+  claim if fit.is_clear(placed) and all_hold { are_fastened_face_to_face(placed) }
+
+  if not fit.is_clear(placed) or not all_hold { return }
+  prove every fastened in placed.fastenings { fastened.is_in_place(placed.parts, placed.joints) }
+  prove every fastened in placed.fastenings {
+    if placed.parts.get(fastened.fastening.first) is some(first)
+        and placed.parts.get(fastened.fastening.second) is some(second) {
+      not first.body.shares_room(second.body)
+    }
+  } by {
+    fit.clear_parts_share_no_room(placed, fastened.fastening.first, fastened.fastening.second)
   }
 }

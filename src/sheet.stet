@@ -162,4 +162,4 @@ pub data Fastening {
   // On an axis with no position, it's in the middle of where the parts meet.
   at: PerAxis<Position?>,
   play: Play,
-}
+} where first != second

@@ -5,7 +5,7 @@ import ./fit { Miss, Overlap }
 import ./fraction { Fraction }
 import ./layout { Joint, Parts }
 import ./movement { Bound, Loosening }
-import ./sheet { Part, Shop }
+import ./sheet { Fastening, Part, Shop }
 import ./sockets { Shallow, Shortening, Socket, ThinWall }
 import ./space { Axis, Face }
 
@@ -156,16 +156,26 @@ pub fn miss(found: Miss) -> Correction {
   fastening = found.fastened.fastening
   parts = "{fastening.first} and {fastening.second}"
   match found.reason {
-    :parts_apart(gap) => Correction {
+    :parts_apart(axis, gap) => Correction {
       line: fastening.line,
-      fault: "{parts} are fastened together, but they're {gap.size()} apart {found.axis.word}.",
+      fault: "{parts} are fastened together, but they're {gap.size()} apart {axis.word}.",
       fix: "Close that gap, or fasten parts that touch.",
     }
-    :outside(contact) => Correction {
+    :only_edge => no_shared_face(fastening, "along an edge")
+    :only_corner => no_shared_face(fastening, "at a corner")
+    :outside(axis, contact) => Correction {
       line: fastening.line,
-      fault: "The fastening is at {found.fastened.at.on(found.axis)} {found.axis.word}, where {parts} don't meet.",
+      fault: "The fastening is at {found.fastened.at.on(axis)} {axis.word}, where {parts} don't meet.",
       fix: "Put it between {contact.low} and {contact.high}.",
     }
+  }
+}
+
+fn no_shared_face(fastening: Fastening, place: Str) -> Correction {
+  Correction {
+    line: fastening.line,
+    fault: "{fastening.first} and {fastening.second} are fastened together, but they touch only {place}.",
+    fix: "Move one until they share a face, or fasten parts that do.",
   }
 }
 

@@ -320,14 +320,23 @@ test "moving a part until it only touches cures an overlap" (
   }
 }
 
-test "closing a gap or moving a fastening, as told, cures a miss in that direction" (
+test "moving a part or a fastening, as told, cures the miss that's named" (
   host: AnyHost,
   offsets: PerAxis<BlockOffset>,
   at: PerAxis<Offset?>,
 ) {
   var corner = block_corner(offsets), given = given_at(at), cured = Set<Axis>()
+  var shares_face = false
   choice = each(0..3)
   while misfit("fasten", with_block(host, corner) + fastening_to("block", given)) is some(found) {
+    if found.fix.starts_with("Move one until they share a face") {
+      expect not shares_face
+      beside = Axis.all.filter(axis => not (-6 < offsets.on(axis) < host.size.on(axis)))
+      for axis in beside[1..] { corner.on(axis) = fraction.whole(host_corner) }
+      shares_face = true
+      continue
+    }
+
     axis = axis_in(found.fault)
     expect not cured.has(axis)
     if found.fix.starts_with("Close that gap") {
