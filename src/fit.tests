@@ -105,6 +105,17 @@ test "parts that are apart are reported before a fastening that's out of place" 
   ]
 }
 
+test "a screw that's out of place is told just the directions in which it's outside" {
+  expect with_cleat("left at slab.left + 8, front at 2, back at 28, top at slab.bottom", [
+    "fasten slab to cleat, at slab.left + 12, at slab.front + 1",
+    "fasten slab to cleat, at slab.left + 9, at slab.back - 1",
+  ])
+    == [
+      "The fastening is at 12 left-right and 1 front-back, where slab and cleat don't meet. Put it between 8 and 11 left-right, and between 2 and 28 front-back.",
+      "The fastening is at 29 front-back, where slab and cleat don't meet. Put it between 2 and 28.",
+    ]
+}
+
 test "two cubes take a fastening just when they share more than a line" {
   offsets = [each(-3..=3), each(-3..=3), each(-3..=3)]
   found = corrections(in_shop("""
@@ -177,6 +188,14 @@ test "a pin in the proud end of a tenon misses" {
   proud = changed(longer, "1-1/4 x 3 x 3/8, socket 1-5/16", "4 x 3 x 3/8, socket through")
   expect corrections(in_shop(proud) + "fasten apron to leg, at leg.left - 1/2") == [
     "The fastening is at 5-1/2 left-right, where apron and leg don't meet. Put it between 6 and 9.",
+  ]
+}
+
+test "a pin that's outside in three directions is told all three, in order" {
+  pin = "fasten apron to leg, at leg.top - 1/4, at leg.front + 1, at leg.right - 2"
+  expect corrections(in_shop(apron_in_leg) + pin) == [
+    "The fastening is at 7 left-right, 1 front-back and 28-3/4 up-down, where apron and leg don't meet. "
+      + "Put it between 7-3/4 and 9 left-right, between 1-5/16 and 1-11/16 front-back, and between 25-1/2 and 28-1/2 up-down.",
   ]
 }
 

@@ -368,8 +368,7 @@ test "moving a pin as told cures a miss of its one tenon in that direction" (
   }
 }
 
-// NOTES.md has a question about this.
-test "a pin that's outside in two directions can be sent on to a longer tenon" {
+test "a pin that's outside in two directions is told both, and isn't sent on to a longer tenon" {
   text = helpers.in_shop("""
     wood oak moves 0 per 12
     part host, oak, 8 x 3 x 1, grain left-right, width front-back
@@ -379,14 +378,18 @@ test "a pin that's outside in two directions can be sent on to a longer tenon" {
       tenon back into host, 1 x 2 x 1/2, socket 1-1/16, 1 from left
       tenon back into host, 2-1/2 x 2 x 1/2, socket 2-9/16, 3-1/2 from left
     """)
-  pin = text + "fasten rail to host, at host.front + 2, at host.left + "
-  expect helpers.corrections(pin + "1/2") == [
-    "The fastening is at 1/2 left-right, where rail and host don't meet. Put it between 1 and 3.",
+  pin = text + "fasten rail to host"
+  expect helpers.corrections("{pin}, at host.front + 2, at host.left + 1/2") == [
+    "The fastening is at 1/2 left-right and 2 front-back, where rail and host don't meet. Put it between 1 and 3 left-right, and between 0 and 1 front-back.",
   ]
-  expect helpers.corrections(pin + "3") == [
+  moved = "{pin}, at host.front + {each(0, 1)}, at host.left + {each(1, 3)}"
+  expect helpers.corrections(moved) == []
+
+  // A pin that starts out nearer to the longer tenon does belong to it.
+  expect helpers.corrections("{pin}, at host.front + 2, at host.left + 3") == [
     "The fastening is at 3 left-right, where rail and host don't meet. Put it between 3-1/2 and 5-1/2.",
   ]
-  expect helpers.corrections(pin + "3-1/2") == []
+  expect helpers.corrections("{pin}, at host.front + 2, at host.left + 3-1/2") == []
 }
 
 type Rails = List<AnyRail> where 1 <= it.size <= 3
