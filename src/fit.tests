@@ -398,22 +398,26 @@ test "in a direction with no `at`, a fastening is in the middle of its tenon or 
   }
 }
 
-// It may be sent on to another tenon on the way. NOTES.md has a question about that.
-test "a pin that's moved as told, again and again, never comes back to where it missed" (
+// How far along a stretch to go, so both of its ends are tried.
+type Quarters = Int where 0 <= it <= 4
+
+test "a fastening that's moved once, to anywhere in its stretches, no longer misses" (
   end: Face,
   tenons: AnyTenons,
-  drawn: PerAxis<Mark>,
+  drawn: PerAxis<Mark?>,
+  along: PerAxis<Quarters>,
 ) {
+  var at = copy drawn
+  at.on(end.axis) = each(-1..=host_depth + 1)
   text = model_sheet(end, tenons) + "fasten rail to host"
-  which_end = each(0, 2)  // A word of "LOW and HIGH".
-  var at: PerAxis<Mark?> = space.per_axis(axis => some(drawn.on(axis))), missed = List<Text>()
-  while corrections(text + at_clauses(at)).first_where(found => found.contains("fasten"))
-      is some(miss) {
-    expect not missed.has(at_clauses(at))
-    missed.push(at_clauses(at))
-    axis = Axis.all.first_where(axis => miss.contains(axis.word)) else panic("it has a direction")
-    (_, some(stretch)) = miss.cut_text("Put it between ") else panic("it gives a stretch")
-    at.on(axis) =
-      stretch.trim_suffix(".").words().list()[which_end].to_int() else panic("it's whole")
+  miss =
+    corrections(text + at_clauses(at)).first_where(found => found.contains("fasten")) else return
+  var moves = ""
+  for (axis, stretch) in helpers.stretches(miss) {
+    step = stretch.size().times(helpers.inches("{along.on(axis)}/4"))
+    moves.add(", at host.{axis.low.name} + {stretch.low.plus(step)}")
+    at.on(axis) = none
   }
+
+  expect corrections(text + at_clauses(at) + moves).filter(found => found.contains("fasten")) == []
 }

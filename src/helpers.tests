@@ -1,6 +1,7 @@
 // Helpers that the tests of several modules share.
 import ./fraction { Fraction }
 import ./report
+import ./space { Axis, Span }
 
 const miller_bytes: [u8] = embed "../samples/miller.txt"
 
@@ -23,6 +24,21 @@ pub fn corrections(text: Str) -> List<Text> {
       correction => ([correction.fault, correction.fix] + correction.steps).join(" ")
     )
   })
+}
+
+// Reads where a fastening that's out of place is told to go, from the words of its correction.
+pub fn stretches(fault_and_fix: Str) -> List<(Axis, Span)> {
+  axes = Axis.all.filter(axis => fault_and_fix.contains(axis.word))
+  spans = fault_and_fix.trim_suffix(".").split_text("between ").list()[1..].map(stretch => {
+    [low, "and", high, ..] = stretch.words().list() else panic("`{stretch}` isn't a stretch")
+    Span { low: inches(low), high: inches(high) }
+  })
+
+  if axes.size != spans.size {
+    panic("`{fault_and_fix}` doesn't give each direction a stretch")
+  }
+
+  List.filled_by(axes.size, index => (axes[index], spans[index]))
 }
 
 // Adds the shop's settings at the end, where they don't change any line's number.
