@@ -5,12 +5,6 @@
   a tenon whose shoulder the pin's `at` is off can be the nearest. But if the pin misses that one
   and lies within the other, it belongs to the other, since rule 8 says that it doesn't miss. Such
   parts meet only at an edge, so their sockets are flagged anyway.
-- **Should a pin's correction give every direction in which it misses?** It gives only the first, as
-  was asked. But a pin that's both beside its tenon and past its tip can be nearer to a longer tenon
-  once it's moved as told. It's then sent on to that one, in the same direction, which goes against
-  rule 6. It never passes while it misses, and each move brings it nearer to a tenon, so the
-  corrections don't go in a circle. src/wording.tests has an example. The alternative is to give all
-  of the directions at once, so that one move always cures it.
 - **Should a wide board be flagged if it has no room to swell?** Only joints are checked for movement,
   so a shelf that fits exactly between two legs passes if it's fastened at one point. The alternative
   is to ask for a gap at its edges.
@@ -23,13 +17,15 @@
 4. A socket that passes is deep enough for its tenon, and has the minimum of wood around it.
 5. A board that passes can swell and shrink without straining any two joints that are farther apart
    than the shop's fixed width, in a direction in which both hold it.
-6. Making a correction as the page words it cures the fault that it names, except for the pin above.
+6. Making a correction as the page words it cures the fault that it names.
 7. A sheet that can't be understood is refused with its line number, and never passes.
 8. A pin within a tenon that joins its two parts is never said to miss, and one outside every such
    tenon always is.
 9. Pins that hold a wide board with too little play are flagged, however much play their tenons have.
 10. No two parts of a table that passes take up the same room, counting their tenons.
 11. No table passes with a fastening, other than a pin, between parts that share no face.
+12. Where no socket breaks out, a fastening that's moved once, to anywhere in the stretches that its
+    correction gives, no longer misses.
 
 ## Other rules
 - Exactly the minimum of wood, or exactly enough depth or play, passes.
@@ -51,8 +47,11 @@
 - Parts that overlap are flagged for that, and their fastenings aren't also said to lack a face.
 - A pin's nearest tenon is found by the shortest line from the positions given, leaving out any
   proud length. A tie goes to the first listed.
-- A pin that misses is corrected in the first direction in which it's outside its tenon: left-right,
-  then front-back, then up-down.
+- A fastening that's out of place, pin or not, gets one correction. That gives every direction in
+  which it's outside: left-right, then front-back, then up-down. A pin's stretches all belong to its
+  nearest tenon.
+- A pin that's moved onto its tenon's shoulder is checked like any other fastening. So if the socket
+  breaks out, it can then miss the host.
 - A movement fix keeps the fixed joints nearest the board's middle. The play that it asks for is
   enough, but may not be the least that would do. It's given exactly, and as the next 1/32.
 - Only the first mistake that's found in a sheet is reported, and then no page is printed. A missing

@@ -108,6 +108,8 @@ proofs are about runs that finish.
   Any other fastening misses if, and only if, it's outside either of its parts, or they neither
   share a face nor overlap.
 - In a table that passes, the two parts of every fastening that isn't a pin share a face.
+- For a fastening that's out of place, every direction in which it's outside is found, and no other.
+  The stretches that are found are exactly those of its tenon, or of where its parts meet.
 - Some overlap is flagged if, and only if, two parts run into each other, or a tenon runs into a
   part other than its host, or into a tenon that has another host.
 - No two tenons of a table that passes take up the same room, even where they stand proud.
@@ -137,7 +139,8 @@ Only tested:
 - that a part placed by one face or by its middle gets its listed size
 - the words and figures in each entry, wrapping them to the page, and the rest of the page
 - that a fix cures its fault. For each kind, the tests draw sheets, make the fix as it's worded and
-  check again. NOTES.md has the one known exception, a pin that misses in two directions.
+  check again. That includes that, where no socket breaks out, one move cures a fastening that's out
+  of place, though its tenon is chosen anew and it may no longer be a pin.
 - that no sheet crashes the checker
 
 The tests also compare the socket, pin and movement checks with brute-force models, and run damaged

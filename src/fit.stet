@@ -2,8 +2,7 @@
 import ./fastenings { Fastened }
 import ./fraction { Fraction }
 import ./layout { Joint, Layout, Parts, Placed }
-import ./ratio { Ratio }
-import ./space { Axis, Block, Span }
+import ./space { Axis, Block, PerAxis, Span }
 
 // A part's body, or one of its tenons, with the line that lists it.
 pub data Piece { line: Int, part: Text, is_tenon: Bool }
@@ -23,7 +22,7 @@ fn overlap_of(a: Block, b: Block) -> Block? {
   claim (result is not none) == a.shares_room(b)
 
   if not a.overlaps(b) { return none }
-  Block { spans: space.per_axis(axis => a.on(axis).inner_ends(b.on(axis))) }
+  a.inner_ends(b)
 }
 
 spec fn is_body_clear(placed: Placed, others: [Placed]) -> Bool {
@@ -119,7 +118,8 @@ pub type MissReason =
   | parts_apart(axis: Axis, gap: Span)
   | only_edge
   | only_corner
-  | outside(axis: Axis, contact: Span)
+  // It belongs in `room`, and is outside it on these axes.
+  | outside(room: Block, axes: List<Axis>)
 
 // Parts that overlap are flagged for that, so their fastenings aren't flagged for it too.
 spec fn can_be_fastened(first: Block, second: Block) -> Bool {
@@ -156,20 +156,30 @@ pub fn miss(fastened: Fastened, table_layout: Layout) -> Miss? {
     (result is none) == fastened.is_in_a_tenon(table_layout.parts, table_layout.joints)
   }
 
-  if fastened.seat is some(seat) {
-    axis = try seat.first_axis_outside(fastened.at)
-    return Miss { fastened, reason: :outside(axis, seat.wood.on(axis)) }
+  // Anywhere in the room that a correction gives, it would be in its tenon or in both of its parts.
+  claim if result?.reason is some(:outside(room, _)) {
+    every at: PerAxis<Fraction> {
+      room.has(space.exact_point(at)) == takes_hold(Fastened { ..fastened, at }, table_layout.parts)
+    }
   }
 
+  // The correction names every direction in which it's outside that room, and no other.
+  claim if result?.reason is some(:outside(room, axes)) {
+    every axis: Axis {
+      axes.has(axis) == not room.on(axis).has(fastened.at.on(axis).exact())
+    }
+  }
+
+  if fastened.seat is some(seat) { return miss_outside(seat.wood, fastened) }
   first = table_layout.parts[fastened.fastening.first].body
   second = table_layout.parts[fastened.fastening.second].body
   if contact_fault(first, second) is some(reason) { return Miss { fastened, reason } }
-  for axis in Axis.all {
-    reason = outside(axis, fastened.at.on(axis), first.on(axis), second.on(axis)) else continue
-    return Miss { fastened, reason }
-  }
+  miss_outside(first.inner_ends(second), fastened)
+}
 
-  none
+fn miss_outside(room: Block, fastened: Fastened) -> Miss? {
+  axes = room.axes_outside(fastened.at)
+  if axes.is_empty() { none } else { Miss { fastened, reason: :outside(room, axes) } }
 }
 
 // Why no fastening could hold between two parts, wherever it was put.
@@ -190,21 +200,6 @@ fn contact_fault(first: Block, second: Block) -> MissReason? {
     1 => :only_edge
     else => none
   }
-}
-
-fn outside(axis: Axis, at: Fraction, first: Span, second: Span) -> MissReason? {
-  proved require first.meets(second)
-  claim (result is none) == (first.has(at.exact()) and second.has(at.exact()))
-
-  // Anywhere in the stretch that the correction gives is in both parts.
-  claim if result is some(:outside(_, contact)) {
-    every position: Ratio {
-      contact.has(position) == (first.has(position) and second.has(position))
-    }
-  }
-
-  inner = first.inner_ends(second)
-  if inner.covers(space.point(at)) { none } else { :outside(axis, inner) }
 }
 
 pub proof fn clear_parts_share_no_room(table_layout: Layout, a: Text, b: Text) {

@@ -225,8 +225,9 @@ test "the nearest tenon is found by the shortest line" {
     """
 
   // The first is 3 back and 3 up from the pin, which is nearer than 5 up but farther than 4 up.
-  expect corrections(in_shop(two_tenons))
-    == ["The fastening is at 1 front-back, where beam and post don't meet. Put it between 4 and 5."]
+  expect corrections(in_shop(two_tenons)) == [
+    "The fastening is at 1 front-back and 1 up-down, where beam and post don't meet. Put it between 4 and 5 front-back, and between 4 and 5 up-down.",
+  ]
   expect corrections(in_shop(changed(two_tenons, "6 from bottom", "5 from bottom")))
     == ["The fastening is at 1 up-down, where beam and post don't meet. Put it between 5 and 6."]
 }
@@ -369,15 +370,24 @@ test "a pin misses just when it's outside every tenon" (
     at = space.per_axis(axis => if axis == end.axis { depth } else { drawn.on(axis) })
     text.add("fasten {first} to {second}{at_clauses(at)}\n")
     room = model_room(end, tenons, at)
-    for axis in Axis.all {
-      mark = at.on(axis) else continue
-      if room.on(axis).distance(mark) == 0 { continue }
-      expected.push(
-        "The fastening is at {mark} {axis.word}, where {first} and {second} don't meet. "
-          + "Put it between {room.on(axis).low} and {room.on(axis).high}."
-      )
-      break
+    var marks = List<Text>(), ranges = List<Text>()
+    outside = Axis.all.filter(axis => room.on(axis).distance(at.on(axis)) > 0)
+    for axis in outside {
+      marks.push("{at.on(axis) else panic("only an `at` can be outside")} {axis.word}")
+      direction = if outside.size == 1 { "" } else { " {axis.word}" }
+      ranges.push("between {room.on(axis).low} and {room.on(axis).high}{direction}")
     }
+
+    (place, move) = match outside.size {
+      0 => continue
+      1 => (marks[0], ranges[0])
+      2 => ("{marks[0]} and {marks[1]}", "{ranges[0]}, and {ranges[1]}")
+      else => ("{marks[0]}, {marks[1]} and {marks[2]}", "{ranges[0]}, {ranges[1]}, and {ranges[2]}")
+    }
+
+    expected.push(
+      "The fastening is at {place}, where {first} and {second} don't meet. Put it {move}."
+    )
   }
 
   expect corrections(text).filter(found => found.contains("fasten")) == expected

@@ -88,13 +88,11 @@ fn Seat.squared_distance(self, at: PerAxis<Fraction>) -> Fraction {
   @wood.squared_gap(Block { spans: space.per_axis(axis => space.point(at.on(axis))) })
 }
 
-pub fn Seat.first_axis_outside(self, at: PerAxis<Fraction>) -> Axis? {
-  claim (result is none) == @encloses(at)
+fn Seat.has(self, at: PerAxis<Fraction>) -> Bool {
+  claim result == @encloses(at)
 
-  Axis.all.first_where(axis => not @wood.on(axis).covers(space.point(at.on(axis))))
+  @wood.axes_outside(at).is_empty()
 }
-
-fn Seat.has(self, at: PerAxis<Fraction>) -> Bool { @first_axis_outside(at) is none }
 
 // Returns the peg that's nearest its seat. A tie goes to the first.
 fn nearest(choices: [Peg]) -> Peg? {

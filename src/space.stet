@@ -243,6 +243,28 @@ pub spec fn Block.has(self, point: Point) -> Bool {
   @spans.left_right.has(point.x) and @spans.front_back.has(point.y) and @spans.up_down.has(point.z)
 }
 
+// The directions in which a point is outside the block, in their usual order.
+pub fn Block.axes_outside(self, at: PerAxis<Fraction>) -> List<Axis> {
+  claim every axis: Axis { result.has(axis) == not @on(axis).has(at.on(axis).exact()) }
+  claim result.is_empty() == @has(exact_point(at))
+
+  var axes = List<Axis>()
+  for axis in Axis.all {
+    if not @on(axis).covers(point(at.on(axis))) { axes.push(axis) }
+  }
+
+  axes
+}
+
+// Where two blocks meet, if they do.
+pub fn Block.inner_ends(self, other: Block) -> Block {
+  claim if every axis: Axis { @on(axis).meets(other.on(axis)) } {
+    every at: Point { result.has(at) == (@has(at) and other.has(at)) }
+  }
+
+  Block { spans: per_axis(axis => @on(axis).inner_ends(other.on(axis))) }
+}
+
 // By Pythagoras. The distance itself may not be a fraction.
 pub spec fn squared_distance(p: Point, q: Point) -> Ratio {
   p.x.minus(q.x).squared().plus(p.y.minus(q.y).squared()).plus(p.z.minus(q.z).squared())

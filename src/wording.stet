@@ -163,12 +163,26 @@ pub fn miss(found: Miss) -> Correction {
     }
     :only_edge => no_shared_face(fastening, "along an edge")
     :only_corner => no_shared_face(fastening, "at a corner")
-    :outside(axis, contact) => Correction {
-      line: fastening.line,
-      fault: "The fastening is at {found.fastened.at.on(axis)} {axis.word}, where {parts} don't meet.",
-      fix: "Put it between {contact.low} and {contact.high}.",
+    :outside(room, axes) => {
+      positions = axes.map(axis => "{found.fastened.at.on(axis)} {axis.word}")
+      stretches = axes.map(axis => {
+        stretch = "between {room.on(axis).low} and {room.on(axis).high}"
+        if axes.size == 1 { stretch } else { "{stretch} {axis.word}" }
+      })
+
+      Correction {
+        line: fastening.line,
+        fault: "The fastening is at {listed(positions, " and ")}, where {parts} don't meet.",
+        fix: "Put it {listed(stretches, ", and ")}.",
+      }
     }
   }
+}
+
+// Joins the items with commas, but for the last two.
+fn listed(items: [Text], before_last: Str) -> Text {
+  last = items.last() else panic("there's something to list")
+  if items.size == 1 { last } else { items[..items.size - 1].join(", ") + before_last + last }
 }
 
 fn no_shared_face(fastening: Fastening, place: Str) -> Correction {

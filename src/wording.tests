@@ -284,11 +284,14 @@ fn misfit(saying: Str, text: Str) -> Correction? {
     .first_where(found => found.fault.contains(saying))
 }
 
-// Both ends of the stretch that a fix gives, and its middle.
-fn places_in(fix: Str) -> List<Fraction> {
-  low = amount(fix, "Put it between ", " and")
-  high = amount(fix, " and ", ".")
-  [low, low.plus(high).half(), high]
+// Moves a fastening, in each direction that's named, to a stretch's low end, middle or high end.
+fn moved_as_told(given: Given, found: Correction, choice: Int) -> Given {
+  var moved = copy given
+  for (axis, stretch) in helpers.stretches("{found.fault} {found.fix}") {
+    moved.on(axis) = [stretch.low, stretch.middle(), stretch.high][choice]
+  }
+
+  moved
 }
 
 // A host, and a block of one inch that has its lowest corner here.
@@ -325,8 +328,8 @@ test "moving a part or a fastening, as told, cures the miss that's named" (
   offsets: PerAxis<BlockOffset>,
   at: PerAxis<Offset?>,
 ) {
-  var corner = block_corner(offsets), given = given_at(at), cured = Set<Axis>()
-  var shares_face = false
+  var corner = block_corner(offsets), closed = Set<Axis>(), shares_face = false
+  given = given_at(at)
   choice = each(0..3)
   while misfit("fasten", with_block(host, corner) + fastening_to("block", given)) is some(found) {
     if found.fix.starts_with("Move one until they share a face") {
@@ -337,35 +340,40 @@ test "moving a part or a fastening, as told, cures the miss that's named" (
       continue
     }
 
-    axis = axis_in(found.fault)
-    expect not cured.has(axis)
-    if found.fix.starts_with("Close that gap") {
-      gap = amount(found.fault, "they're ", " apart")
-      side = if offsets.on(axis) < 0 { axis.low } else { axis.high }
-      corner.on(axis) = side.inward(corner.on(axis), gap)
-      given.on(axis) = none  // A position that's off the new contact would be another fault.
-    } else {
-      given.on(axis) = places_in(found.fix)[choice]
+    if found.fix.starts_with("Put it") {
+      moved = moved_as_told(given, found, choice)
+      expect misfit("fasten", with_block(host, corner) + fastening_to("block", moved)) is none
+      return
     }
 
-    cured.add(axis)
+    axis = axis_in(found.fault)
+    expect found.fix.starts_with("Close that gap") and not closed.has(axis)
+    gap = amount(found.fault, "they're ", " apart")
+    side = if offsets.on(axis) < 0 { axis.low } else { axis.high }
+    corner.on(axis) = side.inward(corner.on(axis), gap)
+    closed.add(axis)
   }
 }
 
-test "moving a pin as told cures a miss of its one tenon in that direction" (
+fn is_pin(text: Str) -> Bool { report.check(text).layout.fastenings[0].seat is not none }
+
+test "moving a pin as told cures a miss of its one tenon, unless that breaks out" (
   host: AnyHost,
   rail: AnyRail,
   at: PerAxis<Offset?>,
 ) {
   text = host.with_rails([rail]).text()
   given = given_at(at)
-  found = misfit("The fastening is at", text + fastening_to("rail0", given)) else return
-  axis = axis_in(found.fault)
-  for place in places_in(found.fix) {
-    var moved = copy given
-    moved.on(axis) = place
-    expect misfit("is at {place} {axis.word}", text + fastening_to("rail0", moved)) is none
-  }
+  before = text + fastening_to("rail0", given)
+  found = misfit("The fastening is at", before) else return
+  after = text + fastening_to("rail0", moved_as_told(given, found, each(0..3)))
+  left = misfit("fasten", after) else return
+
+  // On the shoulder it's no longer a pin, and a tenon that breaks out may have no host beside it.
+  expect is_pin(before) and not is_pin(after)
+  expect corrections_under("Wood around sockets", text)
+    .any(wall => wall.fault.contains("breaks out"))
+  expect not left.fault.contains(rail.end.axis.word)
 }
 
 test "a pin that's outside in two directions is told both, and isn't sent on to a longer tenon" {
