@@ -29,6 +29,23 @@ test "the positions are listed, from a file or standard input" with scenarios {
   })
 }
 
+test "the help is printed in full, and no sheet is read" with scenarios {
+  expected = """
+    usage: joinery [options] [SHEET]
+    Checks the joinery on a table's shop sheet, and prints a page of corrections.
+      SHEET        the shop sheet, or standard input if it's left out
+      --positions  also list where each part was placed
+      -h, --help
+
+    """
+  with_tool(() => {
+    expect run_command("--help") == CommandResult { stdout: expected }
+    expect run_command("missing.txt -h") == CommandResult { stdout: expected }
+    expect run_command("--bad")
+      == CommandResult { exit_code: 2, stderr: "joinery: unknown option --bad (see --help)\n" }
+  })
+}
+
 test "a sheet that can't be read or understood exits with 2 and prints no page" with scenarios {
   with_tool(() => {
     expect run_command("x")

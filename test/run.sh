@@ -43,4 +43,7 @@ expect_text out 'Fix: Cut it 31 wide.'
 if [ -w /dev/full ]; then
   expect_exit 3 sh -c '"$PROGRAM" slab.txt > /dev/full'
   expect_text err 'the page is incomplete'
+
+  expect_exit 3 sh -c '"$PROGRAM" --help > /dev/full'
+  expect_text err 'the help is incomplete'
 fi
