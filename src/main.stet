@@ -45,6 +45,10 @@ fn main() -> u8 {
   claim if io.write_stdout returned _ { result <= 1 }
   claim after report.check(_) returned _ { io.write_stdout called }
 
+  // Whatever is printed, it's written in the one way that reports a failure, and that exits with 3.
+  claim Console.print never called and Console.line never called and Stdout.write never called
+  claim (result == 3) == io.write_stdout failed _
+
   // Every correction is on the page.
   claim before io.write_stdout(written) {
     last report.check returned checked and page.lists_all(written, checked.sections)
