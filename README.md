@@ -24,7 +24,8 @@ without its tenons:
         Fix: Cut it 57 long.
 
 `--positions` also lists where each part was placed. The exit code is 0 for no corrections, 1 for
-some, 2 if the sheet couldn't be read or understood, and 3 if the page couldn't be written.
+some, 2 if the sheet couldn't be read or understood, and 3 if the page or `--help` couldn't be
+written.
 
 ## Writing a sheet
 
@@ -124,6 +125,7 @@ proofs are about runs that finish.
 - Each finding gets a correction, and each correction gets an entry on the page.
 - Apart from `--help`, the exit code is 0 or 1 just when the page was written, and then it's 0 if,
   and only if, there are no corrections. A sheet that's refused gets no page, and exits with 2.
+- The exit code is 3 if, and only if, writing the page or the help failed.
 
 Checked on every call: that reducing a fraction divides evenly, that no part, tenon or socket has a
 negative size, that no play or clearance is negative, and that the shop's minimum of wood is more

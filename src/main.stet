@@ -30,6 +30,14 @@ fn report_mistake(mistake: Mistake) -> u8 {
   report_error(:not_checked, place + mistake.message)
 }
 
+fn print_help(lines: [LogLine]) -> u8 {
+  io.write_stdout(lines.map(line => "{line}\n").join("")) catch e {
+    return report_error(:output_lost, "the help is incomplete: {e}")
+  }
+
+  Exit.passed.code
+}
+
 fn main() -> u8 {
   // The sheet that's checked is the one that was read.
   claim before report.check(checked) { last io.Reader.read_all returned bytes and bytes == checked }
@@ -42,22 +50,26 @@ fn main() -> u8 {
       and (result == 0) == (checked.correction_count() == 0)
   }
 
-  claim if io.write_stdout returned _ { result <= 1 }
+  claim (result <= 1) == io.write_stdout returned _
   claim after report.check(_) returned _ { io.write_stdout called }
 
   // Whatever is printed, it's written in the one way that reports a failure, and that exits with 3.
   claim Console.print never called and Console.line never called and Stdout.write never called
   claim (result == 3) == io.write_stdout failed _
 
-  // Every correction is on the page.
+  // Unless it's the help, what's written is a page with every correction on it.
   claim before io.write_stdout(written) {
-    last report.check returned checked and page.lists_all(written, checked.sections)
+    cli.read failed cli.Error { reason: :help, .. }
+      or (last report.check returned checked and page.lists_all(written, checked.sections))
   }
 
   // A sheet that can't be understood gets no page, and never passes.
   claim if report.check failed _ { result == 2 and io.write_stdout never called }
 
-  options = cli.read<Options>("joinery") catch e { return cli.report(e) }
+  options = cli.read<Options>("joinery", prints_help: false) catch e {
+    return if e.reason is :help { print_help(e.help) } else { cli.report(e) }
+  }
+
   input = io.reader_or_stdin(options.file?.path()).read_all() catch e {
     return report_error(:not_checked, "{e}")
   }
