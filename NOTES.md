@@ -1,13 +1,7 @@
 # Notes
 
 ## Open questions
-- **Which tenon takes a pin, if two parts are tenoned into each other in different directions?** Only
-  a tenon whose shoulder the pin's `at` is off can be the nearest. But if the pin misses that one
-  and lies within the other, it belongs to the other, since rule 8 says that it doesn't miss. Such
-  parts meet only at an edge, so their sockets are flagged anyway.
-- **Should a wide board be flagged if it has no room to swell?** Only joints are checked for movement,
-  so a shelf that fits exactly between two legs passes if it's fastened at one point. The alternative
-  is to ask for a gap at its edges.
+None.
 
 ## Rules that must always hold
 1. No check ever rounds a measurement: every dimension is an exact fraction of an inch.
@@ -47,6 +41,8 @@
 - Parts that overlap are flagged for that, and their fastenings aren't also said to lack a face.
 - A pin's nearest tenon is found by the shortest line from the positions given, leaving out any
   proud length. A tie goes to the first listed.
+- If two parts are tenoned into each other, only a tenon whose shoulder a pin is off can be its
+  nearest. But a pin that's within either tenon doesn't miss.
 - A fastening that's out of place, pin or not, gets one correction. That gives every direction in
   which it's outside: left-right, then front-back, then up-down. A pin's stretches all belong to its
   nearest tenon.

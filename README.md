@@ -8,6 +8,9 @@ Reads the shop sheet for a custom table, places its parts, and prints a plain pa
 - boards fastened with too little play for their seasonal movement
 - parts or tenons that run into each other, and fastenings that miss
 
+Only joints are checked for movement, so nothing checks that a board has room to swell. A wide shelf
+that fits exactly between two legs passes, but that doesn't make it safe.
+
 ## Running it
 
     stet release -o out/joinery

@@ -101,6 +101,20 @@ test "a breadboard end can be glued at its middle tenon only" {
   expect breadboard([middle, "{outer}, play 13/64 front-back"]).is_empty()
 }
 
+test "only joints are checked, so a wide shelf that fits exactly between two legs passes" {
+  expect corrections(in_shop("""
+    wood oak moves 1/8 per 12
+    part front-leg, oak, 29 x 3 x 3, grain up-down, width left-right
+      left at 0, front at 0, bottom at 0
+    part back-leg, oak, 29 x 3 x 3, grain up-down, width left-right
+      left at 0, front at 27, bottom at 0
+    part shelf, oak, 40 x 24 x 1, grain left-right, width front-back
+      left at 0, front at front-leg.back, back at back-leg.front, bottom at 8
+    fasten shelf to front-leg
+    """))
+    == []
+}
+
 test "a leg thicker than the fixed width isn't held by its aprons" {
   found = corrections(miller_with("29 x 2-3/4 x 2-3/4", "29 x 6 x 6"))
   expect found.size == 4 and found.all(correction => correction.contains("too long"))
