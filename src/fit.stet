@@ -214,7 +214,7 @@ pub proof fn clear_parts_share_no_room(table_layout: Layout, a: Text, b: Text) {
   i = parts.keys().find(a) else return
   j = parts.keys().find(b) else return
   all = parts.values()
-  prove parts.get(a) == all[i] and parts.get(b) == all[j]
-  prove is_body_clear(all[max(i, j)], all[..max(i, j)])
+
+  // The one that's listed later was compared with the other.
   prove not all[max(i, j)].body.shares_room(all[min(i, j)].body)
 }

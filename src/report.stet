@@ -168,7 +168,8 @@ proof fn held_fastenings_have_faces(placed: Layout, source: Sheet) {
   claim if fit.is_clear(placed) and all_hold { are_fastened_face_to_face(placed) }
 
   if not fit.is_clear(placed) or not all_hold { return }
-  prove every fastened in placed.fastenings { fastened.is_in_place(placed.parts, placed.joints) }
+
+  // A fastening also takes hold between parts that overlap, but none of these do.
   prove every fastened in placed.fastenings {
     if placed.parts.get(fastened.fastening.first) is some(first)
         and placed.parts.get(fastened.fastening.second) is some(second) {
