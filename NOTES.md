@@ -20,6 +20,12 @@ None.
 11. No table passes with a fastening, other than a pin, between parts that share no face.
 12. Where no socket breaks out, a fastening that's moved once, to anywhere in the stretches that its
     correction gives, no longer misses.
+13. Fixing never changes the table that the customer ordered: every part's faces are where they were.
+14. Fixing never makes a fault that the sheet didn't have, and what's printed about NEW is true of
+    the file.
+15. Fixing NEW again changes nothing.
+16. NEW is written whole or not at all. A refused sheet writes nothing, and nor does a run without
+    `--fix-into`.
 
 ## Other rules
 - Exactly the minimum of wood, or exactly enough depth or play, passes.
@@ -52,6 +58,12 @@ None.
   enough, but may not be the least that would do. It's given exactly, and as the next 1/32.
 - Only the first mistake that's found in a sheet is reported, and then no page is printed. A missing
   `shop` line, or having no parts, has no line number, so it's reported once every line is read.
+- The limits on shortening a tenon apply only if it gets shorter. So a socket may be made less deep
+  even if its tenon is already under the shop's shortest, or already ends too near a pin.
+- A tenon's pins are those that belong to it, so a screw on its shoulder doesn't limit it. If two
+  parts are tenoned into each other, it also keeps the minimum of wood past the other part's pins.
+- A socket that's listed too shallow counts as made less deep if it ends up less deep than it needed.
+- NEW is written before anything is printed, so it stays written if the page then can't be.
 - Parts may be listed in any order, but can't be measured from each other in a circle.
 - Names are one word, and their case matters. A part's can't begin with a digit or contain a dot.
 - `#` begins a comment at the start of a line, or as a word by itself.
