@@ -19,7 +19,9 @@ spec fn has_one_for_each(parts: [Part], fastenings: [Fastening], all_lines: [Lin
     and fastenings.size == count_of(all_lines, "fasten")
 }
 
-pub fn read(input: [u8]) -> Sheet {
+pub type Purpose = checking | fixing
+
+pub fn read(input: [u8], purpose: Purpose = :checking) -> Sheet {
   claim if succeeds { sheet.have_distinct_names(result.parts) }
 
   // No part, tenon or fastening is skipped.
@@ -59,7 +61,7 @@ pub fn read(input: [u8]) -> Sheet {
   }
 
   // What's missing comes last, since it may be on a line that's misspelled.
-  shop = shop_with(settings)
+  shop = shop_with(settings, purpose)
   if parts.is_empty() {
     fail Mistake { line: none, message: "the sheet lists no parts" }
   }
@@ -67,10 +69,11 @@ pub fn read(input: [u8]) -> Sheet {
   Sheet { title, shop, parts, fastenings }
 }
 
-table Setting      | label: Str {
-  minimum_wood     | "minimum wood"
-  socket_clearance | "socket clearance"
-  fixed_width      | "fixed width"
+table Setting      | label: Str         | may_be_zero: Bool | is_only_for_fixing: Bool {
+  minimum_wood     | "minimum wood"     | false             | false
+  socket_clearance | "socket clearance" | true              | false
+  fixed_width      | "fixed width"      | true              | false
+  shortest_tenon   | "shortest tenon"   | false             | true
 }
 
 fn read_settings(all_lines: [Line]) -> Map<Setting, Fraction> {
@@ -84,19 +87,16 @@ fn read_settings(all_lines: [Line]) -> Map<Setting, Fraction> {
       fail line.mistake("the shop's {setting.label} is given twice")
     }
 
-    values[setting] = if setting is :minimum_wood {
-      line.size(value)
-    } else {
-      line.measurement(value)
-    }
+    values[setting] = if setting.may_be_zero { line.measurement(value) } else { line.size(value) }
   }
 
   values
 }
 
 // No setting has a default, since a guess could pass a joint that the shop wouldn't.
-fn shop_with(values: Map<Setting, Fraction>) -> Shop {
-  if Setting.all.first_where(setting => not values.has(setting)) is some(missing) {
+fn shop_with(values: Map<Setting, Fraction>, purpose: Purpose) -> Shop {
+  needed = Setting.all.filter(setting => purpose is :fixing or not setting.is_only_for_fixing)
+  if needed.first_where(setting => not values.has(setting)) is some(missing) {
     fail Mistake { line: none, message: "the sheet needs a line `shop {missing.label} INCHES`" }
   }
 
@@ -104,6 +104,7 @@ fn shop_with(values: Map<Setting, Fraction>) -> Shop {
     minimum_wood: values[:minimum_wood],
     socket_clearance: values[:socket_clearance],
     fixed_width: values[:fixed_width],
+    shortest_tenon: values.get(:shortest_tenon),
   }
 }
 

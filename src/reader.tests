@@ -82,6 +82,21 @@ test "each of the shop's settings has to be given, once" {
   expect refusal("shop least wood 1").starts_with("1: expected `shop minimum wood INCHES` or ")
 }
 
+test "the shop's shortest tenon is more than zero, and given once" {
+  shortest = "shop shortest tenon 3/4\n"
+  expect read(miller() + shortest).shop.shortest_tenon == inches("3/4")
+  expect refusal("shop shortest tenon 0") == "1: `0` has to be more than zero"
+  expect refusal(shortest + shortest) == "2: the shop's shortest tenon is given twice"
+}
+
+test "only fixing needs the shop's shortest tenon, and misses it like any other setting" {
+  missing = Mistake { line: none, message: "the sheet needs a line `shop shortest tenon INCHES`" }
+  expect read(miller()).shop.shortest_tenon is none
+  expect read(miller(), :fixing) fails mistake and mistake == missing
+  expect read(in_shop(""), :fixing) fails mistake and mistake == missing
+  expect read(miller() + "prat", :fixing) fails mistake and mistake.line == 48
+}
+
 test "a misspelled `shop` is refused with its line's number" {
   expect read(miller_with("shop fixed", "shpo fixed")) fails Mistake {
     line: some(5),
