@@ -1,6 +1,7 @@
 // Lays a report out as a plain page.
 import unicode
 import unicode/wrapping
+import ./changes { Change }
 import ./layout { Layout }
 import ./report { Report, Section }
 import ./space { Axis }
@@ -76,6 +77,11 @@ fn closing_notes(findings: Report) -> Text {
   }
 
   notes
+}
+
+pub fn changes_made(made: [Change]) -> Text {
+  if made.is_empty() { return "No changes made.\n" }
+  "CHANGES MADE\n\n" + made.map(change => paragraph("- ", wording.change_made(change))).join("")
 }
 
 // Wraps the text to the page, with its later lines indented past the label.

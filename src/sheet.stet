@@ -119,6 +119,7 @@ pub type SocketDepth = blind(Fraction) | through
 pub data Inset { distance: Fraction, from: Face }
 
 pub fn Tenon.length(self) -> Fraction { @size.on(@end.axis) }
+pub fn Tenon.name(self, part: Str) -> Text { "{part}'s {@end.name} tenon" }
 
 // The length of the longest tenon on this face, or zero.
 pub spec fn longest_on(tenons: [Tenon], face: Face) -> Ratio {

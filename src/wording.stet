@@ -1,4 +1,5 @@
 // Puts each finding into the shop's words.
+import ./changes { Change }
 import ./crowding { Crowded }
 import ./cuts { WrongCut }
 import ./fit { Miss, Overlap }
@@ -46,7 +47,7 @@ pub fn wrong_cut(wrong: WrongCut) -> Correction {
   }
 }
 
-fn tenon_name(joint: Joint) -> Text { "{joint.part}'s {joint.tenon.end.name} tenon" }
+fn tenon_name(joint: Joint) -> Text { joint.tenon.name(joint.part) }
 
 // Says so if the socket was checked at more than its listed depth.
 fn socket_name(socket: Socket, shop: Shop) -> Text {
@@ -230,4 +231,16 @@ fn loosen(change: Loosening) -> Text {
   mark = change.play.next_mark(ruler_marks)
   on_ruler = if mark == change.play { "" } else { " ({mark} will do)" }
   "Line {hold.line}, {joint}: {change.play}{on_ruler}"
+}
+
+pub fn change_made(change: Change) -> Text {
+  figure = match change.figure {
+    :length => "length"
+    :width => "width"
+    :thickness => "thickness"
+    :socket => "socket"
+    :play(axis) => "{axis.word} play"
+  }
+
+  "Line {change.line}, {change.subject}: {figure} was {change.was}, now {change.now}."
 }
