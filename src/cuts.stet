@@ -2,7 +2,7 @@
 import ./fraction { Fraction }
 import ./layout { Layout, Placed }
 import ./ratio { Ratio }
-import ./sheet
+import ./sheet { Part }
 import ./space { Axis }
 
 pub data WrongCut { placed: Placed, axis: Axis, needed: Fraction }
@@ -109,6 +109,13 @@ pub fn wrong_cuts(table_layout: Layout) -> List<WrongCut> {
   }
 
   found
+}
+
+// The part, cut to fill just its body and its tenons.
+pub fn recut(placed: Placed) -> Part {
+  var part = placed.part
+  part.cut = space.per_axis(axis => needed_size(placed, axis))
+  part
 }
 
 // Nothing on the sheet says how long these should be, so their cut lengths can't be wrong.

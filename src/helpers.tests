@@ -62,3 +62,6 @@ pub const breadboard_top = """
     tenon left into end, 1-1/4 x 2 x 3/8, socket 1-5/16, 1 from back, play 1/4 front-back
 
   """
+
+// The line that fixing needs.
+pub const shortest = "shop shortest tenon 3/4\n"

@@ -1,7 +1,8 @@
-// joinery [--positions] [SHEET]
+// joinery [--positions] [--fix-into NEW] [SHEET]
 import cli
 import io
 import system
+import ./fixing
 import ./page
 import ./report
 import ./sheet { Mistake }
@@ -10,9 +11,11 @@ import ./sheet { Mistake }
 data Options {
   file: cli.File?,  // the shop sheet, or standard input if it's left out
   positions: Bool,  // also list where each part was placed
+  // make the routine corrections, write the corrected sheet to NEW, and check that
+  fix_into: cli.File?,
 }
 
-Options is cli.Cli { file as "SHEET" }
+Options is cli.Cli { file as "SHEET", fix_into as "--fix-into NEW" }
 
 table Exit          | code: u8 {
   passed            | 0
@@ -39,8 +42,15 @@ fn print_help(lines: [LogLine]) -> u8 {
 }
 
 fn main() -> u8 {
-  // The sheet that's checked is the one that was read.
-  claim before report.check(checked) { last io.Reader.read_all returned bytes and bytes == checked }
+  // The sheet that's checked is the one that was read, or else its corrected copy.
+  claim before fixing.fix(given) { last io.Reader.read_all returned bytes and bytes == given }
+  claim before report.check(checked) {
+    if fixing.fix called {
+      last fixing.fix returned fixed and fixed.text == checked
+    } else {
+      last io.Reader.read_all returned bytes and bytes == checked
+    }
+  }
 
   // Apart from `--help`, it only exits with 0 or 1 once the page is written. 0 means no
   // corrections.
@@ -51,11 +61,11 @@ fn main() -> u8 {
   }
 
   claim (result <= 1) == io.write_stdout returned _
-  claim after report.check(_) returned _ { io.write_stdout called }
+  claim after report.check(_) returned _ { io.write_stdout called or io.save failed _ }
 
   // Whatever is printed, it's written in the one way that reports a failure, and that exits with 3.
   claim Console.print never called and Console.line never called and Stdout.write never called
-  claim (result == 3) == io.write_stdout failed _
+  claim (result == 3) == (io.write_stdout failed _ or io.save failed _)
 
   // Unless it's the help, what's written is a page with every correction on it.
   claim before io.write_stdout(written) {
@@ -70,12 +80,25 @@ fn main() -> u8 {
     return if e.reason is :help { print_help(e.help) } else { cli.report(e) }
   }
 
-  input = io.reader_or_stdin(options.file?.path()).read_all() catch e {
+  var input = io.reader_or_stdin(options.file?.path()).read_all() catch e {
     return report_error(:not_checked, "{e}")
   }
 
+  var output = ""
+  if options.fix_into is not none {
+    fixed = fixing.fix(input) catch mistake { return report_mistake(mistake) }
+    output = page.changes_made(fixed.made) + "\n"
+    input = fixed.text
+  }
+
   findings = report.check(input) catch mistake { return report_mistake(mistake) }
-  var output = page.corrections(findings)
+  if options.fix_into is some(file) {
+    io.save(file.path(), input) catch e {
+      return report_error(:output_lost, "the corrected sheet couldn't be written: {e}")
+    }
+  }
+
+  output += page.corrections(findings)
   if options.positions { output += "\n" + page.positions(findings.layout) }
   io.write_stdout(output) catch e {
     return report_error(:output_lost, "the page is incomplete: {e}")

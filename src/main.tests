@@ -1,6 +1,6 @@
 // These tests run the real main on a simulated machine.
-import server/scenarios { CommandResult, run_command }
-import ./helpers { changed, in_shop, miller_with }
+import server/scenarios { CommandResult, read_file, run_command, write_file }
+import ./helpers { changed, in_shop, miller, miller_with, shortest }
 
 const slab = """
   wood oak moves 1/4 per 12
@@ -33,8 +33,9 @@ test "the help is printed in full, and no sheet is read" with scenarios {
   expected = """
     usage: joinery [options] [SHEET]
     Checks the joinery on a table's shop sheet, and prints a page of corrections.
-      SHEET        the shop sheet, or standard input if it's left out
-      --positions  also list where each part was placed
+      SHEET           the shop sheet, or standard input if it's left out
+      --positions     also list where each part was placed
+      --fix-into NEW  make the routine corrections, write the corrected sheet to NEW, and check that
       -h, --help
 
     """
@@ -105,5 +106,110 @@ test "every word of every kind of correction reaches the page, in order" with sc
     expect run.stdout.words().list().join(" ")
       == "Miller dining table, order #1042 {number} corrections. Checked 10 parts, 8 tenons and 7 fastenings. "
         + "All measurements are in inches.{expected} One change can call for another, so check the corrected sheet again."
+  })
+}
+
+const one_leg = """
+  table One leg
+  shop minimum wood 1/4
+  shop socket clearance 1/16
+  shop fixed width 4
+  shop shortest tenon 3/4
+  wood oak moves 1/8 per 12
+  part slab, oak, 60 x 30 x 1, grain left-right, width front-back
+    left at 0, right at 60, front at 0, top at 30
+  part leg, oak, 29 x 3 x 3, grain up-down, width left-right
+    left at 2, front at 2, bottom at 0, top at slab.bottom
+
+  """
+
+test "a wrong cut is fixed into NEW, which may be the sheet itself" with scenarios {
+  new = each("new.txt", "sheet.txt")
+  wrong = changed(one_leg, "29 x 3", "28.5 x 3")
+  checked = "One leg\nNo corrections. Checked 2 parts, 0 tenons and 0 fastenings.\n"
+  with_tool(() => {
+    write_file("sheet.txt", wrong)
+    expect run_command("--fix-into {new} sheet.txt") == CommandResult {
+      stdout: "CHANGES MADE\n\n- Line 9, leg: length was 28-1/2, now 29.\n\n{checked}",
+    }
+
+    expect read_file(new) == one_leg
+    expect new == "sheet.txt" or read_file("sheet.txt") == wrong
+    expect run_command("--fix-into again.txt {new}")
+      == CommandResult { stdout: "No changes made.\n\n{checked}" }
+    expect read_file("again.txt") == one_leg
+  })
+}
+
+test "nothing is changed if parts don't fit together, but NEW is still written" with scenarios {
+  input = changed(changed(one_leg, "One leg", "Slip in a position"), "slab.bottom", "slab.top")
+  expected = """
+    No changes made.
+
+    Slip in a position
+    2 corrections. Checked 2 parts, 0 tenons and 0 fastenings.
+    All measurements are in inches.
+
+    PARTS THAT DON'T FIT TOGETHER
+
+     1. Line 9: leg runs into slab, by 3 left-right, 3 front-back and 1
+        up-down.
+        Fix: Move one of them, or make it smaller, until they only touch.
+
+    CUT LIST
+
+     2. Line 9: leg, at 29, is 1 too short. It has to fill 30.
+        Fix: Cut it 30 long.
+
+    One change can call for another, so check the corrected sheet again.
+
+    """
+  with_tool(() => {
+    expect run_command("--fix-into new.txt", input: input)
+      == CommandResult { exit_code: 1, stdout: expected }
+    expect read_file("new.txt") == input
+  })
+}
+
+test "a sheet that's refused for fixing writes nothing" with scenarios {
+  with_tool(() => {
+    expect run_command("--fix-into new.txt", input: changed(one_leg, shortest, ""))
+      == CommandResult {
+        exit_code: 2,
+        stderr: "joinery: the sheet needs a line `shop shortest tenon INCHES`\n",
+      }
+
+    expect read_file("new.txt") is none
+
+    expect run_command("--fix-into slab.txt", input: changed(one_leg, "left at 2, ", ""))
+      == CommandResult {
+        exit_code: 2,
+        stderr: "joinery: line 9: nothing says where leg goes left-right\n",
+      }
+
+    expect read_file("slab.txt") == in_shop(slab)
+  })
+}
+
+test "if NEW can't be written, it's named and nothing else is printed" with scenarios {
+  with_tool(() => {
+    expect run_command("--fix-into no-such-folder/new.txt", input: one_leg) == CommandResult {
+      exit_code: 3,
+      stderr: "joinery: the corrected sheet couldn't be written: \"no-such-folder/new.txt\": no such file or folder\n",
+    }
+  })
+}
+
+test "a sheet that's fixed in place is whole, whatever fails" with scenarios {
+  with_tool(() => {
+    write_file("sheet.txt", changed(one_leg, "29 x 3", "28.5 x 3"))
+    scenarios.check_all_or_nothing("--fix-into sheet.txt sheet.txt")
+  })
+}
+
+test "the shop's shortest tenon changes no page" with scenarios {
+  with_tool(() => {
+    expect run_command("", input: miller() + "shop shortest tenon 5")
+      == run_command("", input: miller())
   })
 }

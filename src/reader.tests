@@ -1,4 +1,4 @@
-import ./helpers { in_shop, inches, miller, miller_with }
+import ./helpers { in_shop, inches, miller, miller_with, shortest }
 
 const oak = "wood oak moves 1/4 per 12\n"
 const leg = "part leg, oak, 29 x 3 x 2 3/4, grain up-down, width front-back\n"
@@ -83,7 +83,6 @@ test "each of the shop's settings has to be given, once" {
 }
 
 test "the shop's shortest tenon is more than zero, and given once" {
-  shortest = "shop shortest tenon 3/4\n"
   expect read(miller() + shortest).shop.shortest_tenon == inches("3/4")
   expect refusal("shop shortest tenon 0") == "1: `0` has to be more than zero"
   expect refusal(shortest + shortest) == "2: the shop's shortest tenon is given twice"

@@ -40,7 +40,21 @@ sed 's/front at 0,/front at 0, back at 31,/' slab.txt > narrow.txt
 expect_exit 1 "$PROGRAM" narrow.txt
 expect_text out 'Fix: Cut it 31 wide.'
 
+echo 'shop shortest tenon 3/4' >> narrow.txt
+expect_exit 3 "$PROGRAM" --fix-into no-such-folder/new.txt narrow.txt
+expect_text err no-such-folder/new.txt
+test ! -s out
+
+sed 's/60 x 30/60 x 31/' narrow.txt > expected.txt
+expect_exit 0 "$PROGRAM" --fix-into narrow.txt narrow.txt
+expect_text out 'width was 30, now 31.'
+cmp narrow.txt expected.txt
+
 if [ -w /dev/full ]; then
+  expect_exit 3 "$PROGRAM" --fix-into /dev/full narrow.txt
+  expect_text err /dev/full
+  test ! -s out
+
   expect_exit 3 sh -c '"$PROGRAM" slab.txt > /dev/full'
   expect_text err 'the page is incomplete'
 

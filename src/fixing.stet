@@ -1,0 +1,42 @@
+// Makes the routine corrections to a sheet.
+import ./changes { Change }
+import ./cuts
+import ./fit
+import ./layout { Layout }
+import ./reader
+import ./rewriting
+import ./sheet { Sheet }
+
+// The corrected sheet, and how it differs from the one that was given.
+pub data Fixed { text: List<u8>, made: List<Change> }
+
+// Fails with a Mistake if the sheet can't be understood, or doesn't give the shortest tenon.
+pub fn fix(input: [u8]) -> Fixed {
+  source = reader.read(input, :fixing)
+  placed = layout.place(source)
+
+  // A slip in a position would be copied into the cuts.
+  if not fit.overlaps(placed).is_empty() or not fit.misses(placed).is_empty() {
+    return Fixed { text: input, made: [] }
+  }
+
+  wanted = corrected(source, placed)
+  made = changes.between(source, wanted)
+  text = rewriting.rewritten(input, made)
+  confirm(text, wanted, placed)
+  Fixed { text, made }
+}
+
+fn corrected(source: Sheet, placed: Layout) -> Sheet {
+  Sheet { ..source, parts: placed.parts.values().map(cuts.recut) }
+}
+
+// The text may replace the shop's only copy, so a bug has to stop here, before it's written.
+fn confirm(text: [u8], wanted: Sheet, ordered: Layout) {
+  reread = reader.read(text) catch _ { panic("the corrected sheet can be read") }
+  if reread != wanted { panic("the corrected sheet says just what it was meant to") }
+  placed = layout.place(reread) catch _ { panic("the corrected sheet's parts can be placed") }
+  if not ordered.parts.all((name, part) => placed.parts.get(name)?.body == part.body) {
+    panic("fixing moves no face")
+  }
+}
