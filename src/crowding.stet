@@ -16,7 +16,7 @@ pub spec fn are_too_close(a: Socket, b: Socket, shop: Shop) -> Bool {
     and space.come_within(a.hollow, b.hollow, shop.minimum_wood.exact())
 }
 
-fn is_crowded(a: Socket, b: Socket, shop: Shop) -> Bool {
+pub fn is_crowded(a: Socket, b: Socket, shop: Shop) -> Bool {
   claim result == are_too_close(a, b, shop)
 
   a.joint.tenon.host == b.joint.tenon.host and a.hollow.is_within(shop.minimum_wood, b.hollow)

@@ -147,6 +147,15 @@ fn seat_in(joint: Joint, fastening: Fastening, parts: Parts) -> Seat? {
   Seat(joint.tenon.end, joint.tongue, parts[joint.tenon.host].body)
 }
 
+// Whether it's a peg that could miss if this tenon were shorter. That includes one in a tenon that
+// runs the other way between the same parts, since it may be in line with this one's middle.
+pub fn Fastened.relies_on(self, joint: Joint, parts: Parts) -> Bool {
+  proved require joint.enters_host(parts)
+
+  own = @seat else return false
+  seat_in(joint, @fastening, parts) is some(seat) and (seat == own or seat.end != own.end)
+}
+
 fn joins(joint: Joint, a: Str, b: Str) -> Bool {
   (joint.part == a and joint.tenon.host == b) or (joint.part == b and joint.tenon.host == a)
 }

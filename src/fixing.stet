@@ -2,10 +2,11 @@
 import ./changes { Change }
 import ./cuts
 import ./fit
-import ./layout { Layout }
+import ./layout { Layout, Placed }
 import ./reader
 import ./rewriting
-import ./sheet { Sheet }
+import ./sheet { Part, Sheet, Tenon }
+import ./socket_fixes
 
 // The corrected sheet, and how it differs from the one that was given.
 pub data Fixed { text: List<u8>, made: List<Change> }
@@ -28,7 +29,16 @@ pub fn fix(input: [u8]) -> Fixed {
 }
 
 fn corrected(source: Sheet, placed: Layout) -> Sheet {
-  Sheet { ..source, parts: placed.parts.values().map(cuts.recut) }
+  shortest = source.shop.shortest_tenon else panic("a sheet that's read for fixing gives it")
+  tenons = socket_fixes.corrected_tenons(placed, source.shop, shortest)
+  Sheet { ..source, parts: placed.parts.map((_, part) => refitted(part, tenons)) }
+}
+
+// One new cut both cures a wrong one and allows for shorter tenons.
+fn refitted(placed: Placed, tenons: Map<Int, Tenon>) -> Part {
+  var part = placed.part
+  part.resize_tenons(tenons)
+  cuts.recut(Placed { part, body: placed.body })
 }
 
 // The text may replace the shop's only copy, so a bug has to stop here, before it's written.

@@ -1,7 +1,9 @@
 // Helpers that the tests of several modules share.
+import ./fixing
 import ./fraction { Fraction }
 import ./report
 import ./space { Axis, Span }
+import ./wording
 
 const miller_bytes: [u8] = embed "../samples/miller.txt"
 
@@ -65,3 +67,6 @@ pub const breadboard_top = """
 
 // The line that fixing needs.
 pub const shortest = "shop shortest tenon 3/4\n"
+
+// What fixing a sheet changes, as it's worded.
+pub fn changes_to(text: Str) -> List<Text> { fixing.fix(text).made.map(wording.change_made) }

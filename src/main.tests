@@ -213,3 +213,138 @@ test "the shop's shortest tenon changes no page" with scenarios {
       == run_command("", input: miller())
   })
 }
+
+test "corrections that undo each other are made in one run" with scenarios {
+  sheet_text = changed(
+    miller_with("1-1/4 x 3 x 3/8, socket 1-5/16", "2 x 3 x 3/8, socket 2-1/16"),
+    "width 4\n",
+    "width 4\n{shortest}",
+  )
+
+  expected = """
+    CHANGES MADE
+
+    - Line 25, front-apron: length was 57, now 57-5/8.
+    - Line 27, front-apron's left tenon: length was 2, now 1-9/16.
+    - Line 27, front-apron's left tenon: socket was 2-1/16, now 1-5/8.
+    - Line 28, front-apron's right tenon: length was 2, now 1-9/16.
+    - Line 28, front-apron's right tenon: socket was 2-1/16, now 1-5/8.
+    - Line 29, back-apron: length was 57, now 57-5/8.
+    - Line 31, back-apron's left tenon: length was 2, now 1-9/16.
+    - Line 31, back-apron's left tenon: socket was 2-1/16, now 1-5/8.
+    - Line 32, back-apron's right tenon: length was 2, now 1-9/16.
+    - Line 32, back-apron's right tenon: socket was 2-1/16, now 1-5/8.
+    - Line 33, left-apron: length was 29, now 30-1/2.
+    - Line 37, right-apron: length was 29, now 30-1/2.
+
+    Miller dining table, order #1042
+    No corrections. Checked 9 parts, 8 tenons and 6 fastenings.
+
+    """
+  with_tool(() => {
+    write_file("miller.txt", sheet_text)
+    expect run_command("--fix-into fixed.txt miller.txt") == CommandResult { stdout: expected }
+    expect run_command("fixed.txt") == run_command("", input: miller())
+  })
+}
+
+test "a pinned tenon is spared, and a length that's taken as listed keeps its faces"
+    with scenarios {
+  input = """
+    table Pinned corner
+    shop minimum wood 1/4
+    shop socket clearance 1/16
+    shop fixed width 4
+    shop shortest tenon 3/4
+    wood oak moves 1/8 per 12
+    part leg, oak, 29 x 2-3/4 x 2-3/4, grain up-down, width left-right
+      left at 0, front at 0, bottom at 0, top at 29
+    part long, oak, 42 x 4 x 7/8, grain left-right, width up-down
+      top at 29, front at 1/4
+      tenon left into leg, 2 x 3 x 3/8, socket 2-1/16
+    part short, oak, 22-1/4 x 4 x 7/8, grain front-back, width up-down
+      top at 29, left at 1/4
+      tenon front into leg, 2-1/4 x 3 x 3/8, socket 2-5/16
+    fasten long to leg, at leg.right - 1-3/8
+
+    """
+  expected = """
+    CHANGES MADE
+
+    - Line 12, short: length was 22-1/4, now 21-9/16.
+    - Line 14, short's front tenon: length was 2-1/4, now 1-9/16.
+    - Line 14, short's front tenon: socket was 2-5/16, now 1-5/8.
+
+    Pinned corner
+    No corrections. Checked 3 parts, 2 tenons and 1 fastening.
+
+    Lengths taken as listed, since the sheet doesn't place both ends: long,
+    short.
+
+    part   left to right    front to back    bottom to top
+    leg    0 to 2-3/4       0 to 2-3/4       0 to 29
+    long   2-3/4 to 42-3/4  1/4 to 1-1/8     25 to 29
+    short  1/4 to 1-1/8     2-3/4 to 22-3/4  25 to 29
+
+    """
+  with_tool(() => {
+    expect run_command("--positions --fix-into new.txt", input: input)
+      == CommandResult { stdout: expected }
+  })
+}
+
+test "what would take a tenon under the shop's shortest is left on the page" with scenarios {
+  input = """
+    table Slim post
+    shop minimum wood 1/4
+    shop socket clearance 1/16
+    shop fixed width 4
+    shop shortest tenon 1-1/4
+    wood oak moves 1/8 per 12
+    part post, oak, 29 x 2 x 2, grain up-down, width left-right
+      left at 0, front at 0, bottom at 0, top at 29
+    part a, oak, 21-1/4 x 3 x 1, grain left-right, width up-down
+      top at 29, centered front-back on post, right at 22
+      tenon left into post, 1-1/4 x 2 x 1/2, socket 1-5/16
+    part b, oak, 21-1/4 x 3 x 1, grain front-back, width up-down
+      top at 29, centered left-right on post, back at 22
+      tenon front into post, 1-1/4 x 2 x 1/2, socket 1-1/4
+    part c, oak, 21 x 3 x 1, grain left-right, width up-down
+      top at 20, centered front-back on post, right at 22
+      tenon left into post, 1 x 2 x 1/2, socket 1-7/8
+    part d, oak, 22 x 3 x 1, grain left-right, width up-down
+      top at 12, bottom at 9-1/2, centered front-back on post, right at 22
+      tenon left into post, 2 x 2 x 1/2, socket 2-1/16
+
+    """
+  expected = """
+    CHANGES MADE
+
+    - Line 14, b's front tenon: socket was 1-1/4, now 1-5/16.
+    - Line 17, c's left tenon: socket was 1-7/8, now 1-3/4.
+    - Line 18, d: length was 22, now 21-11/16.
+    - Line 18, d: width was 3, now 2-1/2.
+    - Line 20, d's left tenon: length was 2, now 1-11/16.
+    - Line 20, d's left tenon: socket was 2-1/16, now 1-3/4.
+
+    Slim post
+    1 correction. Checked 5 parts, 4 tenons and 0 fastenings.
+    All measurements are in inches.
+
+    SOCKETS TOO CLOSE TOGETHER
+
+     1. Line 11: In post, the socket for a's left tenon and the socket for
+        b's front tenon (line 14) run into each other. The shop's minimum
+        between sockets is 1/4.
+        Fix: Make the socket for a's left tenon 1/2 deep and that tenon 7/16
+             long, or else make the socket for b's front tenon 1/2 deep and
+             that tenon 7/16 long.
+
+    One change can call for another, so check the corrected sheet again.
+
+    """
+  with_tool(() => {
+    expect run_command("--fix-into new.txt", input: input)
+      == CommandResult { exit_code: 1, stdout: expected }
+  })
+}

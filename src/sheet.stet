@@ -157,6 +157,13 @@ pub fn Part.add_tenon(edit self, take tenon: Tenon) {
   @tenons.push(tenon)
 }
 
+// Gives each tenon the sizes and socket of the one that `resized` has for its line.
+pub fn Part.resize_tenons(edit self, resized: Map<Int, Tenon>) {
+  @tenons = @tenons.map(tenon => {
+    Tenon { ..tenon, size: resized[tenon.line].size, socket: resized[tenon.line].socket }
+  })
+}
+
 // A screw, bolt, button, pin or spot of glue that holds two parts together.
 pub data Fastening {
   line: Int,

@@ -130,7 +130,7 @@ pub spec fn Socket.is_sound_at(self, face: Face, shop: Shop) -> Bool {
   @is_opening(face) or shop.minimum_wood.exact().at_most(@exact_wall(face))
 }
 
-fn Socket.thin_wall(self, face: Face, shop: Shop) -> ThinWall? {
+pub fn Socket.thin_wall(self, face: Face, shop: Shop) -> ThinWall? {
   claim (result is none) == @is_sound_at(face, shop)
   claim if result is some(wall) {
     wall.socket == self and wall.face == face and wall.wood.equals(@exact_wall(face))
@@ -185,6 +185,22 @@ pub fn Socket.shortened_to_clear(self, position: Fraction, shop: Shop) -> Shorte
     depth,
     tenon_length: fraction.smaller(@joint.tenon.length(), longest),
   }
+}
+
+// Only the wall under a socket's bottom can be cured by making the socket less deep.
+pub fn ThinWall.shortening(self, shop: Shop) -> Shortening? {
+  if @face != @socket.joint.tenon.end { return none }
+  @socket.shortened_to_clear(@socket.host.face(@face), shop)
+}
+
+// The tenon's shoulder stays where it was.
+pub fn Socket.shorten(edit self, change: Shortening, shop: Shop) {
+  end = @joint.tenon.end
+  shoulder = @joint.tongue.face(end.opposite())
+  @joint.tenon.socket = :blind(change.depth)
+  @joint.tenon.size.on(end.axis) = change.tenon_length
+  @joint.tongue.on(end.axis) = space.running_from(shoulder, end, change.tenon_length)
+  @hollow.on(end.axis) = hollow_span(@joint, end.axis, @host.on(end.axis), shop)
 }
 
 // No wood that a tenon takes up is counted as left in its host.

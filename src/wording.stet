@@ -93,7 +93,7 @@ pub fn thin_wall(wall: ThinWall, parts: Parts, shop: Shop) -> Correction {
   missing = shop.minimum_wood.minus(wall.wood)
   fix = if wall.face != tenon.end {
     "Keep the tenon {missing} farther from that face, by moving it or making it smaller."
-  } else if socket.shortened_to_clear(socket.host.face(wall.face), shop) is some(change) {
+  } else if wall.shortening(shop) is some(change) {
     "Make {shorten(change)}."
   } else {
     "Make {enlarge(parts[tenon.host].part, wall.face, missing)}."

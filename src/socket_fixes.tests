@@ -1,0 +1,99 @@
+import ./helpers { changed, changes_to, corrections, in_shop, shortest }
+
+// Either tenon clears the other at 1-9/16.
+const corner = """
+  wood oak moves 1/8 per 12
+  part leg, oak, 29 x 2-3/4 x 2-3/4, grain up-down, width left-right
+    left at 0, front at 0, bottom at 0
+  part long, oak, 42 x 4 x 7/8, grain left-right, width up-down
+    top at 29, front at 1/4
+    tenon left into leg, 2 x 3 x 3/8, socket 2-1/16
+  part short, oak, 22 x 4 x 7/8, grain front-back, width up-down
+    top at 29, left at 1/4
+    tenon front into leg, 2 x 3 x 3/8, socket 2-1/16
+
+  """
+
+// The lines that fixing changes.
+fn lines_changed(text: Str, least: Str = "3/4") -> Text {
+  var found =
+    changes_to(in_shop(text) + "shop shortest tenon {least}").map(change => Text(change.cut(',').0))
+  found.dedup()
+  found.join(", ")
+}
+
+const long_is_cut = "Line 4, Line 6"
+const short_is_cut = "Line 7, Line 9"
+
+test "the choice that takes less off its tenon is made, and on a tie the first" {
+  expect lines_changed(corner) == long_is_cut
+  expect lines_changed(changed(corner, "front into leg, 2 x", "front into leg, 1-31/32 x"))
+    == short_is_cut
+}
+
+test "a tenon may be cut to just the shop's shortest" {
+  expect lines_changed(corner, "1-9/16") == long_is_cut
+  expect lines_changed(corner, "1-37/64") == ""
+}
+
+test "a tenon may be cut to just the minimum of wood past its deepest pin" {
+  pin = each("fasten long to leg", "fasten leg to long")
+  expect lines_changed("{corner}{pin}, at leg.right - 1-5/16") == long_is_cut
+  expect lines_changed("{corner}{pin}, at leg.right - 1-21/64\n{pin}, at leg.right - 1/2")
+    == short_is_cut
+  expect lines_changed(
+    "{corner}{pin}, at leg.right - 1-21/64\nfasten short to leg, at leg.back - 2"
+  ) == ""
+}
+
+test "a socket alone is made less deep, whatever its tenon's length and pins" {
+  text = changed(corner, "left into leg, 2 x", "left into leg, 1 x")
+  expect changes_to(in_shop("{text}fasten long to leg, at leg.right - 1") + "shop shortest tenon 2")
+    == ["Line 6, long's left tenon: socket was 2-1/16, now 1-5/8."]
+}
+
+test "a shallow socket is only deepened as far as there's room" {
+  expect changes_to(in_shop(changed(corner, "socket 2-1/16", "socket 1")) + shortest) == [
+    "Line 4, long: length was 42, now 41-9/16.",
+    "Line 6, long's left tenon: length was 2, now 1-9/16.",
+    "Line 6, long's left tenon: socket was 1, now 1-5/8.",
+    "Line 9, short's front tenon: socket was 1, now 2-1/16.",
+  ]
+}
+
+test "the cut follows the longest tenon, and a pin limits only its own" {
+  text = """
+    wood oak moves 0 per 12
+    part end, oak, 12 x 2 x 1, grain front-back, width left-right
+      left at 0, front at 0, top at 30
+    part slab, oak, 62 x 12 x 1, grain left-right, width front-back
+      front at 0, top at 30
+      tenon left into end, 2 x 2 x 3/8, socket 2-1/16, 1 from front
+      tenon left into end, 1-7/8 x 2 x 3/8, socket 1-15/16, 1 from back
+    fasten slab to end, at end.right - 1-1/2, at slab.back - 2
+    """
+  expect changes_to(in_shop(text) + shortest) == [
+    "Line 4, slab: length was 62, now 61-7/8.",
+    "Line 6, slab's left tenon: length was 2, now 1-11/16.",
+    "Line 6, slab's left tenon: socket was 2-1/16, now 1-3/4.",
+  ]
+}
+
+test "a pin isn't made to miss by shortening the tenon that it's in line with" {
+  // The pin is in b's tenon, but goes front-back by whichever of a's is nearer.
+  text = """
+    wood oak moves 0 per 12
+    part a, oak, 20 x 4 x 6, grain left-right, width front-back
+      front at 0, bottom at 0
+      tenon left into b, 2-11/16 x 1 x 1, socket 2-3/4, 0 from front, 2 from bottom
+      tenon left into b, 2-7/8 x 1 x 1, socket 2-15/16, 0 from back, 2 from bottom
+    part b, oak, 20 x 3 x 6, grain front-back, width left-right
+      left at 0, bottom at 0
+      tenon front into a, 1 x 3 x 1, socket 1-1/16, 0 from bottom
+    fasten a to b, at b.left + 1/4, at b.bottom + 1/2
+    """
+  expect lines_changed(text) == ""
+  expect not corrections(in_shop(text)).any(found => found.contains("don't meet"))
+  expect corrections(in_shop(changed(text, "2-7/8", "2-11/16")))
+    .any(found => found.contains("don't meet"))
+}
