@@ -3,6 +3,7 @@ import ./changes { Change }
 import ./cuts
 import ./fit
 import ./layout { Layout, Placed }
+import ./play_fixes
 import ./reader
 import ./rewriting
 import ./sheet { Part, Sheet, Tenon }
@@ -28,10 +29,16 @@ pub fn fix(input: [u8]) -> Fixed {
   Fixed { text, made }
 }
 
+// Joints hold a board across their tenons, whatever their length, so the sockets and the play can
+// be corrected apart.
 fn corrected(source: Sheet, placed: Layout) -> Sheet {
   shortest = source.shop.shortest_tenon else panic("a sheet that's read for fixing gives it")
   tenons = socket_fixes.corrected_tenons(placed, source.shop, shortest)
-  Sheet { ..source, parts: placed.parts.map((_, part) => refitted(part, tenons)) }
+  Sheet {
+    ..source,
+    parts: placed.parts.map((_, part) => refitted(part, tenons)),
+    fastenings: play_fixes.corrected_fastenings(placed, source.shop),
+  }
 }
 
 // One new cut both cures a wrong one and allows for shorter tenons.

@@ -348,3 +348,58 @@ test "what would take a tenon under the shop's shortest is left on the page" wit
       == CommandResult { exit_code: 1, stdout: expected }
   })
 }
+
+test "fastenings are given play in place, and a tenon's play is left on the page" with scenarios {
+  sheet_text = """
+    table Slab and panel
+    shop minimum wood 1/4
+    shop socket clearance 1/16
+    shop fixed width 4
+    shop shortest tenon 3/4
+    wood oak moves 1/8 per 12
+    part slab, oak, 60 x 30 x 1, grain left-right, width front-back
+      left at 0, right at 60, front at 0, top at 30
+    part left-hand-supporting-cleat, oak, 26 x 3 x 2, grain front-back, width left-right
+      left at 8, front at 2, back at 28, top at slab.bottom
+    part panel, oak, 28.5 x 12 x 1, grain up-down, width front-back
+      centered left-right on left-hand-supporting-cleat, front at 9, bottom at 0
+      tenon top into left-hand-supporting-cleat, 1 1/2 x 10 x 1/2, socket 1 9/16
+    fasten slab to left-hand-supporting-cleat
+    fasten slab to left-hand-supporting-cleat, at slab.front + 4  # near screw
+    fasten slab to left-hand-supporting-cleat, play 0.0625 front-back, at slab.back - 3
+
+    """
+  expected = """
+    CHANGES MADE
+
+    - Line 15, slab to left-hand-supporting-cleat: front-back play was 0,
+      now 1/8.
+    - Line 16, slab to left-hand-supporting-cleat: front-back play was 1/16,
+      now 1/8.
+
+    Slab and panel
+    1 correction. Checked 3 parts, 1 tenon and 3 fastenings.
+    All measurements are in inches.
+
+    SEASONAL MOVEMENT
+
+     1. Line 13: panel is held against its front-back movement. The tenon on
+        line 13 spans 10 across its grain, which may swell or shrink by
+        5/48, and there's no play.
+        Fix: Give each of these at least this much front-back play, each
+             way:
+             - Line 13, tenon joint with left-hand-supporting-cleat,
+               unglued: 5/96 (1/16 will do)
+
+    One change can call for another, so check the corrected sheet again.
+
+    """
+  loosened =
+    changed(changed(sheet_text, "0.0625", "1/8"), "  # near", ", play 1/8 front-back  # near")
+  with_tool(() => {
+    write_file("sheet.txt", sheet_text)
+    expect run_command("--fix-into sheet.txt sheet.txt")
+      == CommandResult { exit_code: 1, stdout: expected }
+    expect read_file("sheet.txt") == loosened
+  })
+}

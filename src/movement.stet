@@ -61,7 +61,7 @@ pub fn bound_boards(table_layout: Layout, shop: Shop) -> List<Bound> {
   found
 }
 
-fn bound_along(axis: Axis, placed: Placed, table_layout: Layout, shop: Shop) -> Bound? {
+pub fn bound_along(axis: Axis, placed: Placed, table_layout: Layout, shop: Shop) -> Bound? {
   claim (result is none) == can_move(placed, axis, table_layout, shop)
   claim if result is some(bound) {
     bound.board.name == placed.part.name and bound.board.axis == axis
@@ -128,6 +128,10 @@ fn Board.strain(self, first: Hold, second: Hold, shop: Shop) -> Strain? {
 pub data Bound { board: Board, worst: Strain, loosenings: List<Loosening> }
 
 pub data Loosening { hold: Hold, play: Fraction }
+
+const ruler_marks = 32
+
+pub fn Loosening.play_on_ruler(self) -> Fraction { @play.next_mark(ruler_marks) }
 
 // What the strains on one board come to.
 data Survey { worst: Strain?, fastest_rate: Fraction, strained_lines: Set<Int> }

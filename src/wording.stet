@@ -218,8 +218,6 @@ pub fn bound(found: Bound) -> Correction {
   }
 }
 
-const ruler_marks = 32
-
 fn loosen(change: Loosening) -> Text {
   hold = change.hold
   joint = if hold.is_tenon {
@@ -228,7 +226,7 @@ fn loosen(change: Loosening) -> Text {
     "fastening to {hold.other}"
   }
 
-  mark = change.play.next_mark(ruler_marks)
+  mark = change.play_on_ruler()
   on_ruler = if mark == change.play { "" } else { " ({mark} will do)" }
   "Line {hold.line}, {joint}: {change.play}{on_ruler}"
 }

@@ -1,0 +1,47 @@
+import ./helpers { breadboard_top, changed, changes_to, corrections, in_shop, shortest }
+
+const outer_pins = """
+  fasten slab to end, at end.right - 1/2, at slab.front + 2
+  fasten end to slab, at end.right - 1/2, at slab.back - 2, play 1/64 front-back
+
+  """
+
+test "pins get the page's play, taken up to a whole 1/32" {
+  expect changes_to(breadboard_top + outer_pins + shortest) == [
+    "Line 13, slab to end: front-back play was 0, now 7/32.",
+    "Line 14, end to slab: front-back play was 1/64, now 7/32.",
+  ]
+}
+
+test "a fix with a tenon among its steps is left whole" {
+  text = changed(breadboard_top, "from back, play 1/4 front-back", "from back") + outer_pins
+  expect corrections(text) is [only] and only.contains("fastening to end")
+  expect changes_to(text + shortest).is_empty()
+}
+
+test "a fix that was passed over is made once another takes the tenon out of its steps" {
+  // The screw at the panel's middle is its fixed joint, until the slab needs it to slide.
+  text = in_shop("""
+    wood oak moves 1/8 per 12
+    wood pine moves 1/16 per 12
+    part panel, pine, 20 x 30 x 1, grain left-right, width front-back
+      left at 0, front at 0, top at 29
+    part post, pine, 29 x 2 x 2, grain up-down, width front-back
+      left at 1, front at 0
+      tenon top into panel, 1/2 x 1 x 1, socket 9/16
+    part slab, oak, 20 x 60 x 1, grain left-right, width front-back
+      left at 0, front at 0, bottom at 29
+    part rail, oak, 9 x 2 x 1, grain front-back, width left-right
+      left at 9, front at 25, bottom at 30
+    part batten, oak, 2 x 2 x 1, grain front-back, width left-right
+      left at 9, front at 28, top at 28
+    fasten slab to panel, at panel.front + 15
+    fasten slab to rail, at slab.front + 30
+    fasten panel to batten, at panel.front + 29
+    """)
+  expect corrections(text) is [panel, _] and panel.contains("tenon joint with post")
+  expect changes_to(text + shortest) == [
+    "Line 14, slab to panel: front-back play was 0, now 5/32.",
+    "Line 16, panel to batten: front-back play was 0, now 5/32.",
+  ]
+}
