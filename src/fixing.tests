@@ -1,4 +1,13 @@
-import ./helpers { changed, miller, shortest }
+import random
+import ./crowding
+import ./fraction { Fraction }
+import ./helpers { amount, axis_in, between, changed, inches, miller, shortest }
+import ./movement
+import ./page
+import ./report
+import ./sockets
+import ./space { Face }
+import ./wording { Correction }
 
 fn fixed_text(text: Str) -> Text { fix(text).text.utf8_lossy() }
 
@@ -12,4 +21,251 @@ test "a cut that's wrong in any direction is put right" {
 test "a fastening that misses keeps a wrong cut from being fixed" {
   text = changed(miller(), "72 x 38", "71 x 38") + "fasten left-apron to right-apron\n" + shortest
   expect fix(text) == Fixed { text: text.bytes, made: [] }
+}
+
+// A slow model of the ticket. It reads the page's words, retypes a correction and checks again.
+// `pins` says how deep each tenon's pin is, by the tenon's line.
+data Model { rows: List<Text>, shortest: Fraction, pins: Map<Int, Fraction> }
+
+const minimum_wood = "1/4"
+
+fn Model.text(self) -> Text { @rows.join("\n") }
+
+fn Model.figure(self, line: Int, clause: Int, word: Int) -> Fraction {
+  inches(@rows[line - 1].split_text(", ").list()[clause].words().list()[word])
+}
+
+fn Model.retype(edit self, line: Int, clause: Int, word: Int, value: Fraction) {
+  var clauses = @rows[line - 1].split_text(", ").map(text => Text(text))
+  var words = clauses[clause].words().map(text => Text(text))
+  words[word] = "{value}"
+  clauses[clause] = words.join(" ")
+  @rows[line - 1] = clauses.join(", ")
+}
+
+fn Model.make_first_correction(edit self) -> Bool {
+  for section in report.check(@text()).sections {
+    for found in section.corrections {
+      if section.heading == "Parts that don't fit together" { return false }
+      if @make(found) { return true }
+    }
+  }
+
+  false
+}
+
+fn Model.make(edit self, found: Correction) -> Bool {
+  fix = found.fix
+  if fix.starts_with("Cut it") {
+    word = if fix.ends_with("long.") { 0 } else if fix.ends_with("wide.") { 2 } else { 4 }
+    @retype(found.line, 2, word, amount(fix, "Cut it ", " "))
+  } else if fix.starts_with("Make the socket for") {
+    return @shorten(found)
+  } else if fix.starts_with("Make the socket") {
+    @retype(found.line, 2, 1, amount(fix, "socket ", " deep"))
+  } else if fix.starts_with("Give") and found.steps.all(step => step.contains("fastening to")) {
+    for step in found.steps { @loosen(step, axis_in(fix).word) }
+  } else {
+    return false
+  }
+
+  true
+}
+
+fn Model.loosen(edit self, step: Str, direction: Str) {
+  line = between(step, "Line ", ",").to_int() else panic("a line's number")
+  play = if step.has('(') { amount(step, "(", " will do") } else { amount("{step}.", ": ", ".") }
+  clauses = @rows[line - 1].split_text(", ").list()
+  if clauses.find_where(clause => clause.ends_with(direction)) is some(clause) {
+    @retype(line, clause, 1, play)
+  } else {
+    // A drawn fastening's last clause is an `at`. New plays follow it, by direction.
+    given = 1 + (clauses.find_last_where(clause => clause.starts_with("at ")) else panic("an `at`"))
+    var all = clauses.map(clause => Text(clause))
+    all.push("play {play} {direction}")
+    all[given..].sort_by(clause => Int(axis_in(clause)))
+    @rows[line - 1] = all.join(", ")
+  }
+}
+
+data Choice { line: Int, depth: Fraction, length: Fraction, taken: Fraction }
+
+fn Model.choice(self, found: Correction, words: Str) -> Choice? {
+  is_first =
+    between(words, "socket for ", " tenon") == between(found.fault, "socket for ", " tenon")
+  line = if is_first {
+    found.line
+  } else {
+    between(found.fault, "(line ", ")").to_int() else panic("a line's number")
+  }
+
+  was = @figure(line, 1, 0)
+  depth = amount(words, " tenon ", " deep")
+  if not words.contains(" long") {
+    return Choice { line, depth, length: was, taken: inches("0") }
+  }
+
+  length = amount(words, "that tenon ", " long")
+  if length.below(@shortest) { return none }
+  if @pins.get(line) is some(pin) and length.minus(pin).below(inches(minimum_wood)) { return none }
+  Choice { line, depth, length, taken: was.minus(length) }
+}
+
+fn Model.shorten(edit self, found: Correction) -> Bool {
+  var choices = found.fix.split_text(", or else ").list().filter_map(words => @choice(found, words))
+  choices.sort_with((a, b) => a.taken.below(b.taken))
+  best = choices.first() else return false
+  part = 1
+    + (@rows[..best.line].find_last_where(row => row.starts_with("part"))
+      else panic("a tenon has a part"))
+  body = @figure(part, 2, 0).minus(@longest_tenon(part))
+  @retype(best.line, 1, 0, best.length)
+  @retype(best.line, 2, 1, best.depth)
+  @retype(part, 2, 0, body.plus(@longest_tenon(part)))
+  true
+}
+
+// A drawn part has one line of positions, and then its tenons, which are all on one end.
+fn Model.longest_tenon(self, part: Int) -> Fraction {
+  var longest = inches("0"), line = part + 2
+  while @rows.get(line - 1) is some(row) and row.starts_with("tenon") {
+    longest = fraction.larger(longest, @figure(line, 1, 0))
+    line += 1
+  }
+
+  longest
+}
+
+fn eighths(count: Int) -> Fraction { fraction.whole(count).times(inches("1/8")) }
+
+// Picks the drawn sheets' figures.
+data Dice { rng: random.Rng }
+
+fn Dice.roll(edit self, low: Int, high: Int) -> Int { low + @rng.below(high - low + 1) }
+fn Dice.one_in(edit self, count: Int) -> Bool { @roll(1, count) == 1 }
+
+fn empty_model(edit dice: Dice) -> Model {
+  least = eighths(dice.roll(1, 10))
+  Model {
+    rows: [
+      "shop minimum wood {minimum_wood}",
+      "shop socket clearance {dice.roll(0, 2)}/16",
+      "shop fixed width 4",
+      "shop shortest tenon {least}",
+      "wood oak moves 1/8 per 12",
+      "wood pine moves 1/16 per 12",
+    ],
+    shortest: least,
+    pins: Map(),
+  }
+}
+
+// A post 3 square, with a rail on most of its sides.
+fn drawn_post(edit dice: Dice) -> Model {
+  var model = empty_model(edit dice)
+  model.rows.push("part post, oak, 12 x {dice.roll(2, 3)} x 3, grain up-down, width left-right")
+  model.rows.push("left at 30, right at 33, front at 30, bottom at 0")
+  var ends: List<Face> = [:left, :right, :front, :back]
+  dice.rng.shuffle(edit ends)
+  for end in ends[..dice.roll(2, 4)] { model.add_rail(end, edit dice) }
+
+  model
+}
+
+fn Model.add_rail(edit self, end: Face, edit dice: Dice) {
+  name = "rail-{end.name}"
+  side = if end.axis is :left_right { "front" } else { "left" }
+  mouth = "post.{end.opposite().name}"
+  (inward, outward) = if end.is_high { ("+", "-") } else { ("-", "+") }
+  far_end = if dice.one_in(2) { ", {end.opposite().name} at {mouth} {outward} 18" } else { "" }
+  @rows.push("part {name}, oak, 20 x 4 x 1/2, grain {end.axis.word}, width up-down")
+  @rows.push("bottom at {dice.roll(4, 5)}, {side} at post.{side} + {dice.roll(1, 19)}/8{far_end}")
+  var pin_rows = List<Text>()
+  for edge in ["top", "bottom"][..dice.roll(1, 2)] {
+    length = dice.roll(4, 24)
+    depth = if dice.one_in(8) { "through" } else { "{eighths(length + dice.roll(-2, 4))}" }
+    @rows.push(
+      "tenon {end.name} into post, {eighths(length)} x 1 x 1/2, socket {depth}, 1/2 from {edge}"
+    )
+    if dice.one_in(3) {
+      pin = eighths(dice.roll(1, length))
+      @pins[@rows.size] = pin
+      height = if edge == "top" { 3 } else { 1 }
+      pin_rows.push("fasten post to {name}, at {mouth} {inward} {pin}, at {name}.bottom + {height}")
+    }
+  }
+
+  @rows.append(pin_rows)
+}
+
+// Boards that are screwed one on another, in any order. Some also have a stub tenoned into them.
+fn drawn_stack(edit dice: Dice) -> Model {
+  var model = empty_model(edit dice), levels: List<Int> = [0, 1, 2, 3]
+  dice.rng.shuffle(edit levels)
+  for level in levels {
+    wood = if dice.one_in(2) { "oak" } else { "pine" }
+    grain = if dice.one_in(3) {
+      "front-back, width left-right"
+    } else {
+      "left-right, width front-back"
+    }
+
+    model.rows.push("part board{level}, {wood}, 30 x 30 x 1, grain {grain}")
+    model.rows.push("left at 0, front at 0, bottom at {level}")
+    if dice.one_in(2) {
+      model.rows.push("part stub{level}, oak, 9 x 1 x 1, grain left-right, width front-back")
+      model.rows.push("front at {dice.roll(1, 28)}, bottom at {level}")
+      model.rows.push("tenon left into board{level}, 1 x 1 x 1/2, socket 1")
+    }
+  }
+
+  for _ in 0..dice.roll(2, 7) {
+    level = dice.roll(0, 2)
+    play = if dice.one_in(4) { ", play {eighths(dice.roll(0, 1))} front-back" } else { "" }
+    at = "at board0.front + {dice.roll(0, 30)}, at board0.left + {dice.roll(10, 20)}"
+    model.rows.push("fasten board{level} to board{level + 1}{play}, {at}")
+  }
+
+  model
+}
+
+// Names each fault by what has it, since its figures may change.
+fn faults(text: Str) -> List<Text> {
+  placed = report.check(text).layout
+  shop = reader.read(text).shop
+  all = sockets.cut_all(placed, shop)
+  fit.overlaps(placed).map(found => "overlap {found.piece.line} {found.other.line}")
+    + fit.misses(placed).map(found => "miss {found.fastened.fastening.line}")
+    + cuts.wrong_cuts(placed).map(found => "cut {found.placed.part.name} {found.axis.word}")
+    + crowding.crowded_pairs(all, shop)
+      .map(pair => "close {pair.first.joint.tenon.line} {pair.second.joint.tenon.line}")
+    + sockets.all_shallow(all, shop).map(found => "shallow {found.joint.tenon.line}")
+    + sockets.all_thin_walls(all, shop)
+      .map(wall => "thin {wall.socket.joint.tenon.line} {wall.face.name}")
+    + movement.bound_boards(placed, shop)
+      .map(found => "bound {found.board.name} {found.board.axis.word}")
+}
+
+fn expect_no_harm(before: Str, after: Str) {
+  expect page.positions(report.check(after).layout) == page.positions(report.check(before).layout)
+  expect Set.of(faults(before)).has_all(Set.of(faults(after)))
+  expect fix(after) == Fixed { text: after.bytes, made: [] }
+}
+
+fn expect_as_modeled(take model: Model) {
+  before = model.text()
+  after = fixed_text(before)
+  while model.make_first_correction() {}
+  expect after == model.text()
+  expect_no_harm(before, after)
+}
+
+test "fixing a post's joints is retyping the page, and does no harm" (seed: u64) {
+  var dice = Dice { rng: random.new(seed) }
+  expect_as_modeled(drawn_post(edit dice))
+}
+
+test "fixing boards' play is retyping the page, and does no harm" (seed: u64) {
+  var dice = Dice { rng: random.new(seed) }
+  expect_as_modeled(drawn_stack(edit dice))
 }

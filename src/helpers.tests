@@ -70,3 +70,16 @@ pub const shortest = "shop shortest tenon 3/4\n"
 
 // What fixing a sheet changes, as it's worded.
 pub fn changes_to(text: Str) -> List<Text> { fixing.fix(text).made.map(wording.change_made) }
+
+// The text between the first `start` and the next `end`.
+pub fn between(text: Str, start: Str, end: Str) -> Text {
+  (_, some(rest)) = text.cut_text(start) else panic("`{text}` doesn't say `{start}`")
+  (found, some(_)) = rest.cut_text(end) else panic("`{text}` doesn't say `{end}`")
+  found
+}
+
+pub fn amount(text: Str, start: Str, end: Str) -> Fraction { inches(between(text, start, end)) }
+
+pub fn axis_in(text: Str) -> Axis {
+  Axis.all.first_where(axis => text.contains(axis.word)) else panic("`{text}` has no direction")
+}

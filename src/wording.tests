@@ -1,21 +1,8 @@
 // Each test draws a sheet, reads a fix from the words of a correction, makes it, and checks again.
 import ./fraction { Fraction }
-import ./helpers { inches }
+import ./helpers { amount, axis_in, between, inches }
 import ./report
 import ./space { Face, PerAxis }
-
-// The text between the first `start` and the next `end`.
-fn between(text: Str, start: Str, end: Str) -> Text {
-  (_, some(rest)) = text.cut_text(start) else panic("`{text}` doesn't say `{start}`")
-  (found, some(_)) = rest.cut_text(end) else panic("`{text}` doesn't say `{end}`")
-  found
-}
-
-fn amount(text: Str, start: Str, end: Str) -> Fraction { inches(between(text, start, end)) }
-
-fn axis_in(text: Str) -> Axis {
-  Axis.all.first_where(axis => text.contains(axis.word)) else panic("`{text}` has no direction")
-}
 
 fn corrections_under(heading: Str, text: Str) -> List<Correction> {
   sections = report.check(text).sections
