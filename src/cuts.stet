@@ -113,6 +113,10 @@ pub fn wrong_cuts(table_layout: Layout) -> List<WrongCut> {
 
 // The part, cut to fill just its body and its tenons.
 pub fn recut(placed: Placed) -> Part {
+  claim every axis: Axis {
+    is_cut_right(Placed { part: result, body: placed.body }, axis)
+  }
+
   var part = placed.part
   part.cut = space.per_axis(axis => needed_size(placed, axis))
   part

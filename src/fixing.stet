@@ -12,8 +12,40 @@ import ./socket_fixes
 // The corrected sheet, and how it differs from the one that was given.
 pub data Fixed { text: List<u8>, made: List<Change> }
 
+spec fn fit_together(placed: Layout) -> Bool {
+  fit.is_clear(placed)
+    and every fastened in placed.fastenings { fit.takes_hold(fastened, placed.parts) }
+}
+
+spec fn has_same_faces(before: Layout, after: Layout) -> Bool {
+  every name, part in before.parts {
+    after.parts.get(name) is some(same) and same.body == part.body
+  }
+}
+
 // Fails with a Mistake if the sheet can't be understood, or doesn't give the shortest tenon.
 pub fn fix(input: [u8]) -> Fixed {
+  claim succeeds == (reader.read(input, :fixing) returns source and layout.place(source) succeeds)
+
+  // If parts don't fit together, nothing is changed.
+  claim if succeeds
+      and reader.read(input, :fixing) returns source
+      and layout.place(source) returns placed
+      and not fit_together(placed) {
+    result.text == input and result.made.is_empty()
+  }
+
+  // Otherwise no face has moved, and the changes are those between the two texts.
+  claim if succeeds
+      and reader.read(input, :fixing) returns source
+      and layout.place(source) returns placed
+      and fit_together(placed) {
+    reader.read(result.text) returns reread
+      and layout.place(reread) returns replaced
+      and has_same_faces(placed, replaced)
+      and result.made == changes.between(source, reread)
+  }
+
   source = reader.read(input, :fixing)
   placed = layout.place(source)
 
@@ -32,6 +64,8 @@ pub fn fix(input: [u8]) -> Fixed {
 // Joints hold a board across their tenons, whatever their length, so the sockets and the play can
 // be corrected apart.
 fn corrected(source: Sheet, placed: Layout) -> Sheet {
+  proved require every joint in placed.joints { joint.enters_host(placed.parts) }
+
   shortest = source.shop.shortest_tenon else panic("a sheet that's read for fixing gives it")
   tenons = socket_fixes.corrected_tenons(placed, source.shop, shortest)
   Sheet {

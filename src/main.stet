@@ -76,6 +76,21 @@ fn main() -> u8 {
   // A sheet that can't be understood gets no page, and never passes.
   claim if report.check failed _ { result == 2 and io.write_stdout never called }
 
+  // The only file that's written is NEW, once, and it holds the very sheet that the page is about.
+  claim never uses files except [io.reader_or_stdin, io.Reader.read_all, io.save]
+  claim io.save.calls.size <= 1
+  claim before io.save(_, saved) {
+    (any cli.read<Options>(_, _, _, _, _) returned options { options.fix_into is not none })
+      and last fixing.fix returned fixed
+      and fixed.text == saved
+      and last report.check(checked) returned _
+      and checked == saved
+  }
+
+  // A refused sheet writes nothing, and nothing is printed about NEW unless it was written.
+  claim if fixing.fix failed _ { result == 2 and io.save never called }
+  claim before io.write_stdout(_) { fixing.fix never called or io.save returned _ }
+
   options = cli.read<Options>("joinery", prints_help: false) catch e {
     return if e.reason is :help { print_help(e.help) } else { cli.report(e) }
   }

@@ -4,13 +4,17 @@
 // But far less needs checking. Sockets only crowd those in their own host, and since a hollow only
 // ever shrinks, two that are apart stay apart.
 import ./crowding { Crowded }
+import ./fastenings { Fastened }
 import ./fraction { Fraction }
 import ./layout { Joint, Layout }
+import ./ratio { Ratio }
 import ./sheet { Shop, Tenon }
 import ./sockets { Shortening, Socket }
 
 // Returns all of the table's tenons, by line.
 pub fn corrected_tenons(placed: Layout, shop: Shop, shortest: Fraction) -> Map<Int, Tenon> {
+  proved require every joint in placed.joints { joint.enters_host(placed.parts) }
+
   least = Map.of(placed.joints, joint => {
     (joint.tenon.line, least_length(joint, placed, shop, shortest))
   })
@@ -29,14 +33,37 @@ pub fn corrected_tenons(placed: Layout, shop: Shop, shortest: Fraction) -> Map<I
   tenons
 }
 
+// From the tenon's shoulder to the peg, and then the shop's minimum of wood.
+spec fn length_to_hold(peg: Fastened, joint: Joint, shop: Shop) -> Ratio {
+  end = joint.tenon.end
+  at = peg.at.on(end.axis).exact()
+  tongue = joint.tongue.on(end.axis)
+  depth = if end.is_high { at.minus(tongue.low.exact()) } else { tongue.high.exact().minus(at) }
+  depth.plus(shop.minimum_wood.exact())
+}
+
 // How short a fix may leave this tenon.
 fn least_length(joint: Joint, placed: Layout, shop: Shop, shortest: Fraction) -> Fraction {
+  proved require joint.enters_host(placed.parts)
+  claim shortest.exact().at_most(result.exact())
+  claim every fastened in placed.fastenings {
+    if fastened.relies_on(joint, placed.parts) {
+      length_to_hold(fastened, joint, shop).at_most(result.exact())
+    }
+  }
+
+  // It's no stricter than those rules call for.
+  claim result == shortest or any fastened in placed.fastenings {
+    fastened.relies_on(joint, placed.parts) and result.equals(length_to_hold(fastened, joint, shop))
+  }
+
   end = joint.tenon.end
   shoulder = joint.tongue.face(end.opposite())
   var least = shortest
   for fastened in placed.fastenings {
     if not fastened.relies_on(joint, placed.parts) { continue }
     past_peg = end.distance_out(shoulder, fastened.at.on(end.axis)).plus(shop.minimum_wood)
+    prove past_peg.equals(length_to_hold(fastened, joint, shop))
     least = fraction.larger(least, past_peg)
   }
 
@@ -57,6 +84,8 @@ fn Host.new(all: [Socket], shop: Shop) -> Host {
 
 // The page has sockets that are too close together before the wood around them.
 fn Host.first_shortening(self, least: Map<Int, Fraction>, shop: Shop) -> Shortening? {
+  claim if result is some(change) { is_within_limit(change, least) }
+
   for (first, second) in @crowded {
     if not crowding.is_crowded(@sockets[first], @sockets[second], shop) { continue }
     pair = Crowded { first: @sockets[first], second: @sockets[second] }
@@ -71,20 +100,47 @@ fn Host.first_shortening(self, least: Map<Int, Fraction>, shop: Shop) -> Shorten
   none
 }
 
+spec fn exact_taken_off(change: Shortening) -> Ratio {
+  change.joint.tenon.length().exact().minus(change.tenon_length.exact())
+}
+
 fn taken_off(change: Shortening) -> Fraction {
+  claim result.equals(exact_taken_off(change))
+
   change.joint.tenon.length().minus(change.tenon_length)
 }
 
+// The limit on a tenon's length only applies if that changes.
+spec fn is_within_limit(change: Shortening, least: Map<Int, Fraction>) -> Bool {
+  tenon = change.joint.tenon
+  change.tenon_length.equals(tenon.length().exact())
+    or (least.get(tenon.line) is some(limit) and limit.exact().at_most(change.tenon_length.exact()))
+}
+
 fn is_allowed(change: Shortening, least: Map<Int, Fraction>) -> Bool {
+  claim result == is_within_limit(change, least)
+
   change.tenon_length.same_as(change.joint.tenon.length())
     or least[change.joint.tenon.line].at_most(change.tenon_length)
 }
 
+spec fn takes_least(best: Shortening, choices: [Shortening], least: Map<Int, Fraction>) -> Bool {
+  every other in choices {
+    if is_within_limit(other, least) { exact_taken_off(best).at_most(exact_taken_off(other)) }
+  }
+}
+
 // Returns the allowed choice that takes least off its tenon. A tie goes to the first.
 fn best_allowed(choices: [Shortening], least: Map<Int, Fraction>) -> Shortening? {
+  claim (result is none) == every change in choices { not is_within_limit(change, least) }
+  claim if result is some(best) {
+    choices.has(best) and is_within_limit(best, least) and takes_least(best, choices, least)
+  }
+
   var best: Shortening? = none
   for change in choices {
     if not is_allowed(change, least) { continue }
+    proof ratio.order_is_total(exact_taken_off(change), exact_taken_off(best else change))
     if best is some(other) and taken_off(other).at_most(taken_off(change)) { continue }
     best = change
   }
