@@ -269,3 +269,20 @@ test "fixing boards' play is retyping the page, and does no harm" (seed: u64) {
   var dice = Dice { rng: random.new(seed) }
   expect_as_modeled(drawn_stack(edit dice))
 }
+
+test "fixing the sample does no harm, whatever its tenons and play" (seed: u64) {
+  var dice = Dice { rng: random.new(seed) }, text = Text(shortest)
+  for row in miller().lines() {
+    joint = "{eighths(dice.roll(4, 21))} x 3 x 3/8, socket {dice.roll(1, 2)} \t{dice.roll(0, 7)}/8"
+    text.add(
+      row
+        .replace("1-1/4 x 3 x 3/8, socket 1-5/16", joint)
+        .replace("play 3/16", "play .{dice.roll(0, 2)}")
+    )
+    text.add(["\n", "\r\n", " # 57 x 4\n"][dice.roll(0, 2)])
+  }
+
+  after = fixed_text(text)
+  expect_no_harm(text, after)
+  expect faults(after).is_empty()
+}
