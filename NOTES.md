@@ -61,7 +61,8 @@ None.
 - The limits on shortening a tenon apply only if it gets shorter. So a socket may be made less deep
   even if its tenon is already under the shop's shortest, or already ends too near a pin.
 - A tenon's pins are those that belong to it, so a screw on its shoulder doesn't limit it. If two
-  parts are tenoned into each other, it also keeps the minimum of wood past the other part's pins.
+  parts are tenoned into each other, a tenon also keeps the minimum of wood past the pins in the
+  other's tenons, since shortening it could otherwise make one miss.
 - A socket that's listed too shallow counts as made less deep if it ends up less deep than it needed.
 - NEW is written before anything is printed, so it stays written if the page then can't be.
 - Parts may be listed in any order, but can't be measured from each other in a circle.

@@ -27,8 +27,44 @@ without its tenons:
         Fix: Cut it 57 long.
 
 `--positions` also lists where each part was placed. The exit code is 0 for no corrections, 1 for
-some, 2 if the sheet couldn't be read or understood, and 3 if the page or `--help` couldn't be
-written.
+some, 2 if the sheet couldn't be read or understood, and 3 if the page, a corrected sheet or
+`--help` couldn't be written.
+
+## Having it write the corrected sheet
+
+    out/joinery --fix-into fixed.txt sheet.txt
+
+`--fix-into NEW` makes the routine corrections, and writes the corrected sheet to the file NEW. The
+sheet needs a line such as `shop shortest tenon 3/4` for this. The result is that of making the
+page's first correction that can be made, checking again, and repeating until none can. These can be
+made:
+
+- A wrong cut, or a shallow socket.
+- A fix that makes a socket less deep, and its tenon shorter if the page says so. The part's cut
+  changes to keep its faces where they were. A tenon is never shortened to less than the shop's
+  shortest, or so as to leave less than the minimum of wood between its end and one of its pins. Of
+  two choices, it takes the one that takes less off its tenon, and on a tie the first.
+- A movement fix whose steps are all fastenings, pins included. Each gets the page's play, taken up
+  to a whole 1/32. A fix with a tenon among its steps is left whole.
+
+All else is left to you. If there's any correction under PARTS THAT DON'T FIT TOGETHER, nothing is
+changed, since a slip in a position would be copied into the cuts.
+
+NEW is your sheet byte for byte, apart from the figures that end up different. A play that had no
+clause goes after its line's last one. NEW is written whole or not at all, even if nothing changed,
+and may be the sheet itself. A sheet that's refused writes nothing. If NEW can't be written, that's
+all that is reported, and the exit code is 3.
+
+It prints each figure that changed, or else "No changes made.":
+
+    CHANGES MADE
+
+    - Line 12, rail: length was 22-1/4, now 21-9/16.
+    - Line 14, rail's front tenon: length was 2-1/4, now 1-9/16.
+    - Line 14, rail's front tenon: socket was 2-5/16, now 1-5/8.
+    - Line 15, slab to cleat: front-back play was 0, now 1/8.
+
+Then comes just what checking NEW would print, and the exit code is that check's.
 
 ## Writing a sheet
 
@@ -54,7 +90,8 @@ written.
 
 Measurements are in inches, written as `3`, `3/8`, `1 3/8`, `1-3/8` or `1.375`. The directions are
 `left-right`, `front-back` and `up-down`, and positions grow toward the right, the back and the top.
-The three `shop` lines are required.
+Those three `shop` lines are required. A fourth, such as `shop shortest tenon 3/4`, has to be more
+than zero. Only `--fix-into` needs it, and it changes no page.
 
 **Parts.** Sizes are the finished length, width and thickness, and the length runs with the grain
 and includes the tenons. List a glued-up top as one part.
@@ -128,11 +165,24 @@ proofs are about runs that finish.
 - Each finding gets a correction, and each correction gets an entry on the page.
 - Apart from `--help`, the exit code is 0 or 1 just when the page was written, and then it's 0 if,
   and only if, there are no corrections. A sheet that's refused gets no page, and exits with 2.
-- The exit code is 3 if, and only if, writing the page or the help failed.
+- The exit code is 3 if, and only if, writing the page, the help or NEW failed.
+
+**Fixing**
+
+- No file is written without `--fix-into`, or for a sheet that's refused. With it, at most one is.
+- The sheet that's written is the very one that the page is about, and no page is printed until it
+  has been written.
+- If parts run into each other or a fastening misses, the sheet is written as it was, and no changes
+  are found.
+- The least length that's worked out for a tenon is the shop's shortest, or else just enough to
+  leave the minimum of wood past each pin that was found for it, whichever is more.
+- No fix is chosen that would shorten a tenon below the least length that's kept for it. Of a
+  correction's choices, one is taken if any is allowed, and no allowed one takes less off its tenon.
 
 Checked on every call: that reducing a fraction divides evenly, that no part, tenon or socket has a
 negative size, that no play or clearance is negative, and that the shop's minimum of wood is more
-than zero.
+than zero. Before NEW is written, it's also read back and placed, to check that every part's faces
+are where they were, and that it has just the figures that the changes were listed from.
 
 Only tested:
 
@@ -146,8 +196,12 @@ Only tested:
 - that a fix cures its fault. For each kind, the tests draw sheets, make the fix as it's worded and
   check again. That includes that, where no socket breaks out, one move cures a fastening that's out
   of place, though its tenon is chosen anew and it may no longer be a pin.
+- that fixing gives the same sheet as retyping the page's corrections one at a time. That includes
+  finding a tenon's pins, making the fix that was chosen, and giving fastenings their play.
+- that fixing makes no new fault, and that fixing NEW again changes nothing
+- the list of changes, that NEW keeps every other byte, and that it's whole after a crash
 - that no sheet crashes the checker
 
 The tests also compare the socket, pin and movement checks with brute-force models, and run damaged
-sheets, one with 1,999 parts and one with 501 pins. Nothing here judges whether a joint is strong
-enough.
+sheets, one with 1,999 parts and one with 501 pins. They fix one with 3,000 parts. Nothing here
+judges whether a joint is strong enough.
