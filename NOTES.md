@@ -1,7 +1,9 @@
 # Notes
 
 ## Open questions
-None.
+- Lengthening a tenon can make a fault that the sheet already had worse. Is that a new fault, under
+  rule 14? For now, wood that was too thin may get thinner, and stays on the page. But a socket that
+  comes to break out, or to run into another, is a new fault, so that tenon is left short.
 
 ## Rules that must always hold
 1. No check ever rounds a measurement: every dimension is an exact fraction of an inch.
@@ -26,6 +28,8 @@ None.
 15. Fixing NEW again changes nothing.
 16. NEW is written whole or not at all. A refused sheet writes nothing, and nor does a run without
     `--fix-into`.
+17. If the sheet gives the shop's shortest tenon, no table passes with a tenon that's shorter.
+18. If it doesn't, no tenon is too short, and no choice is kept off the page for leaving a short one.
 
 ## Other rules
 - Exactly the minimum of wood, or exactly enough depth or play, passes.
@@ -58,8 +62,16 @@ None.
   enough, but may not be the least that would do. It's given exactly, and as the next 1/32.
 - Only the first mistake that's found in a sheet is reported, and then no page is printed. A missing
   `shop` line, or having no parts, has no line number, so it's reported once every line is read.
-- The limits on shortening a tenon apply only if it gets shorter. So a socket may be made less deep
-  even if its tenon is already under the shop's shortest, or already ends too near a pin.
+- The limits on shortening a tenon apply only if it gets shorter, both on the page and in fixing. So
+  a socket may be made less deep even if its tenon is already under the shop's shortest, or already
+  ends too near a pin.
+- Rule 14 outranks lengthening a tenon. A tenon is lengthened all the way or not at all, and where
+  there's room for only one of two, the first listed gets it.
+- A fault is new if the sheet as it was given didn't have it. So a socket that was too deep, and was
+  made less deep, may be deepened again for its longer tenon, and then stays on the page.
+- A pin that its `at` clauses put within two tenons belongs to the first, so it can pass to one that's
+  lengthened. If it would then miss, or bind a board that was free, the tenon is left short. It's
+  tried again once the movement fixes are made.
 - A tenon's pins are those that belong to it, so a screw on its shoulder doesn't limit it. If two
   parts are tenoned into each other, a tenon also keeps the minimum of wood past the pins in the
   other's tenons, since shortening it could otherwise make one miss.
