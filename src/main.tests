@@ -87,6 +87,7 @@ test "every word of every kind of correction reaches the page, in order" with sc
   input += """
     part batten, cherry, 20 x 2 x 1, grain front-back, width left-right
       centered left-right on tabletop, front at 9, back at 29, top at 29-1/4
+    shop shortest tenon 1-1/2
     """
 
   var expected = "", number = 0
@@ -207,9 +208,10 @@ test "a sheet that's fixed in place is whole, whatever fails" with scenarios {
   })
 }
 
-test "the shop's shortest tenon changes no page" with scenarios {
+test "the shop's shortest tenon doesn't change the page of a table that keeps to it"
+    with scenarios {
   with_tool(() => {
-    expect run_command("", input: miller() + "shop shortest tenon 5")
+    expect run_command("", input: miller() + "shop shortest tenon 1-1/4")
       == run_command("", input: miller())
   })
 }
@@ -328,7 +330,7 @@ test "what would take a tenon under the shop's shortest is left on the page" wit
     - Line 20, d's left tenon: socket was 2-1/16, now 1-3/4.
 
     Slim post
-    1 correction. Checked 5 parts, 4 tenons and 0 fastenings.
+    2 corrections. Checked 5 parts, 4 tenons and 0 fastenings.
     All measurements are in inches.
 
     SOCKETS TOO CLOSE TOGETHER
@@ -339,6 +341,12 @@ test "what would take a tenon under the shop's shortest is left on the page" wit
         Fix: Make the socket for a's left tenon 1/2 deep and that tenon 7/16
              long, or else make the socket for b's front tenon 1/2 deep and
              that tenon 7/16 long.
+
+    TENONS TOO SHORT
+
+     2. Line 17: c's left tenon is only 1 long. The shop's shortest is
+        1-1/4.
+        Fix: Make that tenon 1-1/4 long.
 
     One change can call for another, so check the corrected sheet again.
 
@@ -401,5 +409,98 @@ test "fastenings are given play in place, and a tenon's play is left on the page
     expect run_command("--fix-into sheet.txt sheet.txt")
       == CommandResult { exit_code: 1, stdout: expected }
     expect read_file("sheet.txt") == loosened
+  })
+}
+
+test "a stub tenon is flagged only if the sheet gives the shop's shortest" with scenarios {
+  input = """
+    table Stub tenon
+    shop minimum wood 1/4
+    shop socket clearance 1/16
+    shop fixed width 4
+    shop shortest tenon 3/4
+    wood oak moves 1/8 per 12
+    part leg, oak, 29 x 2-3/4 x 2-3/4, grain up-down, width left-right
+      left at 0, front at 0, bottom at 0, top at 29
+    part rail, oak, 20-1/2 x 3 x 1, grain left-right, width up-down
+      top at 29, centered front-back on leg, right at 22-3/4
+      tenon left into leg, 1/2 x 2 x 1/2, socket 9/16
+
+    """
+  expected = """
+    Stub tenon
+    1 correction. Checked 2 parts, 1 tenon and 0 fastenings.
+    All measurements are in inches.
+
+    TENONS TOO SHORT
+
+     1. Line 11: rail's left tenon is only 1/2 long. The shop's shortest is
+        3/4.
+        Fix: Make that tenon 3/4 long and its socket 13/16 deep.
+
+    One change can call for another, so check the corrected sheet again.
+
+    """
+  with_tool(() => {
+    expect run_command("", input: input) == CommandResult { exit_code: 1, stdout: expected }
+    expect run_command("", input: changed(input, shortest, "")) == CommandResult {
+      stdout: "Stub tenon\nNo corrections. Checked 2 parts, 1 tenon and 0 fastenings.\n",
+    }
+  })
+}
+
+const four_rails = """
+  table Four rails
+  shop minimum wood 1/4
+  shop socket clearance 1/16
+  shop fixed width 4
+  shop shortest tenon 1
+  wood oak moves 1/8 per 12
+  part leg, oak, 29 x 2-3/4 x 2-3/4, grain up-down, width left-right
+    left at 0, front at 0, bottom at 0, top at 29
+  part a, oak, 20-7/8 x 3 x 1, grain left-right, width up-down
+    top at 29, centered front-back on leg, right at 22-3/4
+    tenon left into leg, 7/8 x 2 x 1/2, socket through
+  part b, oak, 21 x 3 x 1, grain left-right, width up-down
+    top at 24, centered front-back on leg, right at 22-3/4
+    tenon left into leg, 1 x 2 x 1/2, socket 1-1/16
+  part c, oak, 20-63/64 x 3 x 1, grain left-right, width up-down
+    top at 19, centered front-back on leg, right at 22-3/4
+    tenon left into leg, 63/64 x 2 x 1/2, socket 1-1/16
+  part d, oak, 20-1/2 x 3 x 1, grain left-right, width up-down
+    top at 14, centered front-back on leg, right at 22-3/4
+    tenon left into leg, 0.5 x 2 x 1/2, socket 1/2
+
+  """
+
+test "short tenons go by line, and only a socket that needs it is deepened" with scenarios {
+  expected = """
+    Four rails
+    4 corrections. Checked 5 parts, 4 tenons and 0 fastenings.
+    All measurements are in inches.
+
+    SOCKET DEPTHS
+
+     1. Line 20: In leg, the socket for d's left tenon is only 1/2 deep. The
+        tenon is 1/2 long, and the shop leaves 1/16 under it.
+        Fix: Make the socket 9/16 deep.
+
+    TENONS TOO SHORT
+
+     2. Line 11: a's left tenon is only 7/8 long. The shop's shortest is 1.
+        Fix: Make that tenon 1 long.
+
+     3. Line 17: c's left tenon is only 63/64 long. The shop's shortest is
+        1.
+        Fix: Make that tenon 1 long.
+
+     4. Line 20: d's left tenon is only 1/2 long. The shop's shortest is 1.
+        Fix: Make that tenon 1 long and its socket 1-1/16 deep.
+
+    One change can call for another, so check the corrected sheet again.
+
+    """
+  with_tool(() => {
+    expect run_command("", input: four_rails) == CommandResult { exit_code: 1, stdout: expected }
   })
 }

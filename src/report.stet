@@ -7,6 +7,7 @@ import ./movement
 import ./reader
 import ./sheet { Sheet, Shop }
 import ./sockets { Socket }
+import ./stubs
 import ./wording { Correction }
 
 pub data Section { heading: Text, corrections: List<Correction> }
@@ -27,6 +28,7 @@ pub spec fn is_sound(placed: Layout, all_sockets: [Socket], shop: Shop) -> Bool 
     and (every socket in all_sockets {
       socket.is_deep_enough(shop) and socket.has_sound_walls(shop)
     })
+    and (every joint in placed.joints { stubs.is_long_enough(joint.tenon, shop) })
     and movement.can_all_move(placed, shop)
 }
 
@@ -67,6 +69,16 @@ pub fn check(input: [u8]) -> Report {
   // And each of its fastenings has wood to hold in: it's a peg, or its two parts share a face.
   claim if succeeds and result.correction_count() == 0 { are_fastened_face_to_face(result.layout) }
 
+  // And no tenon on its sheet is shorter than the shop's shortest.
+  claim if succeeds
+      and result.correction_count() == 0
+      and reader.read(input) returns source
+      and source.shop.shortest_tenon is some(shortest) {
+    every part in source.parts, tenon in part.tenons {
+      shortest.exact().at_most(tenon.length().exact())
+    }
+  }
+
   source = reader.read(input)
   placed = layout.place(source)
   proof held_fastenings_have_faces(placed, source)
@@ -105,6 +117,7 @@ fn find_corrections(placed: Layout, shop: Shop) -> List<Section> {
     lists(result, wording.thin_wall(wall, placed.parts, shop))
   }
 
+  claim every found in stubs.all_stubs(placed.joints, shop) { lists(result, wording.stub(found)) }
   claim every found in movement.bound_boards(placed, shop) { lists(result, wording.bound(found)) }
 
   all_sockets = sockets.cut_all(placed, shop)
@@ -131,6 +144,10 @@ fn find_corrections(placed: Layout, shop: Shop) -> List<Section> {
     Section {
       heading: "Wood around sockets",
       corrections: thin_walls.map(wall => wording.thin_wall(wall, placed.parts, shop)),
+    },
+    Section {
+      heading: "Tenons too short",
+      corrections: stubs.all_stubs(placed.joints, shop).map(wording.stub),
     },
     Section { heading: "Seasonal movement", corrections: bound.map(wording.bound) },
   ]

@@ -23,7 +23,7 @@ pub data Shop {
   socket_clearance: Distance,
   // The most wood, measured across the grain, that may be held with no play.
   fixed_width: Fraction,
-  // The least length that fixing a sheet may leave a tenon. No check uses it.
+  // The least length for a tenon. Without it, any length passes.
   shortest_tenon: Fraction? = none,
 } where fraction.zero().below(minimum_wood)
 

@@ -9,6 +9,7 @@ import ./movement { Bound, Loosening }
 import ./sheet { Fastening, Part, Shop }
 import ./sockets { Shallow, Shortening, Socket, ThinWall }
 import ./space { Axis, Face }
+import ./stubs { Stub }
 
 // `line` is where on the sheet to make the change. A fix that changes several lines has a step for
 // each.
@@ -137,6 +138,16 @@ fn closeness(pair: Crowded) -> Text {
     0 => "touch, with no wood between them"
     1 => "are apart by only {gaps[0]}"
     else => "are apart by only {gaps.join(" and ")}, corner to corner"
+  }
+}
+
+pub fn stub(found: Stub) -> Correction {
+  tenon = found.joint.tenon
+  socket = if found.deeper is some(depth) { " and its socket {depth} deep" } else { "" }
+  Correction {
+    line: tenon.line,
+    fault: "{tenon_name(found.joint)} is only {tenon.length()} long. The shop's shortest is {found.shortest}.",
+    fix: "Make that tenon {found.shortest} long{socket}.",
   }
 }
 

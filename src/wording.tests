@@ -15,6 +15,7 @@ fn corrections_under(heading: Str, text: Str) -> List<Correction> {
 data Frame {
   minimum: Fraction,
   clearance: Fraction,
+  shortest: Fraction? = none,
   host: PerAxis<Fraction>,
   host_faces: Map<Face, Fraction>,
   rails: List<Rail>,
@@ -47,6 +48,7 @@ fn Frame.text(self) -> Text {
       {@host_faces.map((face, at) => "{face.name} at {at}").join(", ")}
 
     """
+  if @shortest is some(length) { text.add("shop shortest tenon {length}\n") }
   for index, rail in @rails {
     grain = rail.end.axis
     (wide, thick) = across(grain)
@@ -145,6 +147,26 @@ test "deepening a socket as told cures it, and brings no new fault" (
   expect not corrections_under("Socket depths", frame.text())
     .any(left => left.line == correction.line)
   expect report.check(frame.text()).correction_count() == count - 1
+}
+
+test "lengthening a tenon as told cures it, and leaves its socket deep enough" (
+  host: AnyHost,
+  rail: AnyRail,
+  shortest: Length,
+) {
+  var frame = Frame { ..host.with_rails([rail]), shortest: sixths(shortest) }
+  found = corrections_under("Tenons too short", frame.text())
+  expect found.size == if rail.size.on(rail.end.axis) < shortest { 1 } else { 0 }
+  [correction] = found else return
+  is_shallow = rail.depth is some(depth) and depth < shortest + host.clearance
+  expect correction.fix.contains("socket") == is_shallow
+  frame.rails[0].size.on(rail.end.axis) = amount(correction.fix, "that tenon ", " long")
+  if is_shallow {
+    frame.rails[0].depth = amount(correction.fix, "its socket ", " deep")
+  }
+
+  expect corrections_under("Tenons too short", frame.text()).is_empty()
+  expect corrections_under("Socket depths", frame.text()).is_empty()
 }
 
 fn Frame.wall_fix(self, face: Face) -> Text? {
