@@ -62,6 +62,8 @@ pub fn crowded_pairs(all: [Socket], shop: Shop) -> List<Crowded> {
 
 // Each of these would part the two sockets by itself. A through socket can't be shortened.
 pub fn Crowded.shortenings(self, shop: Shop) -> List<Shortening> {
+  claim every change in result { change.makes_no_stub(shop) }
+
   [stop_short_of(@first, @second, shop), stop_short_of(@second, @first, shop)].filter_map(
     change => change
   )

@@ -338,9 +338,8 @@ test "what would take a tenon under the shop's shortest is left on the page" wit
      1. Line 11: In post, the socket for a's left tenon and the socket for
         b's front tenon (line 14) run into each other. The shop's minimum
         between sockets is 1/4.
-        Fix: Make the socket for a's left tenon 1/2 deep and that tenon 7/16
-             long, or else make the socket for b's front tenon 1/2 deep and
-             that tenon 7/16 long.
+        Fix: Put 2-1/4 more between the tenons up-down, by moving them or
+             making them smaller.
 
     TENONS TOO SHORT
 
@@ -502,5 +501,78 @@ test "short tenons go by line, and only a socket that needs it is deepened" with
     """
   with_tool(() => {
     expect run_command("", input: four_rails) == CommandResult { exit_code: 1, stdout: expected }
+  })
+}
+
+test "a choice that would leave a tenon too short isn't offered" with scenarios {
+  input = """
+    table Corner
+    shop minimum wood 1/4
+    shop socket clearance 1/16
+    shop fixed width 4
+    shop shortest tenon 1
+    wood oak moves 1/8 per 12
+    part leg, oak, 29 x 2-3/4 x 2-3/4, grain up-down, width left-right
+      left at 0, front at 0, bottom at 0, top at 29
+    part long, oak, 42 x 4 x 7/8, grain left-right, width up-down
+      top at 29, front at 1/4, right at 42-3/4
+      tenon left into leg, 2 x 3 x 3/8, socket 2-1/16
+    part short, oak, 22 x 4 x 7/8, grain front-back, width up-down
+      top at 29, left at 1, back at 22-3/4
+      tenon front into leg, 2 x 3 x 3/8, socket 2-1/16
+
+    """
+  expected = """
+    Corner
+    1 correction. Checked 3 parts, 2 tenons and 0 fastenings.
+    All measurements are in inches.
+
+    SOCKETS TOO CLOSE TOGETHER
+
+     1. Line 11: In leg, the socket for long's left tenon and the socket for
+        short's front tenon (line 14) run into each other. The shop's
+        minimum between sockets is 1/4.
+        Fix: Make the socket for short's front tenon 1-5/8 deep and that
+             tenon 1-9/16 long.
+
+    One change can call for another, so check the corrected sheet again.
+
+    """
+  with_tool(() => {
+    expect run_command("", input: input) == CommandResult { exit_code: 1, stdout: expected }
+  })
+}
+
+test "a host is made bigger if its tenon would be left too short" with scenarios {
+  input = """
+    table Thin stile
+    shop minimum wood 1/4
+    shop socket clearance 1/16
+    shop fixed width 4
+    shop shortest tenon 1
+    wood oak moves 1/8 per 12
+    part stile, oak, 29 x 2 x 1-1/4, grain up-down, width front-back
+      left at 0, front at 0, bottom at 0, top at 29
+    part rail, oak, 21-1/8 x 3 x 1, grain left-right, width up-down
+      top at 29, centered front-back on stile, right at 21-1/4
+      tenon left into stile, 1-1/8 x 2 x 1/2, socket 1-3/16
+
+    """
+  expected = """
+    Thin stile
+    1 correction. Checked 2 parts, 1 tenon and 0 fastenings.
+    All measurements are in inches.
+
+    WOOD AROUND SOCKETS
+
+     1. Line 11: In stile, the socket for rail's left tenon leaves only 1/16
+        of wood to the left face. The shop's minimum is 1/4.
+        Fix: Make stile 3/16 bigger left-right.
+
+    One change can call for another, so check the corrected sheet again.
+
+    """
+  with_tool(() => {
+    expect run_command("", input: input) == CommandResult { exit_code: 1, stdout: expected }
   })
 }

@@ -61,6 +61,15 @@ test "a host too thin for any tenon has to be bigger" {
   expect corrections(changed(thin, "5/16", "1-5/16")).is_empty()
 }
 
+test "a fix may shorten a tenon to just the shop's shortest, or leave a short one as it is" {
+  long = one_rail("2 x 3 x 1/2, socket 2-1/16")
+  expect corrections(long + "shop shortest tenon 1-11/16")[0].ends_with("that tenon 1-11/16 long.")
+  expect corrections(long + "shop shortest tenon 1-45/64")[0]
+    .ends_with("Make leg 5/16 bigger left-right.")
+  deep = one_rail("1-11/16 x 3 x 1/2, socket 3")
+  expect corrections(deep + "shop shortest tenon 2")[0].ends_with("left tenon 1-3/4 deep.")
+}
+
 test "a host that's placed by both faces is told to move one as it's made bigger" {
   thin = changed(one_rail("1 x 3 x 1/2, socket 1-1/16"), "29 x 2 x 2", "29 x 5/16 x 2")
   boxed = changed(thin, "left at 0,", "left at 1, right at 1-5/16,")

@@ -190,8 +190,10 @@ test "moving or trimming a tenon as told cures a thin wall beside it" (
 test "a shorter socket or a bigger host, as told, cures a thin wall behind it" (
   host: AnyHost,
   rail: AnyRail,
+  shortest: Length,
 ) {
   var frame = host.with_rails([rail])
+  if each(false, true) { frame.shortest = sixths(shortest) }
   fix = frame.wall_fix(rail.end) else return
   if fix.starts_with("Make host") {
     more = amount(fix, "Make host ", " bigger")
@@ -220,8 +222,10 @@ test "each way that's offered parts two crowded sockets" (
   host: AnyHost,
   first: AnyRail,
   second: AnyRail,
+  shortest: Length,
 ) {
-  frame = host.with_rails([first, AnyRail { ..second, end: each(Face.all) }])
+  var frame = host.with_rails([first, AnyRail { ..second, end: each(Face.all) }])
+  if each(false, true) { frame.shortest = sixths(shortest) }
   fix = frame.crowding_fix() else return
   if fix.starts_with("Make") {
     for choice in fix.split_text(", or else ") {
