@@ -156,6 +156,16 @@ pub fn Fastened.relies_on(self, joint: Joint, parts: Parts) -> Bool {
   seat_in(joint, @fastening, parts) is some(seat) and (seat == own or seat.end != own.end)
 }
 
+// Whether it's a peg that this tenon could be chosen for, supposing that it doesn't miss. That's so
+// if its `at` clauses are all within the tenon, or if its own tenon runs another way.
+pub fn Fastened.may_belong_to(self, joint: Joint, parts: Parts) -> Bool {
+  proved require joint.enters_host(parts)
+
+  own = @seat else return false
+  seat = seat_in(joint, @fastening, parts) else return false
+  seat.end != own.end or seat.wood.axes_outside(@at).all(axis => @fastening.at.on(axis) is none)
+}
+
 fn joins(joint: Joint, a: Str, b: Str) -> Bool {
   (joint.part == a and joint.tenon.host == b) or (joint.part == b and joint.tenon.host == a)
 }

@@ -63,15 +63,16 @@ pub fn fix(input: [u8]) -> Fixed {
 
 // Joints hold a board across their tenons, whatever their length, so the sockets and the play can
 // be corrected apart.
-fn corrected(source: Sheet, placed: Layout) -> Sheet {
-  proved require every joint in placed.joints { joint.enters_host(placed.parts) }
+fn corrected(source: Sheet, take placed: Layout) -> Sheet {
+  proved require placed.tenons_enter_hosts()
 
-  shortest = source.shop.shortest_tenon else panic("a sheet that's read for fixing gives it")
-  tenons = socket_fixes.corrected_tenons(placed, source.shop, shortest)
+  socket_fixes.correct_all(edit placed, source.shop)
+  play_fixes.correct_all(edit placed, source.shop)
+  tenons = Map.of(placed.joints, joint => (joint.tenon.line, joint.tenon))
   Sheet {
     ..source,
     parts: placed.parts.map((_, part) => refitted(part, tenons)),
-    fastenings: play_fixes.corrected_fastenings(placed, source.shop),
+    fastenings: placed.fastenings.map(fastened => fastened.fastening),
   }
 }
 

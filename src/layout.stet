@@ -59,6 +59,10 @@ pub spec fn Joint.enters_host(self, parts: Parts) -> Bool {
   @tongue.on(@tenon.end.axis).runs_from(mouth, @tenon.end, @tenon.length().exact())
 }
 
+pub spec fn Layout.tenons_enter_hosts(self) -> Bool {
+  every joint in @joints { joint.enters_host(@parts) }
+}
+
 spec fn has_tenons(joints: [Joint], placed: Placed) -> Bool {
   every tenon in placed.part.tenons {
     any joint in joints { joint.is_for(tenon, placed) }
@@ -92,6 +96,27 @@ pub fn place(source: Sheet) -> Layout {
   joints = place_tenons(parts)
   fastened = source.fastenings.map(fastening => fastenings.place(fastening, parts, joints))
   Layout { parts, joints, fastenings: fastened }
+}
+
+// Gives the tenon on the same line this one's length and socket. Its shoulder and every part's body
+// stay where they were, and the cuts aren't changed. A peg may pass to another tenon.
+pub fn Layout.resize_tenon(edit self, tenon: Tenon) {
+  proved require @tenons_enter_hosts()
+  claim @tenons_enter_hosts()
+
+  index =
+    @joints.find_where(joint => joint.tenon.line == tenon.line) else panic("each tenon has a joint")
+  was = @joints[index]
+  end = tenon.end
+  mouth = @parts[tenon.host].body.face(end.opposite())
+  var now = Joint { ..was, tenon }
+  now.tongue.on(end.axis) = space.running_from(mouth, end, tenon.length())
+  @joints[index] = now
+  for edit fastened in @fastenings {
+    if fastened.may_belong_to(was, @parts) or fastened.may_belong_to(now, @parts) {
+      fastened = fastenings.place(copy fastened.fastening, @parts, @joints)
+    }
+  }
 }
 
 fn place_parts(parts: [Part], spans: PerAxis<Spans>) -> Parts {

@@ -4,15 +4,12 @@
 // But a board is only checked again when one of its own fastenings has changed.
 import ./layout { Layout }
 import ./movement
-import ./sheet { Fastening, Shop }
+import ./sheet { Shop }
 import ./space { Axis }
 
-// Returns all of the table's fastenings, in the sheet's order.
-pub fn corrected_fastenings(take placed: Layout, shop: Shop) -> List<Fastening> {
+pub fn correct_all(edit placed: Layout, shop: Shop) {
   // Play in one direction has no bearing on another.
   for axis in Axis.all { free_boards(edit placed, axis, shop) }
-
-  placed.fastenings.map(fastened => fastened.fastening)
 }
 
 fn free_boards(edit placed: Layout, axis: Axis, shop: Shop) {

@@ -11,26 +11,36 @@ import ./ratio { Ratio }
 import ./sheet { Shop, Tenon }
 import ./sockets { Shortening, Socket }
 
-// Returns all of the table's tenons, by line.
-pub fn corrected_tenons(placed: Layout, shop: Shop, shortest: Fraction) -> Map<Int, Tenon> {
-  proved require every joint in placed.joints { joint.enters_host(placed.parts) }
+pub fn correct_all(edit placed: Layout, shop: Shop) {
+  proved require placed.tenons_enter_hosts()
+  claim placed.tenons_enter_hosts()
 
-  least = Map.of(placed.joints, joint => {
-    (joint.tenon.line, least_length(joint, placed, shop, shortest))
+  for name in Set.of(placed.joints.map(joint => joint.tenon.host)) {
+    correct_in(name, edit placed, shop)
+  }
+}
+
+// Corrects the sockets in the part with this name.
+pub fn correct_in(name: Str, edit placed: Layout, shop: Shop) {
+  proved require placed.tenons_enter_hosts()
+  claim placed.tenons_enter_hosts()
+
+  shortest = shop.shortest_tenon else panic("a sheet that's read for fixing gives it")
+  in_host = sockets.cut_in(name, placed, shop)
+  least = Map.of(in_host, socket => {
+    (socket.joint.tenon.line, least_length(socket.joint, placed, shop, shortest))
   })
 
-  var tenons = Map<Int, Tenon>()
-  for _, in_host in sockets.cut_all(placed, shop).group_by(socket => socket.joint.tenon.host) {
-    var host = Host(in_host, shop)
-    while host.first_shortening(least, shop) is some(change) {
-      host.sockets[change.joint.tenon.line].shorten(change, shop)
-    }
-
-    // This can wait, since a shallow socket was already checked at the depth that it needs.
-    for line, socket in host.sockets { tenons[line] = deepened(socket, shop) }
+  var host = Host(in_host, shop)
+  while host.first_shortening(least, shop) is some(change) {
+    host.sockets[change.joint.tenon.line].shorten(change, shop)
   }
 
-  tenons
+  for socket in in_host {
+    // This can wait, since a shallow socket was already checked at the depth that it needs.
+    tenon = deepened(host.sockets[socket.joint.tenon.line], shop)
+    if tenon != socket.joint.tenon { placed.resize_tenon(tenon) }
+  }
 }
 
 // From the tenon's shoulder to the peg, and then the shop's minimum of wood.

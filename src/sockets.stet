@@ -48,6 +48,12 @@ pub fn cut_all(table_layout: Layout, shop: Shop) -> List<Socket> {
   table_layout.joints.map(joint => cut(joint, table_layout.parts[joint.tenon.host].body, shop))
 }
 
+// The sockets in the part with this name.
+pub fn cut_in(name: Str, table_layout: Layout, shop: Shop) -> List<Socket> {
+  host = table_layout.parts[name].body
+  table_layout.joints.filter(joint => joint.tenon.host == name).map(joint => cut(joint, host, shop))
+}
+
 fn cut(joint: Joint, host: Block, shop: Shop) -> Socket {
   claim result.is_cut_for(joint, host, shop)
 
