@@ -3,7 +3,7 @@
 ## Open questions
 - Lengthening a tenon can make a fault that the sheet already had worse. Is that a new fault, under
   rule 14? For now, wood that was too thin may get thinner, and stays on the page. But a socket that
-  comes to break out, or to run into another, is a new fault, so that tenon is left short.
+  comes to break out, or to meet another, is a new fault, so that tenon is left short.
 
 ## Rules that must always hold
 1. No check ever rounds a measurement: every dimension is an exact fraction of an inch.
@@ -67,8 +67,7 @@
   ends too near a pin.
 - Rule 14 outranks lengthening a tenon. A tenon is lengthened all the way or not at all, and where
   there's room for only one of two, the first listed gets it.
-- A fault is new if the sheet as it was given didn't have it. So a socket that was too deep, and was
-  made less deep, may be deepened again for its longer tenon, and then stays on the page.
+- A tenon isn't lengthened if that would bring back a fault that the same run has already cured.
 - A pin that its `at` clauses put within two tenons belongs to the first, so it can pass to one that's
   lengthened. If it would then miss, or bind a board that was free, the tenon is left short. It's
   tried again once the movement fixes are made.

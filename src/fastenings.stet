@@ -156,6 +156,13 @@ pub fn Fastened.relies_on(self, joint: Joint, parts: Parts) -> Bool {
   seat_in(joint, @fastening, parts) is some(seat) and (seat == own or seat.end != own.end)
 }
 
+// Whether it's a peg through this tenon.
+pub fn Fastened.belongs_to(self, joint: Joint, parts: Parts) -> Bool {
+  proved require joint.enters_host(parts)
+
+  @seat is not none and @seat == seat_in(joint, @fastening, parts)
+}
+
 // Whether it's a peg that this tenon could be chosen for, supposing that it doesn't miss. That's so
 // if its `at` clauses are all within the tenon, or if its own tenon runs another way.
 pub fn Fastened.may_belong_to(self, joint: Joint, parts: Parts) -> Bool {

@@ -110,6 +110,17 @@ fn collisions_with(joint: Joint, others: [Joint]) -> List<Overlap> {
   })
 }
 
+// Whether this one tenon would run into a part, or into a tenon that has another host.
+pub fn is_blocked(joint: Joint, table_layout: Layout) -> Bool {
+  claim result
+    == not (is_tenon_clear(joint, table_layout.parts.values())
+      and every other in table_layout.joints { not collide(joint, other) })
+
+  table_layout.parts.any(
+    (_, other) => other.part.name != joint.tenon.host and joint.tongue.overlaps(other.body)
+  ) or not collisions_with(joint, table_layout.joints).is_empty()
+}
+
 // A peg that isn't in its tenon, or another fastening that has no wood of both its parts to hold
 // in.
 pub data Miss { fastened: Fastened, reason: MissReason }

@@ -8,6 +8,7 @@ import ./reader
 import ./rewriting
 import ./sheet { Part, Sheet, Tenon }
 import ./socket_fixes
+import ./stub_fixes
 
 // The corrected sheet, and how it differs from the one that was given.
 pub data Fixed { text: List<u8>, made: List<Change> }
@@ -61,13 +62,19 @@ pub fn fix(input: [u8]) -> Fixed {
   Fixed { text, made }
 }
 
-// Joints hold a board across their tenons, whatever their length, so the sockets and the play can
-// be corrected apart.
+// The fixes go in the page's order, but for the cuts, which no other fix depends on.
 fn corrected(source: Sheet, take placed: Layout) -> Sheet {
   proved require placed.tenons_enter_hosts()
 
   socket_fixes.correct_all(edit placed, source.shop)
-  play_fixes.correct_all(edit placed, source.shop)
+  _ = stub_fixes.correct_all(edit placed, source.shop)
+  loop {
+    play_fixes.correct_all(edit placed, source.shop)
+
+    // A peg that was given play may no longer keep a tenon short.
+    if not stub_fixes.correct_all(edit placed, source.shop) { break }
+  }
+
   tenons = Map.of(placed.joints, joint => (joint.tenon.line, joint.tenon))
   Sheet {
     ..source,
@@ -76,7 +83,7 @@ fn corrected(source: Sheet, take placed: Layout) -> Sheet {
   }
 }
 
-// One new cut both cures a wrong one and allows for shorter tenons.
+// One new cut both cures a wrong one and allows for shorter or longer tenons.
 fn refitted(placed: Placed, tenons: Map<Int, Tenon>) -> Part {
   var part = placed.part
   part.resize_tenons(tenons)

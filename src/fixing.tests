@@ -7,6 +7,7 @@ import ./page
 import ./report
 import ./sockets
 import ./space { Face }
+import ./stubs
 import ./wording { Correction }
 
 fn fixed_text(text: Str) -> Text { fix(text).text.utf8_lossy() }
@@ -43,8 +44,10 @@ fn Model.retype(edit self, line: Int, clause: Int, word: Int, value: Fraction) {
   @rows[line - 1] = clauses.join(", ")
 }
 
-fn Model.make_first_correction(edit self) -> Bool {
+// Sections from `stop_at` on are left.
+fn Model.make_first_correction(edit self, stop_at: Str = "") -> Bool {
   for section in report.check(@text()).sections {
+    if section.heading == stop_at { break }
     for found in section.corrections {
       if section.heading == "Parts that don't fit together" { return false }
       if @make(found) { return true }
@@ -63,6 +66,8 @@ fn Model.make(edit self, found: Correction) -> Bool {
     return @shorten(found)
   } else if fix.starts_with("Make the socket") {
     @retype(found.line, 2, 1, amount(fix, "socket ", " deep"))
+  } else if fix.starts_with("Make that tenon") {
+    return @lengthen(found)
   } else if fix.starts_with("Give") and found.steps.all(step => step.contains("fastening to")) {
     for step in found.steps { @loosen(step, axis_in(fix).word) }
   } else {
@@ -115,14 +120,29 @@ fn Model.shorten(edit self, found: Correction) -> Bool {
   var choices = found.fix.split_text(", or else ").list().filter_map(words => @choice(found, words))
   choices.sort_with((a, b) => a.taken.below(b.taken))
   best = choices.first() else return false
+  @resize(best.line, best.length, best.depth)
+  true
+}
+
+// Tries it on a copy, with the socket fixes that it calls for, and keeps that if no fault is new.
+fn Model.lengthen(edit self, found: Correction) -> Bool {
+  var trial = self
+  depth = if found.fix.contains("socket") { amount(found.fix, "socket ", " deep") } else { none }
+  trial.resize(found.line, amount(found.fix, "tenon ", " long"), depth)
+  while trial.make_first_correction(stop_at: "Tenons too short") {}
+  if not Set.of(faults(@text())).has_all(Set.of(faults(trial.text()))) { return false }
+  self = trial
+  true
+}
+
+fn Model.resize(edit self, line: Int, length: Fraction, depth: Fraction?) {
   part = 1
-    + (@rows[..best.line].find_last_where(row => row.starts_with("part"))
+    + (@rows[..line].find_last_where(row => row.starts_with("part"))
       else panic("a tenon has a part"))
   body = @figure(part, 2, 0).minus(@longest_tenon(part))
-  @retype(best.line, 1, 0, best.length)
-  @retype(best.line, 2, 1, best.depth)
+  @retype(line, 1, 0, length)
+  if depth is some(deep) { @retype(line, 2, 1, deep) }
   @retype(part, 2, 0, body.plus(@longest_tenon(part)))
-  true
 }
 
 // A drawn part has one line of positions, and then its tenons, which are all on one end.
@@ -229,7 +249,8 @@ fn drawn_stack(edit dice: Dice) -> Model {
   model
 }
 
-// Names each fault by what has it, since its figures may change.
+// Names each fault by what has it, since its figures may change. Having no wood at all is a fault
+// of its own.
 fn faults(text: Str) -> List<Text> {
   placed = report.check(text).layout
   shop = reader.read(text).shop
@@ -242,6 +263,13 @@ fn faults(text: Str) -> List<Text> {
     + sockets.all_shallow(all, shop).map(found => "shallow {found.joint.tenon.line}")
     + sockets.all_thin_walls(all, shop)
       .map(wall => "thin {wall.socket.joint.tenon.line} {wall.face.name}")
+    + sockets.all_thin_walls(all, shop)
+      .filter(wall => wall.wood.at_most(inches("0")))
+      .map(wall => "out {wall.socket.joint.tenon.line} {wall.face.name}")
+    + crowding.crowded_pairs(all, shop)
+      .filter(pair => pair.first.hollow.squared_gap(pair.second.hollow).is_zero())
+      .map(pair => "meet {pair.first.joint.tenon.line} {pair.second.joint.tenon.line}")
+    + stubs.all_stubs(placed.joints, shop).map(found => "short {found.joint.tenon.line}")
     + movement.bound_boards(placed, shop)
       .map(found => "bound {found.board.name} {found.board.axis.word}")
 }

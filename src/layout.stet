@@ -98,6 +98,17 @@ pub fn place(source: Sheet) -> Layout {
   Layout { parts, joints, fastenings: fastened }
 }
 
+// `tenon` differs from the joint's own only in its length and its socket.
+pub fn Joint.resized(self, tenon: Tenon, parts: Parts) -> Joint {
+  claim result.tenon == tenon and result.enters_host(parts)
+
+  end = tenon.end
+  mouth = parts[tenon.host].body.face(end.opposite())
+  var tongue = @tongue
+  tongue.on(end.axis) = space.running_from(mouth, end, tenon.length())
+  Joint { part: @part, tenon, tongue }
+}
+
 // Gives the tenon on the same line this one's length and socket. Its shoulder and every part's body
 // stay where they were, and the cuts aren't changed. A peg may pass to another tenon.
 pub fn Layout.resize_tenon(edit self, tenon: Tenon) {
@@ -107,10 +118,7 @@ pub fn Layout.resize_tenon(edit self, tenon: Tenon) {
   index =
     @joints.find_where(joint => joint.tenon.line == tenon.line) else panic("each tenon has a joint")
   was = @joints[index]
-  end = tenon.end
-  mouth = @parts[tenon.host].body.face(end.opposite())
-  var now = Joint { ..was, tenon }
-  now.tongue.on(end.axis) = space.running_from(mouth, end, tenon.length())
+  now = was.resized(tenon, @parts)
   @joints[index] = now
   for edit fastened in @fastenings {
     if fastened.may_belong_to(was, @parts) or fastened.may_belong_to(now, @parts) {

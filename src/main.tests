@@ -323,6 +323,8 @@ test "what would take a tenon under the shop's shortest is left on the page" wit
     CHANGES MADE
 
     - Line 14, b's front tenon: socket was 1-1/4, now 1-5/16.
+    - Line 15, c: length was 21, now 21-1/4.
+    - Line 17, c's left tenon: length was 1, now 1-1/4.
     - Line 17, c's left tenon: socket was 1-7/8, now 1-3/4.
     - Line 18, d: length was 22, now 21-11/16.
     - Line 18, d: width was 3, now 2-1/2.
@@ -330,7 +332,7 @@ test "what would take a tenon under the shop's shortest is left on the page" wit
     - Line 20, d's left tenon: socket was 2-1/16, now 1-3/4.
 
     Slim post
-    2 corrections. Checked 5 parts, 4 tenons and 0 fastenings.
+    1 correction. Checked 5 parts, 4 tenons and 0 fastenings.
     All measurements are in inches.
 
     SOCKETS TOO CLOSE TOGETHER
@@ -340,12 +342,6 @@ test "what would take a tenon under the shop's shortest is left on the page" wit
         between sockets is 1/4.
         Fix: Put 2-1/4 more between the tenons up-down, by moving them or
              making them smaller.
-
-    TENONS TOO SHORT
-
-     2. Line 17: c's left tenon is only 1 long. The shop's shortest is
-        1-1/4.
-        Fix: Make that tenon 1-1/4 long.
 
     One change can call for another, so check the corrected sheet again.
 
@@ -574,5 +570,68 @@ test "a host is made bigger if its tenon would be left too short" with scenarios
     """
   with_tool(() => {
     expect run_command("", input: input) == CommandResult { exit_code: 1, stdout: expected }
+  })
+}
+
+test "short tenons are lengthened, with their sockets and cuts" with scenarios {
+  expected = """
+    CHANGES MADE
+
+    - Line 9, a: length was 20-7/8, now 21.
+    - Line 11, a's left tenon: length was 7/8, now 1.
+    - Line 15, c: length was 20-63/64, now 21.
+    - Line 17, c's left tenon: length was 63/64, now 1.
+    - Line 18, d: length was 20-1/2, now 21.
+    - Line 20, d's left tenon: length was 1/2, now 1.
+    - Line 20, d's left tenon: socket was 1/2, now 1-1/16.
+
+    Four rails
+    No corrections. Checked 5 parts, 4 tenons and 0 fastenings.
+
+    """
+  with_tool(() => {
+    expect run_command("--fix-into new.txt", input: four_rails)
+      == CommandResult { stdout: expected }
+  })
+}
+
+test "twin tenons are lengthened, and a length that's taken as listed keeps its faces"
+    with scenarios {
+  input = """
+    table Twin tenons
+    shop minimum wood 1/4
+    shop socket clearance 1/16
+    shop fixed width 4
+    shop shortest tenon 3/4
+    wood oak moves 1/8 per 12
+    part leg, oak, 29 x 2-3/4 x 2-3/4, grain up-down, width left-right
+      left at 0, front at 0, bottom at 0, top at 29
+    part rail, oak, 20-5/8 x 4 x 1, grain left-right, width up-down
+      top at 29, centered front-back on leg
+      tenon left into leg, 5/8 x 1 x 1/2, socket 11/16, 1/2 from top
+      tenon left into leg, 3/8 x 1 x 1/2, socket 7/8, 1/2 from bottom
+
+    """
+  expected = """
+    CHANGES MADE
+
+    - Line 9, rail: length was 20-5/8, now 20-3/4.
+    - Line 11, rail's left tenon: length was 5/8, now 3/4.
+    - Line 11, rail's left tenon: socket was 11/16, now 13/16.
+    - Line 12, rail's left tenon: length was 3/8, now 3/4.
+
+    Twin tenons
+    No corrections. Checked 2 parts, 2 tenons and 0 fastenings.
+
+    Lengths taken as listed, since the sheet doesn't place both ends: rail.
+
+    part  left to right    front to back  bottom to top
+    leg   0 to 2-3/4       0 to 2-3/4     0 to 29
+    rail  2-3/4 to 22-3/4  7/8 to 1-7/8   25 to 29
+
+    """
+  with_tool(() => {
+    expect run_command("--positions --fix-into new.txt", input: input)
+      == CommandResult { stdout: expected }
   })
 }

@@ -1,8 +1,8 @@
 // Makes the corrections that change only a socket's depth and its tenon's length.
 //
 // The result is that of making the page's first such correction and checking again, over and over.
-// But far less needs checking. Sockets only crowd those in their own host, and since a hollow only
-// ever shrinks, two that are apart stay apart.
+// But far less needs checking. Sockets only crowd those in their own host, and since these fixes
+// only shrink a hollow, two that are apart stay apart.
 import ./crowding { Crowded }
 import ./fastenings { Fastened }
 import ./fraction { Fraction }
@@ -25,12 +25,8 @@ pub fn correct_in(name: Str, edit placed: Layout, shop: Shop) {
   proved require placed.tenons_enter_hosts()
   claim placed.tenons_enter_hosts()
 
-  shortest = shop.shortest_tenon else panic("a sheet that's read for fixing gives it")
   in_host = sockets.cut_in(name, placed, shop)
-  least = Map.of(in_host, socket => {
-    (socket.joint.tenon.line, least_length(socket.joint, placed, shop, shortest))
-  })
-
+  least = least_lengths(in_host, placed, shop)
   var host = Host(in_host, shop)
   while host.first_shortening(least, shop) is some(change) {
     host.sockets[change.joint.tenon.line].shorten(change, shop)
@@ -41,6 +37,25 @@ pub fn correct_in(name: Str, edit placed: Layout, shop: Shop) {
     tenon = deepened(host.sockets[socket.joint.tenon.line], shop)
     if tenon != socket.joint.tenon { placed.resize_tenon(tenon) }
   }
+}
+
+// Whether any of the page's choices for this pair is allowed.
+pub fn can_part(pair: Crowded, placed: Layout, shop: Shop) -> Bool {
+  proved require pair.first.joint.enters_host(placed.parts),
+    pair.second.joint.enters_host(placed.parts)
+
+  least = least_lengths([pair.first, pair.second], placed, shop)
+  pair.shortenings(shop).any(change => is_allowed(change, least))
+}
+
+// How short a fix may leave each of these sockets' tenons, by line.
+fn least_lengths(all: [Socket], placed: Layout, shop: Shop) -> Map<Int, Fraction> {
+  proved require every socket in all { socket.joint.enters_host(placed.parts) }
+
+  shortest = shop.shortest_tenon else panic("a sheet that's read for fixing gives it")
+  Map.of(all, socket => {
+    (socket.joint.tenon.line, least_length(socket.joint, placed, shop, shortest))
+  })
 }
 
 // From the tenon's shoulder to the peg, and then the shop's minimum of wood.

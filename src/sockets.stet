@@ -54,7 +54,7 @@ pub fn cut_in(name: Str, table_layout: Layout, shop: Shop) -> List<Socket> {
   table_layout.joints.filter(joint => joint.tenon.host == name).map(joint => cut(joint, host, shop))
 }
 
-fn cut(joint: Joint, host: Block, shop: Shop) -> Socket {
+pub fn cut(joint: Joint, host: Block, shop: Shop) -> Socket {
   claim result.is_cut_for(joint, host, shop)
 
   spans = space.per_axis(axis => hollow_span(joint, axis, host.on(axis), shop))

@@ -33,3 +33,11 @@ pub fn all_stubs(joints: [Joint], shop: Shop) -> List<Stub> {
 
   joints.filter_map(joint => stub(joint, shop))
 }
+
+// The tenon with its correction made.
+pub fn Stub.lengthened(self) -> Tenon {
+  var tenon = @joint.tenon
+  tenon.size.on(tenon.end.axis) = @shortest
+  if @deeper is some(depth) { tenon.socket = :blind(depth) }
+  tenon
+}

@@ -1,0 +1,125 @@
+// Lengthens the tenons that are too short, wherever that leaves no new fault.
+//
+// Unlike the other fixes, this one takes up more room. So each is checked first, against all that a
+// tenon's length bears on: the wood past its socket, what's beyond its host, and its parts' pegs.
+import ./crowding { Crowded }
+import ./fit
+import ./fraction
+import ./layout { Joint, Layout }
+import ./movement
+import ./sheet { Shop }
+import ./socket_fixes
+import ./sockets { Socket }
+import ./space { Axis }
+import ./stubs
+
+// Goes by line, and returns whether any tenon was lengthened.
+pub fn correct_all(edit placed: Layout, shop: Shop) -> Bool {
+  proved require placed.tenons_enter_hosts()
+  claim placed.tenons_enter_hosts()
+
+  var has_lengthened = false, next = 0
+  while next < placed.joints.size {
+    outcome = lengthen(placed.joints[next], edit placed, shop)
+    if outcome is not :left { has_lengthened = true }
+
+    // There may now be room for an earlier tenon.
+    next = if outcome is :lengthened_with_others { 0 } else { next + 1 }
+  }
+
+  has_lengthened
+}
+
+// The others are sockets that were made less deep, or pegs that may have passed to this tenon.
+type Outcome = left | lengthened_alone | lengthened_with_others
+
+fn lengthen(joint: Joint, edit placed: Layout, shop: Shop) -> Outcome {
+  proved require placed.tenons_enter_hosts(), joint.enters_host(placed.parts)
+  claim placed.tenons_enter_hosts()
+
+  stub = stubs.stub(joint, shop) else return :left
+  host = joint.tenon.host
+  longer = joint.resized(stub.lengthened(), placed.parts)
+  socket = sockets.cut(longer, placed.parts[host].body, shop)
+  crowded = crowded_by(socket, placed, shop)
+  if not has_wood_for(socket, joint, crowded, placed, shop) or fit.is_blocked(longer, placed) {
+    return :left
+  }
+
+  may_take_peg = placed.fastenings.any(fastened => {
+    fastened.may_belong_to(longer, placed.parts) and not fastened.belongs_to(joint, placed.parts)
+  })
+
+  if may_take_peg and would_pegs_do_harm(longer, placed, shop) { return :left }
+  placed.resize_tenon(longer.tenon)
+  if crowded.is_empty() and not may_take_peg { return :lengthened_alone }
+  for name in [host, joint.part] { socket_fixes.correct_in(name, edit placed, shop) }
+
+  :lengthened_with_others
+}
+
+fn crowded_by(socket: Socket, placed: Layout, shop: Shop) -> List<Crowded> {
+  tenon = socket.joint.tenon
+  sockets.cut_in(tenon.host, placed, shop)
+    .filter(
+      other => other.joint.tenon.line != tenon.line and crowding.is_crowded(socket, other, shop)
+    )
+    .map(other => Crowded { first: socket, second: other })
+}
+
+// What's left under a socket, or between two. Each is a worse fault than the one before.
+type Wood = enough | too_little | cut_through
+
+fn Wood.is_no_worse_than(self, other: Wood) -> Bool { Int(self) <= Int(other) }
+
+fn wood_under(socket: Socket, shop: Shop) -> Wood {
+  wall = socket.thin_wall(socket.joint.tenon.end, shop) else return :enough
+  if wall.wood.at_most(fraction.zero()) { :cut_through } else { :too_little }
+}
+
+fn wood_between(a: Socket, b: Socket, shop: Shop) -> Wood {
+  if not crowding.is_crowded(a, b, shop) { return :enough }
+  if a.hollow.squared_gap(b.hollow).is_zero() { :cut_through } else { :too_little }
+}
+
+// A socket that it crowds doesn't count if that will then be made less deep.
+fn has_wood_for(
+  socket: Socket,
+  was: Joint,
+  crowded: [Crowded],
+  placed: Layout,
+  shop: Shop,
+) -> Bool {
+  proved require every pair in crowded {
+    pair.first.joint.enters_host(placed.parts) and pair.second.joint.enters_host(placed.parts)
+  }
+
+  before = sockets.cut(was, socket.host, shop)
+  wood_under(socket, shop).is_no_worse_than(wood_under(before, shop)) and crowded.all(pair => {
+    had = wood_between(before, pair.second, shop)
+    wood_between(socket, pair.second, shop).is_no_worse_than(had)
+      or socket_fixes.can_part(pair, placed, shop)
+  })
+}
+
+// A peg that passes to the longer tenon goes to its middle, in each direction that has no `at`.
+fn would_pegs_do_harm(longer: Joint, placed: Layout, shop: Shop) -> Bool {
+  proved require placed.tenons_enter_hosts()
+
+  var trial = copy placed
+  trial.resize_tenon(longer.tenon)
+  if not fit.misses(trial).is_empty() { return true }
+  for name in [longer.part, longer.tenon.host] {
+    for axis in Axis.all {
+      if is_bound(name, axis, trial, shop) and not is_bound(name, axis, placed, shop) {
+        return true
+      }
+    }
+  }
+
+  false
+}
+
+fn is_bound(name: Str, axis: Axis, placed: Layout, shop: Shop) -> Bool {
+  movement.bound_along(axis, placed.parts[name], placed, shop) is not none
+}

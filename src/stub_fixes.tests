@@ -1,0 +1,140 @@
+import ./fixing
+import ./helpers { breadboard_top, changed, changes_to, corrections, in_shop }
+
+// A post that's this wide, with a rail whose tenon is 1/2 too short.
+fn stub_in(width: Str, socket: Str, more: Str = "") -> Text {
+  in_shop("""
+    wood oak moves 1/8 per 12
+    part post, oak, 29 x {width} x 2, grain up-down, width left-right
+      left at 30, front at 0, bottom at 0
+    part rail, oak, 20-1/2 x 3 x 2, grain left-right, width up-down
+      top at 29, front at 0
+      tenon left into post, 1/2 x 2 x 1/2, socket {socket}
+    {more}
+    shop shortest tenon 1
+    """)
+}
+
+// A rail whose tenon points right at the first one's.
+fn facing(length: Str, socket: Str, host: Str = "post") -> Text {
+  """
+    part other, oak, 20 x 3 x 2, grain left-right, width up-down
+      top at 29, front at 0
+      tenon right into {host}, {length} x 2 x 1/2, socket {socket}
+
+    """
+}
+
+const lengthened: List<Text> = [
+  "Line 4, rail: length was 20-1/2, now 21.",
+  "Line 6, rail's left tenon: length was 1/2, now 1.",
+]
+
+const deepened: List<Text> =
+  lengthened + ["Line 6, rail's left tenon: socket was 9/16, now 1-1/16."]
+
+test "a tenon is lengthened only if that leaves the minimum of wood under its socket" {
+  expect changes_to(stub_in("1-5/16", "9/16")) == deepened
+  expect changes_to(stub_in("1-19/64", "9/16")) == []
+}
+
+test "a tenon that's left short still has its shallow socket deepened" {
+  expect changes_to(stub_in("1", "1/2")) == ["Line 6, rail's left tenon: socket was 1/2, now 9/16."]
+}
+
+test "a fault that was just cured isn't brought back" {
+  expect changes_to(stub_in("1-1/8", "1")) == ["Line 6, rail's left tenon: socket was 1, now 7/8."]
+}
+
+// Its socket is no deeper than it needs, so no fix can make that less deep.
+fn nearly_long_enough(width: Str, more: Str = "") -> Text {
+  changed(stub_in(width, "1", more), "post, 1/2 x", "post, 15/16 x")
+}
+
+const nudged: List<Text> = [
+  "Line 4, rail: length was 20-1/2, now 20-9/16.",
+  "Line 6, rail's left tenon: length was 15/16, now 1.",
+  "Line 6, rail's left tenon: socket was 1, now 1-1/16.",
+]
+
+test "wood that's still too thin may get thinner, but the socket may not come to break out" {
+  expect changes_to(nearly_long_enough("1-1/8")) == nudged
+  expect changes_to(nearly_long_enough("1-1/16")) == []
+}
+
+test "sockets that are still too close may get closer, but may not come to meet" {
+  expect changes_to(nearly_long_enough("2-1/4", facing("1", "1-1/16"))) == nudged
+  expect changes_to(nearly_long_enough("2-1/8", facing("1", "1-1/16"))) == []
+}
+
+test "another tenon is shortened to make room, unless its pin is in the way" {
+  text = stub_in("2-1/2", "9/16", facing("1-1/2", "1-9/16"))
+  expect changes_to(text)
+    == deepened + [
+      "Line 7, other: length was 20, now 19-5/8.",
+      "Line 9, other's right tenon: length was 1-1/2, now 1-1/8.",
+      "Line 9, other's right tenon: socket was 1-9/16, now 1-3/16.",
+    ]
+  expect changes_to(text + "fasten other to post, at post.left + 1") == []
+}
+
+test "if there's room for only one of two short tenons, the first gets it" {
+  expect changes_to(stub_in("2", "9/16", facing("1/2", "9/16"))) == deepened
+}
+
+fn panel(right: Str) -> Text {
+  """
+    part panel, oak, 29 x 3/4 x 2, grain up-down, width left-right
+      right at {right}, front at 0, bottom at 0
+
+    """
+}
+
+test "a through tenon may come to stand proud, but not to run into a part" {
+  expect changes_to(stub_in("3/4", "through", panel("29-3/4"))) == lengthened
+  expect changes_to(stub_in("3/4", "through", panel("29-49/64"))) == []
+}
+
+test "a through tenon isn't run into one that was just lengthened" {
+  more = panel("29-5/8") + facing("1/2", "through", "panel")
+  expect changes_to(stub_in("3/4", "through", more)) == lengthened
+}
+
+test "a pin may pass to a longer tenon, unless it would bind a board there" {
+  // The pin is too deep for the outer tenon, which is listed first, so it's in the middle one.
+  text = changed(
+    changed(
+      breadboard_top,
+      "1-1/4 x 2 x 3/8, socket 1-5/16, 1 from front, play 1/4 front-back",
+      "1-1/4 x 2 x 3/8, socket 1-5/16",
+    ),
+    "1-1/4 x 3 x 3/8, socket 1-5/16",
+    "1/2 x 2 x 3/8, socket 1-5/16, 1 from front, play 1/4 front-back",
+  ) + "shop shortest tenon 1\nfasten slab to end, at end.right - 3/4"
+  expect corrections(text).size == 1
+  expect changes_to(text) == []
+  expect corrections(changed(text, "1/2 x 2 x", "1 x 2 x"))[0].contains("is held against")
+
+  sliding = text + ", play 1/4 front-back"
+  expect changes_to(sliding) == ["Line 10, slab's left tenon: length was 1/2, now 1."]
+  expect corrections(fixing.fix(sliding).text.utf8_lossy()) == []
+}
+
+test "a pin isn't made to miss by lengthening a tenon that it would then be in line with" {
+  // The pin is in b's tenon, but goes front-back by whichever of a's is nearer.
+  text = in_shop("""
+    shop shortest tenon 2-3/4
+    wood oak moves 0 per 12
+    part a, oak, 20 x 4 x 6, grain left-right, width front-back
+      front at 0, bottom at 0
+      tenon left into b, 2-11/16 x 1 x 1, socket through, 0 from front, 2 from bottom
+      tenon left into b, 2-7/8 x 1 x 1, socket through, 0 from back, 2 from bottom
+    part b, oak, 20 x 3 x 6, grain front-back, width left-right
+      left at 0, bottom at 0
+      tenon front into a, 3 x 3 x 1, socket through, 0 from bottom
+    fasten a to b, at b.left + 1/4, at b.bottom + 1/2
+    """)
+  expect changes_to(text) == []
+  expect not corrections(text).any(found => found.contains("don't meet"))
+  expect corrections(changed(text, "2-11/16", "2-3/4")).any(found => found.contains("don't meet"))
+}
