@@ -180,19 +180,19 @@ fn empty_model(edit dice: Dice) -> Model {
   }
 }
 
-// A post 3 square, with a rail on most of its sides.
-fn drawn_post(edit dice: Dice) -> Model {
+// A post 3 square, with a rail on most of its sides. `longest` is the most eighths in a tenon.
+fn drawn_post(edit dice: Dice, longest: Int = 24) -> Model {
   var model = empty_model(edit dice)
   model.rows.push("part post, oak, 12 x {dice.roll(2, 3)} x 3, grain up-down, width left-right")
   model.rows.push("left at 30, right at 33, front at 30, bottom at 0")
   var ends: List<Face> = [:left, :right, :front, :back]
   dice.rng.shuffle(edit ends)
-  for end in ends[..dice.roll(2, 4)] { model.add_rail(end, edit dice) }
+  for end in ends[..dice.roll(2, 4)] { model.add_rail(end, longest, edit dice) }
 
   model
 }
 
-fn Model.add_rail(edit self, end: Face, edit dice: Dice) {
+fn Model.add_rail(edit self, end: Face, longest: Int, edit dice: Dice) {
   name = "rail-{end.name}"
   side = if end.axis is :left_right { "front" } else { "left" }
   mouth = "post.{end.opposite().name}"
@@ -202,7 +202,7 @@ fn Model.add_rail(edit self, end: Face, edit dice: Dice) {
   @rows.push("bottom at {dice.roll(4, 5)}, {side} at post.{side} + {dice.roll(1, 19)}/8{far_end}")
   var pin_rows = List<Text>()
   for edge in ["top", "bottom"][..dice.roll(1, 2)] {
-    length = dice.roll(4, 24)
+    length = dice.roll(4, longest)
     depth = if dice.one_in(8) { "through" } else { "{eighths(length + dice.roll(-2, 4))}" }
     @rows.push(
       "tenon {end.name} into post, {eighths(length)} x 1 x 1/2, socket {depth}, 1/2 from {edge}"
@@ -244,6 +244,38 @@ fn drawn_stack(edit dice: Dice) -> Model {
     play = if dice.one_in(4) { ", play {eighths(dice.roll(0, 1))} front-back" } else { "" }
     at = "at board0.front + {dice.roll(0, 30)}, at board0.left + {dice.roll(10, 20)}"
     model.rows.push("fasten board{level} to board{level + 1}{play}, {at}")
+  }
+
+  model
+}
+
+// A breadboard end, with a block just beyond it. Its pins are given only a depth, so each is in the
+// first tenon that's long enough. No tenon is too long for the end, so no pin has to limit one.
+fn drawn_breadboard(edit dice: Dice) -> Model {
+  var model = empty_model(edit dice), longest = 0
+  model.rows.append([
+    "part end, oak, 40 x 1-1/8 x 1, grain front-back, width left-right",
+    "left at 30, front at 0, bottom at 0",
+    "part block, oak, 10 x 1 x 1, grain front-back, width left-right",
+    "right at 30, front at {dice.roll(0, 30)}, bottom at 0",
+    "part slab, oak, 60 x 40 x 1, grain left-right, width front-back",
+    "front at 0, bottom at 0",
+  ])
+  var insets: List<Int> = [1, 19, 37]
+  dice.rng.shuffle(edit insets)
+  for inset in insets {
+    length = dice.roll(1, 6)
+    longest = max(longest, length)
+    depth = if dice.one_in(2) { "through" } else { "{eighths(length + dice.roll(0, 3))}" }
+    play = if inset == 19 { "" } else { ", play 1/4 front-back" }
+    model.rows.push(
+      "tenon left into end, {eighths(length)} x 2 x 1/2, socket {depth}, {inset} from front{play}"
+    )
+  }
+
+  for _ in 0..dice.roll(1, 3) {
+    play = if dice.one_in(3) { ", play 1/4 front-back" } else { "" }
+    model.rows.push("fasten slab to end{play}, at end.right - {eighths(dice.roll(1, longest))}")
   }
 
   model
@@ -291,6 +323,16 @@ fn expect_as_modeled(take model: Model) {
 test "fixing a post's joints is retyping the page, and does no harm" (seed: u64) {
   var dice = Dice { rng: random.new(seed) }
   expect_as_modeled(drawn_post(edit dice))
+}
+
+test "lengthening a post's tenons is retyping the page, and does no harm" (seed: u64) {
+  var dice = Dice { rng: random.new(seed) }
+  expect_as_modeled(drawn_post(edit dice, longest: 10))
+}
+
+test "lengthening pinned tenons is retyping the page, and does no harm" (seed: u64) {
+  var dice = Dice { rng: random.new(seed) }
+  expect_as_modeled(drawn_breadboard(edit dice))
 }
 
 test "fixing boards' play is retyping the page, and does no harm" (seed: u64) {

@@ -138,3 +138,26 @@ test "a pin isn't made to miss by lengthening a tenon that it would then be in l
   expect not corrections(text).any(found => found.contains("don't meet"))
   expect corrections(changed(text, "2-11/16", "2-3/4")).any(found => found.contains("don't meet"))
 }
+
+test "a tenon that a pin kept short is lengthened once that pin is given play" {
+  text = in_shop("""
+    shop shortest tenon 1
+    wood oak moves 1/8 per 12
+    part end, oak, 3 x 100 x 1, grain left-right, width front-back
+      left at 0, front at 0, bottom at 1
+    part slab, oak, 61 x 40 x 1, grain left-right, width front-back
+      front at 0, bottom at 1
+      tenon left into end, 1/2 x 2 x 3/8, socket 2, 1 from back, play 1/2 front-back
+      tenon left into end, 1 x 2 x 3/8, socket 2, play 1/2 front-back
+    part base, oak, 100 x 6 x 1, grain front-back, width left-right
+      left at 0, front at 0, bottom at 0
+    fasten slab to base
+    fasten end to base
+    fasten slab to end, at end.right - 3/4
+    """)
+  expect changes_to(text) == [
+    "Line 7, slab's left tenon: length was 1/2, now 1.",
+    "Line 13, slab to end: front-back play was 0, now 5/16.",
+  ]
+  expect corrections(fixing.fix(text).text.utf8_lossy()) == []
+}
