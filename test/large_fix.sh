@@ -35,3 +35,14 @@ grep -q '^No corrections. Checked 3,000 parts, 2,498 tenons and 2,498' out
 test "$(grep -c 'length was 1-1/2, now 1-1/8\.' out)" = 998
 test "$(grep -c ', play 3/32 left-right$' new.txt)" = 999
 test "$(grep -c '1-11/16 x 2 x 3/8, socket 1-3/4' new.txt)" = 500
+
+# The same table with stubs for tenons. At a shortest of 1-1/2, most legs have room for only one.
+sed -e 's|shortest tenon 3/4|shortest tenon 1-1/2|' \
+  -e 's|1-1/2 x 3 x 3/8, socket 1-1/2|1/2 x 3 x 3/8, socket 1/2|' \
+  -e 's|2 x 2 x 3/8, socket 2-1/16|1/2 x 2 x 3/8, socket 1/2|' sheet.txt > stubs.txt
+code=0
+"$PROGRAM" --fix-into new.txt stubs.txt > out || code=$?
+test "$code" = 1
+grep -q '^998 corrections. Checked 3,000 parts' out
+test "$(grep -c 'Fix: Make that tenon 1-1/2 long and its socket 1-9/16 deep\.' out)" = 998
+test "$(grep -c 'length was 1/2, now 1-1/2\.' out)" = 1500
