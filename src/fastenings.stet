@@ -173,6 +173,19 @@ pub fn Fastened.may_belong_to(self, joint: Joint, parts: Parts) -> Bool {
   seat.end != own.end or seat.wood.axes_outside(@at).all(axis => @fastening.at.on(axis) is none)
 }
 
+// Puts a fastening that doesn't miss where `place` would, now that one of `joints` is resized.
+pub fn Fastened.follow_resizing(edit self, was: Joint, now: Joint, parts: Parts, joints: [Joint]) {
+  proved require was.enters_host(parts), now.enters_host(parts)
+  proved require every joint in joints { joint.enters_host(parts) }
+
+  is_own = @belongs_to(was, parts)
+  if is_own and seat_in(now, @fastening, parts) is some(seat) and seat.has(@at) {
+    @seat = seat
+  } else if is_own or @may_belong_to(now, parts) {
+    self = place(copy @fastening, parts, joints)
+  }
+}
+
 fn joins(joint: Joint, a: Str, b: Str) -> Bool {
   (joint.part == a and joint.tenon.host == b) or (joint.part == b and joint.tenon.host == a)
 }

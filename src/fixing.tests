@@ -1,5 +1,6 @@
 import random
 import ./crowding
+import ./fastenings
 import ./fraction { Fraction }
 import ./helpers { amount, axis_in, between, changed, inches, miller, shortest }
 import ./movement
@@ -333,6 +334,17 @@ test "lengthening a post's tenons is retyping the page, and does no harm" (seed:
 test "lengthening pinned tenons is retyping the page, and does no harm" (seed: u64) {
   var dice = Dice { rng: random.new(seed) }
   expect_as_modeled(drawn_breadboard(edit dice))
+}
+
+test "resizing a tenon leaves the pins where placing them afresh would" (seed: u64) {
+  var dice = Dice { rng: random.new(seed) }
+  var placed = report.check(drawn_breadboard(edit dice).text()).layout
+  var tenon = copy placed.joints[each(0..3)].tenon
+  tenon.size.left_right = eighths(dice.roll(1, 10))
+  placed.resize_tenon(tenon)
+  for fastened in placed.fastenings {
+    expect fastened == fastenings.place(fastened.fastening, placed.parts, placed.joints)
+  }
 }
 
 test "fixing boards' play is retyping the page, and does no harm" (seed: u64) {

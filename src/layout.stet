@@ -120,11 +120,7 @@ pub fn Layout.resize_tenon(edit self, tenon: Tenon) {
   was = @joints[index]
   now = was.resized(tenon, @parts)
   @joints[index] = now
-  for edit fastened in @fastenings {
-    if fastened.may_belong_to(was, @parts) or fastened.may_belong_to(now, @parts) {
-      fastened = fastenings.place(copy fastened.fastening, @parts, @joints)
-    }
-  }
+  for edit fastened in @fastenings { fastened.follow_resizing(was, now, @parts, @joints) }
 }
 
 fn place_parts(parts: [Part], spans: PerAxis<Spans>) -> Parts {

@@ -88,7 +88,7 @@ fn Seat.squared_distance(self, at: PerAxis<Fraction>) -> Fraction {
   @wood.squared_gap(Block { spans: space.per_axis(axis => space.point(at.on(axis))) })
 }
 
-fn Seat.has(self, at: PerAxis<Fraction>) -> Bool {
+pub fn Seat.has(self, at: PerAxis<Fraction>) -> Bool {
   claim result == @encloses(at)
 
   @wood.axes_outside(at).is_empty()
