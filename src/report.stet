@@ -82,6 +82,7 @@ pub fn check(input: [u8]) -> Report {
   source = reader.read(input)
   placed = layout.place(source)
   proof held_fastenings_have_faces(placed, source)
+  proof layout.each_tenon_has_a_joint(placed, source)
   Report {
     title: source.title,
     sections: find_corrections(placed, source.shop),

@@ -59,6 +59,10 @@ fn lengthen(joint: Joint, edit placed: Layout, shop: Shop) -> Outcome {
 }
 
 fn crowded_by(socket: Socket, placed: Layout, shop: Shop) -> List<Crowded> {
+  claim every pair in result {
+    pair.first == socket and placed.joints.has(pair.second.joint)
+  }
+
   tenon = socket.joint.tenon
   sockets.cut_in(tenon.host, placed, shop)
     .filter(

@@ -11,10 +11,20 @@ pub spec fn is_long_enough(tenon: Tenon, shop: Shop) -> Bool {
   shortest.exact().at_most(tenon.length().exact())
 }
 
+spec fn has_clearance(tenon: Tenon, shop: Shop) -> Bool {
+  :blind(depth) = tenon.socket else return true
+  tenon.length().exact().plus(shop.socket_clearance.exact()).at_most(depth.exact())
+}
+
 pub fn stub(joint: Joint, shop: Shop) -> Stub? {
   claim (result is none) == is_long_enough(joint.tenon, shop)
   claim if result is some(found) {
     found.joint == joint and found.shortest == shop.shortest_tenon
+  }
+
+  // Its correction leaves it long enough, and doesn't make it hit the bottom of its socket.
+  claim if result is some(found) {
+    is_long_enough(found.lengthened(), shop) and has_clearance(found.lengthened(), shop)
   }
 
   shortest = try shop.shortest_tenon

@@ -51,3 +51,10 @@ proof fn pin_closes_shoulder(parts: Parts, placed: Placed, tenon: Tenon) {
     positions.shoulder_meets_base(placed.body.on(pin.axis), pin, base_in(parts, pin), tenon)
   }
 }
+
+pub proof fn each_tenon_has_a_joint(placed: Layout, source: Sheet) {
+  require placed.follows(source)
+  claim every part in source.parts, tenon in part.tenons {
+    any joint in placed.joints { joint.tenon == tenon }
+  }
+}
