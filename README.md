@@ -5,6 +5,7 @@ Reads the shop sheet for a custom table, places its parts, and prints a plain pa
 - parts cut too short or too long, counting the tenons at both ends
 - sockets in one leg that intersect, or leave less than the shop's minimum of wood between them
 - sockets that are too shallow, or too near the outside of their leg
+- tenons that are shorter than the shop's shortest, if the sheet gives one
 - boards fastened with too little play for their seasonal movement
 - parts or tenons that run into each other, and fastenings that miss
 
@@ -44,6 +45,11 @@ made:
   changes to keep its faces where they were. A tenon is never shortened to less than the shop's
   shortest, or so as to leave less than the minimum of wood between its end and one of its pins. Of
   two choices, it takes the one that takes less off its tenon, and on a tie the first.
+- A tenon that's too short, with its socket if the page says so. Again the part's cut changes to keep
+  its faces where they were. Fixing never makes a new fault, so the tenon stays short, and on the
+  page, if a longer one would leave too little wood under its socket, crowd a socket that can't then
+  be made less deep, run into another part or tenon, or take over a pin that would then miss or bind
+  a board. Wood that's too thin already may get thinner, so long as some is left.
 - A movement fix whose steps are all fastenings, pins included. Each gets the page's play, taken up
   to a whole 1/32. A fix with a tenon among its steps is left whole.
 
@@ -91,7 +97,15 @@ Then comes just what checking NEW would print, and the exit code is that check's
 Measurements are in inches, written as `3`, `3/8`, `1 3/8`, `1-3/8` or `1.375`. The directions are
 `left-right`, `front-back` and `up-down`, and positions grow toward the right, the back and the top.
 Those three `shop` lines are required. A fourth, such as `shop shortest tenon 3/4`, has to be more
-than zero. Only `--fix-into` needs it, and it changes no page.
+than zero, and is required only for `--fix-into`. With it, each tenon that's listed shorter is flagged
+under TENONS TOO SHORT, whether its socket is blind or through. Exactly the shortest passes.
+
+     1. Line 11: rail's left tenon is only 1/2 long. The shop's shortest is
+        3/4.
+        Fix: Make that tenon 3/4 long and its socket 13/16 deep.
+
+The page then also offers no choice that shortens a tenon to less than that. If that leaves none, it
+says to put more between the tenons, or to make the part that has the socket bigger.
 
 **Parts.** Sizes are the finished length, width and thickness, and the length runs with the grain
 and includes the tenons. List a glued-up top as one part.
@@ -144,6 +158,11 @@ proofs are about runs that finish.
   minimum to some point of the other. That includes sockets that touch or intersect.
 - A blind socket passes if, and only if, it's as deep as its tenon plus the shop's clearance.
 - A socket's wall is flagged if, and only if, it's thinner than the shop's minimum.
+- A tenon is flagged as too short if, and only if, the sheet gives the shop's shortest and the tenon
+  is shorter. No table passes with such a tenon on its sheet.
+- The sizes that are worked out for a short tenon make it long enough, and its socket deep enough.
+- No choice that's worked out for crowded sockets or a thin wall shortens a tenon to less than the
+  shop's shortest.
 - A fastening is a pin if, and only if, an `at` puts it off the shoulder of a tenon that joins its
   two parts. A pin misses if, and only if, it's outside every such tenon, leaving out proud ends.
   Any other fastening misses if, and only if, it's outside either of its parts, or they neither
@@ -193,15 +212,17 @@ Only tested:
 - choosing a pin's nearest tenon, and where a fastening goes in a direction with no `at`
 - that a part placed by one face or by its middle gets its listed size
 - the words and figures in each entry, wrapping them to the page, and the rest of the page
+- that a choice is still offered if it leaves its tenon long enough, or the sheet has no shortest
 - that a fix cures its fault. For each kind, the tests draw sheets, make the fix as it's worded and
   check again. That includes that, where no socket breaks out, one move cures a fastening that's out
   of place, though its tenon is chosen anew and it may no longer be a pin.
 - that fixing gives the same sheet as retyping the page's corrections one at a time. That includes
-  finding a tenon's pins, making the fix that was chosen, and giving fastenings their play.
+  finding a tenon's pins, making the fix that was chosen, deciding which tenons can be lengthened,
+  and giving fastenings their play.
 - that fixing makes no new fault, and that fixing NEW again changes nothing
 - the list of changes, that NEW keeps every other byte, and that it's whole after a crash
 - that no sheet crashes the checker
 
 The tests also compare the socket, pin and movement checks with brute-force models, and run damaged
-sheets, one with 1,999 parts and one with 501 pins. They fix one with 3,000 parts. Nothing here
+sheets, one with 1,999 parts and one with 501 pins. They fix two with 3,000 parts. Nothing here
 judges whether a joint is strong enough.
