@@ -136,8 +136,9 @@ so the outer pins of a breadboard end need play too. It doesn't hold along the t
 
 ## What's proved, and what's tested
 
-Proved for every sheet, from the parts, tenons and fastenings that were read to the exit code. The
-proofs are about runs that finish.
+These are proved for every sheet, on any run that finishes. They start from the figures as they were
+read. Reading them is only tested, and that includes the `wood` and `shop` lines, such as the shop's
+shortest tenon.
 
 **Measuring and placing**
 
@@ -146,7 +147,7 @@ proofs are about runs that finish.
 - There are as many parts, tenons and fastenings as lines that list one, and each of them is placed.
 - Every face and middle that the sheet places is where it says, and so is each `at` of a fastening.
 - Every tenon has its listed size and position, within its part's width and thickness, and its
-  shoulder is against its host.
+  shoulder is against its host, the part that it goes into.
 - Every tenon has one socket, in its host. That's as wide as the tenon and its play. It goes right
   through, or else is as deep as is listed or needed, whichever is more.
 
@@ -161,6 +162,7 @@ proofs are about runs that finish.
 - A tenon is flagged as too short if, and only if, the sheet gives the shop's shortest and the tenon
   is shorter. No table passes with such a tenon on its sheet.
 - The sizes that are worked out for a short tenon make it long enough, and its socket deep enough.
+  There may not be room for them.
 - No choice that's worked out for crowded sockets or a thin wall shortens a tenon to less than the
   shop's shortest.
 - A fastening is a pin if, and only if, an `at` puts it off the shoulder of a tenon that joins its
@@ -170,8 +172,9 @@ proofs are about runs that finish.
 - In a table that passes, the two parts of every fastening that isn't a pin share a face.
 - For a fastening that's out of place, every direction in which it's outside is found, and no other.
   The stretches that are found are exactly those of its tenon, or of where its parts meet.
-- Some overlap is flagged if, and only if, two parts run into each other, or a tenon runs into a
-  part other than its host, or into a tenon that has another host.
+- A sheet is flagged for an overlap if, and only if, two parts run into each other, or a tenon runs
+  into a part other than its host, or into a tenon that has another host. If there are several
+  overlaps, it isn't proved that all are found.
 - No two tenons of a table that passes take up the same room, even where they stand proud.
 - A board passes if, and only if, each two of its joints are within the shop's fixed width, or have
   enough play between them for the wood's movement, and so do the two edges of each tenon. That
@@ -193,10 +196,11 @@ proofs are about runs that finish.
   has been written.
 - If parts run into each other or a fastening misses, the sheet is written as it was, and no changes
   are found.
-- The least length that's worked out for a tenon is the shop's shortest, or else just enough to
-  leave the minimum of wood past each pin that was found for it, whichever is more.
-- No fix is chosen that would shorten a tenon below the least length that's kept for it. Of a
-  correction's choices, one is taken if any is allowed, and no allowed one takes less off its tenon.
+- The limit on shortening a tenon is the shop's shortest, or just enough to leave the minimum of wood
+  past each pin that was found for it, whichever is more.
+- Given those limits, the choice that's picked for two crowded sockets keeps to them, and takes the
+  least off its tenon of those that do. No fix that's picked for a thin wall breaks them either. That
+  each tenon gets its own limit, and that the fix is then made, is only tested.
 
 Checked on every call: that reducing a fraction divides evenly, that no part, tenon or socket has a
 negative size, that no play or clearance is negative, and that the shop's minimum of wood is more
@@ -219,8 +223,11 @@ Only tested:
 - that fixing gives the same sheet as retyping the page's corrections one at a time. That includes
   finding a tenon's pins, making the fix that was chosen, deciding which tenons can be lengthened,
   and giving fastenings their play.
-- that fixing makes no new fault, and that fixing NEW again changes nothing
-- the list of changes, that NEW keeps every other byte, and that it's whole after a crash
+- that fixing puts no new fault on the page. It can make one that's there worse: where two sockets
+  already meet, it can lengthen their tenons into each other, which is bug 1 in REVIEWS.md.
+- that fixing NEW again changes nothing
+- the list of changes, that the file that's written is the one you named, that it keeps every other
+  byte, and that it's whole after a crash
 - that no sheet crashes the checker
 
 The tests also compare the socket, pin and movement checks with brute-force models, and run damaged
