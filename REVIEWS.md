@@ -82,3 +82,72 @@ README.md or NOTES.md allows each of these. Each was tried, and could hurt.
 5. **How thin may fixing make wood that's already too thin?** This is the open question in NOTES.md.
    With a 9/16 tenon in a post 53/64 thick, the wood under the socket goes from 13/64 to 1/64. It
    stays on the page.
+
+## 2027-01-08, second review, at a9500a5
+
+No new bug was found. The code hasn't changed, so bug 1 above is still open.
+
+### What was tried
+- 3,000 drawn whole tables, with aprons tenoned at both ends, stretchers, breadboard ends, pins and
+  two woods, turned to lie in each direction, with their parts in any order. A checker written apart
+  from the program found the same faults in cuts, sockets, tenons and movement, and every movement
+  fix cured its fault. NEW was always the sheet that retyping the page's corrections gives. Respelling
+  the numbers, spacing and line ends changed no page, and just the listed lines of NEW differed.
+- 5,000 more, with clauses or lines dropped, lines doubled and figures mistyped. None crashed, every
+  refusal had a line number, fixing put no new entry on a page, and a second fix changed nothing.
+- Fixing a sheet in place keeps its permissions, leaves it whole if the write is cut short, and gives
+  the right sheet when 20 runs do it at once. Fixing a top with 2,000 screws takes 8 s.
+- A no-break space, as in text pasted from an email, gets its line refused.
+
+### For the owner to decide
+README.md or NOTES.md allows each of these too. They're numbered on from the list above, and the
+sheets begin with the same five lines.
+
+6. **Should a pin through a double tenon protect both tongues?** This pin is 1 deep, so it goes
+   through both of a's tenons, which are side by side. It belongs only to the first. Fixing cuts the
+   second to 15/16, which stops short of the pin, and says "No corrections." With the two tenon lines
+   swapped, it makes no change.
+
+       part leg, oak, 29 x 2-1/2 x 2-1/2, grain up-down, width left-right
+         left at 0, front at 0, bottom at 0
+       part a, oak, 20 x 3 x 1-1/2, grain left-right, width up-down
+         top at 28, front at 1/4
+         tenon left into leg, 1-1/2 x 2 x 1/4, socket 1-9/16, 1/8 from front
+         tenon left into leg, 1-1/2 x 2 x 1/4, socket 1-9/16, 1/8 from back
+       part b, oak, 20 x 3 x 1, grain front-back, width up-down
+         top at 28, left at 1/2
+         tenon front into leg, 1-1/4 x 2 x 1/2, socket 1-5/16
+       fasten a to leg, at leg.right - 1
+
+7. **Should two boards both count the same play?** Each half of this top shrinks 3/32 away from the
+   seam, so the seam opens by 3/16. Boards are checked one at a time, so fixing gives the seam 3/32,
+   and says "No corrections." Likewise, nine 4-wide planks pass with no play at all, when each is
+   fastened to the next and to the cleat. README.md says to list a glued-up top as one part, but the
+   page gives no warning if it isn't.
+
+       part cleat, oak, 36 x 2 x 1, grain front-back, width left-right
+         left at 4, front at 0, top at 29
+       part a, oak, 60 x 18 x 1, grain left-right, width front-back
+         left at 0, front at 0, top at 30
+       part b, oak, 60 x 18 x 1, grain left-right, width front-back
+         left at 0, front at a.back, top at 30
+       fasten a to cleat
+       fasten b to cleat
+       fasten a to b
+
+8. **Should fixing give play that there's no room for?** A shelf 24 wide is screwed tight between two
+   legs, and is rightly flagged. Fixing gives one screw 1/4 of play, straight into its leg, and says
+   "No corrections." The shelf still can't swell, and the only warning has gone. In the same way, a
+   breadboard pin that's 1/8 from its tenon's edge gets 7/32 of play, so its slot runs off the tenon.
+9. **Should an unglued tenon need a pin?** For an apron whose one tenon is 4-1/2 wide, the page's only
+   fix is to leave it "unglued", with 1/32 of play. That passes, with nothing to keep the apron in its
+   leg. A top that's tenoned to two slab ends of its own wood is also told to unglue both, though all
+   three swell together. With one such end, it passes glued.
+10. **Should fixing trust one mistyped figure over the others?** In the sample, with a shortest tenon
+    added, type `11/4` for the `1-1/4` on line 26. That reads as 2-3/4. Fixing makes the tenon 2-7/16,
+    its socket 2-1/2 and the apron 58-3/16. Or type `bottom at 1` on line 13, and it cuts that leg to
+    28 while the others stay 29. Both list their changes, and then say "No corrections."
+11. **Should a part that reaches nothing pass?** In the sample, drop the front apron's right tenon and
+    cut it 50 long, so that it ends 5-3/4 short of its leg. Or drop one leg's `bottom at 0` and cut it
+    28. Both get "No corrections" and exit with 0, with only the note that the length was taken as
+    listed.
