@@ -635,3 +635,41 @@ test "twin tenons are lengthened, and a length that's taken as listed keeps its 
       == CommandResult { stdout: expected }
   })
 }
+
+test "a flush tenon isn't pushed up through the top" with scenarios {
+  input = """
+    table Flush tenon
+    shop minimum wood 1/4
+    shop socket clearance 1/16
+    shop fixed width 4
+    shop shortest tenon 1-1/4
+    wood oak moves 1/8 per 12
+    part slab, oak, 60 x 30 x 1, grain left-right, width front-back
+      left at 0, right at 60, front at 0, top at 30
+    part leg, oak, 30 x 2 x 2, grain up-down, width left-right
+      left at slab.left + 4, front at slab.front + 4, bottom at 0
+      tenon top into slab, 1 x 1-1/2 x 1-1/2, socket through
+
+    """
+  expected = """
+    No changes made.
+
+    Flush tenon
+    1 correction. Checked 2 parts, 1 tenon and 0 fastenings.
+    All measurements are in inches.
+
+    TENONS TOO SHORT
+
+     1. Line 11: leg's top tenon is only 1 long. The shop's shortest is
+        1-1/4.
+        Fix: Make that tenon 1-1/4 long.
+
+    One change can call for another, so check the corrected sheet again.
+
+    """
+  with_tool(() => {
+    expect run_command("--fix-into new.txt", input: input)
+      == CommandResult { exit_code: 1, stdout: expected }
+    expect read_file("new.txt") == input
+  })
+}
