@@ -3,6 +3,7 @@ import ./crowding
 import ./fastenings
 import ./fraction { Fraction }
 import ./helpers { amount, axis_in, between, changed, inches, miller, shortest }
+import ./layout { Joint }
 import ./movement
 import ./page
 import ./report
@@ -165,8 +166,8 @@ data Dice { rng: random.Rng }
 fn Dice.roll(edit self, low: Int, high: Int) -> Int { low + @rng.below(high - low + 1) }
 fn Dice.one_in(edit self, count: Int) -> Bool { @roll(1, count) == 1 }
 
-fn empty_model(edit dice: Dice) -> Model {
-  least = eighths(dice.roll(1, 10))
+fn empty_model(edit dice: Dice, lowest: Int = 1) -> Model {
+  least = eighths(dice.roll(lowest, 10))
   Model {
     rows: [
       "shop minimum wood {minimum_wood}",
@@ -186,25 +187,53 @@ fn drawn_post(edit dice: Dice, longest: Int = 24) -> Model {
   var model = empty_model(edit dice)
   model.rows.push("part post, oak, 12 x {dice.roll(2, 3)} x 3, grain up-down, width left-right")
   model.rows.push("left at 30, right at 33, front at 30, bottom at 0")
-  var ends: List<Face> = [:left, :right, :front, :back]
-  dice.rng.shuffle(edit ends)
-  for end in ends[..dice.roll(2, 4)] { model.add_rail(end, longest, edit dice) }
+  joints = Joints { post_size: 24, shortest: 4, longest, through_one_in: 8 }
+  for end in drawn_ends(edit dice) { model.add_rail(end, joints, edit dice) }
 
   model
 }
 
-fn Model.add_rail(edit self, end: Face, longest: Int, edit dice: Dice) {
+// A post that's about as thick as the shop's shortest tenon is long.
+fn drawn_thin_post(edit dice: Dice) -> Model {
+  var model = empty_model(edit dice, lowest: 6)
+  size = dice.roll(6, 12)
+  model.rows.push("part post, oak, 12 x {size}/8 x {size}/8, grain up-down, width left-right")
+  model.rows.push("left at 30, front at 30, bottom at 0")
+  joints = Joints { post_size: size, shortest: 3, longest: size, through_one_in: 2 }
+  for end in drawn_ends(edit dice) { model.add_rail(end, joints, edit dice) }
+
+  model
+}
+
+fn drawn_ends(edit dice: Dice) -> List<Face> {
+  var ends: List<Face> = [:left, :right, :front, :back]
+  dice.rng.shuffle(edit ends)
+  ends.truncate(dice.roll(2, 4))
+  ends
+}
+
+// What a post's joints are drawn from. The sizes are in eighths.
+data Joints { post_size: Int, shortest: Int, longest: Int, through_one_in: Int }
+
+fn Model.add_rail(edit self, end: Face, joints: Joints, edit dice: Dice) {
   name = "rail-{end.name}"
   side = if end.axis is :left_right { "front" } else { "left" }
   mouth = "post.{end.opposite().name}"
   (inward, outward) = if end.is_high { ("+", "-") } else { ("-", "+") }
   far_end = if dice.one_in(2) { ", {end.opposite().name} at {mouth} {outward} 18" } else { "" }
   @rows.push("part {name}, oak, 20 x 4 x 1/2, grain {end.axis.word}, width up-down")
-  @rows.push("bottom at {dice.roll(4, 5)}, {side} at post.{side} + {dice.roll(1, 19)}/8{far_end}")
+  @rows.push(
+    "bottom at {dice.roll(4, 5)}, {side} at post.{side} + {dice.roll(1, joints.post_size - 5)}/8{far_end}"
+  )
   var pin_rows = List<Text>()
   for edge in ["top", "bottom"][..dice.roll(1, 2)] {
-    length = dice.roll(4, longest)
-    depth = if dice.one_in(8) { "through" } else { "{eighths(length + dice.roll(-2, 4))}" }
+    length = dice.roll(joints.shortest, joints.longest)
+    depth = if dice.one_in(joints.through_one_in) {
+      "through"
+    } else {
+      "{eighths(length + dice.roll(-2, 4))}"
+    }
+
     @rows.push(
       "tenon {end.name} into post, {eighths(length)} x 1 x 1/2, socket {depth}, 1/2 from {edge}"
     )
@@ -307,8 +336,23 @@ fn faults(text: Str) -> List<Text> {
       .map(found => "bound {found.board.name} {found.board.axis.word}")
 }
 
+// How far a tenon stands past the far face of its host, or zero.
+fn proud_length(joint: Joint, placed: Layout) -> Fraction {
+  thickness = placed.parts[joint.tenon.host].body.on(joint.tenon.end.axis).size()
+  fraction.larger(inches("0"), joint.tenon.length().minus(thickness))
+}
+
+fn expect_none_prouder(was: Layout, now: Layout) {
+  for index, joint in now.joints {
+    expect proud_length(joint, now).at_most(proud_length(was.joints[index], was))
+  }
+}
+
 fn expect_no_harm(before: Str, after: Str) {
-  expect page.positions(report.check(after).layout) == page.positions(report.check(before).layout)
+  was = report.check(before).layout
+  now = report.check(after).layout
+  expect page.positions(now) == page.positions(was)
+  expect_none_prouder(was, now)
   expect Set.of(faults(before)).has_all(Set.of(faults(after)))
   expect fix(after) == Fixed { text: after.bytes, made: [] }
 }
@@ -329,6 +373,11 @@ test "fixing a post's joints is retyping the page, and does no harm" (seed: u64)
 test "lengthening a post's tenons is retyping the page, and does no harm" (seed: u64) {
   var dice = Dice { rng: random.new(seed) }
   expect_as_modeled(drawn_post(edit dice, longest: 10))
+}
+
+test "lengthening tenons in a thin post is retyping the page, and does no harm" (seed: u64) {
+  var dice = Dice { rng: random.new(seed) }
+  expect_as_modeled(drawn_thin_post(edit dice))
 }
 
 test "lengthening pinned tenons is retyping the page, and does no harm" (seed: u64) {
