@@ -30,6 +30,7 @@
     `--fix-into`.
 17. If the sheet gives the shop's shortest tenon, no table passes with a tenon that's shorter.
 18. If it doesn't, no tenon is too short, and no choice is kept off the page for leaving a short one.
+19. Fixing never makes a tenon stand proud, or prouder.
 
 ## Other rules
 - Exactly the minimum of wood, or exactly enough depth or play, passes.

@@ -49,7 +49,9 @@ made:
   its faces where they were. Fixing never makes a new fault, so the tenon stays short, and on the
   page, if a longer one would leave too little wood under its socket, crowd a socket that can't then
   be made less deep, run into another part or tenon, or take over a pin that would then miss or bind
-  a board. Wood that's too thin already may get thinner, so long as some is left.
+  a board. Wood that's too thin already may get thinner, so long as some is left. The tenon also
+  stays short if:
+  - it would stand proud of its host's far face, even if it does already. Exactly flush is allowed.
 - A movement fix whose steps are all fastenings, pins included. Each gets the page's play, taken up
   to a whole 1/32. A fix with a tenon among its steps is left whole.
 

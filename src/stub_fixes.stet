@@ -1,4 +1,4 @@
-// Lengthens the tenons that are too short, wherever that leaves no new fault.
+// Lengthens the tenons that are too short, wherever there's room and that leaves no new fault.
 //
 // Unlike the other fixes, this one takes up more room. So each is checked first, against all that a
 // tenon's length bears on: the wood past its socket, what's beyond its host, and its parts' pegs.
@@ -41,6 +41,7 @@ fn lengthen(joint: Joint, edit placed: Layout, shop: Shop) -> Outcome {
   host = joint.tenon.host
   longer = joint.resized(stub.lengthened(), placed.parts)
   socket = sockets.cut(longer, placed.parts[host].body, shop)
+  if stands_proud(socket) { return :left }
   crowded = crowded_by(socket, placed, shop)
   if not has_wood_for(socket, joint, crowded, placed, shop) or fit.is_blocked(longer, placed) {
     return :left
@@ -56,6 +57,11 @@ fn lengthen(joint: Joint, edit placed: Layout, shop: Shop) -> Outcome {
   for name in [host, joint.part] { socket_fixes.correct_in(name, edit placed, shop) }
 
   :lengthened_with_others
+}
+
+fn stands_proud(socket: Socket) -> Bool {
+  tenon = socket.joint.tenon
+  socket.host.on(tenon.end.axis).size().below(tenon.length())
 }
 
 fn crowded_by(socket: Socket, placed: Layout, shop: Shop) -> List<Crowded> {

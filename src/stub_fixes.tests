@@ -82,22 +82,39 @@ test "if there's room for only one of two short tenons, the first gets it" {
   expect changes_to(stub_in("2", "9/16", facing("1/2", "9/16"))) == deepened
 }
 
-fn panel(right: Str) -> Text {
+test "a through tenon may come to be flush, but not to stand proud, or prouder" {
+  expect changes_to(stub_in("1", "through")) == lengthened
+  expect changes_to(stub_in(each("63/64", "1/2", "1/4"), "through")) == []
+}
+
+// The rails are set back, so that their tenons break out of the post's back face by 1/4.
+fn set_back(text: Str) -> Text {
+  changed(text, "top at 29, front at 0", "top at 29, front at 1")
+}
+
+fn panel(right: Str, front: Str) -> Text {
   """
-    part panel, oak, 29 x 3/4 x 2, grain up-down, width left-right
-      right at {right}, front at 0, bottom at 0
+    part panel, oak, 29 x 1 x 2, grain up-down, width left-right
+      right at {right}, front at {front}, bottom at 0
 
     """
 }
 
-test "a through tenon may come to stand proud, but not to run into a part" {
-  expect changes_to(stub_in("3/4", "through", panel("29-3/4"))) == lengthened
-  expect changes_to(stub_in("3/4", "through", panel("29-49/64"))) == []
+test "a tenon isn't run into a part" {
+  expect changes_to(set_back(stub_in("2", "through", panel("31", "2")))) == lengthened
+  expect changes_to(set_back(stub_in("2", "through", panel("31-1/64", "2")))) == []
 }
 
-test "a through tenon isn't run into one that was just lengthened" {
-  more = panel("29-5/8") + facing("1/2", "through", "panel")
-  expect changes_to(stub_in("3/4", "through", more)) == lengthened
+test "a tenon isn't run into one in another part that was just lengthened" {
+  // They'd meet in the gap between the post and the panel.
+  more = panel("31", "2-1/4")
+    + changed(facing("1/2", "through", "panel"), "29, front at 0", "29, front at 1-1/4")
+  expect changes_to(set_back(stub_in("1-7/8", "through", more))) == lengthened
+  expect changes_to(set_back(stub_in("2", "through", more)))
+    == lengthened + [
+      "Line 9, other: length was 20, now 20-1/2.",
+      "Line 11, other's right tenon: length was 1/2, now 1.",
+    ]
 }
 
 test "a pin may pass to a longer tenon, unless it would bind a board there" {
