@@ -673,3 +673,160 @@ test "a flush tenon isn't pushed up through the top" with scenarios {
     expect read_file("new.txt") == input
   })
 }
+
+test "two tenons whose sockets touch aren't lengthened into each other" with scenarios {
+  input = """
+    table Thin post
+    shop minimum wood 1/4
+    shop socket clearance 1/16
+    shop fixed width 4
+    shop shortest tenon 3/4
+    wood oak moves 1/8 per 12
+    part post, oak, 29 x 3 x 1-1/8, grain up-down, width front-back
+      left at 20, front at 0, bottom at 0
+    part a, oak, 20-1/2 x 3 x 1, grain left-right, width up-down
+      left at 0, top at 20, centered front-back on post
+      tenon right into post, 1/2 x 2 x 1/2, socket 9/16
+    part b, oak, 20-1/2 x 3 x 1, grain left-right, width up-down
+      right at 41-1/8, top at 20, centered front-back on post
+      tenon left into post, 1/2 x 2 x 1/2, socket 9/16
+
+    """
+  expected = """
+    No changes made.
+
+    Thin post
+    3 corrections. Checked 3 parts, 2 tenons and 0 fastenings.
+    All measurements are in inches.
+
+    SOCKETS TOO CLOSE TOGETHER
+
+     1. Line 11: In post, the socket for a's right tenon and the socket for
+        b's left tenon (line 14) touch, with no wood between them. The
+        shop's minimum between sockets is 1/4.
+        Fix: Put 3/4 more between the tenons front-back, by moving them or
+             making them smaller.
+
+    TENONS TOO SHORT
+
+     2. Line 11: a's right tenon is only 1/2 long. The shop's shortest is
+        3/4.
+        Fix: Make that tenon 3/4 long and its socket 13/16 deep.
+
+     3. Line 14: b's left tenon is only 1/2 long. The shop's shortest is
+        3/4.
+        Fix: Make that tenon 3/4 long and its socket 13/16 deep.
+
+    One change can call for another, so check the corrected sheet again.
+
+    Lengths taken as listed, since the sheet doesn't place both ends: post.
+
+    """
+  with_tool(() => {
+    expect run_command("--fix-into new.txt", input: input)
+      == CommandResult { exit_code: 1, stdout: expected }
+    expect read_file("new.txt") == input
+  })
+}
+
+test "a tenon isn't lengthened if its blind socket already reaches the far face" with scenarios {
+  input = """
+    table Thinner post
+    shop minimum wood 1/4
+    shop socket clearance 1/16
+    shop fixed width 4
+    shop shortest tenon 3/4
+    wood oak moves 1/8 per 12
+    part post, oak, 29 x 3 x 9/16, grain up-down, width front-back
+      left at 20, front at 0, bottom at 0
+    part a, oak, 20-1/2 x 3 x 1, grain left-right, width up-down
+      left at 0, top at 20, centered front-back on post
+      tenon right into post, 1/2 x 2 x 1/2, socket 9/16
+
+    """
+  expected = """
+    No changes made.
+
+    Thinner post
+    2 corrections. Checked 2 parts, 1 tenon and 0 fastenings.
+    All measurements are in inches.
+
+    WOOD AROUND SOCKETS
+
+     1. Line 11: In post, the socket for a's right tenon breaks out of the
+        right face. The shop's minimum is 1/4.
+        Fix: Make post 1/4 bigger left-right.
+
+    TENONS TOO SHORT
+
+     2. Line 11: a's right tenon is only 1/2 long. The shop's shortest is
+        3/4.
+        Fix: Make that tenon 3/4 long and its socket 13/16 deep.
+
+    One change can call for another, so check the corrected sheet again.
+
+    Lengths taken as listed, since the sheet doesn't place both ends: post.
+
+    """
+  with_tool(() => {
+    expect run_command("--fix-into new.txt", input: input)
+      == CommandResult { exit_code: 1, stdout: expected }
+    expect read_file("new.txt") == input
+  })
+}
+
+test "tenons are lengthened to just touch or be flush, and the first gets the room" with scenarios {
+  input = """
+    table Just room
+    shop minimum wood 1/4
+    shop socket clearance 1/16
+    shop fixed width 4
+    shop shortest tenon 3/4
+    wood oak moves 1/8 per 12
+    part post, oak, 29 x 3 x 1-1/4, grain up-down, width front-back
+      left at 20, front at 0, bottom at 0, top at 29
+    part slat, oak, 29 x 3 x 3/4, grain up-down, width front-back
+      left at 41-1/4, front at 0, bottom at 0, top at 29
+    part a, oak, 20-1/2 x 3 x 1, grain left-right, width up-down
+      left at 0, top at 20, centered front-back on post
+      tenon right into post, 1/2 x 2 x 1/2, socket through
+    part b, oak, 21 x 3 x 1, grain left-right, width up-down
+      top at 20, centered front-back on post
+      tenon left into post, 1/2 x 2 x 1/2, socket through
+      tenon right into slat, 1/2 x 2 x 1/2, socket through
+
+    """
+  expected = """
+    CHANGES MADE
+
+    - Line 11, a: length was 20-1/2, now 20-3/4.
+    - Line 13, a's right tenon: length was 1/2, now 3/4.
+    - Line 14, b: length was 21, now 21-1/4.
+    - Line 17, b's right tenon: length was 1/2, now 3/4.
+
+    Just room
+    2 corrections. Checked 4 parts, 3 tenons and 0 fastenings.
+    All measurements are in inches.
+
+    SOCKETS TOO CLOSE TOGETHER
+
+     1. Line 13: In post, the socket for a's right tenon and the socket for
+        b's left tenon (line 16) run into each other. The shop's minimum
+        between sockets is 1/4.
+        Fix: Put 3/4 more between the tenons front-back, by moving them or
+             making them smaller.
+
+    TENONS TOO SHORT
+
+     2. Line 16: b's left tenon is only 1/2 long. The shop's shortest is
+        3/4.
+        Fix: Make that tenon 3/4 long.
+
+    One change can call for another, so check the corrected sheet again.
+
+    """
+  with_tool(() => {
+    expect run_command("--fix-into new.txt", input: input)
+      == CommandResult { exit_code: 1, stdout: expected }
+  })
+}

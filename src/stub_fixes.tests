@@ -62,6 +62,11 @@ test "wood that's still too thin may get thinner, but the socket may not come to
   expect changes_to(nearly_long_enough("1-1/16")) == []
 }
 
+test "a tenon that would be flush stays short if its blind socket already reaches the far face" {
+  expect changes_to(nearly_long_enough("1")) == []
+  expect changes_to(changed(nearly_long_enough("1"), "socket 1\n", "socket 2\n")) == []
+}
+
 test "sockets that are still too close may get closer, but may not come to meet" {
   expect changes_to(nearly_long_enough("2-1/4", facing("1", "1-1/16"))) == nudged
   expect changes_to(nearly_long_enough("2-1/8", facing("1", "1-1/16"))) == []
