@@ -344,10 +344,13 @@ fn faults(text: Str) -> List<Text> {
       .map(found => "bound {found.board.name} {found.board.axis.word}")
 }
 
+fn host_thickness(joint: Joint, placed: Layout) -> Fraction {
+  placed.parts[joint.tenon.host].body.on(joint.tenon.end.axis).size()
+}
+
 // How far a tenon stands past the far face of its host, or zero.
 fn proud_length(joint: Joint, placed: Layout) -> Fraction {
-  thickness = placed.parts[joint.tenon.host].body.on(joint.tenon.end.axis).size()
-  fraction.larger(inches("0"), joint.tenon.length().minus(thickness))
+  fraction.larger(inches("0"), joint.tenon.length().minus(host_thickness(joint, placed)))
 }
 
 fn expect_none_prouder(was: Layout, now: Layout) {
@@ -356,11 +359,37 @@ fn expect_none_prouder(was: Layout, now: Layout) {
   }
 }
 
+fn shared_volume(a: Joint, b: Joint) -> Fraction {
+  if not a.tongue.overlaps(b.tongue) { return inches("0") }
+  room = a.tongue.inner_ends(b.tongue).spans
+  room.left_right.size().times(room.front_back.size()).times(room.up_down.size())
+}
+
+fn expect_none_driven_further(was: Layout, now: Layout) {
+  for later in 0..now.joints.size {
+    for earlier in 0..later {
+      expect shared_volume(now.joints[earlier], now.joints[later])
+        .at_most(shared_volume(was.joints[earlier], was.joints[later]))
+    }
+  }
+}
+
+fn expect_wood_under_longer_tenons(was: Layout, now: Layout) {
+  for index, joint in now.joints {
+    tenon = joint.tenon
+    if was.joints[index].tenon.length().below(tenon.length()) and tenon.socket is :blind(depth) {
+      expect depth.below(host_thickness(joint, now))
+    }
+  }
+}
+
 fn expect_no_harm(before: Str, after: Str) {
   was = report.check(before).layout
   now = report.check(after).layout
   expect page.positions(now) == page.positions(was)
   expect_none_prouder(was, now)
+  expect_none_driven_further(was, now)
+  expect_wood_under_longer_tenons(was, now)
   expect Set.of(faults(before)).has_all(Set.of(faults(after)))
   expect fix(after) == Fixed { text: after.bytes, made: [] }
 }
