@@ -1,9 +1,7 @@
 # Notes
 
 ## Open questions
-- Lengthening a tenon can make a fault that the sheet already had worse. Is that a new fault, under
-  rule 14? For now, wood that was too thin may get thinner, and stays on the page. But a socket that
-  comes to break out, or to meet another, is a new fault, so that tenon is left short.
+None.
 
 ## Rules that must always hold
 1. No check ever rounds a measurement: every dimension is an exact fraction of an inch.
@@ -30,7 +28,8 @@
     `--fix-into`.
 17. If the sheet gives the shop's shortest tenon, no table passes with a tenon that's shorter.
 18. If it doesn't, no tenon is too short, and no choice is kept off the page for leaving a short one.
-19. Fixing never makes a tenon stand proud, or prouder.
+19. Fixing never makes a tenon stand proud, or prouder, or leaves it driven further into another
+    tenon.
 
 ## Other rules
 - Exactly the minimum of wood, or exactly enough depth or play, passes.
@@ -68,6 +67,10 @@
   ends too near a pin.
 - Rule 14 outranks lengthening a tenon. A tenon is lengthened all the way or not at all, and where
   there's room for only one of two, the first listed gets it.
+- Wood that was too thin isn't a new fault for getting thinner. But a socket that comes to break out,
+  or to meet another, is one.
+- Whether a socket already reaches the far face, or meets another, is judged once the socket fixes
+  are made. So one that's merely too deep is made less deep, and its tenon can then be lengthened.
 - A tenon isn't lengthened if that would bring back a fault that the same run has already cured.
 - A pin that its `at` clauses put within two tenons belongs to the first, so it can pass to one that's
   lengthened. If it would then miss, or bind a board that was free, the tenon is left short. It's

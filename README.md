@@ -52,6 +52,9 @@ made:
   a board. Wood that's too thin already may get thinner, so long as some is left. The tenon also
   stays short if:
   - it would stand proud of its host's far face, even if it does already. Exactly flush is allowed.
+  - its blind socket already reaches the far face.
+  - its socket already touches or meets another, and it would overlap that one's tenon. Just touching
+    is allowed.
 - A movement fix whose steps are all fastenings, pins included. Each gets the page's play, taken up
   to a whole 1/32. A fix with a tenon among its steps is left whole.
 
@@ -225,8 +228,9 @@ Only tested:
 - that fixing gives the same sheet as retyping the page's corrections one at a time. That includes
   finding a tenon's pins, making the fix that was chosen, deciding which tenons can be lengthened,
   and giving fastenings their play.
-- that fixing puts no new fault on the page. It can make one that's there worse: where two sockets
-  already meet, it can lengthen their tenons into each other, which is bug 1 in REVIEWS.md.
+- that fixing puts no new fault on the page, though it can make thin wood thinner
+- that fixing makes no tenon stand proud, or prouder, drives none further into another, and
+  lengthens none whose blind socket reaches the far face
 - that fixing NEW again changes nothing
 - the list of changes, that the file that's written is the one you named, that it keeps every other
   byte, and that it's whole after a crash

@@ -131,18 +131,24 @@ fn Model.lengthen(edit self, found: Correction) -> Bool {
   var trial = self
   depth = if found.fix.contains("socket") { amount(found.fix, "socket ", " deep") } else { none }
   trial.resize(found.line, amount(found.fix, "tenon ", " long"), depth)
-  if not trial.has_room_for(found.line) { return false }
+  if not @has_room_for(found.line, trial) { return false }
   while trial.make_first_correction(stop_at: "Tenons too short") {}
   if not Set.of(faults(@text())).has_all(Set.of(faults(trial.text()))) { return false }
   self = trial
   true
 }
 
-// Whether the tenon on this line, which has just been lengthened, may stay so.
-fn Model.has_room_for(self, line: Int) -> Bool {
-  placed = report.check(@text()).layout
+// Whether there's room for the tenon on this line to be as long as it is in `trial`.
+fn Model.has_room_for(self, line: Int, trial: Model) -> Bool {
+  placed = report.check(trial.text()).layout
   longer = placed.joints.first_where(joint => joint.tenon.line == line) else panic("it's a tenon")
+  had = faults(@text())
   proud_length(longer, placed).is_zero()
+    and not had.has("out {line} {longer.tenon.end.name}")
+    and not placed.joints.any(other => {
+      had.has("meet {min(line, other.tenon.line)} {max(line, other.tenon.line)}")
+        and longer.tongue.overlaps(other.tongue)
+    })
 }
 
 fn Model.resize(edit self, line: Int, length: Fraction, depth: Fraction?) {

@@ -43,7 +43,7 @@ fn lengthen(joint: Joint, edit placed: Layout, shop: Shop) -> Outcome {
   socket = sockets.cut(longer, placed.parts[host].body, shop)
   if stands_proud(socket) { return :left }
   crowded = crowded_by(socket, placed, shop)
-  if not has_wood_for(socket, joint, crowded, placed, shop) or fit.is_blocked(longer, placed) {
+  if not has_room_for(socket, joint, crowded, placed, shop) or fit.is_blocked(longer, placed) {
     return :left
   }
 
@@ -64,6 +64,7 @@ fn stands_proud(socket: Socket) -> Bool {
   socket.host.on(tenon.end.axis).size().below(tenon.length())
 }
 
+// Tenons can also collide outside their host, where their sockets don't.
 fn crowded_by(socket: Socket, placed: Layout, shop: Shop) -> List<Crowded> {
   claim every pair in result {
     pair.first == socket and placed.joints.has(pair.second.joint)
@@ -71,11 +72,12 @@ fn crowded_by(socket: Socket, placed: Layout, shop: Shop) -> List<Crowded> {
 
   tenon = socket.joint.tenon
   sockets.cut_in(tenon.host, placed, shop)
-    .filter(
-      other => other.joint.tenon.line != tenon.line and crowding.is_crowded(socket, other, shop)
-    )
+    .filter(other => other.joint.tenon.line != tenon.line)
+    .filter(other => crowding.is_crowded(socket, other, shop) or tenons_collide(socket, other))
     .map(other => Crowded { first: socket, second: other })
 }
+
+fn tenons_collide(a: Socket, b: Socket) -> Bool { a.joint.tongue.overlaps(b.joint.tongue) }
 
 // What's left under a socket, or between two. Each is a worse fault than the one before.
 type Wood = enough | too_little | cut_through
@@ -92,8 +94,8 @@ fn wood_between(a: Socket, b: Socket, shop: Shop) -> Wood {
   if a.hollow.squared_gap(b.hollow).is_zero() { :cut_through } else { :too_little }
 }
 
-// A socket that it crowds doesn't count if that will then be made less deep.
-fn has_wood_for(
+// A socket that it crowds, or a tenon that it hits, doesn't count if that will then be cut back.
+fn has_room_for(
   socket: Socket,
   was: Joint,
   crowded: [Crowded],
@@ -105,9 +107,12 @@ fn has_wood_for(
   }
 
   before = sockets.cut(was, socket.host, shop)
-  wood_under(socket, shop).is_no_worse_than(wood_under(before, shop)) and crowded.all(pair => {
+  under = wood_under(socket, shop)
+  if under is :cut_through or not under.is_no_worse_than(wood_under(before, shop)) { return false }
+  crowded.all(pair => {
     had = wood_between(before, pair.second, shop)
-    wood_between(socket, pair.second, shop).is_no_worse_than(had)
+    is_no_worse = wood_between(socket, pair.second, shop).is_no_worse_than(had)
+    (is_no_worse and not tenons_collide(socket, pair.second))
       or socket_fixes.can_part(pair, placed, shop)
   })
 }

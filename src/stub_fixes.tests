@@ -122,6 +122,18 @@ test "a tenon isn't run into one in another part that was just lengthened" {
     ]
 }
 
+test "a tenon isn't run into the proud end of one in the same part" {
+  // The rail's tenon is wholly behind the post, so the two sockets are well apart.
+  proud = """
+    part other, oak, 20 x 3 x 1/2, grain front-back, width up-down
+      top at 29, left at 30-3/4
+      tenon back into post, 3 x 2 x 1/2, socket through
+    """
+  text = changed(stub_in("2", "through", proud), "29, front at 0", "29, front at 1-3/4")
+  expect changes_to(text) == []
+  expect changes_to(changed(text, "30-3/4", "30-1/2")) == lengthened
+}
+
 test "a pin may pass to a longer tenon, unless it would bind a board there" {
   // The pin is too deep for the outer tenon, which is listed first, so it's in the middle one.
   text = changed(
