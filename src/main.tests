@@ -830,3 +830,54 @@ test "tenons are lengthened to just touch or be flush, and the first gets the ro
       == CommandResult { exit_code: 1, stdout: expected }
   })
 }
+
+test "a tight shelf's movement correction is left on the page, and says that it's tight"
+    with scenarios {
+  input = """
+    table Tight shelf
+    shop minimum wood 1/4
+    shop socket clearance 1/16
+    shop fixed width 4
+    shop shortest tenon 3/4
+    wood oak moves 1/8 per 12
+    part back-leg, oak, 29 x 2 x 2, grain up-down, width left-right
+      left at 0, front at 26, bottom at 0, top at 29
+    part front-leg, oak, 29 x 2 x 2, grain up-down, width left-right
+      left at 0, front at 0, bottom at 0, top at 29
+    part shelf, oak, 40 x 24 x 1, grain left-right, width front-back
+      left at 0, right at 40, front at front-leg.back, back at back-leg.front, top at 10
+    part slab, oak, 40 x 28 x 1, grain left-right, width front-back
+      left at 0, right at 40, front at 0, bottom at 29
+    fasten shelf to front-leg
+    fasten shelf to back-leg
+    fasten slab to front-leg
+    fasten slab to back-leg
+
+    """
+  expected = """
+    CHANGES MADE
+
+    - Line 18, slab to back-leg: front-back play was 0, now 9/32.
+
+    Tight shelf
+    1 correction. Checked 4 parts, 0 tenons and 4 fastenings.
+    All measurements are in inches.
+
+    SEASONAL MOVEMENT
+
+     1. Line 15: shelf is held against its front-back movement. The joints
+        on lines 15 and 16 span 24 across its grain, which may swell or
+        shrink by 1/4, and there's no play. It's also tight between
+        front-leg and back-leg, with no room to swell.
+        Fix: Give each of these at least this much front-back play, each
+             way:
+             - Line 16, fastening to back-leg: 1/4
+
+    One change can call for another, so check the corrected sheet again.
+
+    """
+  with_tool(() => {
+    expect run_command("--fix-into new.txt", input: input)
+      == CommandResult { exit_code: 1, stdout: expected }
+  })
+}

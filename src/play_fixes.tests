@@ -45,3 +45,33 @@ test "a fix that was passed over is made once another takes the tenon out of its
     "Line 16, panel to batten: front-back play was 0, now 5/32.",
   ]
 }
+
+// The shelf is tight between the legs. Its screw to the panel is also one that the panel needs to
+// slide.
+const shelf_and_panel = """
+  wood oak moves 1/8 per 12
+  part front-leg, oak, 29 x 2 x 2, grain up-down, width left-right
+    left at 0, front at 0, bottom at 0
+  part back-leg, oak, 29 x 2 x 2, grain up-down, width left-right
+    left at 0, front at 26, bottom at 0
+  part shelf, oak, 40 x 24 x 1, grain left-right, width front-back
+    left at 0, front at 2, top at 10
+  part panel, oak, 9 x 60 x 1, grain left-right, width front-back
+    left at 9, front at 20, bottom at 10
+  part batten, oak, 9 x 2 x 1, grain left-right, width front-back
+    left at 9, front at 49, bottom at 11
+  fasten shelf to front-leg
+  fasten shelf to panel, at shelf.back
+  fasten panel to batten
+
+  """
+
+test "another board's fix isn't made if it would take a tight board off the page" {
+  expect corrections(in_shop(shelf_and_panel)).size == 2
+  expect changes_to(in_shop(shelf_and_panel) + shortest) == []
+
+  // Here the shelf needs more play than the panel does, so it stays on the page.
+  nearer = changed(shelf_and_panel, "front at 49", "front at 46")
+  expect changes_to(in_shop(nearer) + shortest)
+    == ["Line 13, shelf to panel: front-back play was 0, now 7/32."]
+}

@@ -154,6 +154,21 @@ test "a pin may pass to a longer tenon, unless it would bind a board there" {
   expect corrections(fixing.fix(sliding).text.utf8_lossy()) == []
 }
 
+test "a pin doesn't pass to a longer tenon if that would take a tight board off the page" {
+  // The pin is in the outer tenon, where it binds the slab, until the middle one is long enough.
+  text = changed(breadboard_top, "1-1/4 x 3 x", "1/2 x 3 x")
+    + "shop shortest tenon 1\nfasten slab to end, at end.right - 3/4\n"
+  expect changes_to(text) == ["Line 10, slab's left tenon: length was 1/2, now 1."]
+
+  tight = text + """
+    part front-lip, oak, 9 x 1 x 1, grain left-right, width front-back
+      left at 9, back at slab.front, top at 30
+    part back-lip, oak, 9 x 1 x 1, grain left-right, width front-back
+      left at 9, front at slab.back, top at 30
+    """
+  expect changes_to(tight) == []
+}
+
 test "a pin isn't made to miss by lengthening a tenon that it would then be in line with" {
   // The pin is in b's tenon, but goes front-back by whichever of a's is nearer.
   text = in_shop("""
