@@ -8,7 +8,7 @@ import ./movement
 import ./page
 import ./report
 import ./sockets
-import ./space { Face }
+import ./space { Axis, Face }
 import ./stubs
 import ./wording { Correction }
 
@@ -293,6 +293,29 @@ fn drawn_stack(edit dice: Dice) -> Model {
   model
 }
 
+// A stack with blocks around its boards. Most lie against one, but some are just clear of it, or
+// touch only along an edge.
+fn drawn_boxed_stack(edit dice: Dice) -> Model {
+  var model = drawn_stack(edit dice)
+  for level in 0..4 {
+    for side in [Face.left, :front, :back] {
+      var places: List<Int> = [0, 10, 29, 30]
+      dice.rng.shuffle(edit places)
+      for place in places[..dice.roll(0, 2)] {
+        gap = if dice.one_in(6) { "1/8" } else { "0" }
+        face = "board{level}.{side.name} {if side.is_high { "+" } else { "-" }} {gap}"
+        across = if side is :left { "front" } else { "left" }
+        model.rows.append([
+          "part {side.name}-{level}-{place}, oak, 1 x 1 x 1, grain up-down, width left-right",
+          "{side.opposite().name} at {face}, {across} at {place}, bottom at {level}",
+        ])
+      }
+    }
+  }
+
+  model
+}
+
 // A breadboard end, with a block just beyond it. Its pins are given only a depth, so each is in the
 // first tenon that's long enough. No tenon is too long for the end, so no pin has to limit one.
 fn drawn_breadboard(edit dice: Dice) -> Model {
@@ -389,6 +412,25 @@ fn expect_wood_under_longer_tenons(was: Layout, now: Layout) {
   }
 }
 
+// The first part that a board would hit if it swelled by a hair at this face.
+fn first_in_the_way(name: Str, face: Face, placed: Layout) -> Text? {
+  var swollen = copy placed.parts[name].body
+  swollen.on(face.axis) = space.running_from(swollen.face(face), face, inches("1/1000"))
+  (try placed.parts.values().first_where(other => other.body.overlaps(swollen))).part.name
+}
+
+// Each board that's flagged in a direction in which it has no room to swell, with what's in its
+// way.
+fn trapped_boards(text: Str) -> List<(Text, Axis, Text, Text)> {
+  placed = report.check(text).layout
+  movement.bound_boards(placed, reader.read(text).shop).filter_map(found => {
+    name = found.board.name
+    axis = found.board.axis
+    low = try first_in_the_way(name, axis.low, placed)
+    (name, axis, low, try first_in_the_way(name, axis.high, placed))
+  })
+}
+
 fn expect_no_harm(before: Str, after: Str) {
   was = report.check(before).layout
   now = report.check(after).layout
@@ -396,6 +438,7 @@ fn expect_no_harm(before: Str, after: Str) {
   expect_none_prouder(was, now)
   expect_none_driven_further(was, now)
   expect_wood_under_longer_tenons(was, now)
+  expect trapped_boards(after) == trapped_boards(before)
   expect Set.of(faults(before)).has_all(Set.of(faults(after)))
   expect fix(after) == Fixed { text: after.bytes, made: [] }
 }
@@ -442,6 +485,26 @@ test "resizing a tenon leaves the pins where placing them afresh would" (seed: u
 test "fixing boards' play is retyping the page, and does no harm" (seed: u64) {
   var dice = Dice { rng: random.new(seed) }
   expect_as_modeled(drawn_stack(edit dice))
+}
+
+test "fixing boxed-in boards is retyping the page, and does no harm" (seed: u64) {
+  var dice = Dice { rng: random.new(seed) }
+  expect_as_modeled(drawn_boxed_stack(edit dice))
+}
+
+test "the page says that a board is tight just if it has no room to swell" (seed: u64) {
+  var dice = Dice { rng: random.new(seed) }
+  text = drawn_boxed_stack(edit dice).text()
+  said = helpers.corrections(text).filter(found => found.contains("tight")).map(found => {
+    (
+      Text(found.cut(' ').0),
+      axis_in(found),
+      between(found, ". It's also tight between ", " and "),
+      between(found.cut_text("tight").1 else found, " and ", ", with no room to swell. Give"),
+    )
+  })
+
+  expect said == trapped_boards(text)
 }
 
 test "fixing the sample does no harm, whatever its tenons and play" (seed: u64) {
