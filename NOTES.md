@@ -1,7 +1,9 @@
 # Notes
 
 ## Open questions
-None.
+- A tight board's warning can also be lost through another fix: play that a neighboring board needs
+  on a fastening that they share, or a pin that passes to a lengthened tenon. Should that fix be made?
+  For now it's left on the page too, but only if it would take the tight board's entry off.
 
 ## Rules that must always hold
 1. No check ever rounds a measurement: every dimension is an exact fraction of an inch.
@@ -30,6 +32,7 @@ None.
 18. If it doesn't, no tenon is too short, and no choice is kept off the page for leaving a short one.
 19. Fixing never makes a tenon stand proud, or prouder, or leaves it driven further into another
     tenon.
+20. Fixing makes no movement correction for a board that's tight in that direction.
 
 ## Other rules
 - Exactly the minimum of wood, or exactly enough depth or play, passes.

@@ -12,6 +12,11 @@ Reads the shop sheet for a custom table, places its parts, and prints a plain pa
 Only joints are checked for movement, so nothing checks that a board has room to swell. A wide shelf
 that fits exactly between two legs passes, but that doesn't make it safe.
 
+A board is *tight* in a direction if each of its two faces that way lies against another part, sharing
+more than an edge. That's no fault by itself, but if the board has a movement correction in that
+direction, the entry adds, "It's also tight between front-leg and back-leg, with no room to swell."
+The part on the left, front or bottom is named first, and of several on one side, the first listed.
+
 ## Running it
 
     stet release -o out/joinery
@@ -56,7 +61,8 @@ made:
   - its socket already touches or meets another, and it would overlap that one's tenon. Just touching
     is allowed.
 - A movement fix whose steps are all fastenings, pins included. Each gets the page's play, taken up
-  to a whole 1/32. A fix with a tenon among its steps is left whole.
+  to a whole 1/32. A fix with a tenon among its steps is left whole. So is one for a board that's
+  tight in that direction, and no other fix is made if it would take that board's entry off the page.
 
 All else is left to you. If there's any correction under PARTS THAT DON'T FIT TOGETHER, nothing is
 changed, since a slip in a position would be copied into the cuts.
@@ -231,6 +237,7 @@ Only tested:
 - that fixing puts no new fault on the page, though it can make thin wood thinner
 - that fixing makes no tenon stand proud, or prouder, drives none further into another, and
   lengthens none whose blind socket reaches the far face
+- that fixing leaves a tight board's movement correction on the page
 - that fixing NEW again changes nothing
 - the list of changes, that the file that's written is the one you named, that it keeps every other
   byte, and that it's whole after a crash

@@ -71,11 +71,21 @@ fn Model.make(edit self, found: Correction) -> Bool {
   } else if fix.starts_with("Make that tenon") {
     return @lengthen(found)
   } else if fix.starts_with("Give") and found.steps.all(step => step.contains("fastening to")) {
-    for step in found.steps { @loosen(step, axis_in(fix).word) }
+    return @give_play(found)
   } else {
     return false
   }
 
+  true
+}
+
+// Tries it on a copy, and keeps that if every tight board is still on the page.
+fn Model.give_play(edit self, found: Correction) -> Bool {
+  if found.fault.contains("It's also tight") { return false }
+  var trial = self
+  for step in found.steps { trial.loosen(step, axis_in(found.fix).word) }
+  if trapped_boards(trial.text()) != trapped_boards(@text()) { return false }
+  self = trial
   true
 }
 
@@ -134,6 +144,7 @@ fn Model.lengthen(edit self, found: Correction) -> Bool {
   if not @has_room_for(found.line, trial) { return false }
   while trial.make_first_correction(stop_at: "Tenons too short") {}
   if not Set.of(faults(@text())).has_all(Set.of(faults(trial.text()))) { return false }
+  if trapped_boards(trial.text()) != trapped_boards(@text()) { return false }
   self = trial
   true
 }

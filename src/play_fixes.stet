@@ -1,11 +1,12 @@
-// Makes the movement corrections that only give fastenings more play.
+// Makes the movement corrections that only give fastenings more play, unless a board is tight.
 //
 // The result is that of making the page's first such correction and checking again, over and over.
 // But a board is only checked again when one of its own fastenings has changed.
 import ./layout { Layout }
-import ./movement
+import ./movement { Bound }
 import ./sheet { Shop }
 import ./space { Axis }
+import ./tightness
 
 pub fn correct_all(edit placed: Layout, shop: Shop) {
   // Play in one direction has no bearing on another.
@@ -18,14 +19,34 @@ fn free_boards(edit placed: Layout, axis: Axis, shop: Shop) {
   while names.first_where(name => not checked.has(name)) is some(name) {
     checked.add(name)
     bound = movement.bound_along(axis, placed.parts[name], placed, shop) else continue
-    if bound.loosenings.any(step => step.hold.is_tenon) { continue }
-    for step in bound.loosenings {
-      edit fastened = placed.fastenings.first_where(found => found.fastening.line == step.hold.line)
-        else panic("a hold that isn't a tenon is a fastening")
-      fastened.fastening.play.on(axis) = step.play_on_ruler()
+    if not may_loosen(bound, placed, shop) { continue }
+    loosen(bound, edit placed)
 
-      // The other part's fix may have had a tenon among its steps, and now have none.
-      _ = checked.swap_remove(step.hold.other)
-    }
+    // The other part's fix may have had a tenon among its steps, and now have none.
+    for step in bound.loosenings { _ = checked.swap_remove(step.hold.other) }
+  }
+}
+
+fn may_loosen(bound: Bound, placed: Layout, shop: Shop) -> Bool {
+  axis = bound.board.axis
+  if bound.loosenings.any(step => step.hold.is_tenon) { return false }
+  if tightness.between(placed.parts[bound.board.name].body, axis, placed.parts) is not none {
+    return false
+  }
+
+  // A fastening's play also counts for its other part, whose warning has to stay if it's trapped.
+  others = Set.of(bound.loosenings.map(step => step.hold.other)).keys()
+  trapped = others.filter(name => movement.is_trapped(name, axis, placed, shop))
+  if trapped.is_empty() { return true }
+  var trial = copy placed
+  loosen(bound, edit trial)
+  trapped.all(name => movement.is_bound(name, axis, trial, shop))
+}
+
+fn loosen(bound: Bound, edit placed: Layout) {
+  for step in bound.loosenings {
+    edit fastened = placed.fastenings.first_where(found => found.fastening.line == step.hold.line)
+      else panic("a hold that isn't a tenon is a fastening")
+    fastened.fastening.play.on(bound.board.axis) = step.play_on_ruler()
   }
 }

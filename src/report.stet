@@ -119,7 +119,9 @@ fn find_corrections(placed: Layout, shop: Shop) -> List<Section> {
   }
 
   claim every found in stubs.all_stubs(placed.joints, shop) { lists(result, wording.stub(found)) }
-  claim every found in movement.bound_boards(placed, shop) { lists(result, wording.bound(found)) }
+  claim every found in movement.bound_boards(placed, shop) {
+    lists(result, wording.bound(found, placed.parts))
+  }
 
   all_sockets = sockets.cut_all(placed, shop)
   proof sound_tenons_are_apart(placed, all_sockets, shop)
@@ -150,7 +152,10 @@ fn find_corrections(placed: Layout, shop: Shop) -> List<Section> {
       heading: "Tenons too short",
       corrections: stubs.all_stubs(placed.joints, shop).map(wording.stub),
     },
-    Section { heading: "Seasonal movement", corrections: bound.map(wording.bound) },
+    Section {
+      heading: "Seasonal movement",
+      corrections: bound.map(found => wording.bound(found, placed.parts)),
+    },
   ]
 }
 

@@ -118,6 +118,7 @@ fn has_room_for(
 }
 
 // A peg that passes to the longer tenon goes to its middle, in each direction that has no `at`.
+// There it may miss, bind a board that was free, or take a trapped one off the page.
 fn would_pegs_do_harm(longer: Joint, placed: Layout, shop: Shop) -> Bool {
   proved require placed.tenons_enter_hosts()
 
@@ -126,15 +127,15 @@ fn would_pegs_do_harm(longer: Joint, placed: Layout, shop: Shop) -> Bool {
   if not fit.misses(trial).is_empty() { return true }
   for name in [longer.part, longer.tenon.host] {
     for axis in Axis.all {
-      if is_bound(name, axis, trial, shop) and not is_bound(name, axis, placed, shop) {
-        return true
+      does_harm = if movement.is_bound(name, axis, trial, shop) {
+        not movement.is_bound(name, axis, placed, shop)
+      } else {
+        movement.is_trapped(name, axis, placed, shop)
       }
+
+      if does_harm { return true }
     }
   }
 
   false
-}
-
-fn is_bound(name: Str, axis: Axis, placed: Layout, shop: Shop) -> Bool {
-  movement.bound_along(axis, placed.parts[name], placed, shop) is not none
 }

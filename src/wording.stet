@@ -10,6 +10,7 @@ import ./sheet { Fastening, Part, Shop }
 import ./sockets { Shallow, Shortening, Socket, ThinWall }
 import ./space { Axis, Face }
 import ./stubs { Stub }
+import ./tightness
 
 // `line` is where on the sheet to make the change. A fix that changes several lines has a step for
 // each.
@@ -205,7 +206,7 @@ fn no_shared_face(fastening: Fastening, place: Str) -> Correction {
   }
 }
 
-pub fn bound(found: Bound) -> Correction {
+pub fn bound(found: Bound, parts: Parts) -> Correction {
   worst = found.worst
   place = if worst.first.line == worst.second.line {
     "The tenon on line {worst.first.line} spans"
@@ -220,10 +221,16 @@ pub fn bound(found: Bound) -> Correction {
   }
 
   axis = found.board.axis
+  no_room = if tightness.between(parts[found.board.name].body, axis, parts) is some(tight) {
+    " It's also tight between {tight.low} and {tight.high}, with no room to swell."
+  } else {
+    ""
+  }
+
   Correction {
     line: worst.first.line,
     fault: "{found.board.name} is held against its {axis.word} movement. {place} {worst.width} across "
-      + "its grain, which may swell or shrink by {worst.movement()}, and {allowed}.",
+      + "its grain, which may swell or shrink by {worst.movement()}, and {allowed}.{no_room}",
     fix: "Give each of these at least this much {axis.word} play, each way:",
     steps: found.loosenings.map(loosen),
   }
