@@ -881,3 +881,51 @@ test "a tight shelf's movement correction is left on the page, and says that it'
       == CommandResult { exit_code: 1, stdout: expected }
   })
 }
+
+test "half of a double tenon isn't cut short of its pin" with scenarios {
+  input = """
+    table Double tenon
+    shop minimum wood 1/4
+    shop socket clearance 1/16
+    shop fixed width 4
+    shop shortest tenon 3/4
+    wood oak moves 1/8 per 12
+    part leg, oak, 29 x 2-1/2 x 2-1/2, grain up-down, width left-right
+      left at 0, front at 0, bottom at 0
+    part a, oak, 20 x 3 x 1-1/2, grain left-right, width up-down
+      top at 28, front at 1/4
+      tenon left into leg, 1-1/2 x 2 x 1/4, socket 1-9/16, 1/8 from front
+      tenon left into leg, 1-1/2 x 2 x 1/4, socket 1-9/16, 1/8 from back
+    part b, oak, 20 x 3 x 1, grain front-back, width up-down
+      top at 28, left at 1/2
+      tenon front into leg, 1-1/4 x 2 x 1/2, socket 1-5/16
+    fasten a to leg, at leg.right - 1
+
+    """
+  expected = """
+    No changes made.
+
+    Double tenon
+    1 correction. Checked 3 parts, 3 tenons and 1 fastening.
+    All measurements are in inches.
+
+    SOCKETS TOO CLOSE TOGETHER
+
+     1. Line 12: In leg, the socket for a's left tenon and the socket for
+        b's front tenon (line 15) run into each other. The shop's minimum
+        between sockets is 1/4.
+        Fix: Put 2-1/4 more between the tenons up-down, by moving them or
+             making them smaller.
+
+    One change can call for another, so check the corrected sheet again.
+
+    Lengths taken as listed, since the sheet doesn't place both ends: leg,
+    a, b.
+
+    """
+  with_tool(() => {
+    expect run_command("--fix-into new.txt", input: input)
+      == CommandResult { exit_code: 1, stdout: expected }
+    expect read_file("new.txt") == input
+  })
+}
