@@ -42,6 +42,16 @@ spec fn Fastened.is_off_shoulder(self, joint: Joint) -> Bool {
     and not @at.on(end.axis).equals(joint.tongue.face(end.opposite()).exact())
 }
 
+// Whether it's a peg that doesn't miss, and whose `at` clauses put it within this tenon. It may
+// belong to another.
+pub spec fn Fastened.goes_through(self, joint: Joint) -> Bool {
+  opaque
+  own = @seat else return false
+  own.encloses(@at) and has_same_parts(joint, @fastening) and every axis: Axis {
+    @fastening.at.on(axis) is none or joint.tongue.on(axis).has(@at.on(axis).exact())
+  }
+}
+
 spec fn base_in(parts: Parts, position: Position, axis: Axis) -> Span? {
   (try parts.get((try position.base).part)).body.on(axis)
 }

@@ -27,7 +27,7 @@ test "a fastening that misses keeps a wrong cut from being fixed" {
 }
 
 // A slow model of the ticket. It reads the page's words, retypes a correction and checks again.
-// `pins` says how deep each tenon's pin is, by the tenon's line.
+// `pins` says how deep the deepest pin through each tenon is, by the tenon's line.
 data Model { rows: List<Text>, shortest: Fraction, pins: Map<Int, Fraction> }
 
 const minimum_wood = "1/4"
@@ -250,7 +250,7 @@ fn Model.add_rail(edit self, end: Face, joints: Joints, edit dice: Dice) {
   @rows.push(
     "bottom at {dice.roll(4, 5)}, {side} at post.{side} + {dice.roll(1, joints.post_size - 5)}/8{far_end}"
   )
-  var pin_rows = List<Text>()
+  var pin_rows = List<Text>(), lengths = Map<Int, Int>()
   for edge in ["top", "bottom"][..dice.roll(1, 2)] {
     length = dice.roll(joints.shortest, joints.longest)
     depth = if dice.one_in(joints.through_one_in) {
@@ -262,11 +262,23 @@ fn Model.add_rail(edit self, end: Face, joints: Joints, edit dice: Dice) {
     @rows.push(
       "tenon {end.name} into post, {eighths(length)} x 1 x 1/2, socket {depth}, 1/2 from {edge}"
     )
+    lengths[@rows.size] = length
     if dice.one_in(3) {
       pin = eighths(dice.roll(1, length))
       @pins[@rows.size] = pin
       height = if edge == "top" { 3 } else { 1 }
       pin_rows.push("fasten post to {name}, at {mouth} {inward} {pin}, at {name}.bottom + {height}")
+    }
+  }
+
+  // A pin that's given no height goes through each of the rail's tenons that reaches it.
+  if dice.one_in(3) {
+    pin = dice.roll(1, lengths.values().max() else panic("a rail has a tenon"))
+    pin_rows.push("fasten {name} to post, at {mouth} {inward} {eighths(pin)}")
+    for line, length in lengths {
+      if pin <= length {
+        @pins[line] = fraction.larger(eighths(pin), @pins.get(line) else eighths(pin))
+      }
     }
   }
 
@@ -454,9 +466,21 @@ fn expect_no_harm(before: Str, after: Str) {
   expect fix(after) == Fixed { text: after.bytes, made: [] }
 }
 
+fn Model.spares_pin(self, line: Int, length: Fraction) -> Bool {
+  pin = @pins.get(line) else return true
+  @figure(line, 1, 0).at_most(length) or inches(minimum_wood).at_most(length.minus(pin))
+}
+
+fn expect_pins_spared(model: Model, after: Str) {
+  for joint in report.check(after).layout.joints {
+    expect model.spares_pin(joint.tenon.line, joint.tenon.length())
+  }
+}
+
 fn expect_as_modeled(take model: Model) {
   before = model.text()
   after = fixed_text(before)
+  expect_pins_spared(model, after)
   while model.make_first_correction() {}
   expect after == model.text()
   expect_no_harm(before, after)

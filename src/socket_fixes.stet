@@ -72,7 +72,7 @@ fn least_length(joint: Joint, placed: Layout, shop: Shop, shortest: Fraction) ->
   proved require joint.enters_host(placed.parts)
   claim shortest.exact().at_most(result.exact())
   claim every fastened in placed.fastenings {
-    if fastened.relies_on(joint, placed.parts) {
+    if fastened.goes_through(joint) or fastened.relies_on(joint, placed.parts) {
       length_to_hold(fastened, joint, shop).at_most(result.exact())
     }
   }
