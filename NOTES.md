@@ -78,9 +78,9 @@
 - A pin that its `at` clauses put within two tenons belongs to the first, so it can pass to one that's
   lengthened. If it would then miss, or bind a board that was free, the tenon is left short. It's
   tried again once the movement fixes are made.
-- A tenon's pins are those that belong to it, so a screw on its shoulder doesn't limit it. If two
-  parts are tenoned into each other, a tenon also keeps the minimum of wood past the pins in the
-  other's tenons, since shortening it could otherwise make one miss.
+- A screw on a tenon's shoulder doesn't limit its shortening. If two parts are tenoned into each
+  other, a tenon also keeps the minimum of wood past the pins in the other's tenons, since shortening
+  it could otherwise make one miss.
 - A socket that's listed too shallow counts as made less deep if it ends up less deep than it needed.
 - NEW is written before anything is printed, so it stays written if the page then can't be.
 - Parts may be listed in any order, but can't be measured from each other in a circle.

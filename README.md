@@ -48,8 +48,8 @@ made:
 - A wrong cut, or a shallow socket.
 - A fix that makes a socket less deep, and its tenon shorter if the page says so. The part's cut
   changes to keep its faces where they were. A tenon is never shortened to less than the shop's
-  shortest, or so as to leave less than the minimum of wood between its end and one of its pins. Of
-  two choices, it takes the one that takes less off its tenon, and on a tie the first.
+  shortest, or so as to leave less than the minimum of wood between its end and a pin through
+  it. Of two choices, it takes the one that takes less off its tenon, and on a tie the first.
 - A tenon that's too short, with its socket if the page says so. Again the part's cut changes to keep
   its faces where they were. Fixing never makes a new fault, so the tenon stays short, and on the
   page, if a longer one would leave too little wood under its socket, crowd a socket that can't then
@@ -144,6 +144,8 @@ tenons it belongs to the nearest, and in a direction with no `at` it's in that t
 has to lie within the tenon, edges included, and not in any length that stands proud of the far
 face. A pin holds across the tenon's width and thickness with its own `play`, whatever the tenon's,
 so the outer pins of a breadboard end need play too. It doesn't hold along the tenon's length.
+But it limits the shortening of every tenon between its two parts that its `at` clauses put it
+within, such as both halves of a double tenon.
 
 ## What's proved, and what's tested
 

@@ -157,16 +157,16 @@ fn seat_in(joint: Joint, fastening: Fastening, parts: Parts) -> Seat? {
   Seat(joint.tenon.end, joint.tongue, parts[joint.tenon.host].body)
 }
 
-// Whether it's a peg that could miss if this tenon were shorter. That includes one in a tenon that
-// runs the other way between the same parts, since it may be in line with this one's middle.
-pub fn Fastened.relies_on(self, joint: Joint, parts: Parts) -> Bool {
-  proved require joint.enters_host(parts)
+// Whether it's a peg that goes through this tenon, or could miss if that were shorter. One in a
+// tenon that runs the other way between the same parts could, since it may be in line with this
+// one's middle.
+pub fn Fastened.relies_on(self, joint: Joint) -> Bool {
+  claim if @goes_through(joint) { result }
 
-  own = @seat else return false
-  seat_in(joint, @fastening, parts) is some(seat) and (seat == own or seat.end != own.end)
+  @may_belong_to(joint) and @seat is some(own) and own.has(@at)
 }
 
-// Whether it's a peg through this tenon.
+// Whether it's a peg, and this is the one tenon that it belongs to.
 pub fn Fastened.belongs_to(self, joint: Joint, parts: Parts) -> Bool {
   proved require joint.enters_host(parts)
 
@@ -175,12 +175,12 @@ pub fn Fastened.belongs_to(self, joint: Joint, parts: Parts) -> Bool {
 
 // Whether it's a peg that this tenon could be chosen for, supposing that it doesn't miss. That's so
 // if its `at` clauses are all within the tenon, or if its own tenon runs another way.
-pub fn Fastened.may_belong_to(self, joint: Joint, parts: Parts) -> Bool {
-  proved require joint.enters_host(parts)
-
+pub fn Fastened.may_belong_to(self, joint: Joint) -> Bool {
   own = @seat else return false
-  seat = seat_in(joint, @fastening, parts) else return false
-  seat.end != own.end or seat.wood.axes_outside(@at).all(axis => @fastening.at.on(axis) is none)
+  if not joins(joint, @fastening.first, @fastening.second) { return false }
+  joint.tenon.end != own.end or Axis.all.all(axis => {
+    @fastening.at.on(axis) is none or joint.tongue.on(axis).covers(space.point(@at.on(axis)))
+  })
 }
 
 // Puts a fastening that doesn't miss where `place` would, now that one of `joints` is resized.
@@ -191,7 +191,7 @@ pub fn Fastened.follow_resizing(edit self, was: Joint, now: Joint, parts: Parts,
   is_own = @belongs_to(was, parts)
   if is_own and seat_in(now, @fastening, parts) is some(seat) and seat.has(@at) {
     @seat = seat
-  } else if is_own or @may_belong_to(now, parts) {
+  } else if is_own or @may_belong_to(now) {
     self = place(copy @fastening, parts, joints)
   }
 }

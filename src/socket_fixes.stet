@@ -41,17 +41,12 @@ pub fn correct_in(name: Str, edit placed: Layout, shop: Shop) {
 
 // Whether any of the page's choices for this pair is allowed.
 pub fn can_part(pair: Crowded, placed: Layout, shop: Shop) -> Bool {
-  proved require pair.first.joint.enters_host(placed.parts),
-    pair.second.joint.enters_host(placed.parts)
-
   least = least_lengths([pair.first, pair.second], placed, shop)
   pair.shortenings(shop).any(change => is_allowed(change, least))
 }
 
 // How short a fix may leave each of these sockets' tenons, by line.
 fn least_lengths(all: [Socket], placed: Layout, shop: Shop) -> Map<Int, Fraction> {
-  proved require every socket in all { socket.joint.enters_host(placed.parts) }
-
   shortest = shop.shortest_tenon else panic("a sheet that's read for fixing gives it")
   Map.of(all, socket => {
     (socket.joint.tenon.line, least_length(socket.joint, placed, shop, shortest))
@@ -69,24 +64,23 @@ spec fn length_to_hold(peg: Fastened, joint: Joint, shop: Shop) -> Ratio {
 
 // How short a fix may leave this tenon.
 fn least_length(joint: Joint, placed: Layout, shop: Shop, shortest: Fraction) -> Fraction {
-  proved require joint.enters_host(placed.parts)
   claim shortest.exact().at_most(result.exact())
   claim every fastened in placed.fastenings {
-    if fastened.goes_through(joint) or fastened.relies_on(joint, placed.parts) {
+    if fastened.goes_through(joint) or fastened.relies_on(joint) {
       length_to_hold(fastened, joint, shop).at_most(result.exact())
     }
   }
 
   // It's no stricter than those rules call for.
   claim result == shortest or any fastened in placed.fastenings {
-    fastened.relies_on(joint, placed.parts) and result.equals(length_to_hold(fastened, joint, shop))
+    fastened.relies_on(joint) and result.equals(length_to_hold(fastened, joint, shop))
   }
 
   end = joint.tenon.end
   shoulder = joint.tongue.face(end.opposite())
   var least = shortest
   for fastened in placed.fastenings {
-    if not fastened.relies_on(joint, placed.parts) { continue }
+    if not fastened.relies_on(joint) { continue }
     past_peg = end.distance_out(shoulder, fastened.at.on(end.axis)).plus(shop.minimum_wood)
     prove past_peg.equals(length_to_hold(fastened, joint, shop))
     least = fraction.larger(least, past_peg)

@@ -61,7 +61,7 @@ test "a shallow socket is only deepened as far as there's room" {
   ]
 }
 
-test "the cut follows the longest tenon, and a pin limits only its own" {
+test "the cut follows the longest tenon, and a pin limits only one that it goes through" {
   text = """
     wood oak moves 0 per 12
     part end, oak, 12 x 2 x 1, grain front-back, width left-right
@@ -77,6 +77,24 @@ test "the cut follows the longest tenon, and a pin limits only its own" {
     "Line 6, slab's left tenon: length was 2, now 1-11/16.",
     "Line 6, slab's left tenon: socket was 2-1/16, now 1-3/4.",
   ]
+}
+
+test "a pin limits both halves of a double tenon, in either order, if it reaches both" {
+  halves = each(["front", "back"], ["back", "front"])
+  text = """
+    wood oak moves 0 per 12
+    part leg, oak, 29 x 2 x 3, grain up-down, width left-right
+      left at 0, front at 0, bottom at 0
+    part rail, oak, 22 x 3 x 2, grain left-right, width up-down
+      top at 28, front at 1/2
+      tenon left into leg, 2 x 2 x 1/4, socket 2-1/16, 1/4 from {halves[0]}
+      tenon left into leg, 2 x 2 x 1/4, socket 2-1/16, 1/4 from {halves[1]}
+    fasten rail to leg, at leg.right - 1-1/2
+    """
+  expect lines_changed(text) == ""
+  expect lines_changed(changed(text, "- 1-1/2", "- 1-7/16")) == "Line 4, Line 6, Line 7"
+  expect lines_changed("{text}, at rail.front + 3/8")
+    == if halves[0] == "front" { "Line 7" } else { "Line 6" }
 }
 
 test "a pin isn't made to miss by shortening the tenon that it's in line with" {

@@ -48,7 +48,7 @@ fn lengthen(joint: Joint, edit placed: Layout, shop: Shop) -> Outcome {
   }
 
   may_take_peg = placed.fastenings.any(fastened => {
-    fastened.may_belong_to(longer, placed.parts) and not fastened.belongs_to(joint, placed.parts)
+    fastened.may_belong_to(longer) and not fastened.belongs_to(joint, placed.parts)
   })
 
   if may_take_peg and would_pegs_do_harm(longer, placed, shop) { return :left }
@@ -102,10 +102,6 @@ fn has_room_for(
   placed: Layout,
   shop: Shop,
 ) -> Bool {
-  proved require every pair in crowded {
-    pair.first.joint.enters_host(placed.parts) and pair.second.joint.enters_host(placed.parts)
-  }
-
   before = sockets.cut(was, socket.host, shop)
   under = wood_under(socket, shop)
   if under is :cut_through or not under.is_no_worse_than(wood_under(before, shop)) { return false }
