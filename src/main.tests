@@ -929,3 +929,82 @@ test "half of a double tenon isn't cut short of its pin" with scenarios {
     expect read_file("new.txt") == input
   })
 }
+
+test "the page doesn't say to cut a tenon back to its pin" with scenarios {
+  input = """
+    table Pinned rail
+    shop minimum wood 1/4
+    shop socket clearance 1/16
+    shop fixed width 4
+    # no shortest tenon
+    wood oak moves 1/8 per 12
+    part post, oak, 29 x 1-1/2 x 2, grain up-down, width left-right
+      left at 0, front at 0, bottom at 0
+    part rail, oak, 21-7/16 x 3 x 1, grain left-right, width up-down
+      top at 28, centered front-back on post, right at post.right + 20
+      tenon left into post, 1-7/16 x 2 x 1/2, socket 1-1/2
+    fasten rail to post, at post.right - 1-3/16
+
+    """
+  expected = """
+    Pinned rail
+    1 correction. Checked 2 parts, 1 tenon and 1 fastening.
+    All measurements are in inches.
+
+    WOOD AROUND SOCKETS
+
+     1. Line 11: In post, the socket for rail's left tenon breaks out of the
+        left face. The shop's minimum is 1/4.
+        Fix: Make post 1/4 bigger left-right.
+
+    One change can call for another, so check the corrected sheet again.
+
+    Lengths taken as listed, since the sheet doesn't place both ends: post.
+
+    """
+  with_tool(() => {
+    expect run_command("", input: input) == CommandResult { exit_code: 1, stdout: expected }
+  })
+}
+
+test "the page offers a choice that leaves just the minimum past a pin, and none that leaves less"
+    with scenarios {
+  input = """
+    table Two pins
+    shop minimum wood 1/4
+    shop socket clearance 1/16
+    shop fixed width 4
+    shop shortest tenon 3/4
+    wood oak moves 1/8 per 12
+    part leg, oak, 29 x 2-3/4 x 2-3/4, grain up-down, width left-right
+      left at 0, front at 0, bottom at 0, top at 29
+    part a, oak, 21-1/2 x 3 x 1, grain left-right, width up-down
+      top at 28, centered front-back on leg, right at 22-3/4
+      tenon left into leg, 1-1/2 x 2 x 1/2, socket 1-9/16
+    part b, oak, 21-1/2 x 3 x 1, grain front-back, width up-down
+      top at 28, centered left-right on leg, back at 22-3/4
+      tenon front into leg, 1-1/2 x 2 x 1/2, socket 1-9/16
+    fasten a to leg, at leg.right - 5/8
+    fasten b to leg, at leg.back - 9/16
+
+    """
+  expected = """
+    Two pins
+    1 correction. Checked 3 parts, 2 tenons and 2 fastenings.
+    All measurements are in inches.
+
+    SOCKETS TOO CLOSE TOGETHER
+
+     1. Line 11: In leg, the socket for a's left tenon and the socket for
+        b's front tenon (line 14) run into each other. The shop's minimum
+        between sockets is 1/4.
+        Fix: Make the socket for b's front tenon 7/8 deep and that tenon
+             13/16 long.
+
+    One change can call for another, so check the corrected sheet again.
+
+    """
+  with_tool(() => {
+    expect run_command("", input: input) == CommandResult { exit_code: 1, stdout: expected }
+  })
+}
