@@ -107,7 +107,7 @@ fn Model.loosen(edit self, step: Str, direction: Str) {
 
 data Choice { line: Int, depth: Fraction, length: Fraction, taken: Fraction }
 
-fn Model.choice(self, found: Correction, words: Str) -> Choice? {
+fn Model.choice(self, found: Correction, words: Str) -> Choice {
   is_first =
     between(words, "socket for ", " tenon") == between(found.fault, "socket for ", " tenon")
   line = if is_first {
@@ -117,19 +117,26 @@ fn Model.choice(self, found: Correction, words: Str) -> Choice? {
   }
 
   was = @figure(line, 1, 0)
-  depth = amount(words, " tenon ", " deep")
-  if not words.contains(" long") {
-    return Choice { line, depth, length: was, taken: inches("0") }
-  }
+  length = if words.contains(" long") { amount(words, "that tenon ", " long") } else { was }
+  Choice { line, depth: amount(words, " tenon ", " deep"), length, taken: was.minus(length) }
+}
 
-  length = amount(words, "that tenon ", " long")
-  if length.below(@shortest) { return none }
-  if @pins.get(line) is some(pin) and length.minus(pin).below(inches(minimum_wood)) { return none }
-  Choice { line, depth, length, taken: was.minus(length) }
+fn Model.choices(self, found: Correction) -> List<Choice> {
+  if not found.fix.starts_with("Make the socket for") { return [] }
+  found.fix.split_text(", or else ").map(words => @choice(found, words))
+}
+
+fn Model.spares_pin(self, line: Int, length: Fraction) -> Bool {
+  pin = @pins.get(line) else return true
+  @figure(line, 1, 0).at_most(length) or inches(minimum_wood).at_most(length.minus(pin))
 }
 
 fn Model.shorten(edit self, found: Correction) -> Bool {
-  var choices = found.fix.split_text(", or else ").list().filter_map(words => @choice(found, words))
+  var choices = @choices(found).filter(choice => {
+    (choice.taken.is_zero() or @shortest.at_most(choice.length))
+      and @spares_pin(choice.line, choice.length)
+  })
+
   choices.sort_with((a, b) => a.taken.below(b.taken))
   best = choices.first() else return false
   @resize(best.line, best.length, best.depth)
@@ -466,11 +473,6 @@ fn expect_no_harm(before: Str, after: Str) {
   expect fix(after) == Fixed { text: after.bytes, made: [] }
 }
 
-fn Model.spares_pin(self, line: Int, length: Fraction) -> Bool {
-  pin = @pins.get(line) else return true
-  @figure(line, 1, 0).at_most(length) or inches(minimum_wood).at_most(length.minus(pin))
-}
-
 fn expect_pins_spared(model: Model, after: Str) {
   for joint in report.check(after).layout.joints {
     expect model.spares_pin(joint.tenon.line, joint.tenon.length())
@@ -489,6 +491,31 @@ fn expect_as_modeled(take model: Model) {
 test "fixing a post's joints is retyping the page, and does no harm" (seed: u64) {
   var dice = Dice { rng: random.new(seed) }
   expect_as_modeled(drawn_post(edit dice))
+}
+
+fn Model.choices_on_page(self) -> List<Choice> {
+  report.check(@text()).sections
+    .flat_map(section => section.corrections)
+    .flat_map(found => @choices(found))
+}
+
+fn Model.blank_out(edit self, start: Str) {
+  for edit row in @rows {
+    if row.starts_with(start) { row.clear() }
+  }
+}
+
+test "pins keep off the page just the choices that would leave too little past them" (seed: u64) {
+  var dice = Dice { rng: random.new(seed) }
+  var model = drawn_post(edit dice)
+  if each(false, true) { model.blank_out("shop shortest") }
+
+  // A pin that's past the far face misses, and holds nothing.
+  if not fit.misses(report.check(model.text()).layout).is_empty() { return }
+  offered = model.choices_on_page()
+  model.blank_out("fasten")
+  expect offered
+    == model.choices_on_page().filter(choice => model.spares_pin(choice.line, choice.length))
 }
 
 test "lengthening a post's tenons is retyping the page, and does no harm" (seed: u64) {
