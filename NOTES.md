@@ -4,6 +4,8 @@
 - A tight board's warning can also be lost through another fix: play that a neighboring board needs
   on a fastening that they share, or a pin that passes to a lengthened tenon. Should that fix be made?
   For now it's left on the page too, but only if it would take the tight board's entry off.
+- Should a pin that misses keep a choice off the page? For now it doesn't, since it's in no tenon. So
+  move such a pin, and check again, before shortening its tenon.
 
 ## Rules that must always hold
 1. No check ever rounds a measurement: every dimension is an exact fraction of an inch.
@@ -33,6 +35,8 @@
 19. Fixing never makes a tenon stand proud, or prouder, or leaves it driven further into another
     tenon.
 20. Fixing makes no movement correction for a board that's tight in that direction.
+21. Neither the page nor fixing shortens a tenon so as to leave less than the shop's minimum of wood
+    past a pin through it.
 
 ## Other rules
 - Exactly the minimum of wood, or exactly enough depth or play, passes.

@@ -115,8 +115,10 @@ under TENONS TOO SHORT, whether its socket is blind or through. Exactly the shor
         3/4.
         Fix: Make that tenon 3/4 long and its socket 13/16 deep.
 
-The page then also offers no choice that shortens a tenon to less than that. If that leaves none, it
-says to put more between the tenons, or to make the part that has the socket bigger.
+The page then also offers no choice that shortens a tenon to less than that. With or without that
+line, it offers none that shortens a tenon so as to leave less than the minimum of wood past a pin.
+If no choice is left, it says to put more between the tenons, or to make the part that has the socket
+bigger.
 
 **Parts.** Sizes are the finished length, width and thickness, and the length runs with the grain
 and includes the tenons. List a glued-up top as one part.

@@ -107,7 +107,7 @@ fn find_corrections(placed: Layout, shop: Shop) -> List<Section> {
   claim every found in fit.misses(placed) { lists(result, wording.miss(found)) }
   claim every found in cuts.wrong_cuts(placed) { lists(result, wording.wrong_cut(found)) }
   claim every pair in crowding.crowded_pairs(cut, shop) {
-    lists(result, wording.crowded(pair, shop))
+    lists(result, wording.crowded(pair, placed, shop))
   }
 
   claim every found in sockets.all_shallow(cut, shop) {
@@ -115,7 +115,7 @@ fn find_corrections(placed: Layout, shop: Shop) -> List<Section> {
   }
 
   claim every wall in sockets.all_thin_walls(cut, shop) {
-    lists(result, wording.thin_wall(wall, placed.parts, shop))
+    lists(result, wording.thin_wall(wall, placed, shop))
   }
 
   claim every found in stubs.all_stubs(placed.joints, shop) { lists(result, wording.stub(found)) }
@@ -138,7 +138,7 @@ fn find_corrections(placed: Layout, shop: Shop) -> List<Section> {
     Section { heading: "Cut list", corrections: cuts.wrong_cuts(placed).map(wording.wrong_cut) },
     Section {
       heading: "Sockets too close together",
-      corrections: crowded.map(pair => wording.crowded(pair, shop)),
+      corrections: crowded.map(pair => wording.crowded(pair, placed, shop)),
     },
     Section {
       heading: "Socket depths",
@@ -146,7 +146,7 @@ fn find_corrections(placed: Layout, shop: Shop) -> List<Section> {
     },
     Section {
       heading: "Wood around sockets",
-      corrections: thin_walls.map(wall => wording.thin_wall(wall, placed.parts, shop)),
+      corrections: thin_walls.map(wall => wording.thin_wall(wall, placed, shop)),
     },
     Section {
       heading: "Tenons too short",

@@ -4,9 +4,9 @@
 // But far less needs checking. Sockets only crowd those in their own host, and since these fixes
 // only shrink a hollow, two that are apart stay apart.
 import ./crowding { Crowded }
-import ./fastenings { Fastened }
 import ./fraction { Fraction }
-import ./layout { Joint, Layout }
+import ./layout { Layout }
+import ./limits
 import ./ratio { Ratio }
 import ./sheet { Shop, Tenon }
 import ./sockets { Shortening, Socket }
@@ -26,7 +26,12 @@ pub fn correct_in(name: Str, edit placed: Layout, shop: Shop) {
   claim placed.tenons_enter_hosts()
 
   in_host = sockets.cut_in(name, placed, shop)
-  least = least_lengths(in_host, placed, shop)
+
+  // The limits are worked out just once, by line, since these fixes don't change them.
+  least = Map.of(in_host, socket => {
+    (socket.joint.tenon.line, limits.least_length(socket.joint, placed, shop))
+  })
+
   var host = Host(in_host, shop)
   while host.first_shortening(least, shop) is some(change) {
     host.sockets[change.joint.tenon.line].shorten(change, shop)
@@ -37,56 +42,6 @@ pub fn correct_in(name: Str, edit placed: Layout, shop: Shop) {
     tenon = deepened(host.sockets[socket.joint.tenon.line], shop)
     if tenon != socket.joint.tenon { placed.resize_tenon(tenon) }
   }
-}
-
-// Whether any of the page's choices for this pair is allowed.
-pub fn can_part(pair: Crowded, placed: Layout, shop: Shop) -> Bool {
-  least = least_lengths([pair.first, pair.second], placed, shop)
-  pair.shortenings(shop).any(change => is_allowed(change, least))
-}
-
-// How short a fix may leave each of these sockets' tenons, by line.
-fn least_lengths(all: [Socket], placed: Layout, shop: Shop) -> Map<Int, Fraction> {
-  shortest = shop.shortest_tenon else panic("a sheet that's read for fixing gives it")
-  Map.of(all, socket => {
-    (socket.joint.tenon.line, least_length(socket.joint, placed, shop, shortest))
-  })
-}
-
-// From the tenon's shoulder to the peg, and then the shop's minimum of wood.
-spec fn length_to_hold(peg: Fastened, joint: Joint, shop: Shop) -> Ratio {
-  end = joint.tenon.end
-  at = peg.at.on(end.axis).exact()
-  tongue = joint.tongue.on(end.axis)
-  depth = if end.is_high { at.minus(tongue.low.exact()) } else { tongue.high.exact().minus(at) }
-  depth.plus(shop.minimum_wood.exact())
-}
-
-// How short a fix may leave this tenon.
-fn least_length(joint: Joint, placed: Layout, shop: Shop, shortest: Fraction) -> Fraction {
-  claim shortest.exact().at_most(result.exact())
-  claim every fastened in placed.fastenings {
-    if fastened.goes_through(joint) or fastened.relies_on(joint) {
-      length_to_hold(fastened, joint, shop).at_most(result.exact())
-    }
-  }
-
-  // It's no stricter than those rules call for.
-  claim result == shortest or any fastened in placed.fastenings {
-    fastened.relies_on(joint) and result.equals(length_to_hold(fastened, joint, shop))
-  }
-
-  end = joint.tenon.end
-  shoulder = joint.tongue.face(end.opposite())
-  var least = shortest
-  for fastened in placed.fastenings {
-    if not fastened.relies_on(joint) { continue }
-    past_peg = end.distance_out(shoulder, fastened.at.on(end.axis)).plus(shop.minimum_wood)
-    prove past_peg.equals(length_to_hold(fastened, joint, shop))
-    least = fraction.larger(least, past_peg)
-  }
-
-  least
 }
 
 // The sockets in one part, and the pairs of them that were too close at first. Both go by their
@@ -139,8 +94,7 @@ spec fn is_within_limit(change: Shortening, least: Map<Int, Fraction>) -> Bool {
 fn is_allowed(change: Shortening, least: Map<Int, Fraction>) -> Bool {
   claim result == is_within_limit(change, least)
 
-  change.tenon_length.same_as(change.joint.tenon.length())
-    or least[change.joint.tenon.line].at_most(change.tenon_length)
+  limits.keeps_to(change, least[change.joint.tenon.line])
 }
 
 spec fn takes_least(best: Shortening, choices: [Shortening], least: Map<Int, Fraction>) -> Bool {

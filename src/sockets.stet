@@ -50,8 +50,6 @@ pub fn cut_all(table_layout: Layout, shop: Shop) -> List<Socket> {
 
 // The sockets in the part with this name.
 pub fn cut_in(name: Str, table_layout: Layout, shop: Shop) -> List<Socket> {
-  claim every socket in result { table_layout.joints.has(socket.joint) }
-
   host = table_layout.parts[name].body
   table_layout.joints.filter(joint => joint.tenon.host == name).map(joint => cut(joint, host, shop))
 }

@@ -6,6 +6,7 @@ import ./crowding { Crowded }
 import ./fit
 import ./fraction
 import ./layout { Joint, Layout }
+import ./limits
 import ./movement
 import ./sheet { Shop }
 import ./socket_fixes
@@ -66,10 +67,6 @@ fn stands_proud(socket: Socket) -> Bool {
 
 // Tenons can also collide outside their host, where their sockets don't.
 fn crowded_by(socket: Socket, placed: Layout, shop: Shop) -> List<Crowded> {
-  claim every pair in result {
-    pair.first == socket and placed.joints.has(pair.second.joint)
-  }
-
   tenon = socket.joint.tenon
   sockets.cut_in(tenon.host, placed, shop)
     .filter(other => other.joint.tenon.line != tenon.line)
@@ -109,7 +106,7 @@ fn has_room_for(
     had = wood_between(before, pair.second, shop)
     is_no_worse = wood_between(socket, pair.second, shop).is_no_worse_than(had)
     (is_no_worse and not tenons_collide(socket, pair.second))
-      or socket_fixes.can_part(pair, placed, shop)
+      or not limits.choices_for_pair(pair, placed, shop).is_empty()
   })
 }
 

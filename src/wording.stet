@@ -4,7 +4,8 @@ import ./crowding { Crowded }
 import ./cuts { WrongCut }
 import ./fit { Miss, Overlap }
 import ./fraction { Fraction }
-import ./layout { Joint, Parts }
+import ./layout { Joint, Layout, Parts }
+import ./limits
 import ./movement { Bound, Loosening }
 import ./sheet { Fastening, Part, Shop }
 import ./sockets { Shallow, Shortening, Socket, ThinWall }
@@ -83,7 +84,7 @@ pub fn shallow(found: Shallow, shop: Shop) -> Correction {
   }
 }
 
-pub fn thin_wall(wall: ThinWall, parts: Parts, shop: Shop) -> Correction {
+pub fn thin_wall(wall: ThinWall, placed: Layout, shop: Shop) -> Correction {
   socket = wall.socket
   tenon = socket.joint.tenon
   harm = if wall.wood.at_most(fraction.zero()) {
@@ -95,10 +96,10 @@ pub fn thin_wall(wall: ThinWall, parts: Parts, shop: Shop) -> Correction {
   missing = shop.minimum_wood.minus(wall.wood)
   fix = if wall.face != tenon.end {
     "Keep the tenon {missing} farther from that face, by moving it or making it smaller."
-  } else if wall.shortening(shop) is some(change) {
+  } else if limits.choice_for_wall(wall, placed, shop) is some(change) {
     "Make {shorten(change)}."
   } else {
-    "Make {enlarge(parts[tenon.host].part, wall.face, missing)}."
+    "Make {enlarge(placed.parts[tenon.host].part, wall.face, missing)}."
   }
 
   Correction {
@@ -108,10 +109,10 @@ pub fn thin_wall(wall: ThinWall, parts: Parts, shop: Shop) -> Correction {
   }
 }
 
-pub fn crowded(pair: Crowded, shop: Shop) -> Correction {
+pub fn crowded(pair: Crowded, placed: Layout, shop: Shop) -> Correction {
   tenon = pair.first.joint.tenon
   other = "{socket_name(pair.second, shop)} (line {pair.second.joint.tenon.line})"
-  shortenings = pair.shortenings(shop)
+  shortenings = limits.choices_for_pair(pair, placed, shop)
   fix = if shortenings.is_empty() {
     spreading = pair.spreading(shop)
     "Put {spreading.distance} more between the tenons {spreading.axis.word}, by moving them or making them smaller."
