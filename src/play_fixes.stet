@@ -2,8 +2,8 @@
 //
 // The result is that of making the page's first such correction and checking again, over and over.
 // But a board is only checked again when one of its own fastenings has changed.
-import ./layout { Layout }
-import ./movement { Bound }
+import ./layout { Layout, Parts }
+import ./movement { Board, Bound }
 import ./sheet { Shop }
 import ./space { Axis }
 import ./tightness
@@ -27,7 +27,13 @@ fn free_boards(edit placed: Layout, axis: Axis, shop: Shop) {
   }
 }
 
+spec fn has_room_to_swell(board: Board, parts: Parts) -> Bool {
+  parts.get(board.name) is some(placed) and not tightness.is_tight(placed.body, board.axis, parts)
+}
+
 fn may_loosen(bound: Bound, placed: Layout, shop: Shop) -> Bool {
+  claim if result { has_room_to_swell(bound.board, placed.parts) }
+
   axis = bound.board.axis
   if bound.loosenings.any(step => step.hold.is_tenon) { return false }
   if tightness.between(placed.parts[bound.board.name].body, axis, placed.parts) is not none {
@@ -44,6 +50,8 @@ fn may_loosen(bound: Bound, placed: Layout, shop: Shop) -> Bool {
 }
 
 fn loosen(bound: Bound, edit placed: Layout) {
+  proved require has_room_to_swell(bound.board, placed.parts)
+
   for step in bound.loosenings {
     edit fastened = placed.fastenings.first_where(found => found.fastening.line == step.hold.line)
       else panic("a hold that isn't a tenon is a fastening")

@@ -34,9 +34,19 @@ pub fn correct_all(edit placed: Layout, shop: Shop) -> Bool {
 // The others are sockets that were made less deep, or pegs that may have passed to this tenon.
 type Outcome = left | lengthened_alone | lengthened_with_others
 
+spec fn has_depth_for_shortest(joint: Joint, placed: Layout, shop: Shop) -> Bool {
+  host = placed.parts.get(joint.tenon.host) else return false
+  shortest = shop.shortest_tenon else return false
+  depth = host.body.on(joint.tenon.end.axis)
+  shortest.exact().at_most(depth.high.exact().minus(depth.low.exact()))
+}
+
 fn lengthen(joint: Joint, edit placed: Layout, shop: Shop) -> Outcome {
   proved require placed.tenons_enter_hosts(), joint.enters_host(placed.parts)
   claim placed.tenons_enter_hosts()
+
+  // Nothing changes unless the host is at least as thick as the tenon will be long.
+  claim identical(placed, old placed) or has_depth_for_shortest(joint, old placed, shop)
 
   stub = stubs.stub(joint, shop) else return :left
   host = joint.tenon.host
