@@ -179,7 +179,8 @@ shortest tenon.
 - The sizes that are worked out for a short tenon make it long enough, and its socket deep enough.
   There may not be room for them.
 - No choice that's worked out for crowded sockets or a thin wall shortens a tenon to less than the
-  shop's shortest.
+  shop's shortest, or so as to leave less than the minimum of wood past a pin through it. That counts
+  every pin that doesn't miss, and whose `at` clauses put it within the tenon.
 - A fastening is a pin if, and only if, an `at` puts it off the shoulder of a tenon that joins its
   two parts. A pin misses if, and only if, it's outside every such tenon, leaving out proud ends.
   Any other fastening misses if, and only if, it's outside either of its parts, or they neither
@@ -195,6 +196,7 @@ shortest tenon.
   enough play between them for the wood's movement, and so do the two edges of each tenon. That
   counts all of its tenons, and all of its fastenings that don't miss, except along a tenon's
   length. A pin counts with its own play.
+- A board is found to be tight if, and only if, each of its two faces that way lies against a part.
 
 **Reporting**
 
@@ -212,10 +214,13 @@ shortest tenon.
 - If parts run into each other or a fastening misses, the sheet is written as it was, and no changes
   are found.
 - The limit on shortening a tenon is the shop's shortest, or just enough to leave the minimum of wood
-  past each pin that was found for it, whichever is more.
+  past each pin that was found for it, whichever is more. Every pin through it is found.
 - Given those limits, the choice that's picked for two crowded sockets keeps to them, and takes the
   least off its tenon of those that do. No fix that's picked for a thin wall breaks them either. That
   each tenon gets its own limit, and that the fix is then made, is only tested.
+- The step that lengthens a tenon changes nothing unless its host is thick enough to hold the shop's
+  shortest tenon without its standing proud.
+- The step that makes a movement correction is never taken for a board that's tight in that direction.
 
 Checked on every call: that reducing a fraction divides evenly, that no part, tenon or socket has a
 negative size, that no play or clearance is negative, and that the shop's minimum of wood is more
@@ -231,16 +236,18 @@ Only tested:
 - choosing a pin's nearest tenon, and where a fastening goes in a direction with no `at`
 - that a part placed by one face or by its middle gets its listed size
 - the words and figures in each entry, wrapping them to the page, and the rest of the page
-- that a choice is still offered if it leaves its tenon long enough, or the sheet has no shortest
+- that the page gives just the choices that were worked out, and that one is still offered if it
+  keeps to the shop's shortest and spares the pins
+- which two parts a tight board is said to be between
 - that a fix cures its fault. For each kind, the tests draw sheets, make the fix as it's worded and
   check again. That includes that, where no socket breaks out, one move cures a fastening that's out
   of place, though its tenon is chosen anew and it may no longer be a pin.
 - that fixing gives the same sheet as retyping the page's corrections one at a time. That includes
-  finding a tenon's pins, making the fix that was chosen, deciding which tenons can be lengthened,
-  and giving fastenings their play.
+  making the fix that was chosen, deciding which tenons can be lengthened, and giving fastenings
+  their play.
 - that fixing puts no new fault on the page, though it can make thin wood thinner
-- that fixing makes no tenon stand proud, or prouder, drives none further into another, and
-  lengthens none whose blind socket reaches the far face
+- that in NEW, no tenon has come to stand proud, or prouder, none is driven further into another, and
+  none is longer if its blind socket reaches the far face
 - that fixing leaves a tight board's movement correction on the page
 - that fixing NEW again changes nothing
 - the list of changes, that the file that's written is the one you named, that it keeps every other

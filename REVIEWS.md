@@ -1,5 +1,8 @@
 # Reviews
 
+Each review is as it was written. Since then, bug 1 has been fixed, and the owner has decided
+questions 1, 3, 5 and 6, and the trapped shelf in question 8. README.md has the rules as they are now.
+
 ## 2027-01-08, at e4adc56
 
 One bug was found, in `--fix-into`. None was found in checking a sheet.
