@@ -1,6 +1,6 @@
-import ./helpers { changed, in_shop }
 import ./page
 import ./reader
+import ./testing/helpers { changed, in_shop }
 
 const corner = """
   wood oak moves 1/8 per 12

@@ -1,6 +1,6 @@
-import ./helpers { corrections, in_shop, miller_with }
 import ./layout
 import ./reader
+import ./testing/helpers { corrections, in_shop, miller_with }
 
 // A leg 2 square, with a rail into its right face and another into its back. With tenons 1/2 thick,
 // each socket is 1/4 from the leg's outside, so the other reaches it at a depth of 1-1/4.

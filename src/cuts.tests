@@ -1,4 +1,4 @@
-import ./helpers { changed, corrections, in_shop, miller, miller_with }
+import ./testing/helpers { changed, corrections, in_shop, miller, miller_with }
 
 test "a table that's cut right needs no corrections" { expect corrections(miller()).is_empty() }
 

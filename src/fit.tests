@@ -1,7 +1,7 @@
-import ./helpers { breadboard_top, changed, corrections, in_shop, miller, miller_with }
 import ./report
 import ./sheet { Mistake }
 import ./space { Face, PerAxis }
+import ./testing/helpers { breadboard_top, changed, corrections, in_shop, miller, miller_with }
 
 test "parts that take up the same room are flagged" {
   batten = """

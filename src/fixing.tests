@@ -2,7 +2,6 @@ import random
 import ./crowding
 import ./fastenings
 import ./fraction { Fraction }
-import ./helpers { amount, axis_in, between, changed, inches, miller, shortest }
 import ./layout { Joint }
 import ./movement
 import ./page
@@ -11,6 +10,7 @@ import ./sockets
 import ./space { Axis, Face }
 import ./stubs
 import ./wording { Correction }
+import ./testing/helpers { amount, axis_in, between, changed, inches, miller, shortest }
 
 fn fixed_text(text: Str) -> Text { fix(text).text.utf8_lossy() }
 

@@ -1,5 +1,5 @@
-import ./helpers { in_shop }
 import ./reader
+import ./testing/helpers { in_shop }
 
 const slab = """
   wood oak moves 1/4 per 12

@@ -1,4 +1,4 @@
-import ./helpers { corrections, in_shop }
+import ./testing/helpers { corrections, in_shop }
 
 // The tenon would have to be cut to 1-11/16, to leave enough wood under its socket.
 fn wall_fix(pin: Str, length: Str = "2") -> Text {

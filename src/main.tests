@@ -1,6 +1,6 @@
 // These tests run the real main on a simulated machine.
 import server/scenarios { CommandResult, read_file, run_command, write_file }
-import ./helpers { changed, in_shop, miller, miller_with, shortest }
+import ./testing/helpers { changed, in_shop, miller, miller_with, shortest }
 
 const slab = """
   wood oak moves 1/4 per 12

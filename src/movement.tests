@@ -1,4 +1,4 @@
-import ./helpers { breadboard_top, changed, corrections, in_shop, miller_with }
+import ./testing/helpers { breadboard_top, changed, corrections, in_shop, miller_with }
 
 // A top 24 wide that moves 1/64 for each inch, on a cleat that runs across its grain.
 const top_on_cleat = """

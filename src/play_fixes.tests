@@ -1,4 +1,4 @@
-import ./helpers { breadboard_top, changed, changes_to, corrections, in_shop, shortest }
+import ./testing/helpers { breadboard_top, changed, changes_to, corrections, in_shop, shortest }
 
 const outer_pins = """
   fasten slab to end, at end.right - 1/2, at slab.front + 2

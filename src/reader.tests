@@ -1,4 +1,4 @@
-import ./helpers { in_shop, inches, miller, miller_with, shortest }
+import ./testing/helpers { in_shop, inches, miller, miller_with, shortest }
 
 const oak = "wood oak moves 1/4 per 12\n"
 const leg = "part leg, oak, 29 x 3 x 2 3/4, grain up-down, width front-back\n"

@@ -1,5 +1,5 @@
-import ./helpers { miller }
 import ./page
+import ./testing/helpers { miller }
 
 // Whatever the input, there's a page that fits the paper, or else a Mistake on a line that exists.
 fn expect_page_or_mistake(input: [u8]) {

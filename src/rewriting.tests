@@ -1,4 +1,4 @@
-import ./helpers { inches, miller }
+import ./testing/helpers { inches, miller }
 
 fn to(line: Int, figure: Figure, now: Str) -> Change {
   Change { line, subject: "", figure, was: inches("0"), now: inches(now) }

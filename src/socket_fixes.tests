@@ -1,4 +1,4 @@
-import ./helpers { changed, changes_to, corrections, in_shop, shortest }
+import ./testing/helpers { changed, changes_to, corrections, in_shop, shortest }
 
 // Either tenon clears the other at 1-9/16.
 const corner = """

@@ -1,6 +1,6 @@
-import ./helpers { changed, corrections, in_shop }
 import ./sheet { Mistake }
 import ./space { Axis }
+import ./testing/helpers { changed, corrections, in_shop }
 
 // A leg 2 square, with a rail whose tenon goes into its right face.
 fn one_rail(tenon: Str) -> Text {

@@ -1,4 +1,4 @@
-import ./helpers { inches }
+import ./testing/helpers { inches }
 
 fn cube(x: Int, y: Int, z: Int) -> Block {
   side = fraction.whole(1)

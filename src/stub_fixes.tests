@@ -1,5 +1,5 @@
 import ./fixing
-import ./helpers { breadboard_top, changed, changes_to, corrections, in_shop }
+import ./testing/helpers { breadboard_top, changed, changes_to, corrections, in_shop }
 
 // A post that's this wide, with a rail whose tenon is 1/2 too short.
 fn stub_in(width: Str, socket: Str, more: Str = "") -> Text {

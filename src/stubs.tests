@@ -1,4 +1,4 @@
-import ./helpers { changed, corrections, miller, miller_with, shortest }
+import ./testing/helpers { changed, corrections, miller, miller_with, shortest }
 
 test "stub tenons on the sample's front apron are flagged, if the shop has a shortest" {
   var text = miller_with("front-apron, cherry, 57", "front-apron, cherry, 55")

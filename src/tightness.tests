@@ -1,4 +1,4 @@
-import ./helpers { changed, changes_to, corrections, in_shop, shortest }
+import ./testing/helpers { changed, changes_to, corrections, in_shop, shortest }
 
 // A shelf that's screwed to two legs, and fills the room between them.
 const shelf = """

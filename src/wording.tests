@@ -1,8 +1,8 @@
 // Each test draws a sheet, reads a fix from the words of a correction, makes it, and checks again.
 import ./fraction { Fraction }
-import ./helpers { amount, axis_in, between, inches }
 import ./report
 import ./space { Face, PerAxis }
+import ./testing/helpers { amount, axis_in, between, inches }
 
 fn corrections_under(heading: Str, text: Str) -> List<Correction> {
   sections = report.check(text).sections

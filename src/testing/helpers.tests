@@ -1,11 +1,11 @@
 // Helpers that the tests of several modules share.
-import ./fixing
-import ./fraction { Fraction }
-import ./report
-import ./space { Axis, Span }
-import ./wording
+import ../fixing
+import ../fraction { Fraction }
+import ../report
+import ../space { Axis, Span }
+import ../wording
 
-const miller_bytes: [u8] = embed "../samples/miller.txt"
+const miller_bytes: [u8] = embed "../../samples/miller.txt"
 
 pub fn inches(text: Str) -> Fraction { fraction.parse(text) else panic("a test's measurement") }
 
