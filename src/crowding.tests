@@ -1,6 +1,8 @@
+import server/scenarios
 import ./layout
 import ./reader
-import ./testing/helpers { corrections, in_shop, miller_with }
+import ./testing/command { expect_page }
+import ./testing/helpers { corrections, in_shop, miller_with, oak_table }
 
 // A leg 2 square, with a rail into its right face and another into its back. With tenons 1/2 thick,
 // each socket is 1/4 from the leg's outside, so the other reaches it at a depth of 1-1/4.
@@ -48,6 +50,44 @@ test "wood between two corners is measured on the diagonal" {
 test "a shallow socket is flagged if deepening it would crowd another" {
   found = corrections(corner("1-1/2 x 3 x 1/2, socket 3/4", "1 x 3 x 1/2, socket 1-1/2"))
   expect found.size == 2 and found[0].contains("(once it's 1-9/16 deep)")
+}
+
+test "an untitled page gives a gap from corner to corner, at the depth that a socket needs"
+    with scenarios {
+  // b's socket is listed 1 deep, and is checked at 1-1/16.
+  input = oak_table(none, shortest_tenon: none, parts: """
+    part leg, oak, 29 x 2 x 2, grain up-down, width left-right
+      left at 0, front at 0, bottom at 0, top at 29
+    part a, oak, 20-7/8 x 4 x 1, grain left-right, width up-down
+      top at 29, front at 0, right at 22
+      tenon left into leg, 7/8 x 3 x 1/2, socket 1-1/8
+    part b, oak, 21 x 4 x 1, grain front-back, width up-down
+      top at 29, left at 0, back at 22
+      tenon front into leg, 1 x 3 x 1/2, socket 1
+    """)
+  expect_page(input, exit_code: 1, page: """
+    Untitled table
+    2 corrections. Checked 3 parts, 2 tenons and 0 fastenings.
+    All measurements are in inches.
+
+    SOCKETS TOO CLOSE TOGETHER
+
+     1. Line 11: In leg, the socket for a's left tenon and the socket for
+        b's front tenon (once it's 1-1/16 deep) (line 14) are apart by only
+        1/8 left-right and 3/16 front-back, corner to corner. The shop's
+        minimum between sockets is 1/4.
+        Fix: Make the socket for a's left tenon 1 deep, or else make the
+             socket for b's front tenon 1 deep and that tenon 15/16 long.
+
+    SOCKET DEPTHS
+
+     2. Line 14: In leg, the socket for b's front tenon is only 1 deep. The
+        tenon is 1 long, and the shop leaves 1/16 under it.
+        Fix: Make the socket 1-1/16 deep.
+
+    One change can call for another, so check the corrected sheet again.
+
+    """)
 }
 
 test "through sockets can only be moved apart" {

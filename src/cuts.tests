@@ -1,4 +1,6 @@
-import ./testing/helpers { changed, corrections, in_shop, miller, miller_with }
+import server/scenarios
+import ./testing/command { expect_page }
+import ./testing/helpers { changed, corrections, in_shop, miller, miller_with, oak_table }
 
 test "a table that's cut right needs no corrections" { expect corrections(miller()).is_empty() }
 
@@ -29,6 +31,32 @@ test "a width or a thickness is checked if both of its faces are placed" {
       "tabletop, at 37, is 1 too narrow. It has to fill 38. Cut it 38 wide.",
       "tabletop, at 1-1/8, is 1/8 too thick. It has to fill 1. Cut it 1 thick.",
     ]
+}
+
+test "a part that's cut wrong three ways gets an entry for each" with scenarios {
+  input = oak_table("Wrong three ways", shortest_tenon: none, parts: """
+    part slab, oak, 60.25 x 29 1/2 x 1-1/8, grain left-right, width front-back
+      left at 0, right at 60, front at 0, back at 30, bottom at 29, top at 30
+    """)
+  expect_page(input, exit_code: 1, page: """
+    Wrong three ways
+    3 corrections. Checked 1 part, 0 tenons and 0 fastenings.
+    All measurements are in inches.
+
+    CUT LIST
+
+     1. Line 7: slab, at 60-1/4, is 1/4 too long. It has to fill 60.
+        Fix: Cut it 60 long.
+
+     2. Line 7: slab, at 29-1/2, is 1/2 too narrow. It has to fill 30.
+        Fix: Cut it 30 wide.
+
+     3. Line 7: slab, at 1-1/8, is 1/8 too thick. It has to fill 1.
+        Fix: Cut it 1 thick.
+
+    One change can call for another, so check the corrected sheet again.
+
+    """)
 }
 
 type Sixteenths = Int where 1 <= it <= 4

@@ -1,7 +1,11 @@
+import server/scenarios
 import ./report
 import ./sheet { Mistake }
 import ./space { Face, PerAxis }
-import ./testing/helpers { breadboard_top, changed, corrections, in_shop, miller, miller_with }
+import ./testing/command { expect_page }
+import ./testing/helpers {
+  breadboard_top, changed, corrections, in_shop, miller, miller_with, oak_table,
+}
 
 test "parts that take up the same room are flagged" {
   batten = """
@@ -48,6 +52,36 @@ test "tenons that stand proud of two parts can hit each other" {
     "The tenon of east runs into the tenon of west (line 8), by 1 left-right, 1/2 front-back and 3 up-down. Move one of them, or make it smaller, until they only touch.",
   ]
   expect facing_tenons("2-1/2") == []
+}
+
+test "the page says by how much two proud tenons overlap" with scenarios {
+  // The posts are 2 apart, and the tenons stand 1-1/2 and 1 proud of them.
+  input = oak_table("Proud tenons", shortest_tenon: none, parts: """
+    part west-post, oak, 29 x 2 x 2, grain up-down, width left-right
+      left at 20, front at 0, bottom at 0, top at 29
+    part east-post, oak, 29 x 2 x 2, grain up-down, width left-right
+      left at 24, front at 0, bottom at 0, top at 29
+    part west, oak, 23-1/2 x 4 x 1, grain left-right, width up-down
+      left at 0, top at 20, centered front-back on west-post
+      tenon right into west-post, 3-1/2 x 3 x 1/2, socket through
+    part east, oak, 23 x 4 x 1, grain left-right, width up-down
+      right at 46, top at 20, centered front-back on east-post
+      tenon left into east-post, 3 x 3 x 1/2, socket through
+    """)
+  expect_page(input, exit_code: 1, page: """
+    Proud tenons
+    1 correction. Checked 4 parts, 2 tenons and 0 fastenings.
+    All measurements are in inches.
+
+    PARTS THAT DON'T FIT TOGETHER
+
+     1. Line 16: The tenon of east runs into the tenon of west (line 13), by
+        1/2 left-right, 1/2 front-back and 3 up-down.
+        Fix: Move one of them, or make it smaller, until they only touch.
+
+    One change can call for another, so check the corrected sheet again.
+
+    """)
 }
 
 test "a fastening has to be where its parts meet" {

@@ -1,6 +1,6 @@
 // These tests run the real main on a simulated machine.
 import server/scenarios { CommandResult, read_file, run_command, write_file }
-import ./testing/helpers { changed, in_shop, miller, miller_with, shortest }
+import ./testing/helpers { changed, in_shop, miller, miller_with, oak_table, shortest }
 
 const slab = """
   wood oak moves 1/4 per 12
@@ -55,6 +55,21 @@ test "a sheet that can't be read or understood exits with 2 and prints no page" 
       == CommandResult { exit_code: 2, stderr: "joinery: the sheet lists no parts\n" }
     expect run_command("", input: in_shop("{slab}\nleft at leg.left"))
       == CommandResult { exit_code: 2, stderr: "joinery: line 4: there's no part named `leg`\n" }
+  })
+}
+
+test "a sheet whose parts can't be placed exits with 2 and prints no page" with scenarios {
+  input = oak_table("In a circle", shortest_tenon: none, parts: """
+    part slab, oak, 60 x 30 x 1, grain left-right, width front-back
+      left at 0, front at 0, bottom at leg.top
+    part leg, oak, 29 x 3 x 3, grain up-down, width left-right
+      left at 2, front at 2, top at slab.bottom
+    """)
+  with_tool(() => {
+    expect run_command("", input: input) == CommandResult {
+      exit_code: 2,
+      stderr: "joinery: line 7: the up-down positions are measured in a circle: slab from leg from slab\n",
+    }
   })
 }
 

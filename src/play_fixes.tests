@@ -1,4 +1,8 @@
-import ./testing/helpers { breadboard_top, changed, changes_to, corrections, in_shop, shortest }
+import server/scenarios
+import ./testing/command { expect_fixing }
+import ./testing/helpers {
+  breadboard_top, changed, changes_to, corrections, in_shop, oak_table, shortest,
+}
 
 const outer_pins = """
   fasten slab to end, at end.right - 1/2, at slab.front + 2
@@ -74,4 +78,50 @@ test "another board's fix isn't made if it would take a tight board off the page
   nearer = changed(shelf_and_panel, "front at 49", "front at 46")
   expect changes_to(in_shop(nearer) + shortest)
     == ["Line 13, shelf to panel: front-back play was 0, now 7/32."]
+}
+
+test "a shared screw gets no play if that would take a tight board off the page" with scenarios {
+  // The 1/4 that the panel needs on line 18 would also be enough for the shelf.
+  input = oak_table("Shared screw", shortest_tenon: "3/4", parts: """
+    part front-leg, oak, 29 x 2 x 2, grain up-down, width left-right
+      left at 0, front at 0, bottom at 0, top at 29
+    part back-leg, oak, 29 x 2 x 2, grain up-down, width left-right
+      left at 0, front at 26, bottom at 0, top at 29
+    part shelf, oak, 40 x 24 x 1, grain left-right, width front-back
+      left at 0, right at 40, front at 2, top at 10
+    part panel, oak, 9 x 36 x 1, grain left-right, width front-back
+      left at 9, right at 18, front at 20, bottom at 10
+    part batten, oak, 9 x 2 x 1, grain left-right, width front-back
+      left at 9, right at 18, front at 49, bottom at 11
+    fasten shelf to front-leg
+    fasten shelf to panel, at shelf.back, play 1/16 front-back
+    fasten panel to batten
+    """)
+  expect_fixing(input, exit_code: 1, new: input, prints: """
+    No changes made.
+
+    Shared screw
+    2 corrections. Checked 5 parts, 0 tenons and 3 fastenings.
+    All measurements are in inches.
+
+    SEASONAL MOVEMENT
+
+     1. Line 17: shelf is held against its front-back movement. The joints
+        on lines 17 and 18 span 24 across its grain, which may swell or
+        shrink by 1/4, and the play takes up only 1/16. It's also tight
+        between front-leg and back-leg, with no room to swell.
+        Fix: Give each of these at least this much front-back play, each
+             way:
+             - Line 18, fastening to panel: 1/4
+
+     2. Line 18: panel is held against its front-back movement. The joints
+        on lines 18 and 19 span 24 across its grain, which may swell or
+        shrink by 1/4, and the play takes up only 1/16.
+        Fix: Give each of these at least this much front-back play, each
+             way:
+             - Line 18, fastening to shelf: 1/4
+
+    One change can call for another, so check the corrected sheet again.
+
+    """)
 }

@@ -1,6 +1,8 @@
+import server/scenarios
 import ./sheet { Mistake }
 import ./space { Axis }
-import ./testing/helpers { changed, corrections, in_shop }
+import ./testing/command { expect_page }
+import ./testing/helpers { changed, corrections, in_shop, oak_table }
 
 // A leg 2 square, with a rail whose tenon goes into its right face.
 fn one_rail(tenon: Str) -> Text {
@@ -78,6 +80,42 @@ test "a host that's placed by both faces is told to move one as it's made bigger
       .ends_with("Make leg 1 bigger left-right, and move its left face out by as much.")
   expect corrections(changed(changed(boxed, "x 5/16", "x 1-5/16"), "left at 1,", "left at 0,"))
     == []
+}
+
+test "each thin wall of one socket gets an entry of its own" with scenarios {
+  // The tenon is already the shop's shortest, so the stile has to grow.
+  input = oak_table("Three thin walls", shortest_tenon: "1", parts: """
+    part stile, oak, 29 x 2 x 1-1/8, grain up-down, width front-back
+      left at 1, right at 2-1/8, front at 0, bottom at 0, top at 29
+    part rail, oak, 21 x 4 x 1, grain left-right, width up-down
+      top at 29, front at 0, right at stile.right + 20
+      tenon left into stile, 1 x 3 x 1/2, socket 1-1/16, 1/8 from front, 0 from top
+    """)
+  expect_page(input, exit_code: 1, page: """
+    Three thin walls
+    3 corrections. Checked 2 parts, 1 tenon and 0 fastenings.
+    All measurements are in inches.
+
+    WOOD AROUND SOCKETS
+
+     1. Line 11: In stile, the socket for rail's left tenon leaves only 1/16
+        of wood to the left face. The shop's minimum is 1/4.
+        Fix: Make stile 3/16 bigger left-right, and move its left face out
+             by as much.
+
+     2. Line 11: In stile, the socket for rail's left tenon leaves only 1/8
+        of wood to the front face. The shop's minimum is 1/4.
+        Fix: Keep the tenon 1/8 farther from that face, by moving it or
+             making it smaller.
+
+     3. Line 11: In stile, the socket for rail's left tenon breaks out of
+        the top face. The shop's minimum is 1/4.
+        Fix: Keep the tenon 1/4 farther from that face, by moving it or
+             making it smaller.
+
+    One change can call for another, so check the corrected sheet again.
+
+    """)
 }
 
 test "a through socket needs no bottom, but still needs sides" {

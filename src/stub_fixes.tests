@@ -1,5 +1,7 @@
+import server/scenarios
 import ./fixing
-import ./testing/helpers { breadboard_top, changed, changes_to, corrections, in_shop }
+import ./testing/command { expect_fixing }
+import ./testing/helpers { breadboard_top, changed, changes_to, corrections, in_shop, oak_table }
 
 // A post that's this wide, with a rail whose tenon is 1/2 too short.
 fn stub_in(width: Str, socket: Str, more: Str = "") -> Text {
@@ -81,6 +83,39 @@ test "another tenon is shortened to make room, unless its pin is in the way" {
       "Line 9, other's right tenon: socket was 1-9/16, now 1-3/16.",
     ]
   expect changes_to(text + "fasten other to post, at post.left + 1") == []
+}
+
+test "a pinned tenon is cut back to just the minimum past its pin, to make room" with scenarios {
+  // b's pin is 7/8 deep, so its tenon may be as short as 1-1/8.
+  input = oak_table("Making room", shortest_tenon: "1", parts: """
+    part post, oak, 29 x 2-1/2 x 2, grain up-down, width left-right
+      left at 20, front at 0, bottom at 0, top at 29
+    part a, oak, 20-1/2 x 3 x 1, grain left-right, width up-down
+      left at 0, top at 20, centered front-back on post
+      tenon right into post, 1/2 x 2 x 1/2, socket 9/16
+    part b, oak, 21-1/2 x 3 x 1, grain left-right, width up-down
+      right at 42-1/2, top at 20, centered front-back on post
+      tenon left into post, 1-1/2 x 2 x 1/2, socket 1-9/16
+    fasten b to post, at post.right - 7/8
+    """)
+  var new = changed(input, "20-1/2 x", "21 x")
+  new = changed(new, "post, 1/2 x 2 x 1/2, socket 9/16", "post, 1 x 2 x 1/2, socket 1-1/16")
+  new = changed(new, "21-1/2 x", "21-1/8 x")
+  new = changed(new, "1-1/2 x 2 x 1/2, socket 1-9/16", "1-1/8 x 2 x 1/2, socket 1-3/16")
+  expect_fixing(input, exit_code: 0, new: new, prints: """
+    CHANGES MADE
+
+    - Line 9, a: length was 20-1/2, now 21.
+    - Line 11, a's right tenon: length was 1/2, now 1.
+    - Line 11, a's right tenon: socket was 9/16, now 1-1/16.
+    - Line 12, b: length was 21-1/2, now 21-1/8.
+    - Line 14, b's left tenon: length was 1-1/2, now 1-1/8.
+    - Line 14, b's left tenon: socket was 1-9/16, now 1-3/16.
+
+    Making room
+    No corrections. Checked 3 parts, 2 tenons and 1 fastening.
+
+    """)
 }
 
 test "if there's room for only one of two short tenons, the first gets it" {

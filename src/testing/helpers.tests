@@ -48,6 +48,23 @@ pub fn in_shop(text: Str) -> Text {
   "{text}\nshop minimum wood 1/4\nshop socket clearance 1/16\nshop fixed width 4\n"
 }
 
+// A whole sheet, whose parts begin on line 7.
+pub fn oak_table(title: Str?, shortest_tenon: Str?, parts: Str) -> Text {
+  title_line = title.map(name => "table {name}") else "# no title"
+  shortest_line =
+    shortest_tenon.map(length => "shop shortest tenon {length}") else "# no shortest tenon"
+  """
+    {title_line}
+    shop minimum wood 1/4
+    shop socket clearance 1/16
+    shop fixed width 4
+    {shortest_line}
+    wood oak moves 1/8 per 12
+    {parts}
+
+    """
+}
+
 // A top 40 wide with a breadboard end. Its middle tenon is glued, and the outer two can slide.
 pub const breadboard_top = """
   table Breadboard
