@@ -1,10 +1,10 @@
 // Finds sockets in one part that intersect, or leave too little wood between them.
 import ./fraction { Fraction }
 import ./layout { Parts }
-import ./sheet { Shop }
-import ./sockets { Shortening, Socket }
-import ./space { Axis }
 import ./ratio
+import ./sheet { Shop }
+import ./sockets { Socket }
+import ./space { Axis }
 
 pub data Crowded { first: Socket, second: Socket }
 
@@ -58,21 +58,6 @@ pub fn crowded_pairs(all: [Socket], shop: Shop) -> List<Crowded> {
   for index, second in all { found.append(pairs_with(second, all[..index], shop)) }
 
   found
-}
-
-// Each of these would part the two sockets by itself. A through socket can't be shortened.
-pub fn Crowded.shortenings(self, shop: Shop) -> List<Shortening> {
-  claim every change in result { change.makes_no_stub(shop) }
-
-  [stop_short_of(@first, @second, shop), stop_short_of(@second, @first, shop)].filter_map(
-    change => change
-  )
-}
-
-fn stop_short_of(socket: Socket, other: Socket, shop: Shop) -> Shortening? {
-  tenon = socket.joint.tenon
-  if tenon.socket is :through { return none }
-  socket.shortened_to_clear(other.hollow.face(tenon.end.opposite()), shop)
 }
 
 pub data Spreading { axis: Axis, distance: Fraction }

@@ -1,6 +1,7 @@
 import server/scenarios
 import ./layout
 import ./reader
+import ./shortening
 import ./testing/command { expect_page }
 import ./testing/helpers { corrections, in_shop, miller_with, oak_table }
 
@@ -145,9 +146,11 @@ test "matches a search of every pair of points" (front: Mortise, side: Mortise) 
 }
 
 test "each shortening parts the sockets" (front: Mortise, side: Mortise) {
-  shop = reader.read(corner(front.text("front"), side.text("left"))).shop
+  source = reader.read(corner(front.text("front"), side.text("left")))
   for pair in pairs_in(front, side) {
-    for change in pair.shortenings(shop) {
+    choices =
+      shortening.choices_for_pair(pair.first, pair.second, layout.place(source), source.shop)
+    for change in choices {
       eighths = "{change.depth.times(fraction.whole(8))}".to_int() else panic("it's on the grid")
       if change.joint.part == "front" {
         expect pairs_in(Mortise { ..front, depth: eighths }, side).is_empty()

@@ -61,6 +61,33 @@ test "a shallow socket is only deepened as far as there's room" {
   ]
 }
 
+test "two sockets that no choice could part are tried again once one is less deep" {
+  // Neither a nor b can stop short of the other, until b has been cut back to clear c.
+  text = in_shop("""
+    shop shortest tenon 1-1/2
+    wood oak moves 0 per 12
+    part post, oak, 29 x 4 x 4, grain up-down, width left-right
+      left at 20, front at 0, bottom at 0
+    part a, oak, 22-1/2 x 1 x 1, grain left-right, width up-down
+      top at 20, centered front-back on post
+      tenon left into post, 2-1/2 x 1 x 1/2, socket 2-9/16
+    part b, oak, 23-1/2 x 3 x 1, grain left-right, width up-down
+      top at 20, centered front-back on post
+      tenon right into post, 3-1/2 x 3 x 1/2, socket 3-9/16
+    part c, oak, 24 x 1 x 1/2, grain front-back, width up-down
+      top at 18, left at 22
+      tenon front into post, 4 x 1 x 1/2, socket through
+    """)
+  expect changes_to(text) == [
+    "Line 5, a: length was 22-1/2, now 21-15/16.",
+    "Line 7, a's left tenon: length was 2-1/2, now 1-15/16.",
+    "Line 7, a's left tenon: socket was 2-9/16, now 2.",
+    "Line 8, b: length was 23-1/2, now 21-11/16.",
+    "Line 10, b's right tenon: length was 3-1/2, now 1-11/16.",
+    "Line 10, b's right tenon: socket was 3-9/16, now 1-3/4.",
+  ]
+}
+
 test "the cut follows the longest tenon, and a pin limits only one that it goes through" {
   text = """
     wood oak moves 0 per 12

@@ -176,48 +176,13 @@ pub fn all_thin_walls(all: [Socket], shop: Shop) -> List<ThinWall> {
   all.flat_map(socket => socket.thin_walls(shop))
 }
 
-// New sizes for a blind socket and its tenon.
-pub data Shortening { joint: Joint, depth: Fraction, tenon_length: Fraction }
-
-// Whether the tenon keeps its length, or else is left at least the shop's shortest.
-pub spec fn Shortening.makes_no_stub(self, shop: Shop) -> Bool {
-  shortest = shop.shortest_tenon else return true
-  @tenon_length == @joint.tenon.length() or shortest.exact().at_most(@tenon_length.exact())
-}
-
-// How to keep the shop's minimum of wood between the socket's bottom and a position beyond its
-// mouth. Returns none if that would leave no tenon, or shorten it to less than the shop's shortest.
-pub fn Socket.shortened_to_clear(self, position: Fraction, shop: Shop) -> Shortening? {
-  claim if result is some(change) { change.makes_no_stub(shop) }
-
-  end = @joint.tenon.end
-  depth = end.distance_out(@host.face(end.opposite()), position).minus(shop.minimum_wood)
-  longest = depth.minus(shop.socket_clearance)
-  if longest.at_most(fraction.zero()) { return none }
-  length = @joint.tenon.length()
-  if length.at_most(longest) {
-    return Shortening { joint: @joint, depth, tenon_length: length }
-  }
-
-  if shop.shortest_tenon is some(shortest) and longest.below(shortest) { return none }
-  Shortening { joint: @joint, depth, tenon_length: longest }
-}
-
-// Only the wall under a socket's bottom can be cured by making the socket less deep.
-pub fn ThinWall.shortening(self, shop: Shop) -> Shortening? {
-  claim if result is some(change) { change.makes_no_stub(shop) }
-
-  if @face != @socket.joint.tenon.end { return none }
-  @socket.shortened_to_clear(@socket.host.face(@face), shop)
-}
-
-// The tenon's shoulder stays where it was.
-pub fn Socket.shorten(edit self, change: Shortening, shop: Shop) {
+// Makes the socket blind, and gives it and its tenon these sizes. The shoulder stays where it was.
+pub fn Socket.resize(edit self, tenon_length: Fraction, depth: Fraction, shop: Shop) {
   end = @joint.tenon.end
   shoulder = @joint.tongue.face(end.opposite())
-  @joint.tenon.socket = :blind(change.depth)
-  @joint.tenon.size.on(end.axis) = change.tenon_length
-  @joint.tongue.on(end.axis) = space.running_from(shoulder, end, change.tenon_length)
+  @joint.tenon.socket = :blind(depth)
+  @joint.tenon.size.on(end.axis) = tenon_length
+  @joint.tongue.on(end.axis) = space.running_from(shoulder, end, tenon_length)
   @hollow.on(end.axis) = hollow_span(@joint, end.axis, @host.on(end.axis), shop)
 }
 

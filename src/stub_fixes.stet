@@ -6,9 +6,9 @@ import ./crowding { Crowded }
 import ./fit
 import ./fraction
 import ./layout { Joint, Layout }
-import ./limits
 import ./movement
 import ./sheet { Shop }
+import ./shortening
 import ./socket_fixes
 import ./sockets { Socket }
 import ./space { Axis }
@@ -116,7 +116,7 @@ fn has_room_for(
     had = wood_between(before, pair.second, shop)
     is_no_worse = wood_between(socket, pair.second, shop).is_no_worse_than(had)
     (is_no_worse and not tenons_collide(socket, pair.second))
-      or not limits.choices_for_pair(pair, placed, shop).is_empty()
+      or not shortening.choices_for_pair(pair.first, pair.second, placed, shop).is_empty()
   })
 }
 

@@ -5,10 +5,10 @@ import ./cuts { WrongCut }
 import ./fit { Miss, Overlap }
 import ./fraction { Fraction }
 import ./layout { Joint, Layout, Parts }
-import ./limits
 import ./movement { Bound, Loosening }
 import ./sheet { Fastening, Part, Shop }
-import ./sockets { Shallow, Shortening, Socket, ThinWall }
+import ./shortening { Shortening }
+import ./sockets { Shallow, Socket, ThinWall }
 import ./space { Axis, Face }
 import ./stubs { Stub }
 import ./tightness
@@ -96,7 +96,7 @@ pub fn thin_wall(wall: ThinWall, placed: Layout, shop: Shop) -> Correction {
   missing = shop.minimum_wood.minus(wall.wood)
   fix = if wall.face != tenon.end {
     "Keep the tenon {missing} farther from that face, by moving it or making it smaller."
-  } else if limits.choice_for_wall(wall, placed, shop) is some(change) {
+  } else if shortening.choice_for_wall(wall, placed, shop) is some(change) {
     "Make {shorten(change)}."
   } else {
     "Make {enlarge(placed.parts[tenon.host].part, wall.face, missing)}."
@@ -112,7 +112,7 @@ pub fn thin_wall(wall: ThinWall, placed: Layout, shop: Shop) -> Correction {
 pub fn crowded(pair: Crowded, placed: Layout, shop: Shop) -> Correction {
   tenon = pair.first.joint.tenon
   other = "{socket_name(pair.second, shop)} (line {pair.second.joint.tenon.line})"
-  shortenings = limits.choices_for_pair(pair, placed, shop)
+  shortenings = shortening.choices_for_pair(pair.first, pair.second, placed, shop)
   fix = if shortenings.is_empty() {
     spreading = pair.spreading(shop)
     "Put {spreading.distance} more between the tenons {spreading.axis.word}, by moving them or making them smaller."
