@@ -9,7 +9,6 @@ import ./layout { Layout, Placed }
 import ./ratio { Ratio }
 import ./sheet { Shop }
 import ./space { Axis, Span }
-import ./tightness
 
 // One part, along one of the axes that cross its grain.
 pub data Board { name: Text, axis: Axis, span: Span, rate: Fraction, holds: List<Hold> }
@@ -90,13 +89,6 @@ pub fn bound_along(axis: Axis, placed: Placed, table_layout: Layout, shop: Shop)
 
 pub fn is_bound(name: Str, axis: Axis, table_layout: Layout, shop: Shop) -> Bool {
   bound_along(axis, table_layout.parts[name], table_layout, shop) is not none
-}
-
-// Whether a board is flagged where it has no room to swell. Play would only hide that.
-pub fn is_trapped(name: Str, axis: Axis, table_layout: Layout, shop: Shop) -> Bool {
-  parts = table_layout.parts
-  tightness.between(parts[name].body, axis, parts) is not none
-    and is_bound(name, axis, table_layout, shop)
 }
 
 proof fn order_is_ignored(board_rate: Ratio, a: Grip, b: Grip, shop: Shop) {

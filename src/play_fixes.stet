@@ -7,6 +7,7 @@ import ./movement { Board, Bound }
 import ./sheet { Shop }
 import ./space { Axis }
 import ./tightness
+import ./trapped
 
 pub fn correct_all(edit placed: Layout, shop: Shop) {
   // Play in one direction has no bearing on another.
@@ -40,13 +41,13 @@ fn may_loosen(bound: Bound, placed: Layout, shop: Shop) -> Bool {
     return false
   }
 
-  // A fastening's play also counts for its other part, whose warning has to stay if it's trapped.
+  // A fastening's play also counts for its other part, which may be trapped.
   others = Set.of(bound.loosenings.map(step => step.hold.other)).keys()
-  trapped = others.filter(name => movement.is_trapped(name, axis, placed, shop))
-  if trapped.is_empty() { return true }
+  neighbors = trapped.among(others, axis, placed, shop)
+  if neighbors.names.is_empty() { return true }
   var trial = copy placed
   loosen(bound, edit trial)
-  trapped.all(name => movement.is_bound(name, axis, trial, shop))
+  neighbors.keep_warnings(trial, shop)
 }
 
 fn loosen(bound: Bound, edit placed: Layout) {

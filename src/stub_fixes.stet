@@ -13,6 +13,7 @@ import ./socket_fixes
 import ./sockets { Socket }
 import ./space { Axis }
 import ./stubs
+import ./trapped
 
 // Goes by line, and returns whether any tenon was lengthened.
 pub fn correct_all(edit placed: Layout, shop: Shop) -> Bool {
@@ -128,17 +129,16 @@ fn would_pegs_do_harm(longer: Joint, placed: Layout, shop: Shop) -> Bool {
   var trial = copy placed
   trial.resize_tenon(longer.tenon)
   if not fit.misses(trial).is_empty() { return true }
-  for name in [longer.part, longer.tenon.host] {
-    for axis in Axis.all {
-      does_harm = if movement.is_bound(name, axis, trial, shop) {
-        not movement.is_bound(name, axis, placed, shop)
-      } else {
-        movement.is_trapped(name, axis, placed, shop)
-      }
+  names: List<Text> = [longer.part, longer.tenon.host]
+  Axis.all.any(axis => {
+    boards = trapped.among(names, axis, placed, shop)
+    not boards.keep_warnings(trial, shop)
+      or names.any(
+        name => not boards.names.has(name) and would_bind(name, axis, placed, trial, shop)
+      )
+  })
+}
 
-      if does_harm { return true }
-    }
-  }
-
-  false
+fn would_bind(name: Str, axis: Axis, before: Layout, after: Layout, shop: Shop) -> Bool {
+  movement.is_bound(name, axis, after, shop) and not movement.is_bound(name, axis, before, shop)
 }
