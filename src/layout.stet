@@ -3,7 +3,7 @@ part proofs/layout
 
 import ./fastenings { Fastened }
 import ./positions { Spans }
-import ./sheet { Mistake, Part, Pin, Position, Sheet, Tenon }
+import ./sheet { Mistake, Part, Placement, Position, Sheet, Tenon }
 import ./space { Axis, Block, PerAxis, Span }
 
 // The body runs from shoulder to shoulder, and leaves out the tenons.
@@ -17,16 +17,16 @@ pub type Parts = Map<Text, Placed>
 
 pub data Layout { parts: Parts, joints: List<Joint>, fastenings: List<Fastened> }
 
-spec fn base_in(parts: Parts, pin: Pin) -> Span? {
-  (try parts.get(try pin.base())).body.on(pin.axis)
+spec fn base_in(parts: Parts, placement: Placement) -> Span? {
+  (try parts.get(try placement.base())).body.on(placement.axis)
 }
 
-// Whether the part lies wherever each of its pins says.
+// Whether the part lies wherever each of its placements says.
 spec fn has_part(parts: Parts, part: Part) -> Bool {
   opaque
   placed = parts.get(part.name) else return false
-  placed.part == part and every pin in part.pins {
-    positions.obeys(placed.body.on(pin.axis), pin, base_in(parts, pin))
+  placed.part == part and every placement in part.placements {
+    positions.obeys(placed.body.on(placement.axis), placement, base_in(parts, placement))
   }
 }
 
@@ -92,7 +92,7 @@ pub fn place(source: Sheet) -> Layout {
 
   spans = space.per_axis(axis => positions.place_on_axis(source.parts, axis))
   parts = place_parts(source.parts, spans)
-  proof pins_close_shoulders(parts)
+  proof placements_close_shoulders(parts)
   joints = place_tenons(parts)
   fastened = source.fastenings.map(fastening => fastenings.place(fastening, parts, joints))
   Layout { parts, joints, fastenings: fastened }

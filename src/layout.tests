@@ -9,8 +9,8 @@ const slab = """
 
   """
 
-fn leg_with(pins: Str) -> Text {
-  placed = place(reader.read(in_shop(slab + pins))) catch mistake {
+fn leg_with(placements: Str) -> Text {
+  placed = place(reader.read(in_shop(slab + placements))) catch mistake {
     return "{mistake.line else 0}: {mistake.message}"
   }
 

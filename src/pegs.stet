@@ -1,5 +1,4 @@
-// Finds the tenon that a pin goes through. The code calls such a pin a peg, since a `sheet.Pin` is
-// a statement of where a part goes.
+// Finds the tenon that a peg goes through.
 import ./fraction { Fraction }
 import ./space { Axis, Block, Face, PerAxis }
 

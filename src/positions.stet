@@ -5,7 +5,7 @@
 import graph
 import ./fraction { Fraction }
 import ./ratio
-import ./sheet { Mistake, Part, Pin, Position, Tenon }
+import ./sheet { Mistake, Part, Placement, Position, Tenon }
 import ./space { Axis, Face, Span }
 
 // Where the parts lie along one axis, by name.
@@ -17,9 +17,9 @@ pub spec fn is_at(at: Fraction, position: Position, base: Span?) -> Bool {
   base is some(span) and at.equals(span.end(from.face).exact().plus(position.offset.exact()))
 }
 
-pub spec fn obeys(span: Span, pin: Pin, base: Span?) -> Bool {
+pub spec fn obeys(span: Span, placement: Placement, base: Span?) -> Bool {
   opaque
-  match pin.rule {
+  match placement.rule {
     :face_at(face, position) => is_at(span.end(face), position, base)
     :centered_on(_) => base is some(other) and span.is_centered_on(other)
   }
@@ -27,13 +27,15 @@ pub spec fn obeys(span: Span, pin: Pin, base: Span?) -> Bool {
 
 spec fn base_of(position: Position, spans: Spans) -> Span? { spans.get((try position.base).part) }
 
-pub spec fn pin_base(pin: Pin, spans: Spans) -> Span? { spans.get(try pin.base()) }
+pub spec fn placement_base(placement: Placement, spans: Spans) -> Span? {
+  spans.get(try placement.base())
+}
 
 pub spec fn is_placed(part: Part, axis: Axis, spans: Spans) -> Bool {
   opaque
   span = spans.get(part.name) else return false
-  every pin in part.pins {
-    if pin.axis == axis { obeys(span, pin, pin_base(pin, spans)) }
+  every placement in part.placements {
+    if placement.axis == axis { obeys(span, placement, placement_base(placement, spans)) }
   }
 }
 
@@ -75,8 +77,8 @@ fn placing_order(parts: [Part], axis: Axis) -> List<u32> {
   var indexes = Map<Text, Int>()
   for index, part in parts { indexes[part.name] = index }
   needs = graph.Graph.of(parts, (edges, part) => {
-    for pin in part.pins {
-      if pin.axis == axis and pin.base() is some(name) { edges.add(indexes[name]) }
+    for placement in part.placements {
+      if placement.axis == axis and placement.base() is some(name) { edges.add(indexes[name]) }
     }
   })
 
@@ -106,17 +108,17 @@ proof fn has_no_repeats(order: [u32]) {
 // `placed` has every part that this one is measured from.
 fn span_of(part: Part, axis: Axis, placed: Spans) -> Span {
   claim if succeeds {
-    every pin in part.pins {
-      if pin.axis == axis { obeys(result, pin, pin_base(pin, placed)) }
+    every placement in part.placements {
+      if placement.axis == axis { obeys(result, placement, placement_base(placement, placed)) }
     }
   }
 
-  pins = part.pins.filter(pin => pin.axis == axis)
-  for pin in pins {
-    :centered_on(other) = pin.rule else continue
-    if pins.size > 1 {
+  placements = part.placements.filter(placement => placement.axis == axis)
+  for placement in placements {
+    :centered_on(other) = placement.rule else continue
+    if placements.size > 1 {
       fail Mistake {
-        line: pin.line,
+        line: placement.line,
         message: "{part.name} is centered {axis.word}, so nothing else can place it that way",
       }
     }
@@ -153,21 +155,21 @@ fn body_size(part: Part, axis: Axis) -> Fraction {
 // A face may be placed more than once, if it's to the same position.
 fn face_position(part: Part, face: Face, placed: Spans) -> Fraction? {
   claim if succeeds {
-    every pin in part.pins {
-      if pin.rule is :face_at(pinned, position) and pinned == face {
+    every placement in part.placements {
+      if placement.rule is :face_at(placed_face, position) and placed_face == face {
         result is some(at) and is_at(at, position, base_of(position, placed))
       }
     }
   }
 
   var found: Fraction? = none
-  for pin in part.pins {
-    :face_at(pinned, position) = pin.rule else continue
-    if pinned != face { continue }
+  for placement in part.placements {
+    :face_at(placed_face, position) = placement.rule else continue
+    if placed_face != face { continue }
     at = resolve(position, position.base.map(from => placed[from.part]))
     if found is some(earlier) and earlier != at {
       fail Mistake {
-        line: pin.line,
+        line: placement.line,
         message: "this puts the {face.name} of {part.name} at {at}, but it's already at {earlier}",
       }
     }
@@ -187,11 +189,13 @@ pub fn resolve(position: Position, base: Span?) -> Fraction {
   span.end(from.face).plus(position.offset)
 }
 
-pub proof fn shoulder_meets_base(span: Span, pin: Pin, base: Span?, tenon: Tenon) {
-  require pin.is_shoulder_of(tenon), obeys(span, pin, base)
+pub proof fn shoulder_meets_base(span: Span, placement: Placement, base: Span?, tenon: Tenon) {
+  require placement.is_shoulder_of(tenon), obeys(span, placement, base)
   claim base is some(host) and span.end(tenon.end).equals(host.end(tenon.end.opposite()).exact())
 
-  if base is some(host) and pin.rule is :face_at(_, position) and position.base is some(from) {
+  if base is some(host)
+      and placement.rule is :face_at(_, position)
+      and position.base is some(from) {
     ratio.zero_adds_nothing(
       span.end(tenon.end).exact(),
       host.end(from.face).exact(),

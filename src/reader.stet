@@ -2,7 +2,8 @@
 import ./fraction { Fraction }
 import ./lines { Clause, Line }
 import ./sheet {
-  FaceOf, Fastening, Inset, Mistake, Part, Pin, Play, Position, Sheet, Shop, SocketDepth, Tenon,
+  FaceOf, Fastening, Inset, Mistake, Part, Placement, Play, Position, Sheet, Shop, SocketDepth,
+  Tenon,
 }
 import ./space { Axis, PerAxis }
 
@@ -54,7 +55,7 @@ pub fn read(input: [u8], purpose: Purpose = :checking) -> Sheet {
       }
       [_, "at", ..] | ["centered", ..] => {
         edit part = parts.last() else fail line.mistake("this has to follow a `part` line")
-        for clause in line.clauses { part.add_pin(declared.pin(line, clause)) }
+        for clause in line.clauses { part.add_placement(declared.placement(line, clause)) }
       }
       else => fail line.mistake("`{line.text}` isn't a kind of line that a sheet can have")
     }
@@ -195,9 +196,9 @@ fn read_sizes(line: Line, clause: Clause, grain: Axis, width_axis: Axis) -> PerA
   })
 }
 
-fn Declared.pin(self, line: Line, clause: Clause) -> Pin {
+fn Declared.placement(self, line: Line, clause: Clause) -> Placement {
   match clause {
-    ["centered", axis, "on", other] => Pin {
+    ["centered", axis, "on", other] => Placement {
       line: line.number,
       axis: line.axis(axis),
       rule: :centered_on(@part_name(line, other)),
@@ -209,7 +210,7 @@ fn Declared.pin(self, line: Line, clause: Clause) -> Pin {
         fail line.mistake("a {face.name} face can't be measured from a {base.face.name} face")
       }
 
-      Pin { line: line.number, axis: face.axis, rule: :face_at(face, position) }
+      Placement { line: line.number, axis: face.axis, rule: :face_at(face, position) }
     }
     else => fail line.mistake("expected `FACE at POSITION` or `centered DIRECTION on PART`")
   }

@@ -26,7 +26,7 @@ test "comments, a byte-order mark and Windows line ends are ignored" {
 
 test "a position can be measured from a part that's listed later" {
   text = "{oak}{leg}top at slab.bottom - 1 1/2\npart slab, oak, 9 x 9 x 1, grain left-right, width front-back"
-  expect read(in_shop(text)).parts[0].pins[0].rule is :face_at(:top, position)
+  expect read(in_shop(text)).parts[0].placements[0].rule is :face_at(:top, position)
     and position.base == FaceOf { part: "slab", face: :bottom }
     and "{position.offset}" == "-1-1/2"
 }

@@ -36,20 +36,20 @@ pub type Part {
   pub cut: PerAxis<Fraction>,
   pub grain: Axis,
   pub width_axis: Axis,
-  pub readonly pins: List<Pin> = [],
+  pub readonly placements: List<Placement> = [],
   pub readonly tenons: List<Tenon> = [],
 }
-  claim are_shoulders_pinned(@tenons, @pins)
+  claim are_shoulders_placed(@tenons, @placements)
 
-pub spec fn are_shoulders_pinned(tenons: [Tenon], pins: [Pin]) -> Bool {
+pub spec fn are_shoulders_placed(tenons: [Tenon], placements: [Placement]) -> Bool {
   opaque
   every tenon in tenons {
-    any pin in pins { pin.is_shoulder_of(tenon) }
+    any placement in placements { placement.is_shoulder_of(tenon) }
   }
 }
 
 // Whether this puts the tenon's end of its part right against the near face of its host.
-pub spec fn Pin.is_shoulder_of(self, tenon: Tenon) -> Bool {
+pub spec fn Placement.is_shoulder_of(self, tenon: Tenon) -> Bool {
   :face_at(face, position) = @rule else return false
   base = position.base else return false
   face == tenon.end
@@ -76,26 +76,26 @@ pub data FaceOf { part: Text, face: Face }
 pub data Position { base: FaceOf?, offset: Fraction }
 
 // One statement of where a part goes on one axis.
-pub data Pin { line: Int, axis: Axis, rule: PinRule }
+pub data Placement { line: Int, axis: Axis, rule: PlacementRule }
   where if rule is :face_at(face, _) { face.axis == axis } else { true }
 
-pub type PinRule = face_at(Face, Position) | centered_on(Text)
+pub type PlacementRule = face_at(Face, Position) | centered_on(Text)
 
-// The part that this pin is measured from, if any.
-pub fn Pin.base(self) -> Str? {
+// The part that this placement is measured from, if any.
+pub fn Placement.base(self) -> Str? {
   match @rule {
     :face_at(_, position) => (try position.base).part
     :centered_on(part) => part
   }
 }
 
-fn Part.is_pinned(self, face: Face) -> Bool {
-  @pins.any(pin => pin.rule is :face_at(pinned, _) and pinned == face)
+fn Part.is_face_placed(self, face: Face) -> Bool {
+  @placements.any(placement => placement.rule is :face_at(placed_face, _) and placed_face == face)
 }
 
 // If so, it fills the room between them, whatever the cut list says.
 pub fn Part.is_placed_by_both_faces(self, axis: Axis) -> Bool {
-  @is_pinned(axis.low) and @is_pinned(axis.high)
+  @is_face_placed(axis.low) and @is_face_placed(axis.high)
 }
 
 pub fn Part.mistake(self, message: Str) -> Mistake { Mistake { line: @line, message } }
@@ -147,13 +147,18 @@ pub fn Part.reach(self, face: Face) -> Fraction {
   longest
 }
 
-pub fn Part.add_pin(edit self, take pin: Pin) { @pins.push(pin) }
+pub fn Part.add_placement(edit self, take placement: Placement) { @placements.push(placement) }
 
 // A tenon also places its end of the part, since its shoulder sits against the host.
 pub fn Part.add_tenon(edit self, take tenon: Tenon) {
   host_face = FaceOf { part: tenon.host, face: tenon.end.opposite() }
   shoulder = Position { base: host_face, offset: fraction.zero() }
-  @pins.push(Pin { line: tenon.line, axis: tenon.end.axis, rule: :face_at(tenon.end, shoulder) })
+  @placements.push(Placement {
+    line: tenon.line,
+    axis: tenon.end.axis,
+    rule: :face_at(tenon.end, shoulder),
+  })
+
   @tenons.push(tenon)
 }
 

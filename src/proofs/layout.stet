@@ -17,38 +17,46 @@ proof fn axes_combine(parts: [Part], spans: PerAxis<Spans>, placed: Parts, part:
   require parts.has(part)
   claim has_part(placed, part)
 
-  prove every pin in part.pins {
+  prove every placement in part.placements {
     placed.get(part.name) is some(found)
-      and positions.obeys(found.body.on(pin.axis), pin, base_in(placed, pin))
+      and positions.obeys(found.body.on(placement.axis), placement, base_in(placed, placement))
   } by {
-    on_axis = spans.on(pin.axis)
-    prove positions.are_placed(parts, pin.axis, on_axis)
-    prove positions.is_placed(part, pin.axis, on_axis)
-    prove if positions.pin_base(pin, on_axis) is some(base) { base_in(placed, pin) == base }
+    on_axis = spans.on(placement.axis)
+    prove positions.are_placed(parts, placement.axis, on_axis)
+    prove positions.is_placed(part, placement.axis, on_axis)
+    prove if positions.placement_base(placement, on_axis) is some(base) {
+      base_in(placed, placement) == base
+    }
   }
 }
 
-proof fn pins_close_shoulders(parts: Parts) {
+proof fn placements_close_shoulders(parts: Parts) {
   require every name, placed in parts { placed.part.name == name and has_part(parts, placed.part) }
   claim are_shoulders_closed(parts)
 
   prove every _, placed in parts {
     every tenon in placed.part.tenons { is_shoulder_closed(parts, placed, tenon) }
   } by {
-    pin_closes_shoulder(parts, placed, tenon)
+    placement_closes_shoulder(parts, placed, tenon)
   }
 }
 
-proof fn pin_closes_shoulder(parts: Parts, placed: Placed, tenon: Tenon) {
+proof fn placement_closes_shoulder(parts: Parts, placed: Placed, tenon: Tenon) {
   require has_part(parts, placed.part), parts.get(placed.part.name) == placed
   require placed.part.tenons.has(tenon)
   claim is_shoulder_closed(parts, placed, tenon)
 
-  // Part's claim says that there is such a pin.
-  prove sheet.are_shoulders_pinned(placed.part.tenons, placed.part.pins)
+  // Part's claim says that there is such a placement.
+  prove sheet.are_shoulders_placed(placed.part.tenons, placed.part.placements)
 
-  if placed.part.pins.first_where(pin => pin.is_shoulder_of(tenon)) is some(pin) {
-    positions.shoulder_meets_base(placed.body.on(pin.axis), pin, base_in(parts, pin), tenon)
+  if placed.part.placements.first_where(placement => placement.is_shoulder_of(tenon))
+      is some(placement) {
+    positions.shoulder_meets_base(
+      placed.body.on(placement.axis),
+      placement,
+      base_in(parts, placement),
+      tenon,
+    )
   }
 }
 
