@@ -1,12 +1,12 @@
-// Works out where each fastening goes, and whether it's a peg through a tenon.
+// Works out where each fastening goes, and whether it's a pin through a tenon.
 import ./fraction { Fraction }
 import ./layout { Joint, Parts }
-import ./pegs { Given, Seat }
+import ./pins { Given, Seat }
 import ./positions
 import ./sheet { Fastening, Position }
 import ./space { Axis, Block, PerAxis, Span }
 
-// Only a peg has a seat.
+// Only a pin has a seat.
 pub data Fastened { fastening: Fastening, at: PerAxis<Fraction>, seat: Seat? }
 
 // The claims' own wording of `joins`, so that a slip there can't leave a tenon out.
@@ -18,7 +18,7 @@ pub spec fn has_same_parts(joint: Joint, fastening: Fastening) -> Bool {
 
 spec fn is_in_tenon(at: PerAxis<Fraction>, joint: Joint, parts: Parts) -> Bool {
   host = parts.get(joint.tenon.host) else return false
-  pegs.is_in_tenon(at, joint.tenon.end, joint.tongue, host.body)
+  pins.is_in_tenon(at, joint.tenon.end, joint.tongue, host.body)
 }
 
 // Whether it's within any tenon that joins its two parts.
@@ -29,7 +29,7 @@ pub spec fn Fastened.is_in_a_tenon(self, parts: Parts, joints: [Joint]) -> Bool 
 }
 
 // Whether an `at` puts it off the shoulder of a tenon that joins its two parts.
-pub spec fn Fastened.is_peg(self, joints: [Joint]) -> Bool {
+pub spec fn Fastened.is_pin(self, joints: [Joint]) -> Bool {
   any joint in joints {
     has_same_parts(joint, @fastening) and @is_off_shoulder(joint)
   }
@@ -42,7 +42,7 @@ spec fn Fastened.is_off_shoulder(self, joint: Joint) -> Bool {
     and not @at.on(end.axis).equals(joint.tongue.face(end.opposite()).exact())
 }
 
-// Whether it's a peg that doesn't miss, and whose `at` clauses put it within this tenon. It may
+// Whether it's a pin that doesn't miss, and whose `at` clauses put it within this tenon. It may
 // belong to another.
 pub spec fn Fastened.goes_through(self, joint: Joint) -> Bool {
   opaque
@@ -65,7 +65,7 @@ spec fn Fastened.has_right_seat(self, parts: Parts, joints: [Joint]) -> Bool {
   }
 }
 
-// Whether it's where its `at` clauses say, and has a seat just if it's a peg.
+// Whether it's where its `at` clauses say, and has a seat just if it's a pin.
 pub spec fn Fastened.is_in_place(self, parts: Parts, joints: [Joint]) -> Bool {
   opaque
   (every axis: Axis {
@@ -73,7 +73,7 @@ pub spec fn Fastened.is_in_place(self, parts: Parts, joints: [Joint]) -> Bool {
       positions.is_at(@at.on(axis), position, base_in(parts, position, axis))
     }
   })
-    and (@seat is not none) == @is_peg(joints)
+    and (@seat is not none) == @is_pin(joints)
     and @has_right_seat(parts, joints)
 }
 
@@ -99,27 +99,27 @@ fn given_on(axis: Axis, fastening: Fastening, parts: Parts) -> Fraction? {
 fn place_at(given: Given, fastening: Fastening, parts: Parts, joints: [Joint]) -> Fastened {
   proved require every joint in joints { joint.enters_host(parts) }
   proved require every axis: Axis { (given.on(axis) is none) == (fastening.at.on(axis) is none) }
-  claim result.fastening == fastening and pegs.is_as_given(result.at, given)
-  claim (result.seat is not none) == result.is_peg(joints)
+  claim result.fastening == fastening and pins.is_as_given(result.at, given)
+  claim (result.seat is not none) == result.is_pin(joints)
   claim result.has_right_seat(parts, joints)
 
   seats = seats_for(fastening, parts, joints)
-  fastened = if pegs.place(given, seats) is some(peg) {
-    Fastened { fastening, at: peg.at, seat: peg.seat }
+  fastened = if pins.place(given, seats) is some(pin) {
+    Fastened { fastening, at: pin.at, seat: pin.seat }
   } else {
     at = on_contact(given, parts[fastening.first].body, parts[fastening.second].body)
     Fastened { fastening, at, seat: none }
   }
 
   prove every joint in joints {
-    fastened.is_off_shoulder(joint) == pegs.leaves_shoulder(given, joint.tenon.end, joint.tongue)
+    fastened.is_off_shoulder(joint) == pins.leaves_shoulder(given, joint.tenon.end, joint.tongue)
   }
 
   fastened
 }
 
 fn on_contact(given: Given, first: Block, second: Block) -> PerAxis<Fraction> {
-  claim pegs.is_as_given(result, given)
+  claim pins.is_as_given(result, given)
 
   space.per_axis(axis => given.on(axis) else first.on(axis).inner_ends(second.on(axis)).middle())
 }
@@ -157,7 +157,7 @@ fn seat_in(joint: Joint, fastening: Fastening, parts: Parts) -> Seat? {
   Seat(joint.tenon.end, joint.tongue, parts[joint.tenon.host].body)
 }
 
-// Whether it's a peg that goes through this tenon, or could miss if that were shorter. One in a
+// Whether it's a pin that goes through this tenon, or could miss if that were shorter. One in a
 // tenon that runs the other way between the same parts could, since it may be in line with this
 // one's middle.
 pub fn Fastened.relies_on(self, joint: Joint) -> Bool {
@@ -166,14 +166,14 @@ pub fn Fastened.relies_on(self, joint: Joint) -> Bool {
   @may_belong_to(joint) and @seat is some(own) and own.has(@at)
 }
 
-// Whether it's a peg, and this is the one tenon that it belongs to.
+// Whether it's a pin, and this is the one tenon that it belongs to.
 pub fn Fastened.belongs_to(self, joint: Joint, parts: Parts) -> Bool {
   proved require joint.enters_host(parts)
 
   @seat is not none and @seat == seat_in(joint, @fastening, parts)
 }
 
-// Whether it's a peg that this tenon could be chosen for, supposing that it doesn't miss. That's so
+// Whether it's a pin that this tenon could be chosen for, supposing that it doesn't miss. That's so
 // if its `at` clauses are all within the tenon, or if its own tenon runs another way.
 pub fn Fastened.may_belong_to(self, joint: Joint) -> Bool {
   own = @seat else return false

@@ -121,7 +121,7 @@ pub fn is_blocked(joint: Joint, table_layout: Layout) -> Bool {
   ) or not collisions_with(joint, table_layout.joints).is_empty()
 }
 
-// A peg that isn't in its tenon, or another fastening that has no wood of both its parts to hold
+// A pin that isn't in its tenon, or another fastening that has no wood of both its parts to hold
 // in.
 pub data Miss { fastened: Fastened, reason: MissReason }
 
@@ -163,7 +163,7 @@ pub fn miss(fastened: Fastened, table_layout: Layout) -> Miss? {
   claim (result is none) == takes_hold(fastened, table_layout.parts)
   claim if result is some(found) { found.fastened == fastened }
   claim if fastened.is_in_place(table_layout.parts, table_layout.joints)
-      and fastened.is_peg(table_layout.joints) {
+      and fastened.is_pin(table_layout.joints) {
     (result is none) == fastened.is_in_a_tenon(table_layout.parts, table_layout.joints)
   }
 

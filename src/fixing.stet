@@ -71,7 +71,7 @@ fn corrected(source: Sheet, take placed: Layout) -> Sheet {
   loop {
     play_fixes.correct_all(edit placed, source.shop)
 
-    // A peg that was given play may no longer keep a tenon short.
+    // A pin that was given play may no longer keep a tenon short.
     if not stub_fixes.correct_all(edit placed, source.shop) { break }
   }
 

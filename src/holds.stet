@@ -45,7 +45,7 @@ pub spec fn tenon_grip(joint: Joint, name: Text, axis: Axis, parts: Parts) -> Gr
   }
 }
 
-// A fastening that doesn't miss holds both of its parts at one point, with its own play. A peg
+// A fastening that doesn't miss holds both of its parts at one point, with its own play. A pin
 // doesn't hold along its tenon.
 pub spec fn fastening_grip(fastened: Fastened, name: Text, axis: Axis, parts: Parts) -> Grip? {
   opaque
@@ -110,7 +110,7 @@ fn fastening_hold(fastened: Fastened, name: Text, axis: Axis, table_layout: Layo
 
   other = try partner(name, fastened.fastening.first, fastened.fastening.second)
 
-  // Like its tenon, a peg doesn't hold along the tenon's length.
+  // Like its tenon, a pin doesn't hold along the tenon's length.
   if fastened.seat is some(seat) and axis == seat.end.axis { return none }
 
   // One that misses has a correction of its own, and holds nothing where it is.
@@ -141,42 +141,42 @@ pub proof fn one_part_has_one_rate(a: Grip, b: Grip, name: Text, axis: Axis, tab
   claim if a.other == b.other { a.other_rate == b.other_rate }
 }
 
-// Whether it's a peg that's within a tenon between these two parts, none of which runs along
+// Whether it's a pin that's within a tenon between these two parts, none of which runs along
 // `axis`.
-pub spec fn is_peg_across(
+pub spec fn is_pin_across(
   axis: Axis,
-  peg: Fastened,
+  pin: Fastened,
   name: Text,
   other: Text,
   table_layout: Layout,
 ) -> Bool {
-  ends = (peg.fastening.first, peg.fastening.second)
+  ends = (pin.fastening.first, pin.fastening.second)
   (ends == (name, other) or ends == (other, name))
-    and table_layout.fastenings.has(peg)
-    and peg.is_in_place(table_layout.parts, table_layout.joints)
-    and peg.is_peg(table_layout.joints)
-    and peg.is_in_a_tenon(table_layout.parts, table_layout.joints)
+    and table_layout.fastenings.has(pin)
+    and pin.is_in_place(table_layout.parts, table_layout.joints)
+    and pin.is_pin(table_layout.joints)
+    and pin.is_in_a_tenon(table_layout.parts, table_layout.joints)
     and every joint in table_layout.joints {
-      if fastenings.has_same_parts(joint, peg.fastening) { joint.tenon.end.axis != axis }
+      if fastenings.has_same_parts(joint, pin.fastening) { joint.tenon.end.axis != axis }
     }
 }
 
-pub spec fn peg_grip(peg: Fastened, axis: Axis, other: Part) -> Grip {
-  at = peg.at.on(axis).exact()
+pub spec fn pin_grip(pin: Fastened, axis: Axis, other: Part) -> Grip {
+  at = pin.at.on(axis).exact()
   Grip {
     other: other.name,
     other_rate: exact_rate(other, axis),
     span: ExactSpan { low: at, high: at },
-    play: peg.fastening.play.on(axis).exact(),
+    play: pin.fastening.play.on(axis).exact(),
   }
 }
 
-pub proof fn peg_holds(axis: Axis, peg: Fastened, name: Text, other: Placed, table_layout: Layout) {
-  require is_peg_across(axis, peg, name, other.part.name, table_layout)
+pub proof fn pin_holds(axis: Axis, pin: Fastened, name: Text, other: Placed, table_layout: Layout) {
+  require is_pin_across(axis, pin, name, other.part.name, table_layout)
   require table_layout.parts.get(other.part.name) == other
-  claim is_held_by(peg_grip(peg, axis, other.part), name, axis, table_layout)
+  claim is_held_by(pin_grip(pin, axis, other.part), name, axis, table_layout)
 
-  // Its seat is one of those tenons, so it runs across the axis, and the peg is within it.
-  prove peg.seat is some(seat) and seat.end.axis != axis and seat.encloses(peg.at)
-  prove fastening_grip(peg, name, axis, table_layout.parts) == peg_grip(peg, axis, other.part)
+  // Its seat is one of those tenons, so it runs across the axis, and the pin is within it.
+  prove pin.seat is some(seat) and seat.end.axis != axis and seat.encloses(pin.at)
+  prove fastening_grip(pin, name, axis, table_layout.parts) == pin_grip(pin, axis, other.part)
 }

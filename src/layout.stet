@@ -110,7 +110,7 @@ pub fn Joint.resized(self, tenon: Tenon, parts: Parts) -> Joint {
 }
 
 // Gives the tenon on the same line this one's length and socket. Its shoulder and every part's body
-// stay where they were, and the cuts aren't changed. A peg may pass to another tenon.
+// stay where they were, and the cuts aren't changed. A pin may pass to another tenon.
 pub fn Layout.resize_tenon(edit self, tenon: Tenon) {
   proved require @tenons_enter_hosts()
   claim @tenons_enter_hosts()

@@ -14,7 +14,7 @@ import ./space { Axis }
 import ./stubs
 import ./trapped
 
-// `affects_others` is set if the longer tenon's socket is too close to another, or if a peg may
+// `affects_others` is set if the longer tenon's socket is too close to another, or if a pin may
 // pass to it. Either can bear on the other sockets in its two parts.
 pub data Lengthening { tenon: Tenon, affects_others: Bool }
 
@@ -41,10 +41,10 @@ pub fn allowed(joint: Joint, layout: Layout, shop: Shop) -> Lengthening? {
   room = room_in_host(before, after, layout, shop)
   if room is :taken or fit.is_blocked(longer, layout) { return none }
 
-  may_take_peg = may_take_a_peg(joint, longer, layout)
-  if may_take_peg and would_pegs_do_harm(longer, layout, shop) { return none }
+  may_take_pin = may_take_a_pin(joint, longer, layout)
+  if may_take_pin and would_pins_do_harm(longer, layout, shop) { return none }
 
-  Lengthening { tenon: longer.tenon, affects_others: room is :shared or may_take_peg }
+  Lengthening { tenon: longer.tenon, affects_others: room is :shared or may_take_pin }
 }
 
 fn stands_proud(socket: Socket) -> Bool {
@@ -106,8 +106,8 @@ fn room_beside(other: Socket, before: Socket, after: Socket, layout: Layout, sho
   if shortening.choices_for_pair(after, other, layout, shop).is_empty() { :taken } else { :shared }
 }
 
-// Whether a peg that's in another tenon could pass to this one, once it's longer.
-fn may_take_a_peg(joint: Joint, longer: Joint, layout: Layout) -> Bool {
+// Whether a pin that's in another tenon could pass to this one, once it's longer.
+fn may_take_a_pin(joint: Joint, longer: Joint, layout: Layout) -> Bool {
   proved require joint.enters_host(layout.parts)
 
   layout.fastenings.any(fastened => {
@@ -115,9 +115,9 @@ fn may_take_a_peg(joint: Joint, longer: Joint, layout: Layout) -> Bool {
   })
 }
 
-// A peg that passes to the longer tenon goes to its middle, in each direction that has no `at`.
+// A pin that passes to the longer tenon goes to its middle, in each direction that has no `at`.
 // There it may miss, bind a board that was free, or take a trapped one off the page.
-fn would_pegs_do_harm(longer: Joint, layout: Layout, shop: Shop) -> Bool {
+fn would_pins_do_harm(longer: Joint, layout: Layout, shop: Shop) -> Bool {
   proved require layout.tenons_enter_hosts()
 
   var trial = copy layout

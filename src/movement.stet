@@ -128,7 +128,7 @@ fn Board.strain(self, first: Hold, second: Hold, shop: Shop) -> Strain? {
   if strain.movement().at_most(strain.play()) { none } else { strain }
 }
 
-// A board that's held too tightly, and the play that would free it.
+// A board that's held against its movement, and the play that would free it.
 pub data Bound { board: Board, worst: Strain, loosenings: List<Loosening> }
 
 pub data Loosening { hold: Hold, play: Fraction }
@@ -203,8 +203,8 @@ pub fn Board.check(self, shop: Shop) -> Bound? {
   Bound { board: self, worst, loosenings }
 }
 
-// Two pegs that hold a board too tightly are flagged. Nothing here depends on their tenons' play.
-pub proof fn tight_pegs_bind(
+// Two pins with too little play between them are flagged, whatever play their tenons have.
+pub proof fn pins_without_enough_play_bind(
   placed: Placed,
   axis: Axis,
   a: Fastened,
@@ -214,8 +214,8 @@ pub proof fn tight_pegs_bind(
   shop: Shop,
 ) {
   require axis != placed.part.grain, table_layout.parts.get(other.part.name) == other
-  require holds.is_peg_across(axis, a, placed.part.name, other.part.name, table_layout)
-  require holds.is_peg_across(axis, b, placed.part.name, other.part.name, table_layout)
+  require holds.is_pin_across(axis, a, placed.part.name, other.part.name, table_layout)
+  require holds.is_pin_across(axis, b, placed.part.name, other.part.name, table_layout)
 
   spec width = b.at.on(axis).exact().minus(a.at.on(axis).exact())
   spec rate = placed.part.movement_rate.exact().minus(holds.exact_rate(other.part, axis))
@@ -226,10 +226,10 @@ pub proof fn tight_pegs_bind(
 
   claim not can_move(placed, axis, table_layout, shop)
 
-  first = holds.peg_grip(a, axis, other.part)
-  second = holds.peg_grip(b, axis, other.part)
-  holds.peg_holds(axis, a, placed.part.name, other, table_layout)
-  holds.peg_holds(axis, b, placed.part.name, other, table_layout)  // So both hold the board.
+  first = holds.pin_grip(a, axis, other.part)
+  second = holds.pin_grip(b, axis, other.part)
+  holds.pin_holds(axis, a, placed.part.name, other, table_layout)
+  holds.pin_holds(axis, b, placed.part.name, other, table_layout)  // So both hold the board.
   prove first.span.farthest(second.span) == width
   prove not is_free(placed.part.movement_rate.exact(), first, second, shop)
 }

@@ -42,7 +42,7 @@ spec fn are_tenons_apart(joints: [Joint]) -> Bool {
 spec fn are_fastened_face_to_face(placed: Layout) -> Bool {
   opaque
   every fastened in placed.fastenings {
-    fastened.is_peg(placed.joints)
+    fastened.is_pin(placed.joints)
       or (placed.parts.get(fastened.fastening.first) is some(first)
         and placed.parts.get(fastened.fastening.second) is some(second)
         and first.body.shares_face(second.body))
@@ -66,7 +66,7 @@ pub fn check(input: [u8]) -> Report {
   // Whatever those rules say, no two tenons of a table that passes take up the same room.
   claim if succeeds and result.correction_count() == 0 { are_tenons_apart(result.layout.joints) }
 
-  // And each of its fastenings has wood to hold in: it's a peg, or its two parts share a face.
+  // And each of its fastenings has wood to hold in: it's a pin, or its two parts share a face.
   claim if succeeds and result.correction_count() == 0 { are_fastened_face_to_face(result.layout) }
 
   // And no tenon on its sheet is shorter than the shop's shortest.

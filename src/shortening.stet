@@ -36,7 +36,7 @@ pub fn choice_for_wall(wall: ThinWall, layout: Layout, shop: Shop) -> Shortening
 }
 
 // A tenon that gets shorter has to be left at least the shop's shortest, and with the minimum of
-// wood past its pegs.
+// wood past its pins.
 fn Shortening.is_allowed(self, layout: Layout, shop: Shop) -> Bool {
   claim result == @keeps_to_limits(layout, shop)
   claim if result { @does_no_harm(layout, shop) }
@@ -48,12 +48,12 @@ fn Shortening.is_allowed(self, layout: Layout, shop: Shop) -> Bool {
   })
 }
 
-// From the tenon's shoulder to the peg, and then the shop's minimum of wood.
-fn length_to_hold(peg: Fastened, joint: Joint, shop: Shop) -> Fraction {
-  claim result.equals(exact_length_to_hold(peg, joint, shop))
+// From the tenon's shoulder to the pin, and then the shop's minimum of wood.
+fn length_to_hold(pin: Fastened, joint: Joint, shop: Shop) -> Fraction {
+  claim result.equals(exact_length_to_hold(pin, joint, shop))
 
   end = joint.tenon.end
-  end.distance_out(joint.tongue.face(end.opposite()), peg.at.on(end.axis)).plus(shop.minimum_wood)
+  end.distance_out(joint.tongue.face(end.opposite()), pin.at.on(end.axis)).plus(shop.minimum_wood)
 }
 
 fn ways_to_part(a: Socket, b: Socket, shop: Shop) -> List<Shortening> {
@@ -80,9 +80,9 @@ fn to_clear(socket: Socket, position: Fraction, shop: Shop) -> Shortening? {
 
 // The rest is the claims' own wording of the rule, so that a slip in the code can't change it too.
 
-spec fn exact_length_to_hold(peg: Fastened, joint: Joint, shop: Shop) -> Ratio {
+spec fn exact_length_to_hold(pin: Fastened, joint: Joint, shop: Shop) -> Ratio {
   end = joint.tenon.end
-  at = peg.at.on(end.axis).exact()
+  at = pin.at.on(end.axis).exact()
   tongue = joint.tongue.on(end.axis)
   depth = if end.is_high { at.minus(tongue.low.exact()) } else { tongue.high.exact().minus(at) }
   depth.plus(shop.minimum_wood.exact())
@@ -97,23 +97,23 @@ spec fn Shortening.makes_no_stub(self, shop: Shop) -> Bool {
   shortest.exact().at_most(@tenon_length.exact())
 }
 
-spec fn Shortening.spares(self, peg: Fastened, shop: Shop) -> Bool {
-  exact_length_to_hold(peg, @joint, shop).at_most(@tenon_length.exact())
+spec fn Shortening.spares(self, pin: Fastened, shop: Shop) -> Bool {
+  exact_length_to_hold(pin, @joint, shop).at_most(@tenon_length.exact())
 }
 
 pub spec fn Shortening.keeps_to_limits(self, layout: Layout, shop: Shop) -> Bool {
   opaque
   @keeps_length()
-    or (@makes_no_stub(shop) and every peg in layout.fastenings {
-      if peg.relies_on(@joint) { @spares(peg, shop) }
+    or (@makes_no_stub(shop) and every pin in layout.fastenings {
+      if pin.relies_on(@joint) { @spares(pin, shop) }
     })
 }
 
-// Unlike `keeps_to_limits`, this doesn't trust the code to find the pegs that go through the tenon.
+// Unlike `keeps_to_limits`, this doesn't trust the code to find the pins that go through the tenon.
 pub spec fn Shortening.does_no_harm(self, layout: Layout, shop: Shop) -> Bool {
   opaque
   @keeps_length()
-    or (@makes_no_stub(shop) and every peg in layout.fastenings {
-      if peg.goes_through(@joint) { @spares(peg, shop) }
+    or (@makes_no_stub(shop) and every pin in layout.fastenings {
+      if pin.goes_through(@joint) { @spares(pin, shop) }
     })
 }

@@ -21,7 +21,7 @@ pub fn correct_all(edit layout: Layout, shop: Shop) -> Bool {
   has_lengthened
 }
 
-// The others are sockets that were made less deep, or pegs that may have passed to this tenon.
+// The others are sockets that were made less deep, or pins that may have passed to this tenon.
 type Outcome = left | lengthened_alone | lengthened_with_others
 
 fn lengthen(joint: Joint, edit layout: Layout, shop: Shop) -> Outcome {

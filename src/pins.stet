@@ -1,8 +1,8 @@
-// Finds the tenon that a peg goes through.
+// Finds the tenon that a pin goes through.
 import ./fraction { Fraction }
 import ./space { Axis, Block, Face, PerAxis }
 
-// As much of a tenon as can take a peg. `end` is the way that the tenon points.
+// As much of a tenon as can take a pin. `end` is the way that the tenon points.
 pub data Seat { end: Face, wood: Block }
 
 // Whether a point is within a tenon, edges included, and not in a length that stands proud.
@@ -40,8 +40,8 @@ pub spec fn Seat.encloses(self, at: PerAxis<Fraction>) -> Bool {
   @wood.has(space.exact_point(at))
 }
 
-// A peg that misses is outside its seat.
-pub data Peg { seat: Seat, at: PerAxis<Fraction> }
+// A pin that misses is outside its seat.
+pub data Pin { seat: Seat, at: PerAxis<Fraction> }
 
 // Where a fastening's `at` clauses put it.
 pub type Given = PerAxis<Fraction?>
@@ -54,21 +54,21 @@ pub spec fn is_as_given(at: PerAxis<Fraction>, given: Given) -> Bool {
 }
 
 // `seats` has the tenons that join a fastening's two parts, in the sheet's order. Returns none if
-// the fastening isn't a peg.
-pub fn place(given: Given, seats: [Seat]) -> Peg? {
+// the fastening isn't a pin.
+pub fn place(given: Given, seats: [Seat]) -> Pin? {
   claim (result is not none) == any seat in seats { leaves_shoulder(given, seat.end, seat.wood) }
-  claim if result is some(peg) { seats.has(peg.seat) and is_as_given(peg.at, given) }
-  claim if result is some(peg) {
-    peg.seat.encloses(peg.at) == any seat in seats { seat.encloses(peg.at) }
+  claim if result is some(pin) { seats.has(pin.seat) and is_as_given(pin.at, given) }
+  claim if result is some(pin) {
+    pin.seat.encloses(pin.at) == any seat in seats { seat.encloses(pin.at) }
   }
 
-  choices = seats.filter(seat => seat.is_off_shoulder(given)).map(seat => seat.peg(given))
-  peg = try nearest(choices)
-  prove seats.has(peg.seat)
-  if peg.seat.has(peg.at) { return peg }
+  choices = seats.filter(seat => seat.is_off_shoulder(given)).map(seat => seat.pin(given))
+  pin = try nearest(choices)
+  prove seats.has(pin.seat)
+  if pin.seat.has(pin.at) { return pin }
 
   // It doesn't miss if it's within a tenon that runs another way, and so wasn't one of the choices.
-  Peg { seat: seats.first_where(seat => seat.has(peg.at)) else peg.seat, at: peg.at }
+  Pin { seat: seats.first_where(seat => seat.has(pin.at)) else pin.seat, at: pin.at }
 }
 
 fn Seat.is_off_shoulder(self, given: Given) -> Bool {
@@ -77,10 +77,10 @@ fn Seat.is_off_shoulder(self, given: Given) -> Bool {
   given.on(@end.axis) is some(position) and not position.same_as(@wood.face(@end.opposite()))
 }
 
-fn Seat.peg(self, given: Given) -> Peg {
+fn Seat.pin(self, given: Given) -> Pin {
   claim result.seat == self and is_as_given(result.at, given)
 
-  Peg { seat: self, at: space.per_axis(axis => given.on(axis) else @wood.on(axis).middle()) }
+  Pin { seat: self, at: space.per_axis(axis => given.on(axis) else @wood.on(axis).middle()) }
 }
 
 fn Seat.squared_distance(self, at: PerAxis<Fraction>) -> Fraction {
@@ -93,15 +93,15 @@ pub fn Seat.has(self, at: PerAxis<Fraction>) -> Bool {
   @wood.axes_outside(at).is_empty()
 }
 
-// Returns the peg that's nearest its seat. A tie goes to the first.
-fn nearest(choices: [Peg]) -> Peg? {
-  claim if result is some(peg) { choices.has(peg) } else { choices.is_empty() }
+// Returns the pin that's nearest its seat. A tie goes to the first.
+fn nearest(choices: [Pin]) -> Pin? {
+  claim if result is some(pin) { choices.has(pin) } else { choices.is_empty() }
 
-  var best: (Peg, Fraction)? = none
-  for peg in choices {
-    distance = peg.seat.squared_distance(peg.at)
+  var best: (Pin, Fraction)? = none
+  for pin in choices {
+    distance = pin.seat.squared_distance(pin.at)
     if best is some((_, least)) and least.at_most(distance) { continue }
-    best = (peg, distance)
+    best = (pin, distance)
   }
 
   (try best).0
