@@ -71,22 +71,22 @@ fn wrong_cut(placed: Placed, axis: Axis) -> WrongCut? {
   WrongCut { placed, axis, needed }
 }
 
-pub spec fn are_all_right(table_layout: Layout) -> Bool {
+pub spec fn are_all_right(layout: Layout) -> Bool {
   opaque
-  every _, placed in table_layout.parts {
+  every _, placed in layout.parts {
     every axis: Axis { is_cut_right(placed, axis) }
   }
 }
 
-pub fn wrong_cuts(table_layout: Layout) -> List<WrongCut> {
-  claim every _, placed in table_layout.parts {
+pub fn wrong_cuts(layout: Layout) -> List<WrongCut> {
+  claim every _, placed in layout.parts {
     every axis: Axis {
       is_long_enough(placed, axis)
         or any wrong in result { wrong.placed == placed and wrong.axis == axis }
     }
   }
 
-  claim every _, placed in table_layout.parts {
+  claim every _, placed in layout.parts {
     every axis: Axis {
       is_cut_right(placed, axis)
         or any wrong in result { wrong.placed == placed and wrong.axis == axis }
@@ -99,10 +99,10 @@ pub fn wrong_cuts(table_layout: Layout) -> List<WrongCut> {
       and wrong.needed.equals(exact_size(wrong.placed, wrong.axis))
   }
 
-  claim result.is_empty() == are_all_right(table_layout)
+  claim result.is_empty() == are_all_right(layout)
 
   var found = List<WrongCut>()
-  for _, placed in table_layout.parts {
+  for _, placed in layout.parts {
     for axis in Axis.all {
       if wrong_cut(placed, axis) is some(wrong) { found.push(wrong) }
     }
@@ -123,8 +123,8 @@ pub fn recut(placed: Placed) -> Part {
 }
 
 // Nothing on the sheet says how long these should be, so their cut lengths can't be wrong.
-pub fn unchecked_lengths(table_layout: Layout) -> List<Text> {
-  table_layout.parts.filter_map((name, placed) => {
+pub fn unchecked_lengths(layout: Layout) -> List<Text> {
+  layout.parts.filter_map((name, placed) => {
     if placed.part.is_placed_by_both_faces(placed.part.grain) { none } else { name }
   })
 }

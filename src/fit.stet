@@ -49,24 +49,22 @@ pub spec fn none_collide(joints: [Joint]) -> Bool {
 
 // Whether no two parts run into each other, and no tenon runs into any part but its host, or into a
 // tenon that has another host.
-pub spec fn is_clear(table_layout: Layout) -> Bool {
+pub spec fn is_clear(layout: Layout) -> Bool {
   opaque
-  parts = table_layout.parts.values()
+  parts = layout.parts.values()
   (every index, placed in parts { is_body_clear(placed, parts[..index]) })
-    and (every joint in table_layout.joints { is_tenon_clear(joint, parts) })
-    and none_collide(table_layout.joints)
+    and (every joint in layout.joints { is_tenon_clear(joint, parts) })
+    and none_collide(layout.joints)
 }
 
-pub fn overlaps(table_layout: Layout) -> List<Overlap> {
-  claim result.is_empty() == is_clear(table_layout)
+pub fn overlaps(layout: Layout) -> List<Overlap> {
+  claim result.is_empty() == is_clear(layout)
 
   var found = List<Overlap>()
-  parts = table_layout.parts.values()
+  parts = layout.parts.values()
   for index, placed in parts { found.append(body_overlaps(placed, parts[..index])) }
 
-  found
-    + table_layout.joints.flat_map(joint => tenon_overlaps(joint, parts))
-    + collisions(table_layout.joints)
+  found + layout.joints.flat_map(joint => tenon_overlaps(joint, parts)) + collisions(layout.joints)
 }
 
 fn body_overlaps(placed: Placed, others: [Placed]) -> List<Overlap> {
@@ -111,14 +109,14 @@ fn collisions_with(joint: Joint, others: [Joint]) -> List<Overlap> {
 }
 
 // Whether this one tenon would run into a part, or into a tenon that has another host.
-pub fn is_blocked(joint: Joint, table_layout: Layout) -> Bool {
+pub fn is_blocked(joint: Joint, layout: Layout) -> Bool {
   claim result
-    == not (is_tenon_clear(joint, table_layout.parts.values())
-      and every other in table_layout.joints { not collide(joint, other) })
+    == not (is_tenon_clear(joint, layout.parts.values())
+      and every other in layout.joints { not collide(joint, other) })
 
-  table_layout.parts.any(
+  layout.parts.any(
     (_, other) => other.part.name != joint.tenon.host and joint.tongue.overlaps(other.body)
-  ) or not collisions_with(joint, table_layout.joints).is_empty()
+  ) or not collisions_with(joint, layout.joints).is_empty()
 }
 
 // A pin that isn't in its tenon, or another fastening that has no wood of both its parts to hold
@@ -146,31 +144,29 @@ pub spec fn takes_hold(fastened: Fastened, parts: Parts) -> Bool {
   can_be_fastened(first.body, second.body) and first.body.has(at) and second.body.has(at)
 }
 
-pub fn misses(table_layout: Layout) -> List<Miss> {
-  claim every fastened in table_layout.fastenings {
-    takes_hold(fastened, table_layout.parts) or any found in result { found.fastened == fastened }
+pub fn misses(layout: Layout) -> List<Miss> {
+  claim every fastened in layout.fastenings {
+    takes_hold(fastened, layout.parts) or any found in result { found.fastened == fastened }
   }
 
   claim every found in result {
-    table_layout.fastenings.has(found.fastened)
-      and not takes_hold(found.fastened, table_layout.parts)
+    layout.fastenings.has(found.fastened) and not takes_hold(found.fastened, layout.parts)
   }
 
-  table_layout.fastenings.filter_map(fastened => miss(fastened, table_layout))
+  layout.fastenings.filter_map(fastened => miss(fastened, layout))
 }
 
-pub fn miss(fastened: Fastened, table_layout: Layout) -> Miss? {
-  claim (result is none) == takes_hold(fastened, table_layout.parts)
+pub fn miss(fastened: Fastened, layout: Layout) -> Miss? {
+  claim (result is none) == takes_hold(fastened, layout.parts)
   claim if result is some(found) { found.fastened == fastened }
-  claim if fastened.is_in_place(table_layout.parts, table_layout.joints)
-      and fastened.is_pin(table_layout.joints) {
-    (result is none) == fastened.is_in_a_tenon(table_layout.parts, table_layout.joints)
+  claim if fastened.is_in_place(layout.parts, layout.joints) and fastened.is_pin(layout.joints) {
+    (result is none) == fastened.is_in_a_tenon(layout.parts, layout.joints)
   }
 
   // Anywhere in the room that a correction gives, it would be in its tenon or in both of its parts.
   claim if result?.reason is some(:outside(room, _)) {
     every at: PerAxis<Fraction> {
-      room.has(space.exact_point(at)) == takes_hold(Fastened { ..fastened, at }, table_layout.parts)
+      room.has(space.exact_point(at)) == takes_hold(Fastened { ..fastened, at }, layout.parts)
     }
   }
 
@@ -182,8 +178,8 @@ pub fn miss(fastened: Fastened, table_layout: Layout) -> Miss? {
   }
 
   if fastened.seat is some(seat) { return miss_outside(seat.wood, fastened) }
-  first = table_layout.parts[fastened.fastening.first].body
-  second = table_layout.parts[fastened.fastening.second].body
+  first = layout.parts[fastened.fastening.first].body
+  second = layout.parts[fastened.fastening.second].body
   if contact_fault(first, second) is some(reason) { return Miss { fastened, reason } }
   miss_outside(first.inner_ends(second), fastened)
 }
@@ -213,10 +209,10 @@ fn contact_fault(first: Block, second: Block) -> MissReason? {
   }
 }
 
-pub proof fn clear_parts_share_no_room(table_layout: Layout, a: Text, b: Text) {
-  spec parts = table_layout.parts
+pub proof fn clear_parts_share_no_room(layout: Layout, a: Text, b: Text) {
+  spec parts = layout.parts
 
-  require is_clear(table_layout), a != b
+  require is_clear(layout), a != b
 
   claim if parts.get(a) is some(first) and parts.get(b) is some(second) {
     not first.body.shares_room(second.body)

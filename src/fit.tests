@@ -435,10 +435,10 @@ test "in a direction with no `at`, a fastening is in the middle of its tenon or 
   var at = copy drawn
   at.on(end.axis) = each(0..=host_depth)
   text = model_sheet(end, tenons) + "fasten rail to host{at_clauses(at)}"
-  placed = report.check(text).layout.fastenings[0].at
+  position = report.check(text).layout.fastenings[0].at
   room = model_room(end, tenons, at)
   for axis in Axis.all.filter(axis => at.on(axis) is none) {
-    expect placed.on(axis) == fraction.whole(room.on(axis).low + room.on(axis).high).half()
+    expect position.on(axis) == fraction.whole(room.on(axis).low + room.on(axis).high).half()
   }
 }
 

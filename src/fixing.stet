@@ -2,7 +2,7 @@
 import ./changes { Change }
 import ./cuts
 import ./fit
-import ./layout { Layout, Placed }
+import ./layout { Layout, Placed, place }
 import ./play_fixes
 import ./reader
 import ./rewriting
@@ -13,73 +13,73 @@ import ./stub_fixes
 // The corrected sheet, and how it differs from the one that was given.
 pub data Fixed { text: List<u8>, made: List<Change> }
 
-spec fn fit_together(placed: Layout) -> Bool {
-  fit.is_clear(placed)
-    and every fastened in placed.fastenings { fit.takes_hold(fastened, placed.parts) }
+spec fn fit_together(layout: Layout) -> Bool {
+  fit.is_clear(layout)
+    and every fastened in layout.fastenings { fit.takes_hold(fastened, layout.parts) }
 }
 
 spec fn has_same_faces(before: Layout, after: Layout) -> Bool {
-  every name, part in before.parts {
-    after.parts.get(name) is some(same) and same.body == part.body
+  every name, placed in before.parts {
+    after.parts.get(name) is some(same) and same.body == placed.body
   }
 }
 
 // Fails with a Mistake if the sheet can't be understood, or doesn't give the shortest tenon.
 pub fn fix(input: [u8]) -> Fixed {
-  claim succeeds == (reader.read(input, :fixing) returns source and layout.place(source) succeeds)
+  claim succeeds == (reader.read(input, :fixing) returns source and place(source) succeeds)
 
   // If parts don't fit together, nothing is changed.
   claim if succeeds
       and reader.read(input, :fixing) returns source
-      and layout.place(source) returns placed
-      and not fit_together(placed) {
+      and place(source) returns layout
+      and not fit_together(layout) {
     result.text == input and result.made.is_empty()
   }
 
   // Otherwise no face has moved, and the changes are those between the two texts.
   claim if succeeds
       and reader.read(input, :fixing) returns source
-      and layout.place(source) returns placed
-      and fit_together(placed) {
+      and place(source) returns layout
+      and fit_together(layout) {
     reader.read(result.text) returns reread
-      and layout.place(reread) returns replaced
-      and has_same_faces(placed, replaced)
+      and place(reread) returns new_layout
+      and has_same_faces(layout, new_layout)
       and result.made == changes.between(source, reread)
   }
 
   source = reader.read(input, :fixing)
-  placed = layout.place(source)
+  layout = place(source)
 
   // A slip in a position would be copied into the cuts.
-  if not fit.overlaps(placed).is_empty() or not fit.misses(placed).is_empty() {
+  if not fit.overlaps(layout).is_empty() or not fit.misses(layout).is_empty() {
     return Fixed { text: input, made: [] }
   }
 
-  wanted = corrected(source, placed)
+  wanted = corrected(source, layout)
   made = changes.between(source, wanted)
   text = rewriting.rewritten(input, made)
-  confirm(text, wanted, placed)
+  confirm(text, wanted, layout)
   Fixed { text, made }
 }
 
 // The fixes go in the page's order, but for the cuts, which no other fix depends on.
-fn corrected(source: Sheet, take placed: Layout) -> Sheet {
-  proved require placed.tenons_enter_hosts()
+fn corrected(source: Sheet, take layout: Layout) -> Sheet {
+  proved require layout.tenons_enter_hosts()
 
-  socket_fixes.correct_all(edit placed, source.shop)
-  _ = stub_fixes.correct_all(edit placed, source.shop)
+  socket_fixes.correct_all(edit layout, source.shop)
+  _ = stub_fixes.correct_all(edit layout, source.shop)
   loop {
-    play_fixes.correct_all(edit placed, source.shop)
+    play_fixes.correct_all(edit layout, source.shop)
 
     // A pin that was given play may no longer keep a tenon short.
-    if not stub_fixes.correct_all(edit placed, source.shop) { break }
+    if not stub_fixes.correct_all(edit layout, source.shop) { break }
   }
 
-  tenons = Map.of(placed.joints, joint => (joint.tenon.line, joint.tenon))
+  tenons = Map.of(layout.joints, joint => (joint.tenon.line, joint.tenon))
   Sheet {
     ..source,
-    parts: placed.parts.map((_, part) => refitted(part, tenons)),
-    fastenings: placed.fastenings.map(fastened => fastened.fastening),
+    parts: layout.parts.map((_, placed) => refitted(placed, tenons)),
+    fastenings: layout.fastenings.map(fastened => fastened.fastening),
   }
 }
 
@@ -94,8 +94,8 @@ fn refitted(placed: Placed, tenons: Map<Int, Tenon>) -> Part {
 fn confirm(text: [u8], wanted: Sheet, ordered: Layout) {
   reread = reader.read(text) catch _ { panic("the corrected sheet can be read") }
   if reread != wanted { panic("the corrected sheet says just what it was meant to") }
-  placed = layout.place(reread) catch _ { panic("the corrected sheet's parts can be placed") }
-  if not ordered.parts.all((name, part) => placed.parts.get(name)?.body == part.body) {
+  layout = place(reread) catch _ { panic("the corrected sheet's parts can be placed") }
+  if not ordered.parts.all((name, placed) => layout.parts.get(name)?.body == placed.body) {
     panic("fixing moves no face")
   }
 }

@@ -158,12 +158,12 @@ fn Model.lengthen(edit self, found: Correction) -> Bool {
 
 // Whether there's room for the tenon on this line to be as long as it is in `trial`.
 fn Model.has_room_for(self, line: Int, trial: Model) -> Bool {
-  placed = report.check(trial.text()).layout
-  longer = placed.joints.first_where(joint => joint.tenon.line == line) else panic("it's a tenon")
+  layout = report.check(trial.text()).layout
+  longer = layout.joints.first_where(joint => joint.tenon.line == line) else panic("it's a tenon")
   had = faults(@text())
-  proud_length(longer, placed).is_zero()
+  proud_length(longer, layout).is_zero()
     and not had.has("out {line} {longer.tenon.end.name}")
-    and not placed.joints.any(other => {
+    and not layout.joints.any(other => {
       had.has("meet {min(line, other.tenon.line)} {max(line, other.tenon.line)}")
         and longer.tongue.overlaps(other.tongue)
     })
@@ -381,12 +381,12 @@ fn drawn_breadboard(edit dice: Dice) -> Model {
 // Names each fault by what has it, since its figures may change. Having no wood at all is a fault
 // of its own.
 fn faults(text: Str) -> List<Text> {
-  placed = report.check(text).layout
+  layout = report.check(text).layout
   shop = reader.read(text).shop
-  all = sockets.cut_all(placed, shop)
-  fit.overlaps(placed).map(found => "overlap {found.piece.line} {found.other.line}")
-    + fit.misses(placed).map(found => "miss {found.fastened.fastening.line}")
-    + cuts.wrong_cuts(placed).map(found => "cut {found.placed.part.name} {found.axis.word}")
+  all = sockets.cut_all(layout, shop)
+  fit.overlaps(layout).map(found => "overlap {found.piece.line} {found.other.line}")
+    + fit.misses(layout).map(found => "miss {found.fastened.fastening.line}")
+    + cuts.wrong_cuts(layout).map(found => "cut {found.placed.part.name} {found.axis.word}")
     + crowding.crowded_pairs(all, shop)
       .map(pair => "close {pair.first.joint.tenon.line} {pair.second.joint.tenon.line}")
     + sockets.all_shallow(all, shop).map(found => "shallow {found.joint.tenon.line}")
@@ -398,18 +398,18 @@ fn faults(text: Str) -> List<Text> {
     + crowding.crowded_pairs(all, shop)
       .filter(pair => pair.first.hollow.squared_gap(pair.second.hollow).is_zero())
       .map(pair => "meet {pair.first.joint.tenon.line} {pair.second.joint.tenon.line}")
-    + stubs.all_stubs(placed.joints, shop).map(found => "short {found.joint.tenon.line}")
-    + movement.bound_boards(placed, shop)
+    + stubs.all_stubs(layout.joints, shop).map(found => "short {found.joint.tenon.line}")
+    + movement.bound_boards(layout, shop)
       .map(found => "bound {found.board.name} {found.board.axis.word}")
 }
 
-fn host_thickness(joint: Joint, placed: Layout) -> Fraction {
-  placed.parts[joint.tenon.host].body.on(joint.tenon.end.axis).size()
+fn host_thickness(joint: Joint, layout: Layout) -> Fraction {
+  layout.parts[joint.tenon.host].body.on(joint.tenon.end.axis).size()
 }
 
 // How far a tenon stands past the far face of its host, or zero.
-fn proud_length(joint: Joint, placed: Layout) -> Fraction {
-  fraction.larger(inches("0"), joint.tenon.length().minus(host_thickness(joint, placed)))
+fn proud_length(joint: Joint, layout: Layout) -> Fraction {
+  fraction.larger(inches("0"), joint.tenon.length().minus(host_thickness(joint, layout)))
 }
 
 fn expect_none_prouder(was: Layout, now: Layout) {
@@ -443,21 +443,21 @@ fn expect_wood_under_longer_tenons(was: Layout, now: Layout) {
 }
 
 // The first part that a board would hit if it swelled by a hair at this face.
-fn first_in_the_way(name: Str, face: Face, placed: Layout) -> Text? {
-  var swollen = copy placed.parts[name].body
+fn first_in_the_way(name: Str, face: Face, layout: Layout) -> Text? {
+  var swollen = copy layout.parts[name].body
   swollen.on(face.axis) = space.running_from(swollen.face(face), face, inches("1/1000"))
-  (try placed.parts.values().first_where(other => other.body.overlaps(swollen))).part.name
+  (try layout.parts.values().first_where(other => other.body.overlaps(swollen))).part.name
 }
 
 // Each board that's flagged in a direction in which it has no room to swell, with what's in its
 // way.
 fn trapped_boards(text: Str) -> List<(Text, Axis, Text, Text)> {
-  placed = report.check(text).layout
-  movement.bound_boards(placed, reader.read(text).shop).filter_map(found => {
+  layout = report.check(text).layout
+  movement.bound_boards(layout, reader.read(text).shop).filter_map(found => {
     name = found.board.name
     axis = found.board.axis
-    low = try first_in_the_way(name, axis.low, placed)
-    (name, axis, low, try first_in_the_way(name, axis.high, placed))
+    low = try first_in_the_way(name, axis.low, layout)
+    (name, axis, low, try first_in_the_way(name, axis.high, layout))
   })
 }
 
@@ -535,12 +535,12 @@ test "lengthening pinned tenons is retyping the page, and does no harm" (seed: u
 
 test "resizing a tenon leaves the pins where placing them afresh would" (seed: u64) {
   var dice = Dice { rng: random.new(seed) }
-  var placed = report.check(drawn_breadboard(edit dice).text()).layout
-  var tenon = copy placed.joints[each(0..3)].tenon
+  var layout = report.check(drawn_breadboard(edit dice).text()).layout
+  var tenon = copy layout.joints[each(0..3)].tenon
   tenon.size.left_right = eighths(dice.roll(1, 10))
-  placed.resize_tenon(tenon)
-  for fastened in placed.fastenings {
-    expect fastened == fastenings.place(fastened.fastening, placed.parts, placed.joints)
+  layout.resize_tenon(tenon)
+  for fastened in layout.fastenings {
+    expect fastened == fastenings.place(fastened.fastening, layout.parts, layout.joints)
   }
 }
 

@@ -61,31 +61,26 @@ pub spec fn fastening_grip(fastened: Fastened, name: Text, axis: Axis, parts: Pa
   }
 }
 
-pub spec fn is_held_by(grip: Grip, name: Text, axis: Axis, table_layout: Layout) -> Bool {
+pub spec fn is_held_by(grip: Grip, name: Text, axis: Axis, layout: Layout) -> Bool {
   opaque
-  parts = table_layout.parts
-  (any joint in table_layout.joints { tenon_grip(joint, name, axis, parts) == grip })
-    or (any fastened in table_layout.fastenings {
-      fastening_grip(fastened, name, axis, parts) == grip
-    })
+  parts = layout.parts
+  (any joint in layout.joints { tenon_grip(joint, name, axis, parts) == grip })
+    or (any fastened in layout.fastenings { fastening_grip(fastened, name, axis, parts) == grip })
 }
 
 // Returns the holds in the sheet's order.
-pub fn holds_on(name: Text, axis: Axis, table_layout: Layout) -> List<Hold> {
+pub fn holds_on(name: Text, axis: Axis, layout: Layout) -> List<Hold> {
   // No tenon or fastening is left out, and none is made up.
   claim every grip: Grip {
-    if is_held_by(grip, name, axis, table_layout) {
+    if is_held_by(grip, name, axis, layout) {
       any hold in result { hold.grip() == grip }
     }
   }
 
-  claim every hold in result { is_held_by(hold.grip(), name, axis, table_layout) }
+  claim every hold in result { is_held_by(hold.grip(), name, axis, layout) }
 
-  tenons =
-    table_layout.joints.filter_map(joint => tenon_hold(joint, name, axis, table_layout.parts))
-  others = table_layout.fastenings.filter_map(
-    fastened => fastening_hold(fastened, name, axis, table_layout)
-  )
+  tenons = layout.joints.filter_map(joint => tenon_hold(joint, name, axis, layout.parts))
+  others = layout.fastenings.filter_map(fastened => fastening_hold(fastened, name, axis, layout))
   (tenons + others).sorted_by(hold => hold.line)
 }
 
@@ -105,8 +100,8 @@ fn tenon_hold(joint: Joint, name: Text, axis: Axis, parts: Parts) -> Hold? {
   }
 }
 
-fn fastening_hold(fastened: Fastened, name: Text, axis: Axis, table_layout: Layout) -> Hold? {
-  claim result?.grip() == fastening_grip(fastened, name, axis, table_layout.parts)
+fn fastening_hold(fastened: Fastened, name: Text, axis: Axis, layout: Layout) -> Hold? {
+  claim result?.grip() == fastening_grip(fastened, name, axis, layout.parts)
 
   other = try partner(name, fastened.fastening.first, fastened.fastening.second)
 
@@ -114,12 +109,12 @@ fn fastening_hold(fastened: Fastened, name: Text, axis: Axis, table_layout: Layo
   if fastened.seat is some(seat) and axis == seat.end.axis { return none }
 
   // One that misses has a correction of its own, and holds nothing where it is.
-  if fit.miss(fastened, table_layout) is not none { return none }
+  if fit.miss(fastened, layout) is not none { return none }
   Hold {
     line: fastened.fastening.line,
     is_tenon: false,
     other,
-    other_rate: rate_along(table_layout.parts[other].part, axis),
+    other_rate: rate_along(layout.parts[other].part, axis),
     span: space.point(fastened.at.on(axis)),
     play: fastened.fastening.play.on(axis),
   }
@@ -136,8 +131,8 @@ fn rate_along(part: Part, axis: Axis) -> Fraction {
   if axis == part.grain { fraction.zero() } else { part.movement_rate }
 }
 
-pub proof fn one_part_has_one_rate(a: Grip, b: Grip, name: Text, axis: Axis, table_layout: Layout) {
-  require is_held_by(a, name, axis, table_layout), is_held_by(b, name, axis, table_layout)
+pub proof fn one_part_has_one_rate(a: Grip, b: Grip, name: Text, axis: Axis, layout: Layout) {
+  require is_held_by(a, name, axis, layout), is_held_by(b, name, axis, layout)
   claim if a.other == b.other { a.other_rate == b.other_rate }
 }
 
@@ -148,15 +143,15 @@ pub spec fn is_pin_across(
   pin: Fastened,
   name: Text,
   other: Text,
-  table_layout: Layout,
+  layout: Layout,
 ) -> Bool {
   ends = (pin.fastening.first, pin.fastening.second)
   (ends == (name, other) or ends == (other, name))
-    and table_layout.fastenings.has(pin)
-    and pin.is_in_place(table_layout.parts, table_layout.joints)
-    and pin.is_pin(table_layout.joints)
-    and pin.is_in_a_tenon(table_layout.parts, table_layout.joints)
-    and every joint in table_layout.joints {
+    and layout.fastenings.has(pin)
+    and pin.is_in_place(layout.parts, layout.joints)
+    and pin.is_pin(layout.joints)
+    and pin.is_in_a_tenon(layout.parts, layout.joints)
+    and every joint in layout.joints {
       if fastenings.has_same_parts(joint, pin.fastening) { joint.tenon.end.axis != axis }
     }
 }
@@ -171,12 +166,12 @@ pub spec fn pin_grip(pin: Fastened, axis: Axis, other: Part) -> Grip {
   }
 }
 
-pub proof fn pin_holds(axis: Axis, pin: Fastened, name: Text, other: Placed, table_layout: Layout) {
-  require is_pin_across(axis, pin, name, other.part.name, table_layout)
-  require table_layout.parts.get(other.part.name) == other
-  claim is_held_by(pin_grip(pin, axis, other.part), name, axis, table_layout)
+pub proof fn pin_holds(axis: Axis, pin: Fastened, name: Text, other: Placed, layout: Layout) {
+  require is_pin_across(axis, pin, name, other.part.name, layout)
+  require layout.parts.get(other.part.name) == other
+  claim is_held_by(pin_grip(pin, axis, other.part), name, axis, layout)
 
   // Its seat is one of those tenons, so it runs across the axis, and the pin is within it.
   prove pin.seat is some(seat) and seat.end.axis != axis and seat.encloses(pin.at)
-  prove fastening_grip(pin, name, axis, table_layout.parts) == pin_grip(pin, axis, other.part)
+  prove fastening_grip(pin, name, axis, layout.parts) == pin_grip(pin, axis, other.part)
 }

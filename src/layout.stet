@@ -130,20 +130,20 @@ fn place_parts(parts: [Part], spans: PerAxis<Spans>) -> Parts {
   claim every part in parts { has_part(result, part) }
   claim every name, placed in result { placed.part.name == name and parts.has(placed.part) }
 
-  var placed = Parts()
+  var by_name = Parts()
   for index, part in parts {
-    invariant every later in parts[index..] { not placed.has(later.name) }
-    invariant every earlier in parts[..index] { has_body(placed, earlier, spans) }
+    invariant every later in parts[index..] { not by_name.has(later.name) }
+    invariant every earlier in parts[..index] { has_body(by_name, earlier, spans) }
 
     body = Block { spans: space.per_axis(axis => spans.on(axis)[part.name]) }
-    placed[part.name] = Placed { part, body }
+    by_name[part.name] = Placed { part, body }
   }
 
-  prove every part in parts { has_part(placed, part) } by {
-    axes_combine(parts, spans, placed, part)
+  prove every part in parts { has_part(by_name, part) } by {
+    axes_combine(parts, spans, by_name, part)
   }
 
-  placed
+  by_name
 }
 
 fn place_tenons(parts: Parts) -> List<Joint> {

@@ -10,11 +10,11 @@ const slab = """
   """
 
 fn leg_with(placements: Str) -> Text {
-  placed = place(reader.read(in_shop(slab + placements))) catch mistake {
+  layout = place(reader.read(in_shop(slab + placements))) catch mistake {
     return "{mistake.line else 0}: {mistake.message}"
   }
 
-  extent(placed.parts["leg"].body)
+  extent(layout.parts["leg"].body)
 }
 
 fn extent(block: Block) -> Text {
@@ -58,11 +58,11 @@ test "parts can be measured from each other on different axes, but not on one" {
 const upright = "left at 10, front at 20\ntenon top into slab, 1/2 x 2 x 1, socket 5/8"
 
 fn tongue_with(more: Str) -> Text {
-  placed = place(reader.read(in_shop(slab + upright + more))) catch mistake {
+  layout = place(reader.read(in_shop(slab + upright + more))) catch mistake {
     return mistake.message
   }
 
-  extent(placed.joints[0].tongue)
+  extent(layout.joints[0].tongue)
 }
 
 test "a tenon puts its shoulder against the host, and uses up some of the cut" {

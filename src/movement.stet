@@ -23,46 +23,45 @@ pub spec fn is_free(board_rate: Ratio, a: Grip, b: Grip, shop: Shop) -> Bool {
 }
 
 // Whether the part is free between each two of its joints, and across any one of them.
-pub spec fn can_move(placed: Placed, axis: Axis, table_layout: Layout, shop: Shop) -> Bool {
+pub spec fn can_move(placed: Placed, axis: Axis, layout: Layout, shop: Shop) -> Bool {
   opaque
   name = placed.part.name
   axis == placed.part.grain or every a: Grip, b: Grip {
-    if holds.is_held_by(a, name, axis, table_layout)
-        and holds.is_held_by(b, name, axis, table_layout) {
+    if holds.is_held_by(a, name, axis, layout) and holds.is_held_by(b, name, axis, layout) {
       is_free(placed.part.movement_rate.exact(), a, b, shop)
     }
   }
 }
 
-pub spec fn can_all_move(table_layout: Layout, shop: Shop) -> Bool {
+pub spec fn can_all_move(layout: Layout, shop: Shop) -> Bool {
   opaque
-  every _, placed in table_layout.parts {
-    every axis: Axis { can_move(placed, axis, table_layout, shop) }
+  every _, placed in layout.parts {
+    every axis: Axis { can_move(placed, axis, layout, shop) }
   }
 }
 
-pub fn bound_boards(table_layout: Layout, shop: Shop) -> List<Bound> {
-  claim result.is_empty() == can_all_move(table_layout, shop)
-  claim every _, placed in table_layout.parts {
+pub fn bound_boards(layout: Layout, shop: Shop) -> List<Bound> {
+  claim result.is_empty() == can_all_move(layout, shop)
+  claim every _, placed in layout.parts {
     every axis: Axis {
-      can_move(placed, axis, table_layout, shop) or any bound in result {
+      can_move(placed, axis, layout, shop) or any bound in result {
         bound.board.name == placed.part.name and bound.board.axis == axis
       }
     }
   }
 
   var found = List<Bound>()
-  for _, placed in table_layout.parts {
+  for _, placed in layout.parts {
     for axis in Axis.all {
-      if bound_along(axis, placed, table_layout, shop) is some(bound) { found.push(bound) }
+      if bound_along(axis, placed, layout, shop) is some(bound) { found.push(bound) }
     }
   }
 
   found
 }
 
-pub fn bound_along(axis: Axis, placed: Placed, table_layout: Layout, shop: Shop) -> Bound? {
-  claim (result is none) == can_move(placed, axis, table_layout, shop)
+pub fn bound_along(axis: Axis, placed: Placed, layout: Layout, shop: Shop) -> Bound? {
+  claim (result is none) == can_move(placed, axis, layout, shop)
   claim if result is some(bound) {
     bound.board.name == placed.part.name and bound.board.axis == axis
   }
@@ -74,21 +73,21 @@ pub fn bound_along(axis: Axis, placed: Placed, table_layout: Layout, shop: Shop)
     axis,
     span: placed.body.on(axis),
     rate: part.movement_rate,
-    holds: holds.holds_on(part.name, axis, table_layout),
+    holds: holds.holds_on(part.name, axis, layout),
   }
 
   prove every a in board.holds, b in board.holds {
     board.is_free_between(a, b, shop) == board.is_free_between(b, a, shop)
   } by {
-    holds.one_part_has_one_rate(a.grip(), b.grip(), part.name, axis, table_layout)
+    holds.one_part_has_one_rate(a.grip(), b.grip(), part.name, axis, layout)
     order_is_ignored(board.rate.exact(), a.grip(), b.grip(), shop)
   }
 
   board.check(shop)
 }
 
-pub fn is_bound(name: Str, axis: Axis, table_layout: Layout, shop: Shop) -> Bool {
-  bound_along(axis, table_layout.parts[name], table_layout, shop) is not none
+pub fn is_bound(name: Str, axis: Axis, layout: Layout, shop: Shop) -> Bool {
+  bound_along(axis, layout.parts[name], layout, shop) is not none
 }
 
 proof fn order_is_ignored(board_rate: Ratio, a: Grip, b: Grip, shop: Shop) {
@@ -210,12 +209,12 @@ pub proof fn pins_without_enough_play_bind(
   a: Fastened,
   b: Fastened,
   other: Placed,
-  table_layout: Layout,
+  layout: Layout,
   shop: Shop,
 ) {
-  require axis != placed.part.grain, table_layout.parts.get(other.part.name) == other
-  require holds.is_pin_across(axis, a, placed.part.name, other.part.name, table_layout)
-  require holds.is_pin_across(axis, b, placed.part.name, other.part.name, table_layout)
+  require axis != placed.part.grain, layout.parts.get(other.part.name) == other
+  require holds.is_pin_across(axis, a, placed.part.name, other.part.name, layout)
+  require holds.is_pin_across(axis, b, placed.part.name, other.part.name, layout)
 
   spec width = b.at.on(axis).exact().minus(a.at.on(axis).exact())
   spec rate = placed.part.movement_rate.exact().minus(holds.exact_rate(other.part, axis))
@@ -224,12 +223,12 @@ pub proof fn pins_without_enough_play_bind(
   require not b.at.on(axis).exact().at_most(a.at.on(axis).exact())
   require not width.at_most(shop.fixed_width.exact()), not width.times(rate).at_most(play)
 
-  claim not can_move(placed, axis, table_layout, shop)
+  claim not can_move(placed, axis, layout, shop)
 
   first = holds.pin_grip(a, axis, other.part)
   second = holds.pin_grip(b, axis, other.part)
-  holds.pin_holds(axis, a, placed.part.name, other, table_layout)
-  holds.pin_holds(axis, b, placed.part.name, other, table_layout)  // So both hold the board.
+  holds.pin_holds(axis, a, placed.part.name, other, layout)
+  holds.pin_holds(axis, b, placed.part.name, other, layout)  // So both hold the board.
   prove first.span.farthest(second.span) == width
   prove not is_free(placed.part.movement_rate.exact(), first, second, shop)
 }

@@ -91,10 +91,10 @@ fn paragraph(label: Str, text: Str) -> Text {
 }
 
 // Lists where each part lies.
-pub fn positions(table_layout: Layout) -> Text {
+pub fn positions(layout: Layout) -> Text {
   var rows: List<List<Text>> = [["part"]]
   for axis in Axis.all { rows[0].push("{axis.low.name} to {axis.high.name}") }
-  for name, placed in table_layout.parts {
+  for name, placed in layout.parts {
     var row: List<Text> = [name]
     for axis in Axis.all {
       row.push("{placed.body.on(axis).low} to {placed.body.on(axis).high}")

@@ -105,11 +105,11 @@ proof fn has_no_repeats(order: [u32]) {
   pigeonhole(range_list(0, order.size), index => index, order.map(listed => Int(listed)))
 }
 
-// `placed` has every part that this one is measured from.
-fn span_of(part: Part, axis: Axis, placed: Spans) -> Span {
+// `spans` has every part that this one is measured from.
+fn span_of(part: Part, axis: Axis, spans: Spans) -> Span {
   claim if succeeds {
     every placement in part.placements {
-      if placement.axis == axis { obeys(result, placement, placement_base(placement, placed)) }
+      if placement.axis == axis { obeys(result, placement, placement_base(placement, spans)) }
     }
   }
 
@@ -123,10 +123,10 @@ fn span_of(part: Part, axis: Axis, placed: Spans) -> Span {
       }
     }
 
-    return space.centered(placed[other].middle(), body_size(part, axis))
+    return space.centered(spans[other].middle(), body_size(part, axis))
   }
 
-  match (face_position(part, axis.low, placed), face_position(part, axis.high, placed)) {
+  match (face_position(part, axis.low, spans), face_position(part, axis.high, spans)) {
     (some(low), some(high)) => {
       if high.at_most(low) {
         fail part.mistake(
@@ -153,11 +153,11 @@ fn body_size(part: Part, axis: Axis) -> Fraction {
 }
 
 // A face may be placed more than once, if it's to the same position.
-fn face_position(part: Part, face: Face, placed: Spans) -> Fraction? {
+fn face_position(part: Part, face: Face, spans: Spans) -> Fraction? {
   claim if succeeds {
     every placement in part.placements {
       if placement.rule is :face_at(placed_face, position) and placed_face == face {
-        result is some(at) and is_at(at, position, base_of(position, placed))
+        result is some(at) and is_at(at, position, base_of(position, spans))
       }
     }
   }
@@ -166,7 +166,7 @@ fn face_position(part: Part, face: Face, placed: Spans) -> Fraction? {
   for placement in part.placements {
     :face_at(placed_face, position) = placement.rule else continue
     if placed_face != face { continue }
-    at = resolve(position, position.base.map(from => placed[from.part]))
+    at = resolve(position, position.base.map(from => spans[from.part]))
     if found is some(earlier) and earlier != at {
       fail Mistake {
         line: placement.line,

@@ -36,22 +36,22 @@ pub spec fn Socket.is_in_named_host(self, parts: Parts, shop: Shop) -> Bool {
 }
 
 // Whether each tenon has one socket, in the part that it names.
-pub spec fn are_cut_for(all: [Socket], table_layout: Layout, shop: Shop) -> Bool {
-  all.size == table_layout.joints.size and every index, joint in table_layout.joints {
-    all[index].joint == joint and all[index].is_in_named_host(table_layout.parts, shop)
+pub spec fn are_cut_for(all: [Socket], layout: Layout, shop: Shop) -> Bool {
+  all.size == layout.joints.size and every index, joint in layout.joints {
+    all[index].joint == joint and all[index].is_in_named_host(layout.parts, shop)
   }
 }
 
-pub fn cut_all(table_layout: Layout, shop: Shop) -> List<Socket> {
-  claim are_cut_for(result, table_layout, shop)
+pub fn cut_all(layout: Layout, shop: Shop) -> List<Socket> {
+  claim are_cut_for(result, layout, shop)
 
-  table_layout.joints.map(joint => cut(joint, table_layout.parts[joint.tenon.host].body, shop))
+  layout.joints.map(joint => cut(joint, layout.parts[joint.tenon.host].body, shop))
 }
 
 // The sockets in the part with this name.
-pub fn cut_in(name: Str, table_layout: Layout, shop: Shop) -> List<Socket> {
-  host = table_layout.parts[name].body
-  table_layout.joints.filter(joint => joint.tenon.host == name).map(joint => cut(joint, host, shop))
+pub fn cut_in(name: Str, layout: Layout, shop: Shop) -> List<Socket> {
+  host = layout.parts[name].body
+  layout.joints.filter(joint => joint.tenon.host == name).map(joint => cut(joint, host, shop))
 }
 
 pub fn cut(joint: Joint, host: Block, shop: Shop) -> Socket {

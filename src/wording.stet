@@ -84,7 +84,7 @@ pub fn shallow(found: Shallow, shop: Shop) -> Correction {
   }
 }
 
-pub fn thin_wall(wall: ThinWall, placed: Layout, shop: Shop) -> Correction {
+pub fn thin_wall(wall: ThinWall, layout: Layout, shop: Shop) -> Correction {
   socket = wall.socket
   tenon = socket.joint.tenon
   harm = if wall.wood.at_most(fraction.zero()) {
@@ -96,10 +96,10 @@ pub fn thin_wall(wall: ThinWall, placed: Layout, shop: Shop) -> Correction {
   missing = shop.minimum_wood.minus(wall.wood)
   fix = if wall.face != tenon.end {
     "Keep the tenon {missing} farther from that face, by moving it or making it smaller."
-  } else if shortening.choice_for_wall(wall, placed, shop) is some(change) {
+  } else if shortening.choice_for_wall(wall, layout, shop) is some(change) {
     "Make {shorten(change)}."
   } else {
-    "Make {enlarge(placed.parts[tenon.host].part, wall.face, missing)}."
+    "Make {enlarge(layout.parts[tenon.host].part, wall.face, missing)}."
   }
 
   Correction {
@@ -109,10 +109,10 @@ pub fn thin_wall(wall: ThinWall, placed: Layout, shop: Shop) -> Correction {
   }
 }
 
-pub fn crowded(pair: Crowded, placed: Layout, shop: Shop) -> Correction {
+pub fn crowded(pair: Crowded, layout: Layout, shop: Shop) -> Correction {
   tenon = pair.first.joint.tenon
   other = "{socket_name(pair.second, shop)} (line {pair.second.joint.tenon.line})"
-  shortenings = shortening.choices_for_pair(pair.first, pair.second, placed, shop)
+  shortenings = shortening.choices_for_pair(pair.first, pair.second, layout, shop)
   fix = if shortenings.is_empty() {
     spreading = pair.spreading(shop)
     "Put {spreading.distance} more between the tenons {spreading.axis.word}, by moving them or making them smaller."

@@ -5,27 +5,27 @@ spec fn lies_in(body: Block, name: Str, spans: PerAxis<Spans>) -> Bool {
   every axis: Axis { spans.on(axis).get(name) == body.on(axis) }
 }
 
-spec fn has_body(placed: Parts, part: Part, spans: PerAxis<Spans>) -> Bool {
-  placed.get(part.name) is some(found)
+spec fn has_body(by_name: Parts, part: Part, spans: PerAxis<Spans>) -> Bool {
+  by_name.get(part.name) is some(found)
     and found.part == part
     and lies_in(found.body, part.name, spans)
 }
 
-proof fn axes_combine(parts: [Part], spans: PerAxis<Spans>, placed: Parts, part: Part) {
+proof fn axes_combine(parts: [Part], spans: PerAxis<Spans>, by_name: Parts, part: Part) {
   require every axis: Axis { positions.are_placed(parts, axis, spans.on(axis)) }
-  require every other in parts { has_body(placed, other, spans) }
+  require every other in parts { has_body(by_name, other, spans) }
   require parts.has(part)
-  claim has_part(placed, part)
+  claim has_part(by_name, part)
 
   prove every placement in part.placements {
-    placed.get(part.name) is some(found)
-      and positions.obeys(found.body.on(placement.axis), placement, base_in(placed, placement))
+    by_name.get(part.name) is some(found)
+      and positions.obeys(found.body.on(placement.axis), placement, base_in(by_name, placement))
   } by {
     on_axis = spans.on(placement.axis)
     prove positions.are_placed(parts, placement.axis, on_axis)
     prove positions.is_placed(part, placement.axis, on_axis)
     prove if positions.placement_base(placement, on_axis) is some(base) {
-      base_in(placed, placement) == base
+      base_in(by_name, placement) == base
     }
   }
 }
@@ -60,9 +60,9 @@ proof fn placement_closes_shoulder(parts: Parts, placed: Placed, tenon: Tenon) {
   }
 }
 
-pub proof fn each_tenon_has_a_joint(placed: Layout, source: Sheet) {
-  require placed.follows(source)
+pub proof fn each_tenon_has_a_joint(layout: Layout, source: Sheet) {
+  require layout.follows(source)
   claim every part in source.parts, tenon in part.tenons {
-    any joint in placed.joints { joint.tenon == tenon }
+    any joint in layout.joints { joint.tenon == tenon }
   }
 }
