@@ -157,30 +157,37 @@ fn seat_in(joint: Joint, fastening: Fastening, parts: Parts) -> Seat? {
   Seat(joint.tenon.end, joint.tongue, parts[joint.tenon.host].body)
 }
 
-// Whether it's a pin that goes through this tenon, or could miss if that were shorter. One in a
-// tenon that runs the other way between the same parts could, since it may be in line with this
-// one's middle.
-pub fn Fastened.relies_on(self, joint: Joint) -> Bool {
-  claim if @goes_through(joint) { result }
-
-  @may_belong_to(joint) and @seat is some(own) and own.has(@at)
-}
-
-// Whether it's a pin, and this is the one tenon that it belongs to.
-pub fn Fastened.belongs_to(self, joint: Joint, parts: Parts) -> Bool {
+// Whether it's a pin, and this is the one tenon that it's placed and checked in.
+pub fn Fastened.is_seated_in(self, joint: Joint, parts: Parts) -> Bool {
   proved require joint.enters_host(parts)
 
   @seat is not none and @seat == seat_in(joint, @fastening, parts)
 }
 
-// Whether it's a pin that this tenon could be chosen for, supposing that it doesn't miss. That's so
-// if its `at` clauses are all within the tenon, or if its own tenon runs another way.
-pub fn Fastened.may_belong_to(self, joint: Joint) -> Bool {
+// Whether it's a pin that could move, or come to miss, if this tenon were resized. That can be so
+// of several tenons, and not just the one that it's seated in.
+pub fn Fastened.depends_on_length_of(self, joint: Joint) -> Bool {
   own = @seat else return false
-  if not joins(joint, @fastening.first, @fastening.second) { return false }
-  joint.tenon.end != own.end or Axis.all.all(axis => {
+  joins(joint, @fastening.first, @fastening.second)
+    and (is_tenoned_the_other_way(own, joint) or @has_positions_within(joint))
+}
+
+// Of two tenons that join the same parts, whether each part has one into the other. A pin in one
+// can then take its place from the other's middle, without being anywhere within that one.
+fn is_tenoned_the_other_way(seat: Seat, joint: Joint) -> Bool { joint.tenon.end != seat.end }
+
+// Whether every one of its `at` clauses is within the tenon.
+fn Fastened.has_positions_within(self, joint: Joint) -> Bool {
+  Axis.all.all(axis => {
     @fastening.at.on(axis) is none or joint.tongue.on(axis).covers(space.point(@at.on(axis)))
   })
+}
+
+// Whether it's a pin that this tenon has to keep the minimum of wood past. One that misses isn't.
+pub fn Fastened.limits_shortening_of(self, joint: Joint) -> Bool {
+  claim if @goes_through(joint) { result }
+
+  @depends_on_length_of(joint) and @seat is some(own) and own.has(@at)
 }
 
 // Puts a fastening that doesn't miss where `place` would, now that one of `joints` is resized.
@@ -188,10 +195,10 @@ pub fn Fastened.follow_resizing(edit self, was: Joint, now: Joint, parts: Parts,
   proved require was.enters_host(parts), now.enters_host(parts)
   proved require every joint in joints { joint.enters_host(parts) }
 
-  is_own = @belongs_to(was, parts)
+  is_own = @is_seated_in(was, parts)
   if is_own and seat_in(now, @fastening, parts) is some(seat) and seat.has(@at) {
     @seat = seat
-  } else if is_own or @may_belong_to(now) {
+  } else if is_own or @depends_on_length_of(now) {
     self = place(copy @fastening, parts, joints)
   }
 }

@@ -111,7 +111,7 @@ fn may_take_a_pin(joint: Joint, longer: Joint, layout: Layout) -> Bool {
   proved require joint.enters_host(layout.parts)
 
   layout.fastenings.any(fastened => {
-    fastened.may_belong_to(longer) and not fastened.belongs_to(joint, layout.parts)
+    fastened.depends_on_length_of(longer) and not fastened.is_seated_in(joint, layout.parts)
   })
 }
 

@@ -44,7 +44,8 @@ fn Shortening.is_allowed(self, layout: Layout, shop: Shop) -> Bool {
   if @tenon_length.same_as(@joint.tenon.length()) { return true }
   if shop.shortest_tenon is some(shortest) and @tenon_length.below(shortest) { return false }
   layout.fastenings.all(fastened => {
-    not fastened.relies_on(@joint) or length_to_hold(fastened, @joint, shop).at_most(@tenon_length)
+    not fastened.limits_shortening_of(@joint)
+      or length_to_hold(fastened, @joint, shop).at_most(@tenon_length)
   })
 }
 
@@ -105,7 +106,7 @@ pub spec fn Shortening.keeps_to_limits(self, layout: Layout, shop: Shop) -> Bool
   opaque
   @keeps_length()
     or (@makes_no_stub(shop) and every pin in layout.fastenings {
-      if pin.relies_on(@joint) { @spares(pin, shop) }
+      if pin.limits_shortening_of(@joint) { @spares(pin, shop) }
     })
 }
 
