@@ -1,5 +1,6 @@
 // These tests run the real main on a simulated machine.
 import server/scenarios { CommandResult, read_file, run_command, write_file }
+import ./testing/command { with_tool }
 import ./testing/helpers { changed, in_shop, miller, miller_with, oak_table, shortest }
 
 const slab = """
@@ -7,10 +8,6 @@ const slab = """
   part slab, oak, 60 x 30 x 7/8, grain left-right, width front-back
     left at 0, front at 0, top at 30
   """
-
-fn with_tool(scene: fn()) {
-  scenarios.run(main, autostart: false, files: [("slab.txt", in_shop(slab))], scene)
-}
 
 test "the positions are listed, from a file or standard input" with scenarios {
   expected = """
@@ -23,7 +20,7 @@ test "the positions are listed, from a file or standard input" with scenarios {
     slab  0 to 60        0 to 30        29-1/8 to 30
 
     """
-  with_tool(() => {
+  with_tool(files: [("slab.txt", in_shop(slab))], () => {
     expect run_command("--positions slab.txt") == CommandResult { stdout: expected }
     expect run_command("--positions", input: in_shop(slab)) == CommandResult { stdout: expected }
   })
@@ -188,7 +185,7 @@ test "nothing is changed if parts don't fit together, but NEW is still written" 
 }
 
 test "a sheet that's refused for fixing writes nothing" with scenarios {
-  with_tool(() => {
+  with_tool(files: [("slab.txt", in_shop(slab))], () => {
     expect run_command("--fix-into new.txt", input: changed(one_leg, shortest, ""))
       == CommandResult {
         exit_code: 2,
@@ -262,108 +259,6 @@ test "corrections that undo each other are made in one run" with scenarios {
     write_file("miller.txt", sheet_text)
     expect run_command("--fix-into fixed.txt miller.txt") == CommandResult { stdout: expected }
     expect run_command("fixed.txt") == run_command("", input: miller())
-  })
-}
-
-test "a pinned tenon is spared, and a length that's taken as listed keeps its faces"
-    with scenarios {
-  input = """
-    table Pinned corner
-    shop minimum wood 1/4
-    shop socket clearance 1/16
-    shop fixed width 4
-    shop shortest tenon 3/4
-    wood oak moves 1/8 per 12
-    part leg, oak, 29 x 2-3/4 x 2-3/4, grain up-down, width left-right
-      left at 0, front at 0, bottom at 0, top at 29
-    part long, oak, 42 x 4 x 7/8, grain left-right, width up-down
-      top at 29, front at 1/4
-      tenon left into leg, 2 x 3 x 3/8, socket 2-1/16
-    part short, oak, 22-1/4 x 4 x 7/8, grain front-back, width up-down
-      top at 29, left at 1/4
-      tenon front into leg, 2-1/4 x 3 x 3/8, socket 2-5/16
-    fasten long to leg, at leg.right - 1-3/8
-
-    """
-  expected = """
-    CHANGES MADE
-
-    - Line 12, short: length was 22-1/4, now 21-9/16.
-    - Line 14, short's front tenon: length was 2-1/4, now 1-9/16.
-    - Line 14, short's front tenon: socket was 2-5/16, now 1-5/8.
-
-    Pinned corner
-    No corrections. Checked 3 parts, 2 tenons and 1 fastening.
-
-    Lengths taken as listed, since the sheet doesn't place both ends: long,
-    short.
-
-    part   left to right    front to back    bottom to top
-    leg    0 to 2-3/4       0 to 2-3/4       0 to 29
-    long   2-3/4 to 42-3/4  1/4 to 1-1/8     25 to 29
-    short  1/4 to 1-1/8     2-3/4 to 22-3/4  25 to 29
-
-    """
-  with_tool(() => {
-    expect run_command("--positions --fix-into new.txt", input: input)
-      == CommandResult { stdout: expected }
-  })
-}
-
-test "what would take a tenon under the shop's shortest is left on the page" with scenarios {
-  input = """
-    table Slim post
-    shop minimum wood 1/4
-    shop socket clearance 1/16
-    shop fixed width 4
-    shop shortest tenon 1-1/4
-    wood oak moves 1/8 per 12
-    part post, oak, 29 x 2 x 2, grain up-down, width left-right
-      left at 0, front at 0, bottom at 0, top at 29
-    part a, oak, 21-1/4 x 3 x 1, grain left-right, width up-down
-      top at 29, centered front-back on post, right at 22
-      tenon left into post, 1-1/4 x 2 x 1/2, socket 1-5/16
-    part b, oak, 21-1/4 x 3 x 1, grain front-back, width up-down
-      top at 29, centered left-right on post, back at 22
-      tenon front into post, 1-1/4 x 2 x 1/2, socket 1-1/4
-    part c, oak, 21 x 3 x 1, grain left-right, width up-down
-      top at 20, centered front-back on post, right at 22
-      tenon left into post, 1 x 2 x 1/2, socket 1-7/8
-    part d, oak, 22 x 3 x 1, grain left-right, width up-down
-      top at 12, bottom at 9-1/2, centered front-back on post, right at 22
-      tenon left into post, 2 x 2 x 1/2, socket 2-1/16
-
-    """
-  expected = """
-    CHANGES MADE
-
-    - Line 14, b's front tenon: socket was 1-1/4, now 1-5/16.
-    - Line 15, c: length was 21, now 21-1/4.
-    - Line 17, c's left tenon: length was 1, now 1-1/4.
-    - Line 17, c's left tenon: socket was 1-7/8, now 1-3/4.
-    - Line 18, d: length was 22, now 21-11/16.
-    - Line 18, d: width was 3, now 2-1/2.
-    - Line 20, d's left tenon: length was 2, now 1-11/16.
-    - Line 20, d's left tenon: socket was 2-1/16, now 1-3/4.
-
-    Slim post
-    1 correction. Checked 5 parts, 4 tenons and 0 fastenings.
-    All measurements are in inches.
-
-    SOCKETS TOO CLOSE TOGETHER
-
-     1. Line 11: In post, the socket for a's left tenon and the socket for
-        b's front tenon (line 14) run into each other. The shop's minimum
-        between sockets is 1/4.
-        Fix: Put 2-1/4 more between the tenons up-down, by moving them or
-             making them smaller.
-
-    One change can call for another, so check the corrected sheet again.
-
-    """
-  with_tool(() => {
-    expect run_command("--fix-into new.txt", input: input)
-      == CommandResult { exit_code: 1, stdout: expected }
   })
 }
 
@@ -512,79 +407,6 @@ test "short tenons go by line, and only a socket that needs it is deepened" with
     """
   with_tool(() => {
     expect run_command("", input: four_rails) == CommandResult { exit_code: 1, stdout: expected }
-  })
-}
-
-test "a choice that would leave a tenon too short isn't offered" with scenarios {
-  input = """
-    table Corner
-    shop minimum wood 1/4
-    shop socket clearance 1/16
-    shop fixed width 4
-    shop shortest tenon 1
-    wood oak moves 1/8 per 12
-    part leg, oak, 29 x 2-3/4 x 2-3/4, grain up-down, width left-right
-      left at 0, front at 0, bottom at 0, top at 29
-    part long, oak, 42 x 4 x 7/8, grain left-right, width up-down
-      top at 29, front at 1/4, right at 42-3/4
-      tenon left into leg, 2 x 3 x 3/8, socket 2-1/16
-    part short, oak, 22 x 4 x 7/8, grain front-back, width up-down
-      top at 29, left at 1, back at 22-3/4
-      tenon front into leg, 2 x 3 x 3/8, socket 2-1/16
-
-    """
-  expected = """
-    Corner
-    1 correction. Checked 3 parts, 2 tenons and 0 fastenings.
-    All measurements are in inches.
-
-    SOCKETS TOO CLOSE TOGETHER
-
-     1. Line 11: In leg, the socket for long's left tenon and the socket for
-        short's front tenon (line 14) run into each other. The shop's
-        minimum between sockets is 1/4.
-        Fix: Make the socket for short's front tenon 1-5/8 deep and that
-             tenon 1-9/16 long.
-
-    One change can call for another, so check the corrected sheet again.
-
-    """
-  with_tool(() => {
-    expect run_command("", input: input) == CommandResult { exit_code: 1, stdout: expected }
-  })
-}
-
-test "a host is made bigger if its tenon would be left too short" with scenarios {
-  input = """
-    table Thin stile
-    shop minimum wood 1/4
-    shop socket clearance 1/16
-    shop fixed width 4
-    shop shortest tenon 1
-    wood oak moves 1/8 per 12
-    part stile, oak, 29 x 2 x 1-1/4, grain up-down, width front-back
-      left at 0, front at 0, bottom at 0, top at 29
-    part rail, oak, 21-1/8 x 3 x 1, grain left-right, width up-down
-      top at 29, centered front-back on stile, right at 21-1/4
-      tenon left into stile, 1-1/8 x 2 x 1/2, socket 1-3/16
-
-    """
-  expected = """
-    Thin stile
-    1 correction. Checked 2 parts, 1 tenon and 0 fastenings.
-    All measurements are in inches.
-
-    WOOD AROUND SOCKETS
-
-     1. Line 11: In stile, the socket for rail's left tenon leaves only 1/16
-        of wood to the left face. The shop's minimum is 1/4.
-        Fix: Make stile 3/16 bigger left-right.
-
-    One change can call for another, so check the corrected sheet again.
-
-    """
-  with_tool(() => {
-    expect run_command("", input: input) == CommandResult { exit_code: 1, stdout: expected }
   })
 }
 
@@ -894,132 +716,5 @@ test "a tight shelf's movement correction is left on the page, and says that it'
   with_tool(() => {
     expect run_command("--fix-into new.txt", input: input)
       == CommandResult { exit_code: 1, stdout: expected }
-  })
-}
-
-test "half of a double tenon isn't cut short of its pin" with scenarios {
-  input = """
-    table Double tenon
-    shop minimum wood 1/4
-    shop socket clearance 1/16
-    shop fixed width 4
-    shop shortest tenon 3/4
-    wood oak moves 1/8 per 12
-    part leg, oak, 29 x 2-1/2 x 2-1/2, grain up-down, width left-right
-      left at 0, front at 0, bottom at 0
-    part a, oak, 20 x 3 x 1-1/2, grain left-right, width up-down
-      top at 28, front at 1/4
-      tenon left into leg, 1-1/2 x 2 x 1/4, socket 1-9/16, 1/8 from front
-      tenon left into leg, 1-1/2 x 2 x 1/4, socket 1-9/16, 1/8 from back
-    part b, oak, 20 x 3 x 1, grain front-back, width up-down
-      top at 28, left at 1/2
-      tenon front into leg, 1-1/4 x 2 x 1/2, socket 1-5/16
-    fasten a to leg, at leg.right - 1
-
-    """
-  expected = """
-    No changes made.
-
-    Double tenon
-    1 correction. Checked 3 parts, 3 tenons and 1 fastening.
-    All measurements are in inches.
-
-    SOCKETS TOO CLOSE TOGETHER
-
-     1. Line 12: In leg, the socket for a's left tenon and the socket for
-        b's front tenon (line 15) run into each other. The shop's minimum
-        between sockets is 1/4.
-        Fix: Put 2-1/4 more between the tenons up-down, by moving them or
-             making them smaller.
-
-    One change can call for another, so check the corrected sheet again.
-
-    Lengths taken as listed, since the sheet doesn't place both ends: leg,
-    a, b.
-
-    """
-  with_tool(() => {
-    expect run_command("--fix-into new.txt", input: input)
-      == CommandResult { exit_code: 1, stdout: expected }
-    expect read_file("new.txt") == input
-  })
-}
-
-test "the page doesn't say to cut a tenon back to its pin" with scenarios {
-  input = """
-    table Pinned rail
-    shop minimum wood 1/4
-    shop socket clearance 1/16
-    shop fixed width 4
-    # no shortest tenon
-    wood oak moves 1/8 per 12
-    part post, oak, 29 x 1-1/2 x 2, grain up-down, width left-right
-      left at 0, front at 0, bottom at 0
-    part rail, oak, 21-7/16 x 3 x 1, grain left-right, width up-down
-      top at 28, centered front-back on post, right at post.right + 20
-      tenon left into post, 1-7/16 x 2 x 1/2, socket 1-1/2
-    fasten rail to post, at post.right - 1-3/16
-
-    """
-  expected = """
-    Pinned rail
-    1 correction. Checked 2 parts, 1 tenon and 1 fastening.
-    All measurements are in inches.
-
-    WOOD AROUND SOCKETS
-
-     1. Line 11: In post, the socket for rail's left tenon breaks out of the
-        left face. The shop's minimum is 1/4.
-        Fix: Make post 1/4 bigger left-right.
-
-    One change can call for another, so check the corrected sheet again.
-
-    Lengths taken as listed, since the sheet doesn't place both ends: post.
-
-    """
-  with_tool(() => {
-    expect run_command("", input: input) == CommandResult { exit_code: 1, stdout: expected }
-  })
-}
-
-test "the page offers a choice that leaves just the minimum past a pin, and none that leaves less"
-    with scenarios {
-  input = """
-    table Two pins
-    shop minimum wood 1/4
-    shop socket clearance 1/16
-    shop fixed width 4
-    shop shortest tenon 3/4
-    wood oak moves 1/8 per 12
-    part leg, oak, 29 x 2-3/4 x 2-3/4, grain up-down, width left-right
-      left at 0, front at 0, bottom at 0, top at 29
-    part a, oak, 21-1/2 x 3 x 1, grain left-right, width up-down
-      top at 28, centered front-back on leg, right at 22-3/4
-      tenon left into leg, 1-1/2 x 2 x 1/2, socket 1-9/16
-    part b, oak, 21-1/2 x 3 x 1, grain front-back, width up-down
-      top at 28, centered left-right on leg, back at 22-3/4
-      tenon front into leg, 1-1/2 x 2 x 1/2, socket 1-9/16
-    fasten a to leg, at leg.right - 5/8
-    fasten b to leg, at leg.back - 9/16
-
-    """
-  expected = """
-    Two pins
-    1 correction. Checked 3 parts, 2 tenons and 2 fastenings.
-    All measurements are in inches.
-
-    SOCKETS TOO CLOSE TOGETHER
-
-     1. Line 11: In leg, the socket for a's left tenon and the socket for
-        b's front tenon (line 14) run into each other. The shop's minimum
-        between sockets is 1/4.
-        Fix: Make the socket for b's front tenon 7/8 deep and that tenon
-             13/16 long.
-
-    One change can call for another, so check the corrected sheet again.
-
-    """
-  with_tool(() => {
-    expect run_command("", input: input) == CommandResult { exit_code: 1, stdout: expected }
   })
 }

@@ -66,3 +66,119 @@ test "the page says to move a pin that misses, and still offers to shorten its t
 
     """)
 }
+
+test "a choice that would leave a tenon too short isn't offered" with scenarios {
+  // long's tenon would have to be cut to 13/16, so only short's is offered.
+  input = oak_table("Corner", shortest_tenon: "1", parts: """
+    part leg, oak, 29 x 2-3/4 x 2-3/4, grain up-down, width left-right
+      left at 0, front at 0, bottom at 0, top at 29
+    part long, oak, 42 x 4 x 7/8, grain left-right, width up-down
+      top at 29, front at 1/4, right at 42-3/4
+      tenon left into leg, 2 x 3 x 3/8, socket 2-1/16
+    part short, oak, 22 x 4 x 7/8, grain front-back, width up-down
+      top at 29, left at 1, back at 22-3/4
+      tenon front into leg, 2 x 3 x 3/8, socket 2-1/16
+    """)
+  expect_page(input, exit_code: 1, page: """
+    Corner
+    1 correction. Checked 3 parts, 2 tenons and 0 fastenings.
+    All measurements are in inches.
+
+    SOCKETS TOO CLOSE TOGETHER
+
+     1. Line 11: In leg, the socket for long's left tenon and the socket for
+        short's front tenon (line 14) run into each other. The shop's
+        minimum between sockets is 1/4.
+        Fix: Make the socket for short's front tenon 1-5/8 deep and that
+             tenon 1-9/16 long.
+
+    One change can call for another, so check the corrected sheet again.
+
+    """)
+}
+
+test "a host is made bigger if its tenon would be left too short" with scenarios {
+  // The stile is 1-1/4 thick, which leaves room for a tenon of only 15/16.
+  input = oak_table("Thin stile", shortest_tenon: "1", parts: """
+    part stile, oak, 29 x 2 x 1-1/4, grain up-down, width front-back
+      left at 0, front at 0, bottom at 0, top at 29
+    part rail, oak, 21-1/8 x 3 x 1, grain left-right, width up-down
+      top at 29, centered front-back on stile, right at 21-1/4
+      tenon left into stile, 1-1/8 x 2 x 1/2, socket 1-3/16
+    """)
+  expect_page(input, exit_code: 1, page: """
+    Thin stile
+    1 correction. Checked 2 parts, 1 tenon and 0 fastenings.
+    All measurements are in inches.
+
+    WOOD AROUND SOCKETS
+
+     1. Line 11: In stile, the socket for rail's left tenon leaves only 1/16
+        of wood to the left face. The shop's minimum is 1/4.
+        Fix: Make stile 3/16 bigger left-right.
+
+    One change can call for another, so check the corrected sheet again.
+
+    """)
+}
+
+test "the page doesn't say to cut a tenon back to its pin" with scenarios {
+  // The pin is 1-3/16 deep, which is just the length that the tenon would be cut to.
+  input = oak_table("Pinned rail", shortest_tenon: none, parts: """
+    part post, oak, 29 x 1-1/2 x 2, grain up-down, width left-right
+      left at 0, front at 0, bottom at 0
+    part rail, oak, 21-7/16 x 3 x 1, grain left-right, width up-down
+      top at 28, centered front-back on post, right at post.right + 20
+      tenon left into post, 1-7/16 x 2 x 1/2, socket 1-1/2
+    fasten rail to post, at post.right - 1-3/16
+    """)
+  expect_page(input, exit_code: 1, page: """
+    Pinned rail
+    1 correction. Checked 2 parts, 1 tenon and 1 fastening.
+    All measurements are in inches.
+
+    WOOD AROUND SOCKETS
+
+     1. Line 11: In post, the socket for rail's left tenon breaks out of the
+        left face. The shop's minimum is 1/4.
+        Fix: Make post 1/4 bigger left-right.
+
+    One change can call for another, so check the corrected sheet again.
+
+    Lengths taken as listed, since the sheet doesn't place both ends: post.
+
+    """)
+}
+
+test "the page offers a choice that leaves just the minimum past a pin, and none that leaves less"
+    with scenarios {
+  // Either tenon would be cut to 13/16. That's 1/4 past b's pin, but only 3/16 past a's.
+  input = oak_table("Two pins", shortest_tenon: "3/4", parts: """
+    part leg, oak, 29 x 2-3/4 x 2-3/4, grain up-down, width left-right
+      left at 0, front at 0, bottom at 0, top at 29
+    part a, oak, 21-1/2 x 3 x 1, grain left-right, width up-down
+      top at 28, centered front-back on leg, right at 22-3/4
+      tenon left into leg, 1-1/2 x 2 x 1/2, socket 1-9/16
+    part b, oak, 21-1/2 x 3 x 1, grain front-back, width up-down
+      top at 28, centered left-right on leg, back at 22-3/4
+      tenon front into leg, 1-1/2 x 2 x 1/2, socket 1-9/16
+    fasten a to leg, at leg.right - 5/8
+    fasten b to leg, at leg.back - 9/16
+    """)
+  expect_page(input, exit_code: 1, page: """
+    Two pins
+    1 correction. Checked 3 parts, 2 tenons and 2 fastenings.
+    All measurements are in inches.
+
+    SOCKETS TOO CLOSE TOGETHER
+
+     1. Line 11: In leg, the socket for a's left tenon and the socket for
+        b's front tenon (line 14) run into each other. The shop's minimum
+        between sockets is 1/4.
+        Fix: Make the socket for b's front tenon 7/8 deep and that tenon
+             13/16 long.
+
+    One change can call for another, so check the corrected sheet again.
+
+    """)
+}

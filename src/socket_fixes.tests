@@ -1,4 +1,6 @@
-import ./testing/helpers { changed, changes_to, corrections, in_shop, shortest }
+import server/scenarios
+import ./testing/command { expect_fixing }
+import ./testing/helpers { changed, changes_to, corrections, in_shop, oak_table, shortest }
 
 // Either tenon clears the other at 1-9/16.
 const corner = """
@@ -36,6 +38,53 @@ test "a tenon may be cut to just the shop's shortest" {
   expect lines_changed(corner, "1-37/64") == ""
 }
 
+test "what would take a tenon under the shop's shortest is left on the page" with scenarios {
+  // Either a or b would have to be cut to 7/16 to clear the other.
+  input = oak_table("Slim post", shortest_tenon: "1-1/4", parts: """
+    part post, oak, 29 x 2 x 2, grain up-down, width left-right
+      left at 0, front at 0, bottom at 0, top at 29
+    part a, oak, 21-1/4 x 3 x 1, grain left-right, width up-down
+      top at 29, centered front-back on post, right at 22
+      tenon left into post, 1-1/4 x 2 x 1/2, socket 1-5/16
+    part b, oak, 21-1/4 x 3 x 1, grain front-back, width up-down
+      top at 29, centered left-right on post, back at 22
+      tenon front into post, 1-1/4 x 2 x 1/2, socket 1-1/4
+    part c, oak, 21 x 3 x 1, grain left-right, width up-down
+      top at 20, centered front-back on post, right at 22
+      tenon left into post, 1 x 2 x 1/2, socket 1-7/8
+    part d, oak, 22 x 3 x 1, grain left-right, width up-down
+      top at 12, bottom at 9-1/2, centered front-back on post, right at 22
+      tenon left into post, 2 x 2 x 1/2, socket 2-1/16
+    """)
+  expect_fixing(input, exit_code: 1, prints: """
+    CHANGES MADE
+
+    - Line 14, b's front tenon: socket was 1-1/4, now 1-5/16.
+    - Line 15, c: length was 21, now 21-1/4.
+    - Line 17, c's left tenon: length was 1, now 1-1/4.
+    - Line 17, c's left tenon: socket was 1-7/8, now 1-3/4.
+    - Line 18, d: length was 22, now 21-11/16.
+    - Line 18, d: width was 3, now 2-1/2.
+    - Line 20, d's left tenon: length was 2, now 1-11/16.
+    - Line 20, d's left tenon: socket was 2-1/16, now 1-3/4.
+
+    Slim post
+    1 correction. Checked 5 parts, 4 tenons and 0 fastenings.
+    All measurements are in inches.
+
+    SOCKETS TOO CLOSE TOGETHER
+
+     1. Line 11: In post, the socket for a's left tenon and the socket for
+        b's front tenon (line 14) run into each other. The shop's minimum
+        between sockets is 1/4.
+        Fix: Put 2-1/4 more between the tenons up-down, by moving them or
+             making them smaller.
+
+    One change can call for another, so check the corrected sheet again.
+
+    """)
+}
+
 test "a tenon may be cut to just the minimum of wood past its deepest pin" {
   pin = each("fasten long to leg", "fasten leg to long")
   expect lines_changed("{corner}{pin}, at leg.right - 1-5/16") == long_is_cut
@@ -44,6 +93,41 @@ test "a tenon may be cut to just the minimum of wood past its deepest pin" {
   expect lines_changed(
     "{corner}{pin}, at leg.right - 1-21/64\nfasten short to leg, at leg.back - 2"
   ) == ""
+}
+
+test "a pinned tenon is spared, and a length that's taken as listed keeps its faces"
+    with scenarios {
+  // Cutting long's tenon to 1-9/16 would take less off, but its pin is 1-3/8 deep.
+  input = oak_table("Pinned corner", shortest_tenon: "3/4", parts: """
+    part leg, oak, 29 x 2-3/4 x 2-3/4, grain up-down, width left-right
+      left at 0, front at 0, bottom at 0, top at 29
+    part long, oak, 42 x 4 x 7/8, grain left-right, width up-down
+      top at 29, front at 1/4
+      tenon left into leg, 2 x 3 x 3/8, socket 2-1/16
+    part short, oak, 22-1/4 x 4 x 7/8, grain front-back, width up-down
+      top at 29, left at 1/4
+      tenon front into leg, 2-1/4 x 3 x 3/8, socket 2-5/16
+    fasten long to leg, at leg.right - 1-3/8
+    """)
+  expect_fixing(input, options: "--positions", exit_code: 0, prints: """
+    CHANGES MADE
+
+    - Line 12, short: length was 22-1/4, now 21-9/16.
+    - Line 14, short's front tenon: length was 2-1/4, now 1-9/16.
+    - Line 14, short's front tenon: socket was 2-5/16, now 1-5/8.
+
+    Pinned corner
+    No corrections. Checked 3 parts, 2 tenons and 1 fastening.
+
+    Lengths taken as listed, since the sheet doesn't place both ends: long,
+    short.
+
+    part   left to right    front to back    bottom to top
+    leg    0 to 2-3/4       0 to 2-3/4       0 to 29
+    long   2-3/4 to 42-3/4  1/4 to 1-1/8     25 to 29
+    short  1/4 to 1-1/8     2-3/4 to 22-3/4  25 to 29
+
+    """)
 }
 
 test "a socket alone is made less deep, whatever its tenon's length and pins" {
@@ -122,6 +206,43 @@ test "a pin limits both halves of a double tenon, in either order, if it reaches
   expect lines_changed(changed(text, "- 1-1/2", "- 1-7/16")) == "Line 4, Line 6, Line 7"
   expect lines_changed("{text}, at rail.front + 3/8")
     == if halves[0] == "front" { "Line 7" } else { "Line 6" }
+}
+
+test "half of a double tenon isn't cut short of its pin" with scenarios {
+  // The pin is 1 deep, and a's second tenon would have to be cut to 15/16.
+  input = oak_table("Double tenon", shortest_tenon: "3/4", parts: """
+    part leg, oak, 29 x 2-1/2 x 2-1/2, grain up-down, width left-right
+      left at 0, front at 0, bottom at 0
+    part a, oak, 20 x 3 x 1-1/2, grain left-right, width up-down
+      top at 28, front at 1/4
+      tenon left into leg, 1-1/2 x 2 x 1/4, socket 1-9/16, 1/8 from front
+      tenon left into leg, 1-1/2 x 2 x 1/4, socket 1-9/16, 1/8 from back
+    part b, oak, 20 x 3 x 1, grain front-back, width up-down
+      top at 28, left at 1/2
+      tenon front into leg, 1-1/4 x 2 x 1/2, socket 1-5/16
+    fasten a to leg, at leg.right - 1
+    """)
+  expect_fixing(input, exit_code: 1, new: input, prints: """
+    No changes made.
+
+    Double tenon
+    1 correction. Checked 3 parts, 3 tenons and 1 fastening.
+    All measurements are in inches.
+
+    SOCKETS TOO CLOSE TOGETHER
+
+     1. Line 12: In leg, the socket for a's left tenon and the socket for
+        b's front tenon (line 15) run into each other. The shop's minimum
+        between sockets is 1/4.
+        Fix: Put 2-1/4 more between the tenons up-down, by moving them or
+             making them smaller.
+
+    One change can call for another, so check the corrected sheet again.
+
+    Lengths taken as listed, since the sheet doesn't place both ends: leg,
+    a, b.
+
+    """)
 }
 
 test "a pin isn't made to miss by shortening the tenon that it's in line with" {

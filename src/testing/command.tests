@@ -2,8 +2,10 @@
 import server/scenarios { CommandResult, read_file, run_command }
 import ../main
 
-// Inside `scene`, `run_command` runs the checker, and there's a disk that starts out empty.
-pub fn with_tool(scene: fn()) { scenarios.run(main.main, autostart: false, scene) }
+// Inside `scene`, `run_command` runs the checker, on a disk that starts out with just these files.
+pub fn with_tool(files: [(Str, [u8])] = [], scene: fn()) {
+  scenarios.run(main.main, autostart: false, files: files, scene)
+}
 
 // Checks the sheet, and expects just this page.
 pub fn expect_page(input: Str, exit_code: Int, page: Str) {
