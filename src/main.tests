@@ -220,14 +220,6 @@ test "a sheet that's fixed in place is whole, whatever fails" with scenarios {
   })
 }
 
-test "the shop's shortest tenon doesn't change the page of a table that keeps to it"
-    with scenarios {
-  with_tool(() => {
-    expect run_command("", input: miller() + "shop shortest tenon 1-1/4")
-      == run_command("", input: miller())
-  })
-}
-
 test "corrections that undo each other are made in one run" with scenarios {
   sheet_text = changed(
     miller_with("1-1/4 x 3 x 3/8, socket 1-5/16", "2 x 3 x 3/8, socket 2-1/16"),
@@ -314,357 +306,6 @@ test "fastenings are given play in place, and a tenon's play is left on the page
     expect run_command("--fix-into sheet.txt sheet.txt")
       == CommandResult { exit_code: 1, stdout: expected }
     expect read_file("sheet.txt") == loosened
-  })
-}
-
-test "a stub tenon is flagged only if the sheet gives the shop's shortest" with scenarios {
-  input = """
-    table Stub tenon
-    shop minimum wood 1/4
-    shop socket clearance 1/16
-    shop fixed width 4
-    shop shortest tenon 3/4
-    wood oak moves 1/8 per 12
-    part leg, oak, 29 x 2-3/4 x 2-3/4, grain up-down, width left-right
-      left at 0, front at 0, bottom at 0, top at 29
-    part rail, oak, 20-1/2 x 3 x 1, grain left-right, width up-down
-      top at 29, centered front-back on leg, right at 22-3/4
-      tenon left into leg, 1/2 x 2 x 1/2, socket 9/16
-
-    """
-  expected = """
-    Stub tenon
-    1 correction. Checked 2 parts, 1 tenon and 0 fastenings.
-    All measurements are in inches.
-
-    TENONS TOO SHORT
-
-     1. Line 11: rail's left tenon is only 1/2 long. The shop's shortest is
-        3/4.
-        Fix: Make that tenon 3/4 long and its socket 13/16 deep.
-
-    One change can call for another, so check the corrected sheet again.
-
-    """
-  with_tool(() => {
-    expect run_command("", input: input) == CommandResult { exit_code: 1, stdout: expected }
-    expect run_command("", input: changed(input, shortest, "")) == CommandResult {
-      stdout: "Stub tenon\nNo corrections. Checked 2 parts, 1 tenon and 0 fastenings.\n",
-    }
-  })
-}
-
-const four_rails = """
-  table Four rails
-  shop minimum wood 1/4
-  shop socket clearance 1/16
-  shop fixed width 4
-  shop shortest tenon 1
-  wood oak moves 1/8 per 12
-  part leg, oak, 29 x 2-3/4 x 2-3/4, grain up-down, width left-right
-    left at 0, front at 0, bottom at 0, top at 29
-  part a, oak, 20-7/8 x 3 x 1, grain left-right, width up-down
-    top at 29, centered front-back on leg, right at 22-3/4
-    tenon left into leg, 7/8 x 2 x 1/2, socket through
-  part b, oak, 21 x 3 x 1, grain left-right, width up-down
-    top at 24, centered front-back on leg, right at 22-3/4
-    tenon left into leg, 1 x 2 x 1/2, socket 1-1/16
-  part c, oak, 20-63/64 x 3 x 1, grain left-right, width up-down
-    top at 19, centered front-back on leg, right at 22-3/4
-    tenon left into leg, 63/64 x 2 x 1/2, socket 1-1/16
-  part d, oak, 20-1/2 x 3 x 1, grain left-right, width up-down
-    top at 14, centered front-back on leg, right at 22-3/4
-    tenon left into leg, 0.5 x 2 x 1/2, socket 1/2
-
-  """
-
-test "short tenons go by line, and only a socket that needs it is deepened" with scenarios {
-  expected = """
-    Four rails
-    4 corrections. Checked 5 parts, 4 tenons and 0 fastenings.
-    All measurements are in inches.
-
-    SOCKET DEPTHS
-
-     1. Line 20: In leg, the socket for d's left tenon is only 1/2 deep. The
-        tenon is 1/2 long, and the shop leaves 1/16 under it.
-        Fix: Make the socket 9/16 deep.
-
-    TENONS TOO SHORT
-
-     2. Line 11: a's left tenon is only 7/8 long. The shop's shortest is 1.
-        Fix: Make that tenon 1 long.
-
-     3. Line 17: c's left tenon is only 63/64 long. The shop's shortest is
-        1.
-        Fix: Make that tenon 1 long.
-
-     4. Line 20: d's left tenon is only 1/2 long. The shop's shortest is 1.
-        Fix: Make that tenon 1 long and its socket 1-1/16 deep.
-
-    One change can call for another, so check the corrected sheet again.
-
-    """
-  with_tool(() => {
-    expect run_command("", input: four_rails) == CommandResult { exit_code: 1, stdout: expected }
-  })
-}
-
-test "short tenons are lengthened, with their sockets and cuts" with scenarios {
-  expected = """
-    CHANGES MADE
-
-    - Line 9, a: length was 20-7/8, now 21.
-    - Line 11, a's left tenon: length was 7/8, now 1.
-    - Line 15, c: length was 20-63/64, now 21.
-    - Line 17, c's left tenon: length was 63/64, now 1.
-    - Line 18, d: length was 20-1/2, now 21.
-    - Line 20, d's left tenon: length was 1/2, now 1.
-    - Line 20, d's left tenon: socket was 1/2, now 1-1/16.
-
-    Four rails
-    No corrections. Checked 5 parts, 4 tenons and 0 fastenings.
-
-    """
-  with_tool(() => {
-    expect run_command("--fix-into new.txt", input: four_rails)
-      == CommandResult { stdout: expected }
-  })
-}
-
-test "twin tenons are lengthened, and a length that's taken as listed keeps its faces"
-    with scenarios {
-  input = """
-    table Twin tenons
-    shop minimum wood 1/4
-    shop socket clearance 1/16
-    shop fixed width 4
-    shop shortest tenon 3/4
-    wood oak moves 1/8 per 12
-    part leg, oak, 29 x 2-3/4 x 2-3/4, grain up-down, width left-right
-      left at 0, front at 0, bottom at 0, top at 29
-    part rail, oak, 20-5/8 x 4 x 1, grain left-right, width up-down
-      top at 29, centered front-back on leg
-      tenon left into leg, 5/8 x 1 x 1/2, socket 11/16, 1/2 from top
-      tenon left into leg, 3/8 x 1 x 1/2, socket 7/8, 1/2 from bottom
-
-    """
-  expected = """
-    CHANGES MADE
-
-    - Line 9, rail: length was 20-5/8, now 20-3/4.
-    - Line 11, rail's left tenon: length was 5/8, now 3/4.
-    - Line 11, rail's left tenon: socket was 11/16, now 13/16.
-    - Line 12, rail's left tenon: length was 3/8, now 3/4.
-
-    Twin tenons
-    No corrections. Checked 2 parts, 2 tenons and 0 fastenings.
-
-    Lengths taken as listed, since the sheet doesn't place both ends: rail.
-
-    part  left to right    front to back  bottom to top
-    leg   0 to 2-3/4       0 to 2-3/4     0 to 29
-    rail  2-3/4 to 22-3/4  7/8 to 1-7/8   25 to 29
-
-    """
-  with_tool(() => {
-    expect run_command("--positions --fix-into new.txt", input: input)
-      == CommandResult { stdout: expected }
-  })
-}
-
-test "a flush tenon isn't pushed up through the top" with scenarios {
-  input = """
-    table Flush tenon
-    shop minimum wood 1/4
-    shop socket clearance 1/16
-    shop fixed width 4
-    shop shortest tenon 1-1/4
-    wood oak moves 1/8 per 12
-    part slab, oak, 60 x 30 x 1, grain left-right, width front-back
-      left at 0, right at 60, front at 0, top at 30
-    part leg, oak, 30 x 2 x 2, grain up-down, width left-right
-      left at slab.left + 4, front at slab.front + 4, bottom at 0
-      tenon top into slab, 1 x 1-1/2 x 1-1/2, socket through
-
-    """
-  expected = """
-    No changes made.
-
-    Flush tenon
-    1 correction. Checked 2 parts, 1 tenon and 0 fastenings.
-    All measurements are in inches.
-
-    TENONS TOO SHORT
-
-     1. Line 11: leg's top tenon is only 1 long. The shop's shortest is
-        1-1/4.
-        Fix: Make that tenon 1-1/4 long.
-
-    One change can call for another, so check the corrected sheet again.
-
-    """
-  with_tool(() => {
-    expect run_command("--fix-into new.txt", input: input)
-      == CommandResult { exit_code: 1, stdout: expected }
-    expect read_file("new.txt") == input
-  })
-}
-
-test "two tenons whose sockets touch aren't lengthened into each other" with scenarios {
-  input = """
-    table Thin post
-    shop minimum wood 1/4
-    shop socket clearance 1/16
-    shop fixed width 4
-    shop shortest tenon 3/4
-    wood oak moves 1/8 per 12
-    part post, oak, 29 x 3 x 1-1/8, grain up-down, width front-back
-      left at 20, front at 0, bottom at 0
-    part a, oak, 20-1/2 x 3 x 1, grain left-right, width up-down
-      left at 0, top at 20, centered front-back on post
-      tenon right into post, 1/2 x 2 x 1/2, socket 9/16
-    part b, oak, 20-1/2 x 3 x 1, grain left-right, width up-down
-      right at 41-1/8, top at 20, centered front-back on post
-      tenon left into post, 1/2 x 2 x 1/2, socket 9/16
-
-    """
-  expected = """
-    No changes made.
-
-    Thin post
-    3 corrections. Checked 3 parts, 2 tenons and 0 fastenings.
-    All measurements are in inches.
-
-    SOCKETS TOO CLOSE TOGETHER
-
-     1. Line 11: In post, the socket for a's right tenon and the socket for
-        b's left tenon (line 14) touch, with no wood between them. The
-        shop's minimum between sockets is 1/4.
-        Fix: Put 3/4 more between the tenons front-back, by moving them or
-             making them smaller.
-
-    TENONS TOO SHORT
-
-     2. Line 11: a's right tenon is only 1/2 long. The shop's shortest is
-        3/4.
-        Fix: Make that tenon 3/4 long and its socket 13/16 deep.
-
-     3. Line 14: b's left tenon is only 1/2 long. The shop's shortest is
-        3/4.
-        Fix: Make that tenon 3/4 long and its socket 13/16 deep.
-
-    One change can call for another, so check the corrected sheet again.
-
-    Lengths taken as listed, since the sheet doesn't place both ends: post.
-
-    """
-  with_tool(() => {
-    expect run_command("--fix-into new.txt", input: input)
-      == CommandResult { exit_code: 1, stdout: expected }
-    expect read_file("new.txt") == input
-  })
-}
-
-test "a tenon isn't lengthened if its blind socket already reaches the far face" with scenarios {
-  input = """
-    table Thinner post
-    shop minimum wood 1/4
-    shop socket clearance 1/16
-    shop fixed width 4
-    shop shortest tenon 3/4
-    wood oak moves 1/8 per 12
-    part post, oak, 29 x 3 x 9/16, grain up-down, width front-back
-      left at 20, front at 0, bottom at 0
-    part a, oak, 20-1/2 x 3 x 1, grain left-right, width up-down
-      left at 0, top at 20, centered front-back on post
-      tenon right into post, 1/2 x 2 x 1/2, socket 9/16
-
-    """
-  expected = """
-    No changes made.
-
-    Thinner post
-    2 corrections. Checked 2 parts, 1 tenon and 0 fastenings.
-    All measurements are in inches.
-
-    WOOD AROUND SOCKETS
-
-     1. Line 11: In post, the socket for a's right tenon breaks out of the
-        right face. The shop's minimum is 1/4.
-        Fix: Make post 1/4 bigger left-right.
-
-    TENONS TOO SHORT
-
-     2. Line 11: a's right tenon is only 1/2 long. The shop's shortest is
-        3/4.
-        Fix: Make that tenon 3/4 long and its socket 13/16 deep.
-
-    One change can call for another, so check the corrected sheet again.
-
-    Lengths taken as listed, since the sheet doesn't place both ends: post.
-
-    """
-  with_tool(() => {
-    expect run_command("--fix-into new.txt", input: input)
-      == CommandResult { exit_code: 1, stdout: expected }
-    expect read_file("new.txt") == input
-  })
-}
-
-test "tenons are lengthened to just touch or be flush, and the first gets the room" with scenarios {
-  input = """
-    table Just room
-    shop minimum wood 1/4
-    shop socket clearance 1/16
-    shop fixed width 4
-    shop shortest tenon 3/4
-    wood oak moves 1/8 per 12
-    part post, oak, 29 x 3 x 1-1/4, grain up-down, width front-back
-      left at 20, front at 0, bottom at 0, top at 29
-    part slat, oak, 29 x 3 x 3/4, grain up-down, width front-back
-      left at 41-1/4, front at 0, bottom at 0, top at 29
-    part a, oak, 20-1/2 x 3 x 1, grain left-right, width up-down
-      left at 0, top at 20, centered front-back on post
-      tenon right into post, 1/2 x 2 x 1/2, socket through
-    part b, oak, 21 x 3 x 1, grain left-right, width up-down
-      top at 20, centered front-back on post
-      tenon left into post, 1/2 x 2 x 1/2, socket through
-      tenon right into slat, 1/2 x 2 x 1/2, socket through
-
-    """
-  expected = """
-    CHANGES MADE
-
-    - Line 11, a: length was 20-1/2, now 20-3/4.
-    - Line 13, a's right tenon: length was 1/2, now 3/4.
-    - Line 14, b: length was 21, now 21-1/4.
-    - Line 17, b's right tenon: length was 1/2, now 3/4.
-
-    Just room
-    2 corrections. Checked 4 parts, 3 tenons and 0 fastenings.
-    All measurements are in inches.
-
-    SOCKETS TOO CLOSE TOGETHER
-
-     1. Line 13: In post, the socket for a's right tenon and the socket for
-        b's left tenon (line 16) run into each other. The shop's minimum
-        between sockets is 1/4.
-        Fix: Put 3/4 more between the tenons front-back, by moving them or
-             making them smaller.
-
-    TENONS TOO SHORT
-
-     2. Line 16: b's left tenon is only 1/2 long. The shop's shortest is
-        3/4.
-        Fix: Make that tenon 3/4 long.
-
-    One change can call for another, so check the corrected sheet again.
-
-    """
-  with_tool(() => {
-    expect run_command("--fix-into new.txt", input: input)
-      == CommandResult { exit_code: 1, stdout: expected }
   })
 }
 

@@ -82,6 +82,26 @@ pub const breadboard_top = """
 
   """
 
+// The shop's shortest tenon is 1, and these are 7/8, 1, 63/64 and 1/2 long.
+pub fn four_rails() -> Text {
+  oak_table("Four rails", shortest_tenon: "1", parts: """
+    part leg, oak, 29 x 2-3/4 x 2-3/4, grain up-down, width left-right
+      left at 0, front at 0, bottom at 0, top at 29
+    part a, oak, 20-7/8 x 3 x 1, grain left-right, width up-down
+      top at 29, centered front-back on leg, right at 22-3/4
+      tenon left into leg, 7/8 x 2 x 1/2, socket through
+    part b, oak, 21 x 3 x 1, grain left-right, width up-down
+      top at 24, centered front-back on leg, right at 22-3/4
+      tenon left into leg, 1 x 2 x 1/2, socket 1-1/16
+    part c, oak, 20-63/64 x 3 x 1, grain left-right, width up-down
+      top at 19, centered front-back on leg, right at 22-3/4
+      tenon left into leg, 63/64 x 2 x 1/2, socket 1-1/16
+    part d, oak, 20-1/2 x 3 x 1, grain left-right, width up-down
+      top at 14, centered front-back on leg, right at 22-3/4
+      tenon left into leg, 0.5 x 2 x 1/2, socket 1/2
+    """)
+}
+
 // The line that fixing needs.
 pub const shortest = "shop shortest tenon 3/4\n"
 
