@@ -1,6 +1,7 @@
-// These tests run the real main on a simulated machine.
+// Tests the command itself: its options, files, exit codes and the layout of its page. The tests of
+// a joinery rule are with that rule's module.
 import server/scenarios { CommandResult, read_file, run_command, write_file }
-import ./testing/command { with_tool }
+import ./testing/command { expect_fixing, expect_page, with_tool }
 import ./testing/helpers { changed, in_shop, miller, miller_with, oak_table, shortest }
 
 const slab = """
@@ -71,7 +72,8 @@ test "a sheet whose parts can't be placed exits with 2 and prints no page" with 
 }
 
 test "corrections are numbered on the page, and exit with 1" with scenarios {
-  expected = """
+  input = miller_with("front-apron, cherry, 57", "front-apron, cherry, 54-1/2")
+  expect_page(input, exit_code: 1, page: """
     Miller dining table, order #1042
     1 correction. Checked 9 parts, 8 tenons and 6 fastenings.
     All measurements are in inches.
@@ -85,11 +87,7 @@ test "corrections are numbered on the page, and exit with 1" with scenarios {
 
     One change can call for another, so check the corrected sheet again.
 
-    """
-  input = miller_with("front-apron, cherry, 57", "front-apron, cherry, 54-1/2")
-  with_tool(() => {
-    expect run_command("", input: input) == CommandResult { exit_code: 1, stdout: expected }
-  })
+    """)
 }
 
 test "every word of every kind of correction reaches the page, in order" with scenarios {
@@ -122,23 +120,18 @@ test "every word of every kind of correction reaches the page, in order" with sc
   })
 }
 
-const one_leg = """
-  table One leg
-  shop minimum wood 1/4
-  shop socket clearance 1/16
-  shop fixed width 4
-  shop shortest tenon 3/4
-  wood oak moves 1/8 per 12
-  part slab, oak, 60 x 30 x 1, grain left-right, width front-back
-    left at 0, right at 60, front at 0, top at 30
-  part leg, oak, 29 x 3 x 3, grain up-down, width left-right
-    left at 2, front at 2, bottom at 0, top at slab.bottom
-
-  """
+fn one_leg() -> Text {
+  oak_table("One leg", shortest_tenon: "3/4", parts: """
+    part slab, oak, 60 x 30 x 1, grain left-right, width front-back
+      left at 0, right at 60, front at 0, top at 30
+    part leg, oak, 29 x 3 x 3, grain up-down, width left-right
+      left at 2, front at 2, bottom at 0, top at slab.bottom
+    """)
+}
 
 test "a wrong cut is fixed into NEW, which may be the sheet itself" with scenarios {
   new = each("new.txt", "sheet.txt")
-  wrong = changed(one_leg, "29 x 3", "28.5 x 3")
+  wrong = changed(one_leg(), "29 x 3", "28.5 x 3")
   checked = "One leg\nNo corrections. Checked 2 parts, 0 tenons and 0 fastenings.\n"
   with_tool(() => {
     write_file("sheet.txt", wrong)
@@ -146,17 +139,17 @@ test "a wrong cut is fixed into NEW, which may be the sheet itself" with scenari
       stdout: "CHANGES MADE\n\n- Line 9, leg: length was 28-1/2, now 29.\n\n{checked}",
     }
 
-    expect read_file(new) == one_leg
+    expect read_file(new) == one_leg()
     expect new == "sheet.txt" or read_file("sheet.txt") == wrong
     expect run_command("--fix-into again.txt {new}")
       == CommandResult { stdout: "No changes made.\n\n{checked}" }
-    expect read_file("again.txt") == one_leg
+    expect read_file("again.txt") == one_leg()
   })
 }
 
 test "nothing is changed if parts don't fit together, but NEW is still written" with scenarios {
-  input = changed(changed(one_leg, "One leg", "Slip in a position"), "slab.bottom", "slab.top")
-  expected = """
+  input = changed(changed(one_leg(), "One leg", "Slip in a position"), "slab.bottom", "slab.top")
+  expect_fixing(input, exit_code: 1, new: input, prints: """
     No changes made.
 
     Slip in a position
@@ -176,17 +169,12 @@ test "nothing is changed if parts don't fit together, but NEW is still written" 
 
     One change can call for another, so check the corrected sheet again.
 
-    """
-  with_tool(() => {
-    expect run_command("--fix-into new.txt", input: input)
-      == CommandResult { exit_code: 1, stdout: expected }
-    expect read_file("new.txt") == input
-  })
+    """)
 }
 
 test "a sheet that's refused for fixing writes nothing" with scenarios {
   with_tool(files: [("slab.txt", in_shop(slab))], () => {
-    expect run_command("--fix-into new.txt", input: changed(one_leg, shortest, ""))
+    expect run_command("--fix-into new.txt", input: changed(one_leg(), shortest, ""))
       == CommandResult {
         exit_code: 2,
         stderr: "joinery: the sheet needs a line `shop shortest tenon INCHES`\n",
@@ -194,7 +182,7 @@ test "a sheet that's refused for fixing writes nothing" with scenarios {
 
     expect read_file("new.txt") is none
 
-    expect run_command("--fix-into slab.txt", input: changed(one_leg, "left at 2, ", ""))
+    expect run_command("--fix-into slab.txt", input: changed(one_leg(), "left at 2, ", ""))
       == CommandResult {
         exit_code: 2,
         stderr: "joinery: line 9: nothing says where leg goes left-right\n",
@@ -206,7 +194,7 @@ test "a sheet that's refused for fixing writes nothing" with scenarios {
 
 test "if NEW can't be written, it's named and nothing else is printed" with scenarios {
   with_tool(() => {
-    expect run_command("--fix-into no-such-folder/new.txt", input: one_leg) == CommandResult {
+    expect run_command("--fix-into no-such-folder/new.txt", input: one_leg()) == CommandResult {
       exit_code: 3,
       stderr: "joinery: the corrected sheet couldn't be written: \"no-such-folder/new.txt\": no such file or folder\n",
     }
@@ -215,147 +203,7 @@ test "if NEW can't be written, it's named and nothing else is printed" with scen
 
 test "a sheet that's fixed in place is whole, whatever fails" with scenarios {
   with_tool(() => {
-    write_file("sheet.txt", changed(one_leg, "29 x 3", "28.5 x 3"))
+    write_file("sheet.txt", changed(one_leg(), "29 x 3", "28.5 x 3"))
     scenarios.check_all_or_nothing("--fix-into sheet.txt sheet.txt")
-  })
-}
-
-test "corrections that undo each other are made in one run" with scenarios {
-  sheet_text = changed(
-    miller_with("1-1/4 x 3 x 3/8, socket 1-5/16", "2 x 3 x 3/8, socket 2-1/16"),
-    "width 4\n",
-    "width 4\n{shortest}",
-  )
-
-  expected = """
-    CHANGES MADE
-
-    - Line 25, front-apron: length was 57, now 57-5/8.
-    - Line 27, front-apron's left tenon: length was 2, now 1-9/16.
-    - Line 27, front-apron's left tenon: socket was 2-1/16, now 1-5/8.
-    - Line 28, front-apron's right tenon: length was 2, now 1-9/16.
-    - Line 28, front-apron's right tenon: socket was 2-1/16, now 1-5/8.
-    - Line 29, back-apron: length was 57, now 57-5/8.
-    - Line 31, back-apron's left tenon: length was 2, now 1-9/16.
-    - Line 31, back-apron's left tenon: socket was 2-1/16, now 1-5/8.
-    - Line 32, back-apron's right tenon: length was 2, now 1-9/16.
-    - Line 32, back-apron's right tenon: socket was 2-1/16, now 1-5/8.
-    - Line 33, left-apron: length was 29, now 30-1/2.
-    - Line 37, right-apron: length was 29, now 30-1/2.
-
-    Miller dining table, order #1042
-    No corrections. Checked 9 parts, 8 tenons and 6 fastenings.
-
-    """
-  with_tool(() => {
-    write_file("miller.txt", sheet_text)
-    expect run_command("--fix-into fixed.txt miller.txt") == CommandResult { stdout: expected }
-    expect run_command("fixed.txt") == run_command("", input: miller())
-  })
-}
-
-test "fastenings are given play in place, and a tenon's play is left on the page" with scenarios {
-  sheet_text = """
-    table Slab and panel
-    shop minimum wood 1/4
-    shop socket clearance 1/16
-    shop fixed width 4
-    shop shortest tenon 3/4
-    wood oak moves 1/8 per 12
-    part slab, oak, 60 x 30 x 1, grain left-right, width front-back
-      left at 0, right at 60, front at 0, top at 30
-    part left-hand-supporting-cleat, oak, 26 x 3 x 2, grain front-back, width left-right
-      left at 8, front at 2, back at 28, top at slab.bottom
-    part panel, oak, 28.5 x 12 x 1, grain up-down, width front-back
-      centered left-right on left-hand-supporting-cleat, front at 9, bottom at 0
-      tenon top into left-hand-supporting-cleat, 1 1/2 x 10 x 1/2, socket 1 9/16
-    fasten slab to left-hand-supporting-cleat
-    fasten slab to left-hand-supporting-cleat, at slab.front + 4  # near screw
-    fasten slab to left-hand-supporting-cleat, play 0.0625 front-back, at slab.back - 3
-
-    """
-  expected = """
-    CHANGES MADE
-
-    - Line 15, slab to left-hand-supporting-cleat: front-back play was 0,
-      now 1/8.
-    - Line 16, slab to left-hand-supporting-cleat: front-back play was 1/16,
-      now 1/8.
-
-    Slab and panel
-    1 correction. Checked 3 parts, 1 tenon and 3 fastenings.
-    All measurements are in inches.
-
-    SEASONAL MOVEMENT
-
-     1. Line 13: panel is held against its front-back movement. The tenon on
-        line 13 spans 10 across its grain, which may swell or shrink by
-        5/48, and there's no play.
-        Fix: Give each of these at least this much front-back play, each
-             way:
-             - Line 13, tenon joint with left-hand-supporting-cleat,
-               unglued: 5/96 (1/16 will do)
-
-    One change can call for another, so check the corrected sheet again.
-
-    """
-  loosened =
-    changed(changed(sheet_text, "0.0625", "1/8"), "  # near", ", play 1/8 front-back  # near")
-  with_tool(() => {
-    write_file("sheet.txt", sheet_text)
-    expect run_command("--fix-into sheet.txt sheet.txt")
-      == CommandResult { exit_code: 1, stdout: expected }
-    expect read_file("sheet.txt") == loosened
-  })
-}
-
-test "a tight shelf's movement correction is left on the page, and says that it's tight"
-    with scenarios {
-  input = """
-    table Tight shelf
-    shop minimum wood 1/4
-    shop socket clearance 1/16
-    shop fixed width 4
-    shop shortest tenon 3/4
-    wood oak moves 1/8 per 12
-    part back-leg, oak, 29 x 2 x 2, grain up-down, width left-right
-      left at 0, front at 26, bottom at 0, top at 29
-    part front-leg, oak, 29 x 2 x 2, grain up-down, width left-right
-      left at 0, front at 0, bottom at 0, top at 29
-    part shelf, oak, 40 x 24 x 1, grain left-right, width front-back
-      left at 0, right at 40, front at front-leg.back, back at back-leg.front, top at 10
-    part slab, oak, 40 x 28 x 1, grain left-right, width front-back
-      left at 0, right at 40, front at 0, bottom at 29
-    fasten shelf to front-leg
-    fasten shelf to back-leg
-    fasten slab to front-leg
-    fasten slab to back-leg
-
-    """
-  expected = """
-    CHANGES MADE
-
-    - Line 18, slab to back-leg: front-back play was 0, now 9/32.
-
-    Tight shelf
-    1 correction. Checked 4 parts, 0 tenons and 4 fastenings.
-    All measurements are in inches.
-
-    SEASONAL MOVEMENT
-
-     1. Line 15: shelf is held against its front-back movement. The joints
-        on lines 15 and 16 span 24 across its grain, which may swell or
-        shrink by 1/4, and there's no play. It's also tight between
-        front-leg and back-leg, with no room to swell.
-        Fix: Give each of these at least this much front-back play, each
-             way:
-             - Line 16, fastening to back-leg: 1/4
-
-    One change can call for another, so check the corrected sheet again.
-
-    """
-  with_tool(() => {
-    expect run_command("--fix-into new.txt", input: input)
-      == CommandResult { exit_code: 1, stdout: expected }
   })
 }

@@ -1,5 +1,5 @@
-import server/scenarios
-import ./testing/command { expect_fixing }
+import server/scenarios { CommandResult, read_file, run_command, write_file }
+import ./testing/command { expect_fixing, with_tool }
 import ./testing/helpers {
   breadboard_top, changed, changes_to, corrections, in_shop, oak_table, shortest,
 }
@@ -21,6 +21,55 @@ test "a fix with a tenon among its steps is left whole" {
   text = changed(breadboard_top, "from back, play 1/4 front-back", "from back") + outer_pins
   expect corrections(text) is [only] and only.contains("fastening to end")
   expect changes_to(text + shortest).is_empty()
+}
+
+test "fastenings are given play in place, and a tenon's play is left on the page" with scenarios {
+  // The slab's outer screws need play, and so does the panel's tenon, which is 10 wide.
+  sheet_text = oak_table("Slab and panel", shortest_tenon: "3/4", parts: """
+    part slab, oak, 60 x 30 x 1, grain left-right, width front-back
+      left at 0, right at 60, front at 0, top at 30
+    part left-hand-supporting-cleat, oak, 26 x 3 x 2, grain front-back, width left-right
+      left at 8, front at 2, back at 28, top at slab.bottom
+    part panel, oak, 28.5 x 12 x 1, grain up-down, width front-back
+      centered left-right on left-hand-supporting-cleat, front at 9, bottom at 0
+      tenon top into left-hand-supporting-cleat, 1 1/2 x 10 x 1/2, socket 1 9/16
+    fasten slab to left-hand-supporting-cleat
+    fasten slab to left-hand-supporting-cleat, at slab.front + 4  # near screw
+    fasten slab to left-hand-supporting-cleat, play 0.0625 front-back, at slab.back - 3
+    """)
+  expected = """
+    CHANGES MADE
+
+    - Line 15, slab to left-hand-supporting-cleat: front-back play was 0,
+      now 1/8.
+    - Line 16, slab to left-hand-supporting-cleat: front-back play was 1/16,
+      now 1/8.
+
+    Slab and panel
+    1 correction. Checked 3 parts, 1 tenon and 3 fastenings.
+    All measurements are in inches.
+
+    SEASONAL MOVEMENT
+
+     1. Line 13: panel is held against its front-back movement. The tenon on
+        line 13 spans 10 across its grain, which may swell or shrink by
+        5/48, and there's no play.
+        Fix: Give each of these at least this much front-back play, each
+             way:
+             - Line 13, tenon joint with left-hand-supporting-cleat,
+               unglued: 5/96 (1/16 will do)
+
+    One change can call for another, so check the corrected sheet again.
+
+    """
+  loosened =
+    changed(changed(sheet_text, "0.0625", "1/8"), "  # near", ", play 1/8 front-back  # near")
+  with_tool(() => {
+    write_file("sheet.txt", sheet_text)
+    expect run_command("--fix-into sheet.txt sheet.txt")
+      == CommandResult { exit_code: 1, stdout: expected }
+    expect read_file("sheet.txt") == loosened
+  })
 }
 
 test "a fix that was passed over is made once another takes the tenon out of its steps" {
@@ -48,6 +97,47 @@ test "a fix that was passed over is made once another takes the tenon out of its
     "Line 14, slab to panel: front-back play was 0, now 5/32.",
     "Line 16, panel to batten: front-back play was 0, now 5/32.",
   ]
+}
+
+test "a tight shelf's movement correction is left on the page, and says that it's tight"
+    with scenarios {
+  // The shelf and the slab are both screwed to both legs, but only the shelf is between them.
+  input = oak_table("Tight shelf", shortest_tenon: "3/4", parts: """
+    part back-leg, oak, 29 x 2 x 2, grain up-down, width left-right
+      left at 0, front at 26, bottom at 0, top at 29
+    part front-leg, oak, 29 x 2 x 2, grain up-down, width left-right
+      left at 0, front at 0, bottom at 0, top at 29
+    part shelf, oak, 40 x 24 x 1, grain left-right, width front-back
+      left at 0, right at 40, front at front-leg.back, back at back-leg.front, top at 10
+    part slab, oak, 40 x 28 x 1, grain left-right, width front-back
+      left at 0, right at 40, front at 0, bottom at 29
+    fasten shelf to front-leg
+    fasten shelf to back-leg
+    fasten slab to front-leg
+    fasten slab to back-leg
+    """)
+  expect_fixing(input, exit_code: 1, prints: """
+    CHANGES MADE
+
+    - Line 18, slab to back-leg: front-back play was 0, now 9/32.
+
+    Tight shelf
+    1 correction. Checked 4 parts, 0 tenons and 4 fastenings.
+    All measurements are in inches.
+
+    SEASONAL MOVEMENT
+
+     1. Line 15: shelf is held against its front-back movement. The joints
+        on lines 15 and 16 span 24 across its grain, which may swell or
+        shrink by 1/4, and there's no play. It's also tight between
+        front-leg and back-leg, with no room to swell.
+        Fix: Give each of these at least this much front-back play, each
+             way:
+             - Line 16, fastening to back-leg: 1/4
+
+    One change can call for another, so check the corrected sheet again.
+
+    """)
 }
 
 // The shelf is tight between the legs. Its screw to the panel is also one that the panel needs to

@@ -1,6 +1,8 @@
-import server/scenarios
-import ./testing/command { expect_fixing }
-import ./testing/helpers { changed, changes_to, corrections, in_shop, oak_table, shortest }
+import server/scenarios { CommandResult, run_command, write_file }
+import ./testing/command { expect_fixing, with_tool }
+import ./testing/helpers {
+  changed, changes_to, corrections, in_shop, miller, miller_with, oak_table, shortest,
+}
 
 // Either tenon clears the other at 1-9/16.
 const corner = """
@@ -143,6 +145,41 @@ test "a shallow socket is only deepened as far as there's room" {
     "Line 6, long's left tenon: socket was 1, now 1-5/8.",
     "Line 9, short's front tenon: socket was 1, now 2-1/16.",
   ]
+}
+
+test "corrections that undo each other are made in one run" with scenarios {
+  // Every apron is cut too short for tenons of 2, and then half of those tenons are shortened.
+  sheet_text = changed(
+    miller_with("1-1/4 x 3 x 3/8, socket 1-5/16", "2 x 3 x 3/8, socket 2-1/16"),
+    "width 4\n",
+    "width 4\n{shortest}",
+  )
+
+  expected = """
+    CHANGES MADE
+
+    - Line 25, front-apron: length was 57, now 57-5/8.
+    - Line 27, front-apron's left tenon: length was 2, now 1-9/16.
+    - Line 27, front-apron's left tenon: socket was 2-1/16, now 1-5/8.
+    - Line 28, front-apron's right tenon: length was 2, now 1-9/16.
+    - Line 28, front-apron's right tenon: socket was 2-1/16, now 1-5/8.
+    - Line 29, back-apron: length was 57, now 57-5/8.
+    - Line 31, back-apron's left tenon: length was 2, now 1-9/16.
+    - Line 31, back-apron's left tenon: socket was 2-1/16, now 1-5/8.
+    - Line 32, back-apron's right tenon: length was 2, now 1-9/16.
+    - Line 32, back-apron's right tenon: socket was 2-1/16, now 1-5/8.
+    - Line 33, left-apron: length was 29, now 30-1/2.
+    - Line 37, right-apron: length was 29, now 30-1/2.
+
+    Miller dining table, order #1042
+    No corrections. Checked 9 parts, 8 tenons and 6 fastenings.
+
+    """
+  with_tool(() => {
+    write_file("miller.txt", sheet_text)
+    expect run_command("--fix-into fixed.txt miller.txt") == CommandResult { stdout: expected }
+    expect run_command("fixed.txt") == run_command("", input: miller())
+  })
 }
 
 test "two sockets that no choice could part are tried again once one is less deep" {
