@@ -10,7 +10,9 @@ import ./sockets
 import ./space { Axis, Face }
 import ./stubs
 import ./wording { Correction }
-import ./testing/helpers { amount, axis_in, between, changed, inches, miller, shortest }
+import ./testing/helpers {
+  Step, amount, axis_in, between, changed, inches, miller, read_step, shortest,
+}
 
 fn fixed_text(text: Str) -> Text { fix(text).text.utf8_lossy() }
 
@@ -83,15 +85,15 @@ fn Model.make(edit self, found: Correction) -> Bool {
 fn Model.give_play(edit self, found: Correction) -> Bool {
   if found.fault.contains("It's also tight") { return false }
   var trial = self
-  for step in found.steps { trial.loosen(step, axis_in(found.fix).word) }
+  for step in found.steps { trial.loosen(read_step(step), axis_in(found.fix).word) }
   if trapped_boards(trial.text()) != trapped_boards(@text()) { return false }
   self = trial
   true
 }
 
-fn Model.loosen(edit self, step: Str, direction: Str) {
-  line = between(step, "Line ", ",").to_int() else panic("a line's number")
-  play = if step.has('(') { amount(step, "(", " will do") } else { amount("{step}.", ": ", ".") }
+fn Model.loosen(edit self, step: Step, direction: Str) {
+  line = step.line
+  play = step.on_ruler
   clauses = @rows[line - 1].split_text(", ").list()
   if clauses.find_where(clause => clause.ends_with(direction)) is some(clause) {
     @retype(line, clause, 1, play)

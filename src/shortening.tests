@@ -1,18 +1,10 @@
 import server/scenarios
 import ./testing/command { expect_page }
-import ./testing/helpers { corrections, in_shop, oak_table }
+import ./testing/helpers { corrections, oak_table, one_rail }
 
 // The tenon would have to be cut to 1-11/16, to leave enough wood under its socket.
 fn wall_fix(pin: Str, length: Str = "2") -> Text {
-  found = corrections(in_shop("""
-    wood oak moves 0 per 1
-    part leg, oak, 29 x 2 x 2, grain up-down, width left-right
-      left at 0, front at 0, bottom at 0
-    part rail, oak, 20 x 4 x 1, grain left-right, width up-down
-      front at 0, top at leg.top
-      tenon left into leg, {length} x 3 x 1/2, socket 2-1/16
-    fasten rail to leg, {pin}
-    """))
+  found = corrections(one_rail("{length} x 3 x 1/2, socket 2-1/16") + "fasten rail to leg, {pin}")
   last = found.last() else panic("the socket breaks out")
   last.cut_text("minimum is 1/4. ").1 else panic("that's a thin wall")
 }

@@ -2,19 +2,7 @@ import server/scenarios
 import ./sheet { Mistake }
 import ./space { Axis }
 import ./testing/command { expect_page }
-import ./testing/helpers { changed, corrections, in_shop, oak_table }
-
-// A leg 2 square, with a rail whose tenon goes into its right face.
-fn one_rail(tenon: Str) -> Text {
-  in_shop("""
-    wood oak moves 0 per 1
-    part leg, oak, 29 x 2 x 2, grain up-down, width left-right
-      left at 0, front at 0, bottom at 0
-    part rail, oak, 20 x 4 x 1, grain left-right, width up-down
-      front at 0, top at leg.top
-      tenon left into leg, {tenon}
-    """)
-}
+import ./testing/helpers { changed, corrections, in_shop, oak_table, one_rail }
 
 fn passes(tenon: Str) -> Bool { corrections(one_rail(tenon)).is_empty() }
 

@@ -2,7 +2,7 @@
 import ./fraction { Fraction }
 import ./report
 import ./space { Face, PerAxis }
-import ./testing/helpers { amount, axis_in, between, inches }
+import ./testing/helpers { amount, axis_in, between, inches, read_step }
 
 fn corrections_under(heading: Str, text: Str) -> List<Correction> {
   sections = report.check(text).sections
@@ -436,15 +436,9 @@ test "the play on the page frees a board, and so does the ruler's mark" (
 
   for found in corrections_under("Seasonal movement", text) {
     var lines = text.lines().map(line => Text(line))
-    for step in found.steps {
-      play = if is_by_ruler and step.has('(') {
-        amount(step, "(", " will do")
-      } else {
-        amount("{step} ", ": ", " ")
-      }
-
-      number = between(step, "Line ", ",").to_int() else panic("a line's number")
-      lines[number - 1] = with_play(lines[number - 1], play, axis_in(found.fix))
+    for step in found.steps.map(words => read_step(words)) {
+      play = if is_by_ruler { step.on_ruler } else { step.play }
+      lines[step.line - 1] = with_play(lines[step.line - 1], play, axis_in(found.fix))
     }
 
     (fault, _) = found.fault.cut('.')

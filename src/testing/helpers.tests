@@ -65,6 +65,18 @@ pub fn oak_table(title: Str?, shortest_tenon: Str?, parts: Str) -> Text {
     """
 }
 
+// A leg 2 square, with a rail whose tenon goes into its right face.
+pub fn one_rail(tenon: Str) -> Text {
+  in_shop("""
+    wood oak moves 0 per 1
+    part leg, oak, 29 x 2 x 2, grain up-down, width left-right
+      left at 0, front at 0, bottom at 0
+    part rail, oak, 20 x 4 x 1, grain left-right, width up-down
+      front at 0, top at leg.top
+      tenon left into leg, {tenon}
+    """)
+}
+
 // A top 40 wide with a breadboard end. Its middle tenon is glued, and the outer two can slide.
 pub const breadboard_top = """
   table Breadboard
@@ -119,4 +131,17 @@ pub fn amount(text: Str, start: Str, end: Str) -> Fraction { inches(between(text
 
 pub fn axis_in(text: Str) -> Axis {
   Axis.all.first_where(axis => text.contains(axis.word)) else panic("`{text}` has no direction")
+}
+
+// One step of a movement fix. `on_ruler` is the same as `play` unless the step gives both.
+pub data Step { line: Int, play: Fraction, on_ruler: Fraction }
+
+// `words` is like "Line 6, fastening to cleat: 11/64 (3/16 will do)".
+pub fn read_step(words: Str) -> Step {
+  play = amount("{words} ", ": ", " ")
+  Step {
+    line: between(words, "Line ", ",").to_int() else panic("a line's number"),
+    play,
+    on_ruler: if words.has('(') { amount(words, "(", " will do") } else { play },
+  }
 }
