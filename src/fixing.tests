@@ -1,4 +1,3 @@
-import random
 import ./crowding
 import ./fastenings
 import ./fraction { Fraction }
@@ -10,6 +9,7 @@ import ./sockets
 import ./space { Axis, Face }
 import ./stubs
 import ./wording { Correction }
+import ./testing/drawn { Dice, Drawn, eighths, minimum_wood }
 import ./testing/helpers {
   Step, amount, axis_in, between, changed, inches, miller, read_step, shortest,
 }
@@ -28,11 +28,12 @@ test "a fastening that misses keeps a wrong cut from being fixed" {
   expect fix(text) == Fixed { text: text.bytes, made: [] }
 }
 
-// A slow model of the ticket. It reads the page's words, retypes a correction and checks again.
-// `pins` says how deep the deepest pin through each tenon is, by the tenon's line.
-data Model { rows: List<Text>, shortest: Fraction, pins: Map<Int, Fraction> }
+// A drawn sheet, as far as it has been retyped.
+data Model { rows: List<Text>, shortest: Fraction, pin_depths: Map<Int, Fraction> }
 
-const minimum_wood = "1/4"
+fn Model.new(sheet: Drawn) -> Model {
+  Model { rows: sheet.rows, shortest: sheet.shortest, pin_depths: sheet.pin_depths }
+}
 
 fn Model.text(self) -> Text { @rows.join("\n") }
 
@@ -129,7 +130,7 @@ fn Model.choices(self, found: Correction) -> List<Choice> {
 }
 
 fn Model.spares_pin(self, line: Int, length: Fraction) -> Bool {
-  pin = @pins.get(line) else return true
+  pin = @pin_depths.get(line) else return true
   @figure(line, 1, 0).at_most(length) or inches(minimum_wood).at_most(length.minus(pin))
 }
 
@@ -190,194 +191,6 @@ fn Model.longest_tenon(self, part: Int) -> Fraction {
   }
 
   longest
-}
-
-fn eighths(count: Int) -> Fraction { fraction.whole(count).times(inches("1/8")) }
-
-// Picks the drawn sheets' figures.
-data Dice { rng: random.Rng }
-
-fn Dice.roll(edit self, low: Int, high: Int) -> Int { low + @rng.below(high - low + 1) }
-fn Dice.one_in(edit self, count: Int) -> Bool { @roll(1, count) == 1 }
-
-fn empty_model(edit dice: Dice, lowest: Int = 1) -> Model {
-  least = eighths(dice.roll(lowest, 10))
-  Model {
-    rows: [
-      "shop minimum wood {minimum_wood}",
-      "shop socket clearance {dice.roll(0, 2)}/16",
-      "shop fixed width 4",
-      "shop shortest tenon {least}",
-      "wood oak moves 1/8 per 12",
-      "wood pine moves 1/16 per 12",
-    ],
-    shortest: least,
-    pins: Map(),
-  }
-}
-
-// A post 3 square, with a rail on most of its sides. `longest` is the most eighths in a tenon.
-fn drawn_post(edit dice: Dice, longest: Int = 24) -> Model {
-  var model = empty_model(edit dice)
-  model.rows.push("part post, oak, 12 x {dice.roll(2, 3)} x 3, grain up-down, width left-right")
-  model.rows.push("left at 30, right at 33, front at 30, bottom at 0")
-  joints = Joints { post_size: 24, shortest: 4, longest, through_one_in: 8 }
-  for end in drawn_ends(edit dice) { model.add_rail(end, joints, edit dice) }
-
-  model
-}
-
-// A post that's about as thick as the shop's shortest tenon is long.
-fn drawn_thin_post(edit dice: Dice) -> Model {
-  var model = empty_model(edit dice, lowest: 6)
-  size = dice.roll(6, 12)
-  model.rows.push("part post, oak, 12 x {size}/8 x {size}/8, grain up-down, width left-right")
-  model.rows.push("left at 30, front at 30, bottom at 0")
-  joints = Joints { post_size: size, shortest: 3, longest: size, through_one_in: 2 }
-  for end in drawn_ends(edit dice) { model.add_rail(end, joints, edit dice) }
-
-  model
-}
-
-fn drawn_ends(edit dice: Dice) -> List<Face> {
-  var ends: List<Face> = [:left, :right, :front, :back]
-  dice.rng.shuffle(edit ends)
-  ends.truncate(dice.roll(2, 4))
-  ends
-}
-
-// What a post's joints are drawn from. The sizes are in eighths.
-data Joints { post_size: Int, shortest: Int, longest: Int, through_one_in: Int }
-
-fn Model.add_rail(edit self, end: Face, joints: Joints, edit dice: Dice) {
-  name = "rail-{end.name}"
-  side = if end.axis is :left_right { "front" } else { "left" }
-  mouth = "post.{end.opposite().name}"
-  (inward, outward) = if end.is_high { ("+", "-") } else { ("-", "+") }
-  far_end = if dice.one_in(2) { ", {end.opposite().name} at {mouth} {outward} 18" } else { "" }
-  @rows.push("part {name}, oak, 20 x 4 x 1/2, grain {end.axis.word}, width up-down")
-  @rows.push(
-    "bottom at {dice.roll(4, 5)}, {side} at post.{side} + {dice.roll(1, joints.post_size - 5)}/8{far_end}"
-  )
-  var pin_rows = List<Text>(), lengths = Map<Int, Int>()
-  for edge in ["top", "bottom"][..dice.roll(1, 2)] {
-    length = dice.roll(joints.shortest, joints.longest)
-    depth = if dice.one_in(joints.through_one_in) {
-      "through"
-    } else {
-      "{eighths(length + dice.roll(-2, 4))}"
-    }
-
-    @rows.push(
-      "tenon {end.name} into post, {eighths(length)} x 1 x 1/2, socket {depth}, 1/2 from {edge}"
-    )
-    lengths[@rows.size] = length
-    if dice.one_in(3) {
-      pin = eighths(dice.roll(1, length))
-      @pins[@rows.size] = pin
-      height = if edge == "top" { 3 } else { 1 }
-      pin_rows.push("fasten post to {name}, at {mouth} {inward} {pin}, at {name}.bottom + {height}")
-    }
-  }
-
-  // A pin that's given no height goes through each of the rail's tenons that reaches it.
-  if dice.one_in(3) {
-    pin = dice.roll(1, lengths.values().max() else panic("a rail has a tenon"))
-    pin_rows.push("fasten {name} to post, at {mouth} {inward} {eighths(pin)}")
-    for line, length in lengths {
-      if pin <= length {
-        @pins[line] = fraction.larger(eighths(pin), @pins.get(line) else eighths(pin))
-      }
-    }
-  }
-
-  @rows.append(pin_rows)
-}
-
-// Boards that are screwed one on another, in any order. Some also have a stub tenoned into them.
-fn drawn_stack(edit dice: Dice) -> Model {
-  var model = empty_model(edit dice), levels: List<Int> = [0, 1, 2, 3]
-  dice.rng.shuffle(edit levels)
-  for level in levels {
-    wood = if dice.one_in(2) { "oak" } else { "pine" }
-    grain = if dice.one_in(3) {
-      "front-back, width left-right"
-    } else {
-      "left-right, width front-back"
-    }
-
-    model.rows.push("part board{level}, {wood}, 30 x 30 x 1, grain {grain}")
-    model.rows.push("left at 0, front at 0, bottom at {level}")
-    if dice.one_in(2) {
-      model.rows.push("part stub{level}, oak, 9 x 1 x 1, grain left-right, width front-back")
-      model.rows.push("front at {dice.roll(1, 28)}, bottom at {level}")
-      model.rows.push("tenon left into board{level}, 1 x 1 x 1/2, socket 1")
-    }
-  }
-
-  for _ in 0..dice.roll(2, 7) {
-    level = dice.roll(0, 2)
-    play = if dice.one_in(4) { ", play {eighths(dice.roll(0, 1))} front-back" } else { "" }
-    at = "at board0.front + {dice.roll(0, 30)}, at board0.left + {dice.roll(10, 20)}"
-    model.rows.push("fasten board{level} to board{level + 1}{play}, {at}")
-  }
-
-  model
-}
-
-// A stack with blocks around its boards. Most lie against one, but some are just clear of it, or
-// touch only along an edge.
-fn drawn_boxed_stack(edit dice: Dice) -> Model {
-  var model = drawn_stack(edit dice)
-  for level in 0..4 {
-    for side in [Face.left, :front, :back] {
-      var places: List<Int> = [0, 10, 29, 30]
-      dice.rng.shuffle(edit places)
-      for place in places[..dice.roll(0, 2)] {
-        gap = if dice.one_in(6) { "1/8" } else { "0" }
-        face = "board{level}.{side.name} {if side.is_high { "+" } else { "-" }} {gap}"
-        across = if side is :left { "front" } else { "left" }
-        model.rows.append([
-          "part {side.name}-{level}-{place}, oak, 1 x 1 x 1, grain up-down, width left-right",
-          "{side.opposite().name} at {face}, {across} at {place}, bottom at {level}",
-        ])
-      }
-    }
-  }
-
-  model
-}
-
-// A breadboard end, with a block just beyond it. Its pins are given only a depth, so each is in the
-// first tenon that's long enough. No tenon is too long for the end, so no pin has to limit one.
-fn drawn_breadboard(edit dice: Dice) -> Model {
-  var model = empty_model(edit dice), longest = 0
-  model.rows.append([
-    "part end, oak, 40 x 1-1/8 x 1, grain front-back, width left-right",
-    "left at 30, front at 0, bottom at 0",
-    "part block, oak, 10 x 1 x 1, grain front-back, width left-right",
-    "right at 30, front at {dice.roll(0, 30)}, bottom at 0",
-    "part slab, oak, 60 x 40 x 1, grain left-right, width front-back",
-    "front at 0, bottom at 0",
-  ])
-  var insets: List<Int> = [1, 19, 37]
-  dice.rng.shuffle(edit insets)
-  for inset in insets {
-    length = dice.roll(1, 6)
-    longest = max(longest, length)
-    depth = if dice.one_in(2) { "through" } else { "{eighths(length + dice.roll(0, 3))}" }
-    play = if inset == 19 { "" } else { ", play 1/4 front-back" }
-    model.rows.push(
-      "tenon left into end, {eighths(length)} x 2 x 1/2, socket {depth}, {inset} from front{play}"
-    )
-  }
-
-  for _ in 0..dice.roll(1, 3) {
-    play = if dice.one_in(3) { ", play 1/4 front-back" } else { "" }
-    model.rows.push("fasten slab to end{play}, at end.right - {eighths(dice.roll(1, longest))}")
-  }
-
-  model
 }
 
 // Names each fault by what has it, since its figures may change. Having no wood at all is a fault
@@ -481,8 +294,9 @@ fn expect_pins_spared(model: Model, after: Str) {
   }
 }
 
-fn expect_as_modeled(take model: Model) {
-  before = model.text()
+fn expect_as_modeled(sheet: Drawn) {
+  var model = Model(sheet)
+  before = sheet.text()
   after = fixed_text(before)
   expect_pins_spared(model, after)
   while model.make_first_correction() {}
@@ -491,8 +305,8 @@ fn expect_as_modeled(take model: Model) {
 }
 
 test "fixing a post's joints is retyping the page, and does no harm" (seed: u64) {
-  var dice = Dice { rng: random.new(seed) }
-  expect_as_modeled(drawn_post(edit dice))
+  var dice = Dice(seed)
+  expect_as_modeled(drawn.post(edit dice))
 }
 
 fn Model.choices_on_page(self) -> List<Choice> {
@@ -501,43 +315,38 @@ fn Model.choices_on_page(self) -> List<Choice> {
     .flat_map(found => @choices(found))
 }
 
-fn Model.blank_out(edit self, start: Str) {
-  for edit row in @rows {
-    if row.starts_with(start) { row.clear() }
-  }
-}
-
 test "pins keep off the page just the choices that would leave too little past them" (seed: u64) {
-  var dice = Dice { rng: random.new(seed) }
-  var model = drawn_post(edit dice)
-  if each(false, true) { model.blank_out("shop shortest") }
+  var dice = Dice(seed)
+  var sheet = drawn.post(edit dice)
+  if each(false, true) { sheet.blank_out("shop shortest") }
 
   // A pin that's past the far face misses, and holds nothing.
-  if not fit.misses(report.check(model.text()).layout).is_empty() { return }
-  offered = model.choices_on_page()
-  model.blank_out("fasten")
-  expect offered
-    == model.choices_on_page().filter(choice => model.spares_pin(choice.line, choice.length))
+  if not fit.misses(report.check(sheet.text()).layout).is_empty() { return }
+  pinned = Model(sheet)
+  sheet.blank_out("fasten")
+  expect pinned.choices_on_page() == Model(sheet)
+    .choices_on_page()
+    .filter(choice => pinned.spares_pin(choice.line, choice.length))
 }
 
 test "lengthening a post's tenons is retyping the page, and does no harm" (seed: u64) {
-  var dice = Dice { rng: random.new(seed) }
-  expect_as_modeled(drawn_post(edit dice, longest: 10))
+  var dice = Dice(seed)
+  expect_as_modeled(drawn.post(edit dice, longest: 10))
 }
 
 test "lengthening tenons in a thin post is retyping the page, and does no harm" (seed: u64) {
-  var dice = Dice { rng: random.new(seed) }
-  expect_as_modeled(drawn_thin_post(edit dice))
+  var dice = Dice(seed)
+  expect_as_modeled(drawn.thin_post(edit dice))
 }
 
 test "lengthening pinned tenons is retyping the page, and does no harm" (seed: u64) {
-  var dice = Dice { rng: random.new(seed) }
-  expect_as_modeled(drawn_breadboard(edit dice))
+  var dice = Dice(seed)
+  expect_as_modeled(drawn.breadboard(edit dice))
 }
 
 test "resizing a tenon leaves the pins where placing them afresh would" (seed: u64) {
-  var dice = Dice { rng: random.new(seed) }
-  var layout = report.check(drawn_breadboard(edit dice).text()).layout
+  var dice = Dice(seed)
+  var layout = report.check(drawn.breadboard(edit dice).text()).layout
   var tenon = copy layout.joints[each(0..3)].tenon
   tenon.size.left_right = eighths(dice.roll(1, 10))
   layout.resize_tenon(tenon)
@@ -547,18 +356,18 @@ test "resizing a tenon leaves the pins where placing them afresh would" (seed: u
 }
 
 test "fixing boards' play is retyping the page, and does no harm" (seed: u64) {
-  var dice = Dice { rng: random.new(seed) }
-  expect_as_modeled(drawn_stack(edit dice))
+  var dice = Dice(seed)
+  expect_as_modeled(drawn.stack(edit dice))
 }
 
 test "fixing boxed-in boards is retyping the page, and does no harm" (seed: u64) {
-  var dice = Dice { rng: random.new(seed) }
-  expect_as_modeled(drawn_boxed_stack(edit dice))
+  var dice = Dice(seed)
+  expect_as_modeled(drawn.boxed_stack(edit dice))
 }
 
 test "the page says that a board is tight just if it has no room to swell" (seed: u64) {
-  var dice = Dice { rng: random.new(seed) }
-  text = drawn_boxed_stack(edit dice).text()
+  var dice = Dice(seed)
+  text = drawn.boxed_stack(edit dice).text()
   said = helpers.corrections(text).filter(found => found.contains("tight")).map(found => {
     (
       Text(found.cut(' ').0),
@@ -572,7 +381,7 @@ test "the page says that a board is tight just if it has no room to swell" (seed
 }
 
 test "fixing the sample does no harm, whatever its tenons and play" (seed: u64) {
-  var dice = Dice { rng: random.new(seed) }, text = Text(shortest)
+  var dice = Dice(seed), text = Text(shortest)
   for row in miller().lines() {
     joint = "{eighths(dice.roll(4, 21))} x 3 x 3/8, socket {dice.roll(1, 2)} \t{dice.roll(0, 7)}/8"
     text.add(
