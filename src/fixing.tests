@@ -1,15 +1,10 @@
-import ./crowding
 import ./fastenings
 import ./fraction { Fraction }
-import ./layout { Joint }
-import ./movement
-import ./page
 import ./report
-import ./sockets
-import ./space { Axis, Face }
-import ./stubs
 import ./wording { Correction }
 import ./testing/drawn { Dice, Drawn, eighths, minimum_wood }
+import ./testing/harm { expect_no_harm }
+import ./testing/survey { faults, proud_length, trapped_boards }
 import ./testing/helpers {
   Step, amount, axis_in, between, changed, inches, miller, read_step, shortest,
 }
@@ -191,101 +186,6 @@ fn Model.longest_tenon(self, part: Int) -> Fraction {
   }
 
   longest
-}
-
-// Names each fault by what has it, since its figures may change. Having no wood at all is a fault
-// of its own.
-fn faults(text: Str) -> List<Text> {
-  layout = report.check(text).layout
-  shop = reader.read(text).shop
-  all = sockets.cut_all(layout, shop)
-  fit.overlaps(layout).map(found => "overlap {found.piece.line} {found.other.line}")
-    + fit.misses(layout).map(found => "miss {found.fastened.fastening.line}")
-    + cuts.wrong_cuts(layout).map(found => "cut {found.placed.part.name} {found.axis.word}")
-    + crowding.crowded_pairs(all, shop)
-      .map(pair => "close {pair.first.joint.tenon.line} {pair.second.joint.tenon.line}")
-    + sockets.all_shallow(all, shop).map(found => "shallow {found.joint.tenon.line}")
-    + sockets.all_thin_walls(all, shop)
-      .map(wall => "thin {wall.socket.joint.tenon.line} {wall.face.name}")
-    + sockets.all_thin_walls(all, shop)
-      .filter(wall => wall.wood.at_most(inches("0")))
-      .map(wall => "out {wall.socket.joint.tenon.line} {wall.face.name}")
-    + crowding.crowded_pairs(all, shop)
-      .filter(pair => pair.first.hollow.squared_gap(pair.second.hollow).is_zero())
-      .map(pair => "meet {pair.first.joint.tenon.line} {pair.second.joint.tenon.line}")
-    + stubs.all_stubs(layout.joints, shop).map(found => "short {found.joint.tenon.line}")
-    + movement.bound_boards(layout, shop)
-      .map(found => "bound {found.board.name} {found.board.axis.word}")
-}
-
-fn host_thickness(joint: Joint, layout: Layout) -> Fraction {
-  layout.parts[joint.tenon.host].body.on(joint.tenon.end.axis).size()
-}
-
-// How far a tenon stands past the far face of its host, or zero.
-fn proud_length(joint: Joint, layout: Layout) -> Fraction {
-  fraction.larger(inches("0"), joint.tenon.length().minus(host_thickness(joint, layout)))
-}
-
-fn expect_none_prouder(was: Layout, now: Layout) {
-  for index, joint in now.joints {
-    expect proud_length(joint, now).at_most(proud_length(was.joints[index], was))
-  }
-}
-
-fn shared_volume(a: Joint, b: Joint) -> Fraction {
-  if not a.tongue.overlaps(b.tongue) { return inches("0") }
-  room = a.tongue.inner_ends(b.tongue).spans
-  room.left_right.size().times(room.front_back.size()).times(room.up_down.size())
-}
-
-fn expect_none_driven_further(was: Layout, now: Layout) {
-  for later in 0..now.joints.size {
-    for earlier in 0..later {
-      expect shared_volume(now.joints[earlier], now.joints[later])
-        .at_most(shared_volume(was.joints[earlier], was.joints[later]))
-    }
-  }
-}
-
-fn expect_wood_under_longer_tenons(was: Layout, now: Layout) {
-  for index, joint in now.joints {
-    tenon = joint.tenon
-    if was.joints[index].tenon.length().below(tenon.length()) and tenon.socket is :blind(depth) {
-      expect depth.below(host_thickness(joint, now))
-    }
-  }
-}
-
-// The first part that a board would hit if it swelled by a hair at this face.
-fn first_in_the_way(name: Str, face: Face, layout: Layout) -> Text? {
-  var swollen = copy layout.parts[name].body
-  swollen.on(face.axis) = space.running_from(swollen.face(face), face, inches("1/1000"))
-  (try layout.parts.values().first_where(other => other.body.overlaps(swollen))).part.name
-}
-
-// Each board that's flagged in a direction in which it has no room to swell, with what's in its
-// way.
-fn trapped_boards(text: Str) -> List<(Text, Axis, Text, Text)> {
-  layout = report.check(text).layout
-  movement.bound_boards(layout, reader.read(text).shop).filter_map(found => {
-    name = found.board.name
-    axis = found.board.axis
-    low = try first_in_the_way(name, axis.low, layout)
-    (name, axis, low, try first_in_the_way(name, axis.high, layout))
-  })
-}
-
-fn expect_no_harm(before: Str, after: Str) {
-  was = report.check(before).layout
-  now = report.check(after).layout
-  expect page.positions(now) == page.positions(was)
-  expect_none_prouder(was, now)
-  expect_none_driven_further(was, now)
-  expect_wood_under_longer_tenons(was, now)
-  expect trapped_boards(after) == trapped_boards(before)
-  expect Set.of(faults(before)).has_all(Set.of(faults(after)))
-  expect fix(after) == Fixed { text: after.bytes, made: [] }
 }
 
 fn expect_pins_spared(model: Model, after: Str) {
