@@ -1,4 +1,6 @@
 import ./reader
+import ./report
+import ./testing/drawn { Dice, eighths }
 import ./testing/helpers { in_shop }
 
 const slab = """
@@ -89,4 +91,15 @@ test "a tenon that can't be cut is refused" {
   expect tongue_with(", 0 from top") == "a tenon is measured from a side, not from an end"
   expect tongue_with("\ntenon top into slab, 28 x 1 x 1, socket through")
     == "leg is cut no longer than its tenon, and its other end isn't placed"
+}
+
+test "resizing a tenon leaves the pins where placing them afresh would" (seed: u64) {
+  var dice = Dice(seed)
+  var layout = report.check(drawn.breadboard(edit dice).text()).layout
+  var tenon = copy layout.joints[each(0..3)].tenon
+  tenon.size.left_right = eighths(dice.roll(1, 10))
+  layout.resize_tenon(tenon)
+  for fastened in layout.fastenings {
+    expect fastened == fastenings.place(fastened.fastening, layout.parts, layout.joints)
+  }
 }

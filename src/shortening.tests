@@ -1,6 +1,10 @@
 import server/scenarios
+import ./fit
+import ./report
 import ./testing/command { expect_page }
+import ./testing/drawn { Dice }
 import ./testing/helpers { corrections, oak_table, one_rail }
+import ./testing/model { Model }
 
 // The tenon would have to be cut to 1-11/16, to leave enough wood under its socket.
 fn wall_fix(pin: Str, length: Str = "2") -> Text {
@@ -173,4 +177,18 @@ test "the page offers a choice that leaves just the minimum past a pin, and none
     One change can call for another, so check the corrected sheet again.
 
     """)
+}
+
+test "pins keep off the page just the choices that would leave too little past them" (seed: u64) {
+  var dice = Dice(seed)
+  var sheet = drawn.post(edit dice)
+  if each(false, true) { sheet.blank_out("shop shortest") }
+
+  // A pin that's past the far face misses, and holds nothing.
+  if not fit.misses(report.check(sheet.text()).layout).is_empty() { return }
+  pinned = Model(sheet)
+  sheet.blank_out("fasten")
+  expect pinned.choices_on_page() == Model(sheet)
+    .choices_on_page()
+    .filter(choice => pinned.spares_pin(choice.line, choice.length))
 }

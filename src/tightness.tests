@@ -1,4 +1,6 @@
-import ./testing/helpers { changed, changes_to, corrections, in_shop, shortest }
+import ./testing/drawn { Dice }
+import ./testing/helpers { axis_in, changed, changes_to, corrections, in_shop, shortest }
+import ./testing/survey { trapped_boards }
 
 // A shelf that's screwed to two legs, and fills the room between them.
 const shelf = """
@@ -45,4 +47,23 @@ test "a board that's tight up-down names the part under it first" {
   expect corrections(text) is [only]
     and only.contains("no play. It's also tight between sill and cap, with no room to swell. Give")
   expect changes_to(text + shortest) == []
+}
+
+test "the page says that a board is tight just if it has no room to swell" (seed: u64) {
+  var dice = Dice(seed)
+  text = drawn.boxed_stack(edit dice).text()
+  said = corrections(text).filter(found => found.contains("tight")).map(found => {
+    (
+      Text(found.cut(' ').0),
+      axis_in(found),
+      helpers.between(found, ". It's also tight between ", " and "),
+      helpers.between(
+        found.cut_text("tight").1 else found,
+        " and ",
+        ", with no room to swell. Give",
+      ),
+    )
+  })
+
+  expect said == trapped_boards(text)
 }
