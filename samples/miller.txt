@@ -3,6 +3,7 @@ table Miller dining table, order #1042
 shop minimum wood 1/4
 shop socket clearance 1/16
 shop fixed width 4
+shop shortest tenon 3/4
 wood cherry moves 1/8 per 12
 
 part tabletop, cherry, 72 x 38 x 1, grain left-right, width front-back

@@ -2,7 +2,7 @@
 // a joinery rule are with that rule's module.
 import server/scenarios { CommandResult, read_file, run_command, write_file }
 import ./testing/command { expect_fixing, expect_page, with_tool }
-import ./testing/helpers { changed, in_shop, miller, miller_with, oak_table, shortest }
+import ./testing/helpers { changed, in_shop, miller, miller_with, oak_table, sample, shortest }
 
 const slab = """
   wood oak moves 1/4 per 12
@@ -145,6 +145,19 @@ test "a wrong cut is fixed into NEW, which may be the sheet itself" with scenari
       == CommandResult { stdout: "No changes made.\n\n{checked}" }
     expect read_file("again.txt") == one_leg()
   })
+}
+
+test "the sample can be fixed as it is, as README.md shows" with scenarios {
+  input = changed(sample(), "front-apron, cherry, 57", "front-apron, cherry, 54-1/2")
+  expect_fixing(input, exit_code: 0, new: sample(), prints: """
+    CHANGES MADE
+
+    - Line 25, front-apron: length was 54-1/2, now 57.
+
+    Miller dining table, order #1042
+    No corrections. Checked 9 parts, 8 tenons and 6 fastenings.
+
+    """)
 }
 
 test "nothing is changed if parts don't fit together, but NEW is still written" with scenarios {

@@ -10,7 +10,10 @@ const miller_bytes: [u8] = embed "../../samples/miller.txt"
 pub fn inches(text: Str) -> Fraction { fraction.parse(text) else panic("a test's measurement") }
 
 // The sample table, which needs no corrections.
-pub fn miller() -> Text { miller_bytes.utf8_lossy() }
+pub fn sample() -> Text { miller_bytes.utf8_lossy() }
+
+// The sample without the shop's shortest tenon, so that a test can give its own, or none.
+pub fn miller() -> Text { changed(sample(), shortest, "") }
 
 pub fn changed(text: Str, before: Str, after: Str) -> Text {
   if not text.contains(before) { panic("the sheet doesn't say {before}") }
