@@ -21,12 +21,13 @@
 
 **Correcting**
 
-10. Making a correction as the page words it cures the fault that it names. For a fastening that's out
-    of place, one move to anywhere in the stretches given is enough. The exception is a pin that's
-    moved onto the shoulder of a tenon whose socket breaks out, which can then miss the host.
-11. Neither the page nor fixing shortens a tenon to less than the shop's shortest, if the sheet gives
-    one, or so as to leave less than the shop's minimum of wood past a pin through it.
-12. Fixing never changes the table that the customer ordered: every part's faces are where they were.
+10. Making a correction as the page words it cures the fault that it names. For a fastening that's
+    out of place, one move to anywhere in the stretches given is enough. The exception is a pin
+    that's moved onto the shoulder of a tenon whose socket breaks out, which can then miss the host.
+11. Neither the page nor fixing shortens a tenon to less than the shop's shortest, if the sheet
+    gives one, or so as to leave less than the shop's minimum of wood past a pin through it.
+12. Fixing never changes the table that the customer ordered: every part's faces are where they
+    were.
 13. Fixing never makes a fault that the sheet didn't have. Nor does it make a tenon stand proud, or
     prouder, or leave it driven further into another tenon.
 14. Fixing makes no movement correction for a board that's tight in that direction, and no other fix
@@ -52,30 +53,33 @@
 - Wood between two sockets is measured by the shortest line, even if that runs corner to corner.
 - Sockets that intersect are flagged even if their tenons are meant to be mitered.
 - The one minimum of wood also applies above a socket, so an open or haunched socket is flagged.
-- A socket that's listed too shallow is checked for crowding and thin walls at the depth it needs. It
-  counts as made less deep if it ends up less deep than that.
+- A socket that's listed too shallow is checked for crowding and thin walls at the depth it needs.
+  It counts as made less deep if it ends up less deep than that.
 - A through socket needs no clearance, and its tenon may stop short or stand proud.
-- Tenons that collide are flagged by their sockets if they have one host, and otherwise as an overlap.
+- Tenons that collide are flagged by their sockets if they have one host, and otherwise as an
+  overlap.
 
 **Fastenings and pins**
 
 - A fastening that isn't a pin gets only the first of these corrections that applies: its parts are
-  apart, in the first such direction; they touch only along an edge or at a corner; it's out of place.
-  Parts that overlap are flagged for that, and their fastenings aren't also said to lack a face.
+  apart, in the first such direction; they touch only along an edge or at a corner; it's out of
+  place. Parts that overlap are flagged for that, and their fastenings aren't also said to lack a
+  face.
 - A fastening that's out of place, pin or not, gets one correction. That gives every direction in
   which it's outside: left-right, then front-back, then up-down. A pin's stretches all belong to its
   nearest tenon.
 - A pin's nearest tenon is found by the shortest line from the positions given, leaving out any
   proud length. A tie goes to the first listed, as it does when the pin's `at` clauses put it within
-  two. If two parts are tenoned into each other, only a tenon whose shoulder the pin is off can be its
-  nearest.
+  two. If two parts are tenoned into each other, only a tenon whose shoulder the pin is off can be
+  its nearest.
 
 **Movement**
 
 - Exactly enough play passes.
 - A wood moves at one rate through its width and its thickness, and not at all along its grain.
 - Two joints to the same part strain a board by the difference in the parts' rates. Joints to two
-  different parts are taken to be on one frame that stays still, even if the sheet doesn't join them.
+  different parts are taken to be on one frame that stays still, even if the sheet doesn't join
+  them.
 - A tenon holds a board across its own width and thickness, but not along its length. A fastening
   that isn't a pin holds in all three directions. One that misses, pin or not, holds nothing.
 - A movement fix keeps the fixed joints nearest the board's middle. The play that it asks for is
