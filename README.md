@@ -161,10 +161,9 @@ with its tenons. It makes these corrections:
 - It makes a socket less deep, and its tenon shorter, where the page offers that. Of two choices, it
   takes the one that takes less off its tenon, and on a tie the first.
 - It lengthens a tenon that's too short, with its socket if the page says so.
-- It gives fastenings and pins the play that the page asks for, taken up to a whole 1/32. A fix that
-  would also unglue a tenon, or give one more play, is left whole. So is one for a board that's
-  tight in that direction, and no other fix is made if it would take that board's entry off the
-  page.
+- It gives fastenings and pins the play that the page asks for, taken up to a whole 1/32. A movement
+  fix with a tenon among its steps is left whole. So is one for a board that's tight in that
+  direction, and no other fix is made if it would take that board's entry off the page.
 
 All else is left to you. If there's any correction under PARTS THAT DON'T FIT TOGETHER, nothing is
 changed, since a slip in a position would be copied into the cuts.
