@@ -91,6 +91,10 @@ fn cure(fault: Fault, by_line: Map<Int, Socket>, layout: Layout, shop: Shop) -> 
     change.does_no_harm(layout, shop) and change.keeps_to_limits(layout, shop)
   }
 
+  claim if fault is :crowded(first, second) and result is some(best) {
+    takes_least(best, shortening.choices_for_pair(by_line[first], by_line[second], layout, shop))
+  }
+
   match fault {
     :crowded(first, second) => {
       if not crowding.is_crowded(by_line[first], by_line[second], shop) { return none }
@@ -113,13 +117,14 @@ fn taken_off(change: Shortening) -> Fraction {
   change.joint.tenon.length().minus(change.tenon_length)
 }
 
+spec fn takes_least(best: Shortening, choices: [Shortening]) -> Bool {
+  every other in choices { exact_taken_off(best).at_most(exact_taken_off(other)) }
+}
+
 // Returns the choice that takes least off its tenon. A tie goes to the first.
 fn gentlest(choices: [Shortening]) -> Shortening? {
   claim (result is none) == choices.is_empty()
-  claim if result is some(best) {
-    choices.has(best)
-      and every other in choices { exact_taken_off(best).at_most(exact_taken_off(other)) }
-  }
+  claim if result is some(best) { choices.has(best) and takes_least(best, choices) }
 
   var best: Shortening? = none
   for change in choices {
