@@ -174,8 +174,8 @@ Fixing never makes a new fault, so a tenon stays short, and on the page, in any 
 - It would leave too little wood under its socket, or crowd a socket that can't then be made less
   deep. Wood that's too thin already may get thinner, so long as some is left.
 - Its blind socket already reaches the far face.
-- It would run into another part or tenon, even one whose socket its own already touches or meets.
-  Just touching is allowed.
+- It would run into another part, or into a tenon that can't then be cut back, even if their sockets
+  already touch or meet. Just touching is allowed.
 - It would take over a pin from another tenon, and that pin would then miss, or bind a board that
   was free.
 
@@ -251,5 +251,5 @@ of 3,000 parts. To run the proofs and the tests:
     stet prove --thorough
     stet test --thorough --scripts
 
-NOTES.md has the rules that must always hold, and the finer ones that this page leaves out. Each
-module in src/ has its tests beside it, and src/testing/ has what they share.
+NOTES.md has the rules that must always hold, and the finer ones that this page leaves out. A
+rule's tests are beside its module in src/, and src/testing/ has what the tests share.
